@@ -1,0 +1,20 @@
+# Notes
+
+## Open questions about the spec
+- **What does a message do at a gap, if it has to move every turn?** It never waits. The neighbors
+  beside the gap call it back and forth until a way opens. If nobody at all can hear its holder, or
+  the person it's for has gone indoors, it's lost, and its sender calls it afresh if they still can.
+- **Does a neighbor change a message every time it passes?** Only the first time, or a message that
+  was kept going beside a gap would be ruined. Nobody changes their own message, and the boy and his
+  mother repeat what they hear exactly.
+- **How do you ask someone whose roof has emptied, or whose change came at the very end?** You knock
+  at their skylight. The game goes on after the boy sleeps and after the last lights, until you quit.
+
+## Rules that must always hold
+1. On any seed, I can get the goodnight there and back before the last lights return.
+2. Every message in the air moves exactly one roof a turn, whether or not I'm watching.
+3. Every change in a message was made by one neighbor, whom I can name, walk to and ask.
+4. No message crosses a gap that I haven't closed, or lands on a roof whose lights are back.
+5. Every neighbor changes what they pass on, but a goodnight still says goodnight when it arrives.
+6. The boy sleeps when his mother's answer to his goodnight reaches him, and not before.
+7. Looking, asking and mistyping never cost me time.
