@@ -1,0 +1,36 @@
+// The neighbors. The seed decides where each one lives.
+
+pub table Neighbor | title: Str     | role: Str                | roof: Str {
+  okafor           | "Miss Okafor"  | "the retired teacher"    | "the geranium roof"
+  benny            | "Benny"        | "the cook"               | "the diner roof"
+  havel            | "Mr. Havel"    | "the shy widower"        | "the pigeon loft"
+  pruitt           | "Mrs. Pruitt"  | "who is a little deaf"   | "the beehive roof"
+  juno             | "Juno"         | "aged nine and a half"   | "the chalk roof"
+  castell          | "Mr. Castell"  | "the lawyer"             | "the slate terrace"
+  sal              | "Sal"          | "the ballpark announcer" | "the billboard roof"
+  imre             | "Imre"         | "the poet"               | "the garret roof"
+  roz              | "Roz"          | "the taxi dispatcher"    | "the aerial roof"
+  dot              | "Dot"          | "the gossip"             | "the laundry roof"
+  bea              | "Bea"          | "the worrier"            | "the water tank"
+  moss             | "Captain Moss" | "late of the ferry"      | "the flagpole roof"
+  lupe             | "Lupe"         | "the wedding singer"     | "the dance hall roof"
+  dev              | "Dev"          | "the astronomy student"  | "the telescope roof"
+}
+
+// What the neighbor is doing while their roof is dark.
+pub table scene(neighbor: Neighbor) -> Str {
+  :okafor  => "sits very straight among her geraniums, a red pencil behind one ear."
+  :benny   => "is grilling the whole contents of his freezer, in order of urgency."
+  :havel   => "has carried up two chairs, out of habit, and is sitting in the left one."
+  :pruitt  => "is telling her bees about the blackout. Her hearing aid is downstairs, charging."
+  :juno    => "has chalked a shark on the tar, life size, and is lying inside it."
+  :castell => "has loosened his tie by a quarter of an inch, in view of the emergency."
+  :sal     => "stands under a dead billboard, doing play-by-play for two cats."
+  :imre    => "lies on his back with a notebook. So far he has crossed out the word 'velvet'."
+  :roz     => "has a battery radio at each ear and forty cabs in her head."
+  :dot     => "has been taking in the same pillowcase for an hour. You can see a lot from here."
+  :bea     => "is counting tins of soup under the water tank, in case this goes on until spring."
+  :moss    => "paces the parapet with his hands behind him, keeping the building on course."
+  :lupe    => "is still in her sequins. The wedding downstairs stopped halfway through a waltz."
+  :dev     => "has waited all his life for a sky like this, and keeps looking at another roof."
+}

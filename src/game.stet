@@ -1,0 +1,69 @@
+// One sitting at the game: turns each line of input into a page of output.
+import ./city { City }
+import ./command
+import ./night { Action, Night }
+import ./page { Page }
+import ./scenery
+
+pub type Game { pub readonly night: Night, pub readonly has_quit: Bool = false }
+
+pub fn Game.new(take city: City) -> Game { Game { night: Night.new(city) } }
+
+const premise = """
+  At nine o'clock the whole city went out, and everyone climbed upstairs to see.
+  There are more stars than anyone ordered.
+  """
+
+const predicament = """
+  You are minding Milo, who is five, and who will not sleep until his mother says
+  goodnight. She is on shift at the hospital across the river. The phones are dead and
+  the bridge is stuck open. But it is very quiet, and there is someone on every roof.
+  """
+
+const commands: List<Text> = [
+  "These take a turn:",
+  "  NORTH, EAST, SOUTH, WEST   cross to the next roof (or N, E, S, W)",
+  "  WAIT                       let a turn go by (or Z)",
+  "These take no time:",
+  "  LOOK, HELP, QUIT",
+]
+
+pub fn Game.opening(self) -> Page {
+  var page = Page.new()
+  page.say("PASS IT ALONG THE ROOFS")
+  page.say(premise)
+  page.say(predicament)
+  scenery.look(edit page, @night)
+  page.say(scenery.status(@night))
+  page
+}
+
+pub fn Game.respond(edit self, line: Str) -> Page {
+  var page = Page.new()
+  match command.parse(line) {
+    :act(action) => @perform(edit page, action)
+    :look => scenery.look(edit page, @night)
+    :help => for row in commands { page.verbatim(row) }
+    :unclear(advice) => page.say(advice)
+    :quit => {
+      @has_quit = true
+      page.say("Goodnight.")
+      return page
+    }
+  }
+
+  page.say(scenery.status(@night))
+  page
+}
+
+fn Game.perform(edit self, edit page: Page, action: Action) {
+  @night.act(action) catch :no_roof(direction) {
+    page.say("There's no roof to the {direction.name}, only a long way down.")
+    return
+  }
+
+  match action {
+    :walk(_) => scenery.look(edit page, @night)
+    :wait => page.say("You lean on the parapet and listen.")
+  }
+}

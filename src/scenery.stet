@@ -1,0 +1,39 @@
+// Describes where the player is standing.
+import ./cast
+import ./night { Night }
+import ./page { Page }
+import ./roofs { Direction }
+
+const minutes_per_turn = 3
+
+// The night begins at nine.
+pub fn clock(turn: Size) -> Text {
+  minutes = 9 * 60 + turn * minutes_per_turn
+  "{(minutes / 60 - 1) % 12 + 1}:{(minutes % 60).zero_pad(2)}"
+}
+
+pub fn status(night: Night) -> Text {
+  place = night.city.resident(night.you)?.roof else "your own roof"
+  "-- {clock(night.turn)}, {place} --"
+}
+
+pub fn look(edit page: Page, night: Night) {
+  page.say(company(night))
+  for direction in Direction.all {
+    if exit(night, direction) is some(text) { page.indented(2, "{direction.name}: {text}") }
+  }
+}
+
+fn company(night: Night) -> Text {
+  neighbor = night.city.resident(night.you)
+    else return "Milo sits up on a mattress in his rocket pajamas, wide awake. Old Mr. Bell, the super, has him by the hem."
+
+  "{neighbor.title}, {neighbor.role}, {cast.scene(neighbor)}"
+}
+
+fn exit(night: Night, direction: Direction) -> Text? {
+  if roofs.step(night.you, direction) is some(roof) { return night.city.caller(roof) }
+  if direction is :east { "the river, and the hospital beyond it" } else { none }
+}
+
+expect clock(0) == "9:00" and clock(21) == "10:03" and clock(60) == "12:00" and clock(80) == "1:00"
