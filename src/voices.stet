@@ -1,0 +1,218 @@
+// How each neighbor changes the words that they pass on.
+import ./cast { Neighbor }
+import ./words { Words }
+
+pub fn says_goodnight(said: [Text]) -> Bool { words.mention(said, "goodnight") }
+
+// Returns what the neighbor calls out after hearing these words. Where they have a choice of
+// things to say, `whim` makes it.
+pub fn retell(neighbor: Neighbor, heard: Words, whim: Size) -> Words {
+  claim result != heard
+  claim if says_goodnight(heard) { says_goodnight(result) }
+
+  said = words.tidied(habit(neighbor, heard, whim))
+  is_faithful = says_goodnight(said) or not says_goodnight(heard)
+  if said != heard and is_faithful { said } else { with_tic(heard, neighbor) }
+}
+
+// This is for words that give the neighbor's habit nothing to work on.
+fn with_tic(heard: Words, neighbor: Neighbor) -> Words {
+  said = words.of(tic(neighbor))
+  if said.is_empty() { panic("every neighbor has a tic") }
+  heard + said
+}
+
+table tic(neighbor: Neighbor) -> Str {
+  :okafor => "Yours sincerely."
+  :benny  => "Next!"
+  :pruitt => "And something about a goat."
+  :juno   => "And there was a shark."
+  :moss   => "Steady as she goes."
+  else    => "That's all."
+}
+
+fn habit(neighbor: Neighbor, heard: Words, whim: Size) -> Words {
+  match neighbor {
+    :okafor => words.swapped(with_self_last(heard), heard.size, word => corrected(word))
+    :benny => shortened(heard)
+    :havel => heard + words.of(one_of(regrets, whim))
+    :pruitt => words.swapped(heard, 2, word => misheard(word))
+    :juno => words.swapped(heard, 2, word => exaggerated(word))
+    :castell => reworded(heard, whim, line => words.with_clause(line, one_of(hedges, whim)))
+    :sal => reworded(heard, whim, line => announced(line))
+    :imre => reworded(heard, whim, line => words.with_clause(line, one_of(similes, whim)))
+    :roz => heard + words.of(one_of(sign_offs, whim))
+    :dot => heard + words.of(one_of(rumors, whim))
+    :bea => heard + words.of(one_of(warnings, whim))
+    :moss => words.swapped(heard, 3, word => nautical(word))
+    :lupe => reworded(heard, whim, line => sung(line))
+    :dev => heard + words.of(one_of(sightings, whim))
+  }
+}
+
+fn one_of(choices: [Text], whim: Size) -> Str { choices[whim % choices.size] }
+
+// Rewrites one sentence, and spares the greeting if there's any other.
+fn reworded(heard: Words, whim: Size, rewrite: fn(Words) -> Words) -> Words {
+  var sentences = words.sentences(heard)
+  if sentences.is_empty() { return heard }
+  at = if sentences.size == 1 { 0 } else { 1 + whim % (sentences.size - 1) }
+  sentences[at] = rewrite(sentences[at])
+  sentences.flat_map(sentence => sentence)
+}
+
+fn announced(sentence: Words) -> Words {
+  words.with_clause(sentence, "folks").map(word => word.upper_ascii())
+}
+
+fn sung(sentence: Words) -> Words {
+  refrain = sentence.last_items(2).map(word => words.stem_and_mark(word).0).join(" ")
+  words.with_clause(sentence, "oh, {refrain}")
+}
+
+// Turns "me and Bear" into "Bear and I".
+fn with_self_last(heard: Words) -> Words {
+  var said = copy heard
+  for at in 2..heard.size {
+    if heard[at - 2].lower_ascii() == "me" and heard[at - 1] == "and" {
+      (other, mark) = words.stem_and_mark(heard[at])
+      if other.is_empty() or words.ends_sentence(heard[at]) { continue }
+      said[at - 2] = other
+      said[at] = "I{mark}"
+    }
+  }
+
+  said
+}
+
+// Drops the little words, and the end of anything long. Failing that, it drops one word.
+fn shortened(heard: Words) -> Words {
+  var sentences = words.sentences(heard)
+  if sentences.size > 4 and not says_goodnight(sentences[sentences.size - 1]) {
+    _ = sentences.pop()
+  }
+
+  var said = sentences.flat_map(sentence => sentence).filter(word => not is_garnish(word))
+  if 0 < said.size < heard.size { return said }
+
+  said = heard
+  if said.size > 1 {
+    _ = said.remove(said.find_last_where(word => words.bare(word) != "goodnight") else 0)
+  }
+
+  said
+}
+
+fn is_garnish(word: Str) -> Bool {
+  word.lower_ascii() is "a" | "an" | "the" | "and" | "very" | "really" | "just" | "please" | "i"
+    | "i'm" | "am" | "is" | "are" | "that" | "it's" | "so" | "all" | "my"
+}
+
+table corrected(word: Str) -> Text? {
+  "mama" or "mom" or "mommy" or "mum" => "Mother"
+  "can't"                             => "cannot"
+  "don't"                             => "do not"
+  "won't"                             => "shall not"
+  "ain't" or "isn't"                  => "is not"
+  "i'm"                               => "I am"
+  "i'll"                              => "I shall"
+  "it's"                              => "it is"
+  "that's"                            => "that is"
+  "there's"                           => "there is"
+  "you're"                            => "you are"
+  "gonna"                             => "going to"
+  "wanna"                             => "wish to"
+  "got"                               => "have"
+  "lots"                              => "a great deal"
+  "scared"                            => "apprehensive"
+  "ok" or "okay"                      => "satisfactory"
+  "yeah" or "yep"                     => "yes"
+  else                                => none
+}
+
+table misheard(word: Str) -> Text? {
+  "sleep"  => "sweep"
+  "marry"  => "carry"
+  "sorry"  => "soggy"
+  "love"   => "glove"
+  "dark"   => "duck"
+  "stars"  => "stairs"
+  "miss"   => "mist"
+  "kiss"   => "quiche"
+  "bear"   => "beer"
+  "eyes"   => "pies"
+  "chairs" => "pears"
+  "cream"  => "crime"
+  "moon"   => "spoon"
+  "brave"  => "beige"
+  "bed"    => "bread"
+  "home"   => "foam"
+  else     => none
+}
+
+table exaggerated(word: Str) -> Text? {
+  "one"                        => "eleven"
+  "two"                        => "two hundred"
+  "six"                        => "six thousand"
+  "forty"                      => "forty million"
+  "little" or "small" or "big" => "gigantic"
+  "cat"                        => "tiger"
+  "love"                       => "triple love"
+  "miss"                       => "triple miss"
+  "sorry"                      => "infinity sorry"
+  "brave"                      => "shark-brave"
+  "kiss"                       => "giant kiss"
+  else                         => none
+}
+
+table nautical(word: Str) -> Text? {
+  "bed"           => "bunk"
+  "home"          => "ashore"
+  "yes"           => "aye"
+  "roof"          => "deck"
+  "kitchen"       => "galley"
+  "eyes"          => "portholes"
+  "breakfast"     => "six bells"
+  "chairs"        => "deck chairs"
+  "you"           => "ye"
+  "hello" or "hi" => "ahoy"
+  "boy"           => "cabin boy"
+  else            => none
+}
+
+const regrets: List<Text> = [
+  "I should have said so more often.",
+  "The kitchen is too quiet without you.",
+  "You were right about the yellow curtains.",
+  "I was always glad to hear your key in the door.",
+  "Stay a little longer.",
+]
+
+const hedges: List<Text> = ["allegedly", "without prejudice", "subject to contract"]
+
+const similes: List<Text> = [
+  "like a moth in a cello",
+  "like rain on a tin moon",
+  "like a letter under a door",
+  "like the last tram home",
+]
+
+const sign_offs: List<Text> = ["Over.", "Do you copy?", "Avoid the bridge. Over."]
+
+const rumors: List<Text> = [
+  "And they say the dentist has a boat.",
+  "And Dev has been pricing rings.",
+  "But you didn't hear it from me.",
+]
+
+const warnings: List<Text> = [
+  "And put on a sweater.",
+  "Stay back from the edge.",
+  "Have you eaten?",
+]
+
+const sightings: List<Text> = [
+  "Look up, that's Saturn.",
+  "The smudge over the gasworks is a galaxy.",
+  "The bright one is Vega.",
+]

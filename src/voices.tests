@@ -1,0 +1,40 @@
+const sample = "Goodnight, Mama. Me and Bear can't sleep. I love you."
+
+fn retold(neighbor: Neighbor, text: Str) -> Text { retell(neighbor, words.of(text), 1).join(" ") }
+
+expect retold(:okafor, sample) == "Goodnight, Mother. Bear and I cannot sleep. I love you."
+expect retold(:benny, sample) == "Goodnight, Mama. Me Bear can't sleep. Love you."
+expect retold(:havel, sample) == "{sample} The kitchen is too quiet without you."
+expect retold(:pruitt, sample) == "Goodnight, Mama. Me and beer can't sweep. I love you."
+expect retold(:juno, "I love the cat.") == "I triple love the tiger."
+expect retold(:castell, "Hi. I love you.") == "Hi. I love you, without prejudice."
+expect retold(:sal, sample) == "Goodnight, Mama. Me and Bear can't sleep. I LOVE YOU, FOLKS."
+expect retold(:imre, "Will you?") == "Will you, like rain on a tin moon?"
+expect retold(:moss, "Yes, come home.") == "Aye, come ashore."
+expect retold(:lupe, "Hi. I love you.") == "Hi. I love you, oh, love you."
+
+expect retold(:okafor, "Goodnight.") == "Goodnight. Yours sincerely."
+expect retold(:benny, "Dearest Mama goodnight.") == "Dearest goodnight."
+expect retold(:benny, "One. Two. Three. Four. Five.") == "One. Two. Three. Four."
+
+test "no two neighbors pass a goodnight on in the same way" {
+  expect Set.of(Neighbor.all.map(neighbor => retold(neighbor, sample))).size == Neighbor.all.size
+}
+
+test "the cook shortens anything of more than one word" (before: Text, after: Text) {
+  heard = words.of("{before} goodnight now {after}")
+  expect retell(:benny, heard, 0).size < heard.size
+}
+
+test "any words can be passed along any chain" (text: Text, chain: List<(Neighbor, u8)>) {
+  var said = words.of("{text} Goodnight")
+  for (neighbor, whim) in chain {
+    heard = replace(edit said, retell(neighbor, said, whim))
+    expect said.join(" ") != heard.join(" ") and said.join(" ").lower_ascii().contains("goodnight")
+  }
+}
+
+test "odd words don't trouble anyone" {
+  heard = words.of(each("", "?", "... !!", "é", "me and", "me and ,", "the", "the a", "\"\" ,"))
+  expect retell(each(Neighbor.all), heard, 0) != heard
+}

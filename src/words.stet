@@ -1,0 +1,89 @@
+// Small edits to what's said. Each word keeps the punctuation that's attached to it.
+
+pub type Words = List<Text>
+
+const marks = ascii_set(".,!?;:\"'()")
+const abbreviations: List<Text> = ["Mr.", "Mrs.", "Ms.", "Dr.", "St."]
+
+pub fn of(text: Str) -> Words { text.words().map(word => "{word}") }
+
+pub fn quoted(words: [Text]) -> Text { "\"{words.join(" ")}\"" }
+
+// The form in which words are compared: in lower case, and without punctuation.
+pub fn bare(word: Str) -> Text { word.trim_chars(marks).lower_ascii() }
+
+pub fn mention(words: [Text], wanted: Str) -> Bool { words.any(word => bare(word) == wanted) }
+
+// Splits a word from the punctuation that follows it.
+pub fn stem_and_mark(word: Str) -> (Str, Str) {
+  var end = word.size
+  while end > 0 and marks.has(word[end - 1]) { end -= 1 }
+  (word[..end], word[end..])
+}
+
+pub fn ends_sentence(word: Str) -> Bool {
+  (_, mark) = stem_and_mark(word)
+  mark.bytes.any(byte => byte is '.' | '!' | '?') and not abbreviations.any(short => short == word)
+}
+
+// None of the sentences is empty.
+pub fn sentences(words: [Text]) -> List<Words> {
+  var found = List<Words>(), start = 0
+  for at, word in words {
+    if ends_sentence(word) or at == words.size - 1 {
+      found.push(copy words[start..at + 1])
+      start = at + 1
+    }
+  }
+
+  found
+}
+
+pub fn capitalized(word: Str) -> Text {
+  first = word.first_bytes(1)
+  "{first.upper_ascii()}{word[first.size..]}"
+}
+
+// Starts each sentence with a capital, and ends the last with a period if it has no other mark.
+pub fn tidied(words: [Text]) -> Words {
+  var tidy = Words(), is_start = true
+  for word in words {
+    tidy.push(if is_start { capitalized(word) } else { word })
+    is_start = ends_sentence(word)
+  }
+
+  if not is_start {
+    tidy[tidy.size - 1] = "{stem_and_mark(tidy[tidy.size - 1]).0}."
+  }
+
+  tidy
+}
+
+// Replaces the first few words that `substitute` has something for, and keeps their punctuation.
+pub fn swapped(words: [Text], limit: Size, substitute: fn(Str) -> Text?) -> Words {
+  var result = Words(), swaps = 0
+  for word in words {
+    if swaps < limit and substitute(bare(word)) is some(other) {
+      result.append(of("{other}{stem_and_mark(word).1}"))
+      swaps += 1
+    } else {
+      result.push(word)
+    }
+  }
+
+  result
+}
+
+// Puts a clause at the end of a sentence, inside its closing mark.
+pub fn with_clause(sentence: [Text], clause: Str) -> Words {
+  require not sentence.is_empty()
+
+  (stem, mark) = stem_and_mark(sentence[sentence.size - 1])
+  sentence[..sentence.size - 1] + of("{stem}, {clause}{mark}")
+}
+
+expect bare("\"Can't!\"") == "can't" and stem_and_mark("né?!") == ("né", "?!")
+expect sentences(of("Hi, Mr. Bell! Well? so")) == [of("Hi, Mr. Bell!"), of("Well?"), of("so")]
+expect tidied(of("hello. émile is here,")) == of("Hello. émile is here.") and tidied([]) == []
+expect swapped(of("Go, go go"), 2, word => "not {word}") == of("not go, not go go")
+expect with_clause(of("Is it?"), "my dear") == of("Is it, my dear?")
