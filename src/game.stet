@@ -1,7 +1,7 @@
 // One sitting at the game: turns each line of input into a page of output.
 import ./city { City }
 import ./command
-import ./night { Action, Night }
+import ./night { Action, Night, Refusal }
 import ./page { Page }
 import ./scenery
 
@@ -57,13 +57,20 @@ pub fn Game.respond(edit self, line: Str) -> Page {
 }
 
 fn Game.perform(edit self, edit page: Page, action: Action) {
-  @night.act(action) catch :no_roof(direction) {
-    page.say("There's no roof to the {direction.name}, only a long way down.")
+  @night.act(action) catch refusal {
+    page.say(excuse(refusal))
     return
   }
 
   match action {
     :walk(_) => scenery.look(edit page, @night)
     :wait => page.say("You lean on the parapet and listen.")
+    :say(_) => page.say("Milo stands up on the mattress and fills his lungs.")
   }
+}
+
+table excuse(refusal: Refusal) -> Str {
+  :no_roof        => "There's no roof that way, only a long way down."
+  :not_home       => "It has to come from Milo. GO HOME first, or TALK to whoever is here."
+  :already_asleep => "He's asleep. Don't you dare."
 }

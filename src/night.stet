@@ -1,25 +1,52 @@
 // The state of one game, and the actions that take time.
+import ./air { Air }
+import ./chain { Chain }
 import ./city { City }
+import ./family
+import ./message { Call, Message }
 import ./roofs { Direction, NearRoof }
 
-pub type Action = walk(Direction) | wait
+pub type Action = walk(Direction) | wait | say(Text)
 
 // Why an action can't be done. A refused action takes no time.
-pub type Refusal = no_roof(Direction)
+pub type Refusal = no_roof | not_home | already_asleep
 
 pub type Night {
-  pub readonly city: City,
+  pub readonly chain: Chain,
+  pub readonly air: Air = Air.new(),
   pub readonly you: NearRoof = roofs.home,
-  pub readonly turn: Size = 0,
 }
 
-pub fn Night.new(take city: City) -> Night { Night { city } }
+pub fn Night.new(take city: City) -> Night { Night { chain: Chain.new(city) } }
+
+// The first of his mother's replies to reach Milo.
+pub fn Night.lullaby(self) -> Message? {
+  arrived = @air.messages.filter(sent => sent.call.errand is :reply and sent.state is :delivered)
+  arrived.min_by(sent => sent.landed_at())
+}
+
+pub fn Night.is_asleep(self) -> Bool {
+  @air.messages.any(sent => sent.call.errand is :reply and sent.state is :delivered)
+}
 
 pub fn Night.act(edit self, action: Action) {
   match action {
-    :walk(direction) => @you = roofs.step(@you, direction) else fail Refusal.no_roof(direction)
+    :walk(direction) => @you = roofs.step(@you, direction) else fail Refusal.no_roof
     :wait => {}
+    :say(suggestion) => @say(suggestion)
   }
 
-  @turn += 1
+  @pass_turn()
+}
+
+fn Night.say(edit self, suggestion: Str) {
+  if @you != roofs.home { fail Refusal.not_home }
+  if @is_asleep() { fail Refusal.already_asleep }
+  words = family.goodnight(suggestion)
+  @air.queue(Call { errand: :goodnight, from: roofs.home, to: roofs.hospital, words })
+}
+
+fn Night.pass_turn(edit self) {
+  @chain.tick()
+  @air.advance(@chain)
 }

@@ -13,8 +13,8 @@ pub fn clock(turn: Size) -> Text {
 }
 
 pub fn status(night: Night) -> Text {
-  place = night.city.resident(night.you)?.roof else "your own roof"
-  "-- {clock(night.turn)}, {place} --"
+  place = night.chain.city.resident(night.you)?.roof else "your own roof"
+  "-- {clock(night.chain.turn)}, {place} --"
 }
 
 pub fn look(edit page: Page, night: Night) {
@@ -25,14 +25,14 @@ pub fn look(edit page: Page, night: Night) {
 }
 
 fn company(night: Night) -> Text {
-  neighbor = night.city.resident(night.you)
+  neighbor = night.chain.city.resident(night.you)
     else return "Milo sits up on a mattress in his rocket pajamas, wide awake. Old Mr. Bell, the super, has him by the hem."
 
   "{neighbor.title}, {neighbor.role}, {cast.scene(neighbor)}"
 }
 
 fn exit(night: Night, direction: Direction) -> Text? {
-  if roofs.step(night.you, direction) is some(roof) { return night.city.caller(roof) }
+  if roofs.step(night.you, direction) is some(roof) { return night.chain.city.caller(roof) }
   if direction is :east { "the river, and the hospital beyond it" } else { none }
 }
 

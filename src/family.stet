@@ -1,0 +1,52 @@
+// What Milo says, and what his mother makes of it.
+import ./voices
+import ./words { Words }
+
+const own_words = "Me and Bear can't sleep. It's very dark and there's forty stars. I love you."
+
+// Whatever Milo is given to say, he makes sure that it has a goodnight in it.
+pub fn goodnight(suggestion: Str) -> Words {
+  text = if suggestion.is_blank() { own_words } else { suggestion }
+  said = words.tidied(
+    words.of(text.replace("good night", "goodnight").replace("Good night", "Goodnight"))
+  )
+  if voices.says_goodnight(said) { said } else { words.of("Goodnight, Mama.") + said }
+}
+
+// She answers what reaches her, which isn't what Milo said.
+pub fn reply(heard: Words) -> Words {
+  remarks = Remark.all.filter(remark => remark.cues.words().any(cue => words.mention(heard, cue)))
+  chosen = remarks.first_items(2).map(remark => remark.text).join(" ")
+  words.of(
+    "Goodnight, Milo. I love you. {chosen} Close your eyes, brave boy. I'll be home for breakfast."
+  )
+}
+
+// She has breath for two of these, and the earlier ones matter more to her.
+table Remark | cues: Str                                  | text: Str {
+  frightened | "scared afraid apprehensive monster"       | "Nothing in the dark is bigger than me."
+  widower    | "curtains kitchen galley often key longer" | "Tell Mr. Havel she knew."
+  beer       | "beer"                                     | "Put down the beer."
+  sweep      | "sweep"                                    | "Nobody has to sweep."
+  glove      | "glove"                                    | "I glove you too."
+  shark      | "shark tiger goat"                         | "Animals go to bed as well."
+  legal      | "allegedly prejudice contract"             | "No conditions apply."
+  sky        | "saturn vega galaxy moon"                  | "I can see it from here too."
+  sweater    | "sweater eaten"                            | "Tell Bea I'm fine."
+  dentist    | "dentist"                                  | "It's only a little boat."
+  dark       | "dark"                                     | "It's the same dark here, so we're in it together."
+  bear       | "bear"                                     | "Kiss Bear for me."
+  missed     | "miss"                                     | "I miss you more."
+}
+
+expect goodnight("good night, moon") == words.of("Goodnight, moon.")
+expect goodnight("i'm scared") == words.of("Goodnight, Mama. I'm scared.")
+expect goodnight(" ") == words.of("Goodnight, Mama. {own_words}")
+
+expect reply(words.of("Bear, beer, curtains!"))
+  .join(" ")
+  .contains("she knew. Put down the beer. Close")
+
+test "both of them always say goodnight" (text: Text) {
+  expect voices.says_goodnight(goodnight(text)) and voices.says_goodnight(reply(words.of(text)))
+}

@@ -1,0 +1,65 @@
+// One message, with everywhere that it has been and everything that was done to it.
+import ./cast { Neighbor }
+import ./chain { Chain }
+import ./roofs { Roof }
+import ./routing
+import ./voices
+import ./words { Words }
+
+pub type Errand = goodnight | reply
+
+// What somebody wants to say, and to whom.
+pub data Call { errand: Errand, from: Roof, to: Roof, words: Words }
+
+// A neighbor's version of a message, which they called out from `path[hop]`.
+pub data Change { by: Neighbor, hop: Size, said: Words }
+
+pub type State = flying | delivered | lost
+
+// The words aren't stored apart from the changes, so they can't change without a record of it.
+pub type Message {
+  pub readonly call: Call,
+  pub readonly sent_at: Size,  // The turn on which it was still on its sender's roof.
+  pub readonly path: List<Roof>,
+  pub readonly changes: List<Change> = [],
+  pub readonly state: State = :flying,
+}
+  claim @path.size > 0
+
+pub fn Message.new(take call: Call, sent_at: Size) -> Message {
+  Message { path: [call.from], call, sent_at }
+}
+
+pub fn Message.roof(self) -> Roof { @path[@path.size - 1] }
+
+// The turn on which it reached the roof where it is.
+pub fn Message.landed_at(self) -> Int { @sent_at + @path.size - 1 }
+
+// The words as they stood after this many changes.
+pub fn Message.version(self, changes: Size) -> Words {
+  if changes == 0 { @call.words } else { @changes[changes - 1].said }
+}
+
+pub fn Message.words(self) -> Words { @version(@changes.size) }
+
+// Moves a message that's in the air on to its next roof.
+pub fn Message.advance(edit self, chain: Chain) {
+  if @state is not :flying { return }
+  next = routing.next_roof(chain, @roof(), @call.to) else {
+    @state = :lost
+    return
+  }
+
+  if @next_change(chain) is some(change) { @changes.push(change) }
+  @path.push(next)
+  if next == @call.to { @state = :delivered }
+}
+
+// Each neighbor has their say once, and leaves their own message alone.
+fn Message.next_change(self, chain: Chain) -> Change? {
+  neighbor = try chain.city.resident(@roof())
+  if @roof() == @call.from or @changes.any(change => change.by == neighbor) { return none }
+  hop = @path.size - 1
+  heard = @words()
+  Change { by: neighbor, hop, said: voices.retell(neighbor, heard, chain.turn + heard.size) }
+}
