@@ -22,10 +22,10 @@ pub fn Air.advance(edit self, chain: Chain) {
     @waiting.filter(call => can_start(chain, call)).map(call => Message.new(call, chain.turn - 1))
   )
   @waiting.retain(call => not can_start(chain, call))
-  for edit message in @messages {
+  for id, edit message in @messages {
     if message.state is not :flying { continue }
     message.advance(chain)
-    if follow_up(message) is some(call) { @waiting.push(call) }
+    if follow_up(message, id) is some(call) { @waiting.push(call) }
   }
 }
 
@@ -34,18 +34,24 @@ fn can_start(chain: Chain, call: Call) -> Bool {
 }
 
 // A message that arrives is answered, and one that's lost is called again.
-fn follow_up(message: Message) -> Call? {
+fn follow_up(message: Message, id: Size) -> Call? {
   match message.state {
     :flying => none
     :lost => message.call
-    :delivered => answer(message)
+    :delivered => answer(message, id)
   }
 }
 
-fn answer(message: Message) -> Call? {
+fn answer(message: Message, id: Size) -> Call? {
   (from, to) = (message.call.to, message.call.from)
   match message.call.errand {
-    :goodnight => Call { errand: :reply, from, to, words: family.reply(message.words()) }
+    :goodnight => Call {
+      errand: :reply,
+      from,
+      to,
+      words: family.reply(message.words()),
+      answers: id,
+    }
     :reply => none
   }
 }

@@ -16,6 +16,8 @@ pub fn parse(line: Str) -> Command {
 
   match verb {
     "go" | "walk" | "climb" | "cross" => parse_walk(rest)
+    "say" | "send" | "call" | "shout" | "pass" => :act(:say(speech(line)))
+    "goodnight" => :act(:say(unquoted(line)))
     "wait" | "z" => :act(:wait)
     "look" | "l" | "examine" | "x" => :look
     "help" | "commands" => :help
@@ -32,6 +34,14 @@ fn direction_named(word: Str) -> Direction? {
   Direction.all.first_where(direction => word == direction.name or word == direction.name[..1])
 }
 
+// All that follows the verb, as it was typed. "Say goodnight" leaves the words to Milo.
+fn speech(line: Str) -> Text {
+  said = unquoted(line.words().list()[1..].join(" "))
+  if said.lower_ascii() == "goodnight" { "" } else { said }
+}
+
+fn unquoted(text: Str) -> Text { text.trim().trim_chars("\"") }
+
 fn parse_walk(words: [Str]) -> Command {
   if words.filter_map(word => direction_named(word)).first() is some(direction) {
     return :act(:walk(direction))
@@ -43,3 +53,6 @@ fn parse_walk(words: [Str]) -> Command {
 expect parse("  Go to the NORTH. ") == :act(:walk(:north)) and parse("w") == :act(:walk(:west))
 expect parse("") == :look and parse("z") == :act(:wait)
 expect parse("go") is :unclear(_) and parse("xyzzy") is :unclear(_)
+
+expect parse("SAY \"I miss  You\"") == :act(:say("I miss You"))
+expect parse("say goodnight") == :act(:say("")) and parse("say") == :act(:say(""))

@@ -1,11 +1,17 @@
 // One sitting at the game: turns each line of input into a page of output.
 import ./city { City }
 import ./command
+import ./ending
+import ./news { Ears }
 import ./night { Action, Night, Refusal }
 import ./page { Page }
 import ./scenery
 
-pub type Game { pub readonly night: Night, pub readonly has_quit: Bool = false }
+pub type Game {
+  pub readonly night: Night,
+  pub readonly has_quit: Bool = false,
+  ears: Ears = Ears.new(),
+}
 
 pub fn Game.new(take city: City) -> Game { Game { night: Night.new(city) } }
 
@@ -22,6 +28,7 @@ const predicament = """
 
 const commands: List<Text> = [
   "These take a turn:",
+  "  SAY, SAY <words>           at home, have Milo call his goodnight",
   "  NORTH, EAST, SOUTH, WEST   cross to the next roof (or N, E, S, W)",
   "  WAIT                       let a turn go by (or Z)",
   "These take no time:",
@@ -34,6 +41,7 @@ pub fn Game.opening(self) -> Page {
   page.say(premise)
   page.say(predicament)
   scenery.look(edit page, @night)
+  page.say("Type SAY to start Milo's goodnight, or SAY and some words of your own. HELP has more.")
   page.say(scenery.status(@night))
   page
 }
@@ -47,7 +55,7 @@ pub fn Game.respond(edit self, line: Str) -> Page {
     :unclear(advice) => page.say(advice)
     :quit => {
       @has_quit = true
-      page.say("Goodnight.")
+      ending.tell(edit page, @night)
       return page
     }
   }
@@ -57,6 +65,7 @@ pub fn Game.respond(edit self, line: Str) -> Page {
 }
 
 fn Game.perform(edit self, edit page: Page, action: Action) {
+  before = @night.chain.turn
   @night.act(action) catch refusal {
     page.say(excuse(refusal))
     return
@@ -67,6 +76,8 @@ fn Game.perform(edit self, edit page: Page, action: Action) {
     :wait => page.say("You lean on the parapet and listen.")
     :say(_) => page.say("Milo stands up on the mattress and fills his lungs.")
   }
+
+  for turn in before + 1..=@night.chain.turn { @ears.report(edit page, @night, turn) }
 }
 
 table excuse(refusal: Refusal) -> Str {

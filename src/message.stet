@@ -9,7 +9,13 @@ import ./words { Words }
 pub type Errand = goodnight | reply
 
 // What somebody wants to say, and to whom.
-pub data Call { errand: Errand, from: Roof, to: Roof, words: Words }
+pub data Call {
+  errand: Errand,
+  from: Roof,
+  to: Roof,
+  words: Words,
+  answers: Size? = none,  // The position of the message that this is the answer to.
+}
 
 // A neighbor's version of a message, which they called out from `path[hop]`.
 pub data Change { by: Neighbor, hop: Size, said: Words }

@@ -25,10 +25,20 @@ pub fn look(edit page: Page, night: Night) {
 }
 
 fn company(night: Night) -> Text {
-  neighbor = night.chain.city.resident(night.you)
-    else return "Milo sits up on a mattress in his rocket pajamas, wide awake. Old Mr. Bell, the super, has him by the hem."
+  neighbor = night.chain.city.resident(night.you) else return home_scene(night)
 
   "{neighbor.title}, {neighbor.role}, {cast.scene(neighbor)}"
+}
+
+fn home_scene(night: Night) -> Text {
+  if night.is_asleep() {
+    return "Milo is asleep, with Bear on his face. So is Mr. Bell."
+  }
+
+  """
+    Milo sits on a mattress in his rocket pajamas, wide awake. Old Mr. Bell, the super,
+    has hold of his hem, and won't let go until you're back.
+    """
 }
 
 fn exit(night: Night, direction: Direction) -> Text? {

@@ -1,0 +1,29 @@
+// How the night came out.
+import ./message { Message }
+import ./night { Night }
+import ./page { Page }
+import ./scenery
+import ./words
+
+pub fn tell(edit page: Page, night: Night) {
+  reply = night.lullaby() else {
+    page.say("You go and sit with Milo, who is still awake. It will have to be your goodnight.")
+    return
+  }
+
+  page.say("Milo fell asleep at {scenery.clock(reply.landed_at())}.")
+  compare(edit page, goodnight_behind(night, reply), "He said:", "She heard")
+  compare(edit page, reply, "She said:", "He heard")
+  page.say("In the morning they will each swear that it was word for word. Goodnight.")
+}
+
+fn goodnight_behind(night: Night, reply: Message) -> Message {
+  night.air.messages[reply.call.answers else panic("a reply answers something")]
+}
+
+fn compare(edit page: Page, sent: Message, said: Str, heard: Str) {
+  page.say(said)
+  page.indented(4, words.quoted(sent.call.words))
+  page.indented(0, "{heard}, by way of {sent.changes.map(change => change.by.title).join(", ")}:")
+  page.indented(4, words.quoted(sent.words()))
+}

@@ -1,0 +1,27 @@
+import ./city
+
+// Returns what the last of these commands prints, on one line.
+fn Game.play(edit self, commands: Str) -> Text {
+  var printed = ""
+  for line in commands.split(',') { printed = @respond(line).lines.join(" ") }
+  printed.words().list().join(" ")
+}
+
+fn new_game() -> Game { Game.new(city.standard()) }
+
+test "words are heard nearby, and only the voices from far off" {
+  var game = new_game()
+  expect game.play("say I love you")
+    .contains("Milo calls the goodnight to Miss Okafor: \"Goodnight, Mama. I love you.\"")
+  expect game.play("wait").contains("\"Goodnight, Mother. I love you.\"")
+  expect game.play("wait").contains("Far off, Mrs. Pruitt calls the goodnight to Lupe. --")
+}
+
+test "the ending sets what was said beside what was heard" {
+  var game = new_game()
+  expect game.play("say,z,z,z,z,z,z,z,z,z").contains("is asleep before")
+  expect game.play("say").contains("Don't you dare")
+  ending = game.play("quit")
+  expect ending.contains("fell asleep at 9:30")
+    and ending.contains("She heard, by way of Miss Okafor, Mrs. Pruitt")
+}
