@@ -34,3 +34,21 @@ pub table scene(neighbor: Neighbor) -> Str {
   :lupe    => "is still in her sequins. The wedding downstairs stopped halfway through a waltz."
   :dev     => "has waited all his life for a sky like this, and keeps looking at another roof."
 }
+
+// What the neighbor is doing once their lights are back.
+pub table indoors(neighbor: Neighbor) -> Str {
+  :okafor  => "is setting all her clocks, to the second."
+  :benny   => "is staring into an empty freezer that hums."
+  :havel   => "has turned his lamp off again, and is sitting by the window."
+  :pruitt  => "is looking for her hearing aid, which is in her hand."
+  :juno    => "is brushing her teeth under protest."
+  :castell => "is drafting a letter to the electric company."
+  :sal     => "is watching the highlights, and doing them better."
+  :imre    => "is sulking under a forty-watt bulb."
+  :roz     => "has six telephones ringing, and looks rested."
+  :dot     => "is on the phone, telling it all again with improvements."
+  :bea     => "is unplugging things, in case of a surge."
+  :moss    => "has gone below, and is writing up the log."
+  :lupe    => "is finishing the waltz, from the very bar where it stopped."
+  :dev     => "is writing down everything he saw, before he stops believing it."
+}

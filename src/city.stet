@@ -1,10 +1,13 @@
-// What stays the same all through one night: who lives where.
+// What stays the same all through one night: who lives where, and when their lights return.
 import ./cast { Neighbor }
+import ./districts { District }
 import ./roofs { NearRoof, Roof }
 
 pub data City {
   // In the order of their roofs, leaving out home.
   residents: [Neighbor; 14],
+  districts: List<District>,  // By roof, on this side of the river.
+  first_lit: [District; 4],   // In order. The Old Line isn't among them.
 }
 
 // Returns none for home and the hospital.
@@ -22,6 +25,20 @@ pub fn City.roof_of(self, neighbor: Neighbor) -> NearRoof {
 pub fn City.caller(self, roof: Roof) -> Str {
   if @resident(roof) is some(neighbor) { return neighbor.title }
   if roof == roofs.home { "Milo" } else { "Milo's mother" }
+}
+
+// The hospital is the last to get its lights back, along with home.
+pub fn City.district(self, roof: Roof) -> District {
+  if roof == roofs.hospital { :old_line } else { @districts[roof] }
+}
+
+pub fn City.lights_at(self, district: District) -> Size {
+  place = @first_lit.find(district) else return districts.last_lights
+  districts.relighting[place]
+}
+
+pub fn City.neighbors_in(self, district: District) -> List<Neighbor> {
+  roofs.near().filter(roof => @district(roof) == district).filter_map(roof => @resident(roof))
 }
 
 // A city laid out by hand.
@@ -43,6 +60,8 @@ pub fn standard() -> City {
       :imre,
       :castell,
     ],
+    districts: districts.laid_out(districts.plans[0], false),
+    first_lit: [:market, :chapel, :docks, :tanneries],
   }
 }
 

@@ -24,6 +24,9 @@ fn goodnight_behind(night: Night, reply: Message) -> Message {
 fn compare(edit page: Page, sent: Message, said: Str, heard: Str) {
   page.say(said)
   page.indented(4, words.quoted(sent.call.words))
-  page.indented(0, "{heard}, by way of {sent.changes.map(change => change.by.title).join(", ")}:")
+  page.indented(
+    0,
+    "{heard}, by way of {words.listed(sent.changes.map(change => change.by.title))}:",
+  )
   page.indented(4, words.quoted(sent.words()))
 }

@@ -23,7 +23,8 @@ const premise = """
 const predicament = """
   You are minding Milo, who is five, and who will not sleep until his mother says
   goodnight. She is on shift at the hospital across the river. The phones are dead and
-  the bridge is stuck open. But it is very quiet, and there is someone on every roof.
+  the bridge is stuck open. But it is very quiet, and there is someone on every roof,
+  at least until the lights come back.
   """
 
 const commands: List<Text> = [
@@ -50,7 +51,10 @@ pub fn Game.respond(edit self, line: Str) -> Page {
   var page = Page.new()
   match command.parse(line) {
     :act(action) => @perform(edit page, action)
-    :look => scenery.look(edit page, @night)
+    :look => {
+      page.say(scenery.sky(@night))
+      scenery.look(edit page, @night)
+    }
     :help => for row in commands { page.verbatim(row) }
     :unclear(advice) => page.say(advice)
     :quit => {
@@ -84,4 +88,5 @@ table excuse(refusal: Refusal) -> Str {
   :no_roof        => "There's no roof that way, only a long way down."
   :not_home       => "It has to come from Milo. GO HOME first, or TALK to whoever is here."
   :already_asleep => "He's asleep. Don't you dare."
+  :too_late       => "There's nobody left on the roofs to call to."
 }

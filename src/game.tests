@@ -25,3 +25,12 @@ test "the ending sets what was said beside what was heard" {
   expect ending.contains("fell asleep at 9:30")
     and ending.contains("She heard, by way of Miss Okafor, Mrs. Pruitt")
 }
+
+test "a district flickers, lights up and empties, and the stars thin" {
+  var game = new_game()
+  expect game.play("e,e,e,z,z,z,z")
+    .contains("flicker in Market Side. Not long now for Lupe and Sal.")
+  expect game.play("z,z,z").contains("It's downstairs for Lupe and Sal. The Milky Way has gone.")
+  expect game.play("look").contains("The roof is empty.")
+  expect game.play("z,".repeat(39) + "z").contains("Those were the last lights")
+}

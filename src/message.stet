@@ -51,7 +51,7 @@ pub fn Message.words(self) -> Words { @version(@changes.size) }
 // Moves a message that's in the air on to its next roof.
 pub fn Message.advance(edit self, chain: Chain) {
   if @state is not :flying { return }
-  next = routing.next_roof(chain, @roof(), @call.to) else {
+  next = routing.next_roof(chain, @roof(), @call.to, @path.get(@path.size - 2)) else {
     @state = :lost
     return
   }

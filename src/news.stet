@@ -1,8 +1,10 @@
 // Tells the player what happened on a turn, as far as they could hear it.
+import ./districts { District }
 import ./message { Errand, Message }
 import ./night { Night }
 import ./page { Page }
 import ./roofs { Roof }
+import ./scenery
 import ./words
 
 // What the player has heard, as a message's position and how many changes it had by then.
@@ -16,12 +18,43 @@ pub table name(errand: Errand) -> Str {
 }
 
 pub fn Ears.report(edit self, edit page: Page, night: Night, turn: Int) {
+  report_lights(edit page, night, turn)
   for id, sent in night.air.messages {
     hop = turn - sent.sent_at
     if 1 <= hop < sent.path.size { @report_call(edit page, night, id, hop) }
     if hop == sent.path.size - 1 and sent.state is :delivered {
       report_arrival(edit page, night, sent)
     }
+
+    if hop == sent.path.size and sent.state is :lost { report_loss(edit page, night, sent) }
+  }
+}
+
+fn report_lights(edit page: Page, night: Night, turn: Int) {
+  city = night.chain.city
+  for district in District.all {
+    people = words.listed(city.neighbors_in(district).map(neighbor => neighbor.title))
+    if turn == city.lights_at(district) - districts.warning_turns {
+      page.say("The streetlamps flicker in {district.title}. Not long now for {people}.")
+    } else if turn == city.lights_at(district) {
+      page.say(
+        "The lights come on in {district.title}, to a cheer and then a sort of sigh. It's downstairs for {people}. {scenery.sky(night)}"
+      )
+      if district is :old_line and not night.is_asleep() { page.say(too_late) }
+    }
+  }
+}
+
+const too_late = """
+  Those were the last lights, and her goodnight hasn't come. Milo sits under the hall
+  bulb with his arms folded. You can still call on the neighbors, or QUIT.
+  """
+
+fn report_loss(edit page: Page, night: Night, sent: Message) {
+  (holder, what) = (night.chain.city.caller(sent.roof()), name(sent.call.errand))
+  page.say("{holder} has {what}, and nobody to call it to. It's lost.")
+  if not night.chain.is_lit(sent.call.from) and not night.chain.is_lit(sent.call.to) {
+    page.indented(0, "{night.chain.city.caller(sent.call.from)} will try again.")
   }
 }
 

@@ -9,7 +9,7 @@ import ./roofs { Direction, NearRoof }
 pub type Action = walk(Direction) | wait | say(Text)
 
 // Why an action can't be done. A refused action takes no time.
-pub type Refusal = no_roof | not_home | already_asleep
+pub type Refusal = no_roof | not_home | already_asleep | too_late
 
 pub type Night {
   pub readonly chain: Chain,
@@ -42,6 +42,7 @@ pub fn Night.act(edit self, action: Action) {
 fn Night.say(edit self, suggestion: Str) {
   if @you != roofs.home { fail Refusal.not_home }
   if @is_asleep() { fail Refusal.already_asleep }
+  if @chain.is_lit(roofs.home) { fail Refusal.too_late }
   words = family.goodnight(suggestion)
   @air.queue(Call { errand: :goodnight, from: roofs.home, to: roofs.hospital, words })
 }

@@ -24,3 +24,20 @@ test "Milo can only be spoken to at home" {
   expect night.act(:say("")) fails :not_home
   expect night.chain.turn == 1
 }
+
+test "the reply bends around a district that lit up behind the goodnight" {
+  var night = Night.new(city.standard())
+  night.wait(5)
+  night.act(:say(""))
+  night.wait(10)
+  expect night.air.messages.map(sent => sent.path) == [[5, 6, 7, 8, 9, 15], [15, 4, 3, 2, 1, 0, 5]]
+}
+
+test "nothing is called once the last lights are on" {
+  var night = Night.new(city.standard())
+  night.wait(46)
+  night.act(:say(""))
+  night.wait(10)
+  expect night.air.messages.map(sent => (sent.path, sent.state)) == [([5, 6, 7, 2], :lost)]
+  expect night.act(:say("")) fails :too_late
+}

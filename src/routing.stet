@@ -2,11 +2,27 @@
 import ./chain { Chain }
 import ./roofs { Roof }
 
-// Chooses who is called next, on the shortest open way to `target`.
-pub fn next_roof(chain: Chain, at: Roof, target: Roof) -> Roof? {
-  calls = calls_from(chain, target)
+// Chooses who is called next, on the shortest open way to `target`. If no way is open, the message
+// gets as near as it can, and is called back and forth there. Returns none if nobody can hear, or
+// if there's no longer anyone at `target` to say it to.
+pub fn next_roof(chain: Chain, at: Roof, target: Roof, came_from: Roof? = none) -> Roof? {
+  if chain.is_lit(target) { return none }
   listeners = roofs.all().filter(roof => chain.can_call(at, roof))
-  listeners.min_by(roof => calls[roof] else roofs.roof_count)
+  calls = calls_from(chain, nearest_reachable(chain, at, target))
+
+  // Going back the way it came saves the message from one more neighbor's improvements.
+  // Any other tie goes to the northwest.
+  listeners.min_by(roof => (calls[roof] else roofs.roof_count, roof != came_from))
+}
+
+pub fn is_open(chain: Chain, from: Roof, to: Roof) -> Bool {
+  calls_from(chain, from)[to] is not none
+}
+
+fn nearest_reachable(chain: Chain, from: Roof, target: Roof) -> Roof {
+  calls = calls_from(chain, from)
+  reachable = roofs.all().filter(roof => calls[roof] is not none and chain.is_listening(roof))
+  reachable.min_by(roof => roofs.distance(roof, target)) else from
 }
 
 // For each roof, the fewest calls that reach it from `start`, or none if it's cut off.

@@ -1,5 +1,6 @@
 // Describes where the player is standing.
 import ./cast
+import ./districts { District }
 import ./night { Night }
 import ./page { Page }
 import ./roofs { Direction }
@@ -27,7 +28,23 @@ pub fn look(edit page: Page, night: Night) {
 fn company(night: Night) -> Text {
   neighbor = night.chain.city.resident(night.you) else return home_scene(night)
 
+  if night.chain.is_lit(night.you) {
+    return "The roof is empty. Under the bright skylight, {neighbor.title} {cast.indoors(neighbor)}"
+  }
+
   "{neighbor.title}, {neighbor.role}, {cast.scene(neighbor)}"
+}
+
+// The stars thin out as the districts light up.
+pub fn sky(night: Night) -> Str {
+  match District.all.count(district => night.chain.turn >= night.chain.city.lights_at(district)) {
+    0 => "The Milky Way runs from the gasworks to the river, as if it had always been there."
+    1 => "The Milky Way has gone. There are still more stars than you could count."
+    2 => "The small stars have gone, and left the constellations looking like their diagrams."
+    3 => "You could count the stars now. You get to forty."
+    4 => "Seven stars are left, in a sky the color of weak tea."
+    else => "The sky is its usual orange. There's one star, and it's an airplane."
+  }
 }
 
 fn home_scene(night: Night) -> Text {
@@ -42,7 +59,10 @@ fn home_scene(night: Night) -> Text {
 }
 
 fn exit(night: Night, direction: Direction) -> Text? {
-  if roofs.step(night.you, direction) is some(roof) { return night.chain.city.caller(roof) }
+  if roofs.step(night.you, direction) is some(roof) {
+    return "{night.chain.city.caller(roof)}{if night.chain.is_lit(roof) { " (gone indoors)" } else { "" }}"
+  }
+
   if direction is :east { "the river, and the hospital beyond it" } else { none }
 }
 

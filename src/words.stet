@@ -9,6 +9,12 @@ pub fn of(text: Str) -> Words { text.words().map(word => "{word}") }
 
 pub fn quoted(words: [Text]) -> Text { "\"{words.join(" ")}\"" }
 
+// Joins names as in "Dot, Bea and Sal".
+pub fn listed(names: [Str]) -> Text {
+  if names.size < 2 { return names.join("") }
+  "{names[..names.size - 1].join(", ")} and {names[names.size - 1]}"
+}
+
 // The form in which words are compared: in lower case, and without punctuation.
 pub fn bare(word: Str) -> Text { word.trim_chars(marks).lower_ascii() }
 
@@ -64,7 +70,10 @@ pub fn swapped(words: [Text], limit: Size, substitute: fn(Str) -> Text?) -> Word
   var result = Words(), swaps = 0
   for word in words {
     if swaps < limit and substitute(bare(word)) is some(other) {
-      result.append(of("{other}{stem_and_mark(word).1}"))
+      is_shouted = word == word.upper_ascii()
+      result.append(
+        of("{if is_shouted { other.upper_ascii() } else { other }}{stem_and_mark(word).1}")
+      )
       swaps += 1
     } else {
       result.push(word)
@@ -87,3 +96,7 @@ expect sentences(of("Hi, Mr. Bell! Well? so")) == [of("Hi, Mr. Bell!"), of("Well
 expect tidied(of("hello. émile is here,")) == of("Hello. émile is here.") and tidied([]) == []
 expect swapped(of("Go, go go"), 2, word => "not {word}") == of("not go, not go go")
 expect with_clause(of("Is it?"), "my dear") == of("Is it, my dear?")
+
+expect swapped(of("GO!"), 1, _ => "stop") == of("STOP!")
+
+expect listed(["a"]) == "a" and listed(["a", "b", "c"]) == "a, b and c"
