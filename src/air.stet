@@ -30,7 +30,7 @@ pub fn Air.advance(edit self, chain: Chain) {
 }
 
 fn can_start(chain: Chain, call: Call) -> Bool {
-  routing.next_roof(chain, call.from, call.to) is not none
+  chain.is_listening(call.from) and routing.next_roof(chain, call.from, call.to) is not none
 }
 
 // A message that arrives is answered, and one that's lost is called again.

@@ -52,3 +52,21 @@ pub table indoors(neighbor: Neighbor) -> Str {
   :lupe    => "is finishing the waltz, from the very bar where it stopped."
   :dev     => "is writing down everything he saw, before he stops believing it."
 }
+
+// Why the neighbor won't come to the parapet without a candle.
+pub table in_the_dark(neighbor: Neighbor) -> Str {
+  :okafor  => "has had one hip replaced, and declines to cross a roof that she can't see."
+  :benny   => "dropped his good knife somewhere, and is barefoot, and is not moving."
+  :havel   => "sits on the top stair. It was always Irena who knew where the candles were."
+  :pruitt  => "has upset a hive, or possibly a bucket, and is keeping still until she knows."
+  :juno    => "is not scared of the dark. She is guarding the stairs, from under a blanket."
+  :castell => "considers an unlit parapet a foreseeable risk, and stays by the door."
+  :sal     => "has never worked a night game without floodlights, and has lost his nerve."
+  :imre    => "has written about darkness for years, and is dismayed to meet it."
+  :roz     => "has spilled her batteries, and is going over the roof on hands and knees."
+  :dot     => "is lost among her own wet sheets, and is missing everything."
+  :bea     => "has thought of eleven things that could be between her and the parapet."
+  :moss    => "will not go on deck without a riding light. It's regulations."
+  :lupe    => "is in four-inch heels on a roof with a hole in it somewhere."
+  :dev     => "put his glasses down to look through the telescope, and daren't take a step."
+}

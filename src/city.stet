@@ -1,4 +1,5 @@
-// What stays the same all through one night: who lives where, and when their lights return.
+// What stays the same all through one night: who lives where, when their lights return, and where
+// the gaps in the chain are.
 import ./cast { Neighbor }
 import ./districts { District }
 import ./roofs { NearRoof, Roof }
@@ -8,6 +9,8 @@ pub data City {
   residents: [Neighbor; 14],
   districts: List<District>,  // By roof, on this side of the river.
   first_lit: [District; 4],   // In order. The Old Line isn't among them.
+  afraid: List<NearRoof>,     // Those who won't come to the parapet without a candle.
+  spare_candle: NearRoof,     // The player starts with the only other one.
 }
 
 // Returns none for home and the hospital.
@@ -62,6 +65,8 @@ pub fn standard() -> City {
     ],
     districts: districts.laid_out(districts.plans[0], false),
     first_lit: [:market, :chapel, :docks, :tanneries],
+    afraid: [3, 8],
+    spare_candle: 1,
   }
 }
 

@@ -2,7 +2,7 @@
 import ./night { Action }
 import ./roofs { Direction }
 
-pub type Command = act(Action) | look | help | quit | unclear(advice: Text)
+pub type Command = act(Action) | look | inventory | help | quit | unclear(advice: Text)
 
 const fillers: List<Text> = ["the", "a", "an", "to", "at", "up", "about", "with", "for", "please"]
 
@@ -18,6 +18,9 @@ pub fn parse(line: Str) -> Command {
     "go" | "walk" | "climb" | "cross" => parse_walk(rest)
     "say" | "send" | "call" | "shout" | "pass" => :act(:say(speech(line)))
     "goodnight" => :act(:say(unquoted(line)))
+    "take" | "get" | "pick" | "lift" | "borrow" => :act(:take_candle)
+    "lend" | "give" | "light" => :act(:lend_candle)
+    "inventory" | "i" | "pockets" => :inventory
     "wait" | "z" => :act(:wait)
     "look" | "l" | "examine" | "x" => :look
     "help" | "commands" => :help

@@ -1,4 +1,5 @@
 import ./city
+import ./fixtures { open_city }
 
 // Returns what the last of these commands prints, on one line.
 fn Game.play(edit self, commands: Str) -> Text {
@@ -7,7 +8,7 @@ fn Game.play(edit self, commands: Str) -> Text {
   printed.words().list().join(" ")
 }
 
-fn new_game() -> Game { Game.new(city.standard()) }
+fn new_game() -> Game { Game.new(open_city()) }
 
 test "words are heard nearby, and only the voices from far off" {
   var game = new_game()
@@ -33,4 +34,12 @@ test "a district flickers, lights up and empties, and the stars thin" {
   expect game.play("z,z,z").contains("It's downstairs for Lupe and Sal. The Milky Way has gone.")
   expect game.play("look").contains("The roof is empty.")
   expect game.play("z,".repeat(39) + "z").contains("Those were the last lights")
+}
+
+test "a neighbor in the dark is brought out with a candle" {
+  var game = Game.new(city.standard())
+  expect game.play("e,e").contains("east: Lupe (needs a candle)")
+  expect game.play("e").contains("until you LEND a candle")
+  expect game.play("lend candle to lupe").contains("Lupe follows it to the parapet")
+  expect game.play("i").contains("You have 0 candles.")
 }

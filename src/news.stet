@@ -69,6 +69,10 @@ fn Ears.report_call(edit self, edit page: Page, night: Night, id: Int, hop: Int)
     @heard.add((id, version))
     page.say("{city.caller(from)} calls {what} to {city.caller(to)}:")
     page.indented(4, words.quoted(sent.version(version)))
+  } else if hop > 1 and sent.path[hop - 2] == to {
+    page.say(
+      "{city.caller(from)} can get {what} no further, and calls it back to {city.caller(to)}."
+    )
   } else {
     page.say(
       "{if is_near { "Nearby" } else { "Far off" }}, {city.caller(from)} calls {what} to {city.caller(to)}."

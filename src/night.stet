@@ -1,15 +1,12 @@
 // The state of one game, and the actions that take time.
 import ./air { Air }
-import ./chain { Chain }
+import ./chain { Chain, Refusal }
 import ./city { City }
 import ./family
 import ./message { Call, Message }
 import ./roofs { Direction, NearRoof }
 
-pub type Action = walk(Direction) | wait | say(Text)
-
-// Why an action can't be done. A refused action takes no time.
-pub type Refusal = no_roof | not_home | already_asleep | too_late
+pub type Action = walk(Direction) | wait | say(Text) | take_candle | lend_candle
 
 pub type Night {
   pub readonly chain: Chain,
@@ -34,6 +31,8 @@ pub fn Night.act(edit self, action: Action) {
     :walk(direction) => @you = roofs.step(@you, direction) else fail Refusal.no_roof
     :wait => {}
     :say(suggestion) => @say(suggestion)
+    :take_candle => @chain.take_candle(@you)
+    :lend_candle => @chain.lend_candle(@you)
   }
 
   @pass_turn()

@@ -1,4 +1,4 @@
-import ./city
+import ./fixtures { open_city }
 import ./words
 
 fn Night.wait(edit self, turns: Size) {
@@ -6,7 +6,7 @@ fn Night.wait(edit self, turns: Size) {
 }
 
 test "the goodnight goes there and back, a roof a turn" {
-  var night = Night.new(city.standard())
+  var night = Night.new(open_city())
   night.act(:say("I love you"))
   night.wait(8)
   expect not night.is_asleep()
@@ -19,14 +19,14 @@ test "the goodnight goes there and back, a roof a turn" {
 }
 
 test "Milo can only be spoken to at home" {
-  var night = Night.new(city.standard())
+  var night = Night.new(open_city())
   night.act(:walk(:east))
   expect night.act(:say("")) fails :not_home
   expect night.chain.turn == 1
 }
 
 test "the reply bends around a district that lit up behind the goodnight" {
-  var night = Night.new(city.standard())
+  var night = Night.new(open_city())
   night.wait(5)
   night.act(:say(""))
   night.wait(10)
@@ -34,10 +34,46 @@ test "the reply bends around a district that lit up behind the goodnight" {
 }
 
 test "nothing is called once the last lights are on" {
-  var night = Night.new(city.standard())
+  var night = Night.new(open_city())
   night.wait(46)
   night.act(:say(""))
   night.wait(10)
   expect night.air.messages.map(sent => (sent.path, sent.state)) == [([5, 6, 7, 2], :lost)]
   expect night.act(:say("")) fails :too_late
+}
+
+fn Night.do(edit self, actions: [Action]) {
+  for action in actions { @act(action) }
+}
+
+test "a message is kept going beside a gap, and goes on when a candle closes it" {
+  var night = Night.new(City { ..open_city(), afraid: [2, 7, 12] })
+  night.do([:say(""), :walk(:east), :walk(:east), :wait, :lend_candle, :wait])
+  expect night.air.messages[0].path == [5, 0, 1, 0, 1, 6, 7]
+  expect night.air.messages[0].changes.map(change => change.by) == [:dot, :juno, :okafor]
+}
+
+test "a candle goes only to someone who needs it, and can be taken back" {
+  var night = Night.new(City { ..open_city(), afraid: [6, 7] })
+  expect night.act(:lend_candle) fails :needs_no_candle
+  expect night.act(:take_candle) fails :no_candle_here
+  night.do([:walk(:east), :lend_candle, :walk(:east)])
+  expect night.chain.is_listening(6)
+  expect night.act(:lend_candle) fails :no_candle_in_pocket
+  night.do([:walk(:west), :take_candle, :walk(:north), :take_candle])
+  expect not night.chain.is_listening(6) and night.chain.candles == [:in_pocket, :in_pocket]
+}
+
+test "a message that the lights surround is lost, and is called again" {
+  var night = Night.new(City {
+    ..open_city(),
+    afraid: [3, 7, 12],
+    first_lit: [:tanneries, :market, :chapel, :docks],
+  })
+
+  night.act(:say(""))
+  night.wait(10)
+  [first, second] = night.air.messages else panic("expected two messages")
+  expect first.roof() == 2 and first.state == :lost
+  expect second.call == first.call and second.path == [5, 6]
 }

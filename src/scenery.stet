@@ -3,7 +3,7 @@ import ./cast
 import ./districts { District }
 import ./night { Night }
 import ./page { Page }
-import ./roofs { Direction }
+import ./roofs { Direction, NearRoof }
 
 const minutes_per_turn = 3
 
@@ -19,7 +19,7 @@ pub fn status(night: Night) -> Text {
 }
 
 pub fn look(edit page: Page, night: Night) {
-  page.say(company(night))
+  page.say((["{company(night)}"] + things(night)).join(" "))
   for direction in Direction.all {
     if exit(night, direction) is some(text) { page.indented(2, "{direction.name}: {text}") }
   }
@@ -30,6 +30,10 @@ fn company(night: Night) -> Text {
 
   if night.chain.is_lit(night.you) {
     return "The roof is empty. Under the bright skylight, {neighbor.title} {cast.indoors(neighbor)}"
+  }
+
+  if night.chain.needs_candle(night.you) {
+    return "{neighbor.title}, {neighbor.role}, {cast.in_the_dark(neighbor)} No message will pass here until you LEND a candle."
   }
 
   "{neighbor.title}, {neighbor.role}, {cast.scene(neighbor)}"
@@ -58,9 +62,38 @@ fn home_scene(night: Night) -> Text {
     """
 }
 
+fn things(night: Night) -> List<Text> {
+  var found = List<Text>()
+  if night.chain.candles.has(:spare(night.you)) {
+    found.push("There's a spare candle here that you could TAKE.")
+  }
+
+  if night.chain.candles.has(:lent(night.you)) { found.push("Your candle stands on the parapet.") }
+  found
+}
+
+pub fn pockets(night: Night) -> Text {
+  candles = night.chain.candles.count(candle => candle is :in_pocket)
+  "You have {candles.with_noun("candle", "candles")}."
+}
+
+// What's wrong between here and the next roof.
+fn obstacles(night: Night, roof: NearRoof) -> List<Text> {
+  var found = List<Text>()
+  if night.chain.is_lit(roof) {
+    found.push("gone indoors")
+  } else if night.chain.needs_candle(roof) {
+    found.push("needs a candle")
+  }
+
+  found
+}
+
 fn exit(night: Night, direction: Direction) -> Text? {
   if roofs.step(night.you, direction) is some(roof) {
-    return "{night.chain.city.caller(roof)}{if night.chain.is_lit(roof) { " (gone indoors)" } else { "" }}"
+    remarks = obstacles(night, roof)
+    name = night.chain.city.caller(roof)
+    return if remarks.is_empty() { name } else { "{name} ({remarks.join("; ")})" }
   }
 
   if direction is :east { "the river, and the hospital beyond it" } else { none }
