@@ -1,20 +1,20 @@
 // The neighbors. The seed decides where each one lives.
 
-pub table Neighbor | title: Str     | role: Str                | roof: Str {
-  okafor           | "Miss Okafor"  | "the retired teacher"    | "the geranium roof"
-  benny            | "Benny"        | "the cook"               | "the diner roof"
-  havel            | "Mr. Havel"    | "the shy widower"        | "the pigeon loft"
-  pruitt           | "Mrs. Pruitt"  | "who is a little deaf"   | "the beehive roof"
-  juno             | "Juno"         | "aged nine and a half"   | "the chalk roof"
-  castell          | "Mr. Castell"  | "the lawyer"             | "the slate terrace"
-  sal              | "Sal"          | "the ballpark announcer" | "the billboard roof"
-  imre             | "Imre"         | "the poet"               | "the garret roof"
-  roz              | "Roz"          | "the taxi dispatcher"    | "the aerial roof"
-  dot              | "Dot"          | "the gossip"             | "the laundry roof"
-  bea              | "Bea"          | "the worrier"            | "the water tank"
-  moss             | "Captain Moss" | "late of the ferry"      | "the flagpole roof"
-  lupe             | "Lupe"         | "the wedding singer"     | "the dance hall roof"
-  dev              | "Dev"          | "the astronomy student"  | "the telescope roof"
+pub table Neighbor | alias: Str   | title: Str     | role: Str                | roof: Str {
+  okafor           | "teacher"    | "Miss Okafor"  | "the retired teacher"    | "the geranium roof"
+  benny            | "cook"       | "Benny"        | "the cook"               | "the diner roof"
+  havel            | "widower"    | "Mr. Havel"    | "the shy widower"        | "the pigeon loft"
+  pruitt           | "beekeeper"  | "Mrs. Pruitt"  | "who is a little deaf"   | "the beehive roof"
+  juno             | "girl"       | "Juno"         | "aged nine and a half"   | "the chalk roof"
+  castell          | "lawyer"     | "Mr. Castell"  | "the lawyer"             | "the slate terrace"
+  sal              | "announcer"  | "Sal"          | "the ballpark announcer" | "the billboard roof"
+  imre             | "poet"       | "Imre"         | "the poet"               | "the garret roof"
+  roz              | "dispatcher" | "Roz"          | "the taxi dispatcher"    | "the aerial roof"
+  dot              | "gossip"     | "Dot"          | "the gossip"             | "the laundry roof"
+  bea              | "worrier"    | "Bea"          | "the worrier"            | "the water tank"
+  moss             | "captain"    | "Captain Moss" | "late of the ferry"      | "the flagpole roof"
+  lupe             | "singer"     | "Lupe"         | "the wedding singer"     | "the dance hall roof"
+  dev              | "student"    | "Dev"          | "the astronomy student"  | "the telescope roof"
 }
 
 // What the neighbor is doing while their roof is dark.

@@ -1,8 +1,9 @@
 // Who can call to whom, at one moment of the night.
 import ./city { City }
-import ./roofs { NearRoof, Roof }
+import ./roofs { Direction, Edge, NearRoof, Roof }
 
 pub type Candle = in_pocket | spare(NearRoof) | lent(NearRoof)
+pub type Plank = on_shoulder | spare(NearRoof) | laid(Edge)
 
 // Why an action can't be done. A refused action changes nothing and takes no time.
 pub type Refusal =
@@ -13,15 +14,25 @@ pub type Refusal =
   | no_candle_here
   | no_candle_in_pocket
   | needs_no_candle
+  | no_plank_here
+  | no_plank_on_shoulder
+  | shoulder_full
+  | no_alley
+  | which_way
 
 pub type Chain {
   pub readonly city: City,
   pub readonly turn: Size = 0,
   pub readonly candles: [Candle; 2],
+  pub readonly planks: [Plank; 2],
 }
 
 pub fn Chain.new(take city: City) -> Chain {
-  Chain { candles: [:in_pocket, :spare(city.spare_candle)], city }
+  Chain {
+    candles: [:in_pocket, :spare(city.spare_candle)],
+    planks: [:spare(city.spare_planks[0]), :spare(city.spare_planks[1])],
+    city,
+  }
 }
 
 pub fn Chain.tick(edit self) { @turn += 1 }
@@ -37,10 +48,14 @@ pub fn Chain.is_listening(self, roof: Roof) -> Bool {
   not @is_lit(roof) and not @needs_candle(roof)
 }
 
+pub fn Chain.is_open_alley(self, edge: Edge) -> Bool {
+  @city.alleys.has(edge) and not @planks.has(:laid(edge))
+}
+
 // Only the one who is called has to be listening. Someone whose lights have just come on still
 // calls out what they're holding, on their way downstairs.
 pub fn Chain.can_call(self, from: Roof, to: Roof) -> Bool {
-  roofs.are_adjacent(from, to) and @is_listening(to)
+  roofs.are_adjacent(from, to) and @is_listening(to) and not @is_open_alley(roofs.edge(from, to))
 }
 
 pub fn Chain.lend_candle(edit self, here: NearRoof) {
@@ -54,4 +69,31 @@ pub fn Chain.take_candle(edit self, here: NearRoof) {
   which =
     (@candles.find(:spare(here)) else @candles.find(:lent(here))) else fail Refusal.no_candle_here
   @candles[which] = :in_pocket
+}
+
+// With no direction, this prefers a spare plank to one that's in use.
+pub fn Chain.take_plank(edit self, here: NearRoof, direction: Direction?) {
+  if @planks.has(:on_shoulder) { fail Refusal.shoulder_full }
+  var wanted = Plank.spare(here)
+  if direction is not none or not @planks.has(wanted) {
+    bridged = edges_from(here, direction).filter(edge => @planks.has(:laid(edge)))
+    if bridged.size > 1 { fail Refusal.which_way }
+    if bridged.first() is some(edge) { wanted = :laid(edge) }
+  }
+
+  which = @planks.find(wanted) else fail Refusal.no_plank_here
+  @planks[which] = :on_shoulder
+}
+
+pub fn Chain.lay_plank(edit self, here: NearRoof, direction: Direction?) {
+  which = @planks.find(:on_shoulder) else fail Refusal.no_plank_on_shoulder
+  alleys = edges_from(here, direction).filter(edge => @is_open_alley(edge))
+  if alleys.size > 1 { fail Refusal.which_way }
+  @planks[which] = :laid(alleys.first() else fail Refusal.no_alley)
+}
+
+// The edge in that direction, or all of them if there's no direction.
+fn edges_from(here: NearRoof, direction: Direction?) -> List<Edge> {
+  ways = Direction.all.filter(way => direction is none or direction == way)
+  ways.filter_map(way => roofs.step(here, way)).map(roof => roofs.edge(here, roof))
 }

@@ -2,7 +2,7 @@
 // the gaps in the chain are.
 import ./cast { Neighbor }
 import ./districts { District }
-import ./roofs { NearRoof, Roof }
+import ./roofs { Edge, NearRoof, Roof }
 
 pub data City {
   // In the order of their roofs, leaving out home.
@@ -11,6 +11,8 @@ pub data City {
   first_lit: [District; 4],   // In order. The Old Line isn't among them.
   afraid: List<NearRoof>,     // Those who won't come to the parapet without a candle.
   spare_candle: NearRoof,     // The player starts with the only other one.
+  alleys: List<Edge>,         // These are too wide to call across without a plank.
+  spare_planks: [NearRoof; 2],
 }
 
 // Returns none for home and the hospital.
@@ -67,6 +69,8 @@ pub fn standard() -> City {
     first_lit: [:market, :chapel, :docks, :tanneries],
     afraid: [3, 8],
     spare_candle: 1,
+    alleys: [roofs.edge(2, 7), roofs.edge(1, 2), roofs.edge(12, 13)],
+    spare_planks: [11, 9],
   }
 }
 

@@ -1,8 +1,18 @@
 // Reads what the player typed.
+import ./cast { Neighbor }
 import ./night { Action }
 import ./roofs { Direction }
 
-pub type Command = act(Action) | look | inventory | help | quit | unclear(advice: Text)
+pub type Command =
+  | act(Action)
+  | visit(Neighbor)
+  | go_home
+  | take_anything
+  | look
+  | inventory
+  | help
+  | quit
+  | unclear(advice: Text)
 
 const fillers: List<Text> = ["the", "a", "an", "to", "at", "up", "about", "with", "for", "please"]
 
@@ -15,12 +25,14 @@ pub fn parse(line: Str) -> Command {
   if direction_named(verb) is some(direction) { return :act(:walk(direction)) }
 
   match verb {
-    "go" | "walk" | "climb" | "cross" => parse_walk(rest)
+    "go" | "walk" | "climb" | "cross" | "visit" => parse_walk(rest)
     "say" | "send" | "call" | "shout" | "pass" => :act(:say(speech(line)))
     "goodnight" => :act(:say(unquoted(line)))
-    "take" | "get" | "pick" | "lift" | "borrow" => :act(:take_candle)
+    "take" | "get" | "pick" | "lift" | "borrow" => parse_take(rest)
+    "lay" | "put" | "place" | "bridge" | "drop" => :act(:lay_plank(direction_in(rest)))
     "lend" | "give" | "light" => :act(:lend_candle)
     "inventory" | "i" | "pockets" => :inventory
+    "home" => :go_home
     "wait" | "z" => :act(:wait)
     "look" | "l" | "examine" | "x" => :look
     "help" | "commands" => :help
@@ -45,12 +57,33 @@ fn speech(line: Str) -> Text {
 
 fn unquoted(text: Str) -> Text { text.trim().trim_chars("\"") }
 
+fn direction_in(words: [Str]) -> Direction? {
+  words.filter_map(word => direction_named(word)).first()
+}
+
+fn neighbor_in(words: [Str]) -> Neighbor? {
+  Neighbor.all.first_where(neighbor => words.has(neighbor.name) or words.has(neighbor.alias))
+}
+
 fn parse_walk(words: [Str]) -> Command {
-  if words.filter_map(word => direction_named(word)).first() is some(direction) {
-    return :act(:walk(direction))
+  if direction_in(words) is some(direction) { return :act(:walk(direction)) }
+  if neighbor_in(words) is some(neighbor) { return :visit(neighbor) }
+  if words.has("home") or words.has("milo") { return :go_home }
+  if words.has("hospital") or words.has("river") {
+    return :unclear("The bridge is stuck open. Only a voice can get across.")
   }
 
-  :unclear("Which way? Try NORTH, EAST, SOUTH or WEST.")
+  :unclear("Which way? Try GO NORTH, GO HOME, or GO and a neighbor's name.")
+}
+
+fn parse_take(words: [Str]) -> Command {
+  if words.has("candle") { return :act(:take_candle) }
+  if words.has("plank") { return :act(:take_plank(direction_in(words))) }
+  if words.is_empty() or words == ["it"] {
+    :take_anything
+  } else {
+    :unclear("You only have use for candles and planks.")
+  }
 }
 
 expect parse("  Go to the NORTH. ") == :act(:walk(:north)) and parse("w") == :act(:walk(:west))
@@ -59,3 +92,5 @@ expect parse("go") is :unclear(_) and parse("xyzzy") is :unclear(_)
 
 expect parse("SAY \"I miss  You\"") == :act(:say("I miss You"))
 expect parse("say goodnight") == :act(:say("")) and parse("say") == :act(:say(""))
+expect parse("visit Mr. Havel") == :visit(:havel) and parse("go to the cook") == :visit(:benny)
+expect parse("lay the plank to the north") == :act(:lay_plank(:north))

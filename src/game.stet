@@ -6,7 +6,9 @@ import ./ending
 import ./news { Ears }
 import ./night { Action, Night }
 import ./page { Page }
+import ./roofs { NearRoof }
 import ./scenery
+import ./walking
 
 pub type Game {
   pub readonly night: Night,
@@ -32,7 +34,9 @@ const commands: List<Text> = [
   "These take a turn:",
   "  SAY, SAY <words>           at home, have Milo call his goodnight",
   "  NORTH, EAST, SOUTH, WEST   cross to the next roof (or N, E, S, W)",
+  "  GO <name>, GO HOME         walk all the way, a roof a turn",
   "  TAKE CANDLE, LEND          bring a neighbor out of the dark",
+  "  TAKE PLANK, LAY <way>      bridge an alley",
   "  WAIT                       let a turn go by (or Z)",
   "These take no time:",
   "  LOOK, INVENTORY, HELP, QUIT",
@@ -53,6 +57,13 @@ pub fn Game.respond(edit self, line: Str) -> Page {
   var page = Page.new()
   match command.parse(line) {
     :act(action) => @perform(edit page, action)
+    :visit(neighbor) => @travel(edit page, @night.chain.city.roof_of(neighbor))
+    :go_home => @travel(edit page, roofs.home)
+    :take_anything => match @likeliest_take() {
+      some(action) => @perform(edit page, action)
+      none =>
+        page.say("There's nothing spare here. To take something back, say which: CANDLE or PLANK.")
+    }
     :look => {
       page.say(scenery.sky(@night))
       scenery.look(edit page, @night)
@@ -72,31 +83,63 @@ pub fn Game.respond(edit self, line: Str) -> Page {
 }
 
 fn Game.perform(edit self, edit page: Page, action: Action) {
-  before = @night.chain.turn
+  (was_at, was_turn) = (@night.you, @night.chain.turn)
   @night.act(action) catch refusal {
     page.say(excuse(refusal))
     return
   }
 
-  match action {
-    :walk(_) => scenery.look(edit page, @night)
-    :wait => page.say("You lean on the parapet and listen.")
-    :say(_) => page.say("Milo stands up on the mattress and fills his lungs.")
-    :take_candle => page.say("You pinch out the candle and pocket it.")
-    :lend_candle => page.say(
-      "You light the candle, and {@night.chain.city.caller(@night.you)} follows it to the parapet."
-    )
-  }
+  page.say(deed(@night, action, was_at))
+  if action is :walk(_) { scenery.look(edit page, @night) }
+  @report_since(edit page, was_turn)
+}
 
-  for turn in before + 1..=@night.chain.turn { @ears.report(edit page, @night, turn) }
+// Walks all the way, and describes only the last roof.
+fn Game.travel(edit self, edit page: Page, to: NearRoof) {
+  if @night.you == to { page.say("You're there already.") }
+  while walking.first_step(@night.chain, @night.you, to) is some(direction) {
+    if roofs.step(@night.you, direction) == to { return @perform(edit page, :walk(direction)) }
+    was_turn = @night.chain.turn
+    @night.act(:walk(direction)) catch _ { panic("a step toward a roof is never refused") }
+    page.say("You go {direction.name}, by {scenery.place(@night)}.")
+    @report_since(edit page, was_turn)
+  }
+}
+
+fn Game.report_since(edit self, edit page: Page, was_turn: Size) {
+  for turn in was_turn + 1..=@night.chain.turn { @ears.report(edit page, @night, turn) }
+}
+
+// A bare TAKE never undoes the player's work.
+fn Game.likeliest_take(self) -> Action? {
+  if @night.chain.candles.has(:spare(@night.you)) { return :take_candle }
+  if @night.chain.planks.has(:spare(@night.you)) { :take_plank(none) } else { none }
+}
+
+fn deed(night: Night, action: Action, was_at: NearRoof) -> Text {
+  match action {
+    :walk(_) => scenery.crossing(night, was_at, night.you)
+    :wait => "You lean on the parapet and listen."
+    :say(_) => "Milo stands up on the mattress and fills his lungs."
+    :take_candle => "You pocket the candle."
+    :lend_candle =>
+      "You light the candle, and {night.chain.city.caller(night.you)} follows it to the parapet."
+    :take_plank(_) => "You get the plank onto your shoulder."
+    :lay_plank(_) => "The plank just reaches. Now they can walk out far enough to be heard."
+  }
 }
 
 table excuse(refusal: Refusal) -> Str {
-  :no_roof             => "There's no roof that way, only a long way down."
-  :not_home            => "It has to come from Milo. GO HOME first, or TALK to whoever is here."
-  :already_asleep      => "He's asleep. Don't you dare."
-  :too_late            => "There's nobody left on the roofs to call to."
-  :no_candle_here      => "There's no candle here."
-  :no_candle_in_pocket => "You have no candle. You could find another, or TAKE back one that you lent."
-  :needs_no_candle     => "Nobody here needs a candle."
+  :no_roof              => "There's no roof that way, only a long way down."
+  :not_home             => "It has to come from Milo. GO HOME first, or TALK to whoever is here."
+  :already_asleep       => "He's asleep. Don't you dare."
+  :too_late             => "There's nobody left on the roofs to call to."
+  :no_candle_here       => "There's no candle here."
+  :no_candle_in_pocket  => "You have no candle. You could find another, or TAKE back one that you lent."
+  :needs_no_candle      => "Nobody here needs a candle."
+  :no_plank_here        => "There's no plank here that you could shift."
+  :no_plank_on_shoulder => "You'd have to find a plank first."
+  :shoulder_full        => "One plank is all that you can carry."
+  :no_alley             => "There's no alley there that needs a plank."
+  :which_way            => "Which side? Add a direction, as in LAY PLANK NORTH or TAKE PLANK EAST."
 }

@@ -43,3 +43,11 @@ test "a neighbor in the dark is brought out with a candle" {
   expect game.play("lend candle to lupe").contains("Lupe follows it to the parapet")
   expect game.play("i").contains("You have 0 candles.")
 }
+
+test "GO walks all the way, and takes two turns over an alley" {
+  var game = Game.new(city.standard())
+  expect game.play("go benny").ends_with("-- 9:12, the diner roof --")
+  expect game.play("go home,go dev,take,i").contains("a plank on your shoulder")
+  expect game.play("go imre").ends_with("the garret roof --")
+  expect game.night.chain.turn == 14
+}

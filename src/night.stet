@@ -5,8 +5,16 @@ import ./city { City }
 import ./family
 import ./message { Call, Message }
 import ./roofs { Direction, NearRoof }
+import ./walking
 
-pub type Action = walk(Direction) | wait | say(Text) | take_candle | lend_candle
+pub type Action =
+  | walk(Direction)
+  | wait
+  | say(Text)
+  | take_candle
+  | lend_candle
+  | take_plank(Direction?)
+  | lay_plank(Direction?)
 
 pub type Night {
   pub readonly chain: Chain,
@@ -28,14 +36,22 @@ pub fn Night.is_asleep(self) -> Bool {
 
 pub fn Night.act(edit self, action: Action) {
   match action {
-    :walk(direction) => @you = roofs.step(@you, direction) else fail Refusal.no_roof
+    :walk(direction) => @walk(direction)
     :wait => {}
     :say(suggestion) => @say(suggestion)
     :take_candle => @chain.take_candle(@you)
     :lend_candle => @chain.lend_candle(@you)
+    :take_plank(direction) => @chain.take_plank(@you, direction)
+    :lay_plank(direction) => @chain.lay_plank(@you, direction)
   }
 
   @pass_turn()
+}
+
+fn Night.walk(edit self, direction: Direction) {
+  next = roofs.step(@you, direction) else fail Refusal.no_roof
+  if walking.turns_to_cross(@chain, @you, next) > 1 { @pass_turn() }
+  @you = next
 }
 
 fn Night.say(edit self, suggestion: Str) {

@@ -77,3 +77,21 @@ test "a message that the lights surround is lost, and is called again" {
   expect first.roof() == 2 and first.state == :lost
   expect second.call == first.call and second.path == [5, 6]
 }
+
+test "an alley takes two turns and stops a voice, until it has a plank" {
+  var night = Night.new(City { ..open_city(), alleys: [roofs.edge(6, 11), roofs.edge(6, 7)] })
+  night.do([:walk(:east), :walk(:south)])
+  expect night.chain.turn == 3
+    and not night.chain.can_call(6, 11)
+    and not night.chain.can_call(11, 6)
+  expect night.act(:lay_plank(none)) fails :no_plank_on_shoulder
+  night.do([:take_plank(none), :lay_plank(none), :walk(:north)])
+  expect night.chain.turn == 6 and night.chain.can_call(6, 11) and night.chain.can_call(11, 6)
+
+  night.act(:take_plank(none))
+  expect night.act(:take_plank(none)) fails :shoulder_full
+  expect night.act(:lay_plank(none)) fails :which_way
+  expect night.act(:lay_plank(:west)) fails :no_alley
+  night.act(:lay_plank(:east))
+  expect night.chain.can_call(6, 7) and not night.chain.can_call(6, 11)
+}

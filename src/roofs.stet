@@ -42,6 +42,20 @@ pub fn distance(a: Roof, b: Roof) -> Int {
 
 pub fn are_adjacent(a: Roof, b: Roof) -> Bool { distance(a, b) == 1 }
 
+// The space between two roofs, which is the same from either side.
+pub data Edge { low: Roof, high: Roof }
+
+pub fn edge(a: Roof, b: Roof) -> Edge {
+  if a < b { Edge { low: a, high: b } } else { Edge { low: b, high: a } }
+}
+
+pub fn Edge.touches(self, roof: Roof) -> Bool { roof == @low or roof == @high }
+
+// The roof on the other side from this one.
+pub fn Edge.across(self, roof: Roof) -> Roof {
+  if roof == @low { @high } else { @low }
+}
+
 expect step(home, :east) == 6 and step(home, :north) == 0 and step(home, :south) == 10
 expect step(home, :west) is none and step(9, :east) is none
 expect all().filter(roof => are_adjacent(roof, hospital)) == [4, 9, 14]

@@ -13,10 +13,11 @@ pub fn clock(turn: Size) -> Text {
   "{(minutes / 60 - 1) % 12 + 1}:{(minutes % 60).zero_pad(2)}"
 }
 
-pub fn status(night: Night) -> Text {
-  place = night.chain.city.resident(night.you)?.roof else "your own roof"
-  "-- {clock(night.chain.turn)}, {place} --"
+pub fn place(night: Night) -> Str {
+  night.chain.city.resident(night.you)?.roof else "your own roof"
 }
+
+pub fn status(night: Night) -> Text { "-- {clock(night.chain.turn)}, {place(night)} --" }
 
 pub fn look(edit page: Page, night: Night) {
   page.say((["{company(night)}"] + things(night)).join(" "))
@@ -51,6 +52,28 @@ pub fn sky(night: Night) -> Str {
   }
 }
 
+// Each crossing is always described in the same way.
+pub fn crossing(night: Night, from: NearRoof, to: NearRoof) -> Str {
+  edge = roofs.edge(from, to)
+  if night.chain.is_open_alley(edge) {
+    return "You go down one fire escape and up another, which takes two turns."
+  }
+
+  if night.chain.planks.has(:laid(edge)) {
+    return "You cross your plank, looking strictly at the stars."
+  }
+
+  crossings[(edge.low + 2 * edge.high) % crossings.size]
+}
+
+const crossings: List<Text> = [
+  "You swing your legs over the party wall.",
+  "You cross by a plank that the roofers left.",
+  "You follow a fire escape around the corner.",
+  "You duck under a washing line and step over the gutter.",
+  "You climb three iron rungs, still warm from the day.",
+]
+
 fn home_scene(night: Night) -> Text {
   if night.is_asleep() {
     return "Milo is asleep, with Bear on his face. So is Mr. Bell."
@@ -69,12 +92,17 @@ fn things(night: Night) -> List<Text> {
   }
 
   if night.chain.candles.has(:lent(night.you)) { found.push("Your candle stands on the parapet.") }
+  if night.chain.planks.has(:spare(night.you)) {
+    found.push("There's a painter's plank here that you could TAKE.")
+  }
+
   found
 }
 
 pub fn pockets(night: Night) -> Text {
   candles = night.chain.candles.count(candle => candle is :in_pocket)
-  "You have {candles.with_noun("candle", "candles")}."
+  plank = if night.chain.planks.has(:on_shoulder) { ", and a plank on your shoulder" } else { "" }
+  "You have {candles.with_noun("candle", "candles")}{plank}."
 }
 
 // What's wrong between here and the next roof.
@@ -85,6 +113,13 @@ fn obstacles(night: Night, roof: NearRoof) -> List<Text> {
   } else if night.chain.needs_candle(roof) {
     found.push("needs a candle")
   }
+
+  edge = roofs.edge(night.you, roof)
+  if night.chain.is_open_alley(edge) {
+    found.push("an alley too wide to call across, unless you LAY a plank")
+  }
+
+  if night.chain.planks.has(:laid(edge)) { found.push("over your plank") }
 
   found
 }
