@@ -70,3 +70,20 @@ pub table in_the_dark(neighbor: Neighbor) -> Str {
   :lupe    => "is in four-inch heels on a roof with a hole in it somewhere."
   :dev     => "put his glasses down to look through the telescope, and daren't take a step."
 }
+
+pub table greeting(neighbor: Neighbor) -> Str {
+  :okafor  => "Good evening. I've heard three double negatives since nine, and I can't reach one of them."
+  :benny   => "Eat. No? Then talk. Short."
+  :havel   => "Oh. Hello. You can have the other chair, if you... It's a good chair. She liked it."
+  :pruitt  => "A boy who won't sweep? They never will, dear. Have some honey."
+  :juno    => "This is the biggest blackout there's ever been. It goes to the moon. My dad said, nearly."
+  :castell => "I'm glad to pass things along, on the understanding that I haven't."
+  :sal     => "AND HERE COMES THE SITTER, over the wall, WHAT A NIGHT this kid is having!"
+  :imre    => "Don't tell me what it's like. I've almost got what it's like."
+  :roz     => "Go ahead, caller. Keep it brief and tell me where you're going."
+  :dot     => "I never repeat things. So you'll have to listen carefully the first time."
+  :bea     => "You came over that wall in those shoes? Does anyone know where you are?"
+  :moss    => "Come aboard. Wind's westerly, so you'll carry well going out. It's the coming home that's hard."
+  :lupe    => "No microphone, no band, and the best room I ever played. Listen to that echo."
+  :dev     => "That light left before there were people. Do you think... no, never mind. Do you think she likes stars?"
+}

@@ -1,5 +1,5 @@
 // Who can call to whom, at one moment of the night.
-import ./city { City }
+import ./city { City, Feud }
 import ./roofs { Direction, Edge, NearRoof, Roof }
 
 pub type Candle = in_pocket | spare(NearRoof) | lent(NearRoof)
@@ -19,12 +19,16 @@ pub type Refusal =
   | shoulder_full
   | no_alley
   | which_way
+  | no_feud
+  | truth_unknown
 
 pub type Chain {
   pub readonly city: City,
   pub readonly turn: Size = 0,
   pub readonly candles: [Candle; 2],
   pub readonly planks: [Plank; 2],
+  pub readonly explained: List<Edge> = [],  // The feuds whose witness the player has heard.
+  pub readonly settled: List<Edge> = [],
 }
 
 pub fn Chain.new(take city: City) -> Chain {
@@ -52,10 +56,20 @@ pub fn Chain.is_open_alley(self, edge: Edge) -> Bool {
   @city.alleys.has(edge) and not @planks.has(:laid(edge))
 }
 
+pub fn Chain.is_feuding(self, edge: Edge) -> Bool {
+  @city.feuds.any(feud => feud.edge == edge) and not @settled.has(edge)
+}
+
+// The feuds that are still going on.
+pub fn Chain.feuds(self) -> List<Feud> { @city.feuds.filter(feud => @is_feuding(feud.edge)) }
+
 // Only the one who is called has to be listening. Someone whose lights have just come on still
 // calls out what they're holding, on their way downstairs.
 pub fn Chain.can_call(self, from: Roof, to: Roof) -> Bool {
-  roofs.are_adjacent(from, to) and @is_listening(to) and not @is_open_alley(roofs.edge(from, to))
+  roofs.are_adjacent(from, to)
+    and @is_listening(to)
+    and not @is_open_alley(roofs.edge(from, to))
+    and not @is_feuding(roofs.edge(from, to))
 }
 
 pub fn Chain.lend_candle(edit self, here: NearRoof) {
@@ -96,4 +110,20 @@ pub fn Chain.lay_plank(edit self, here: NearRoof, direction: Direction?) {
 fn edges_from(here: NearRoof, direction: Direction?) -> List<Edge> {
   ways = Direction.all.filter(way => direction is none or direction == way)
   ways.filter_map(way => roofs.step(here, way)).map(roof => roofs.edge(here, roof))
+}
+
+pub fn Chain.hear_witness(edit self, here: NearRoof) {
+  for feud in @feuds() {
+    if @city.resident(here) == feud.witness { @explained.push_unique(feud.edge) }
+  }
+}
+
+// Both sides have to be out on their roofs.
+pub fn Chain.settle(edit self, here: NearRoof) {
+  nearby = @feuds()
+    .map(feud => feud.edge)
+    .filter(edge => edge.touches(here) and not @is_lit(edge.low) and not @is_lit(edge.high))
+  if nearby.is_empty() { fail Refusal.no_feud }
+  edge = nearby.first_where(edge => @explained.has(edge)) else fail Refusal.truth_unknown
+  @settled.push(edge)
 }

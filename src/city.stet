@@ -2,7 +2,11 @@
 // the gaps in the chain are.
 import ./cast { Neighbor }
 import ./districts { District }
+import ./quarrels { Quarrel }
 import ./roofs { Edge, NearRoof, Roof }
+
+// Two neighbors who won't call to each other, and a third who knows what really happened.
+pub data Feud { edge: Edge, quarrel: Quarrel, witness: Neighbor }
 
 pub data City {
   // In the order of their roofs, leaving out home.
@@ -13,6 +17,7 @@ pub data City {
   spare_candle: NearRoof,     // The player starts with the only other one.
   alleys: List<Edge>,         // These are too wide to call across without a plank.
   spare_planks: [NearRoof; 2],
+  feuds: List<Feud>,
 }
 
 // Returns none for home and the hospital.
@@ -71,6 +76,10 @@ pub fn standard() -> City {
     spare_candle: 1,
     alleys: [roofs.edge(2, 7), roofs.edge(1, 2), roofs.edge(12, 13)],
     spare_planks: [11, 9],
+    feuds: [
+      Feud { edge: roofs.edge(6, 7), quarrel: :cat, witness: :roz },
+      Feud { edge: roofs.edge(13, 14), quarrel: :ladder, witness: :havel },
+    ],
   }
 }
 

@@ -33,6 +33,8 @@ pub fn parse(line: Str) -> Command {
     "lend" | "give" | "light" => :act(:lend_candle)
     "inventory" | "i" | "pockets" => :inventory
     "home" => :go_home
+    "talk" | "t" | "chat" | "knock" | "greet" => :act(:talk)
+    "settle" | "reconcile" | "explain" | "tell" => :act(:settle)
     "wait" | "z" => :act(:wait)
     "look" | "l" | "examine" | "x" => :look
     "help" | "commands" => :help

@@ -8,6 +8,7 @@ import ./night { Action, Night }
 import ./page { Page }
 import ./roofs { NearRoof }
 import ./scenery
+import ./talk
 import ./walking
 
 pub type Game {
@@ -37,8 +38,10 @@ const commands: List<Text> = [
   "  GO <name>, GO HOME         walk all the way, a roof a turn",
   "  TAKE CANDLE, LEND          bring a neighbor out of the dark",
   "  TAKE PLANK, LAY <way>      bridge an alley",
+  "  SETTLE                     end a feud, once you know the truth of it",
   "  WAIT                       let a turn go by (or Z)",
   "These take no time:",
+  "  TALK                       have a word with whoever lives here",
   "  LOOK, INVENTORY, HELP, QUIT",
 ]
 
@@ -89,8 +92,7 @@ fn Game.perform(edit self, edit page: Page, action: Action) {
     return
   }
 
-  page.say(deed(@night, action, was_at))
-  if action is :walk(_) { scenery.look(edit page, @night) }
+  describe(edit page, @night, action, was_at)
   @report_since(edit page, was_turn)
 }
 
@@ -116,16 +118,21 @@ fn Game.likeliest_take(self) -> Action? {
   if @night.chain.planks.has(:spare(@night.you)) { :take_plank(none) } else { none }
 }
 
-fn deed(night: Night, action: Action, was_at: NearRoof) -> Text {
+fn describe(edit page: Page, night: Night, action: Action, was_at: NearRoof) {
+  host = night.chain.city.caller(night.you)
   match action {
-    :walk(_) => scenery.crossing(night, was_at, night.you)
-    :wait => "You lean on the parapet and listen."
-    :say(_) => "Milo stands up on the mattress and fills his lungs."
-    :take_candle => "You pocket the candle."
-    :lend_candle =>
-      "You light the candle, and {night.chain.city.caller(night.you)} follows it to the parapet."
-    :take_plank(_) => "You get the plank onto your shoulder."
-    :lay_plank(_) => "The plank just reaches. Now they can walk out far enough to be heard."
+    :walk(_) => {
+      page.say(scenery.crossing(night, was_at, night.you))
+      scenery.look(edit page, night)
+    }
+    :wait => page.say("You lean on the parapet and listen.")
+    :say(_) => page.say("Milo stands up on the mattress and fills his lungs.")
+    :take_candle => page.say("You pocket the candle.")
+    :lend_candle => page.say("You light the candle, and {host} follows it to the parapet.")
+    :take_plank(_) => page.say("You get the plank onto your shoulder.")
+    :lay_plank(_) => page.say("The plank just reaches. Now they can walk out and be heard.")
+    :settle => talk.make_peace(edit page, night)
+    :talk => talk.chat(edit page, night)
   }
 }
 
@@ -142,4 +149,6 @@ table excuse(refusal: Refusal) -> Str {
   :shoulder_full        => "One plank is all that you can carry."
   :no_alley             => "There's no alley there that needs a plank."
   :which_way            => "Which side? Add a direction, as in LAY PLANK NORTH or TAKE PLANK EAST."
+  :no_feud              => "There's no feud here with both sides up to hear you."
+  :truth_unknown        => "Good will won't do it. TALK, find out who saw what happened, and TALK to them."
 }

@@ -51,3 +51,17 @@ test "GO walks all the way, and takes two turns over an alley" {
   expect game.play("go imre").ends_with("the garret roof --")
   expect game.night.chain.turn == 14
 }
+
+test "a feud is settled with what its witness knows" {
+  var game = Game.new(city.standard())
+  expect game.play("e").contains("east: Mrs. Pruitt (a feud")
+  expect game.play("talk").contains("Go and ask Roz")
+  expect game.play("settle").contains("Good will won't do it")
+  expect game.night.chain.turn == 1 and not game.night.chain.can_call(6, 7)
+
+  testimony = game.play("go roz,talk")
+  expect testimony.contains("That's two cats") and testimony.contains("9:30 Market Side")
+  expect game.play("go pruitt,settle").contains("Mrs. Pruitt holds up Admiral")
+  expect game.night.chain.can_call(6, 7) and game.night.chain.can_call(7, 6)
+  expect game.play("settle").contains("no feud here")
+}

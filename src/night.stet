@@ -1,4 +1,4 @@
-// The state of one game, and the actions that take time.
+// The state of one game, and the actions that change it.
 import ./air { Air }
 import ./chain { Chain, Refusal }
 import ./city { City }
@@ -15,6 +15,8 @@ pub type Action =
   | lend_candle
   | take_plank(Direction?)
   | lay_plank(Direction?)
+  | settle
+  | talk
 
 pub type Night {
   pub readonly chain: Chain,
@@ -43,6 +45,8 @@ pub fn Night.act(edit self, action: Action) {
     :lend_candle => @chain.lend_candle(@you)
     :take_plank(direction) => @chain.take_plank(@you, direction)
     :lay_plank(direction) => @chain.lay_plank(@you, direction)
+    :settle => @chain.settle(@you)
+    :talk => return @chain.hear_witness(@you)  // This is the only one that takes no time.
   }
 
   @pass_turn()

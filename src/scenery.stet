@@ -120,6 +120,7 @@ fn obstacles(night: Night, roof: NearRoof) -> List<Text> {
   }
 
   if night.chain.planks.has(:laid(edge)) { found.push("over your plank") }
+  if night.chain.is_feuding(edge) { found.push("a feud, which you could TALK about") }
 
   found
 }
