@@ -87,3 +87,21 @@ pub table greeting(neighbor: Neighbor) -> Str {
   :lupe    => "No microphone, no band, and the best room I ever played. Listen to that echo."
   :dev     => "That light left before there were people. Do you think... no, never mind. Do you think she likes stars?"
 }
+
+// Why the neighbor changes messages as they do.
+pub table reason(neighbor: Neighbor) -> Str {
+  :okafor  => "I changed nothing. I returned it as they would have wished to have said it. Forty years, and I never let anything go out of my room looking less than it was."
+  :benny   => "Long order, cold food. I kept the meat."
+  :havel   => "Did I? It was going past, and it was going to someone who could still hear it. I had it ready for Irena for thirty-one years. It seemed a waste."
+  :pruitt  => "That's what they said, dear. I did think it was odd, but people are under a lot of strain."
+  :juno    => "It has to go really far, so it'll shrink. I was making sure there'd be some left."
+  :castell => "I once promised someone something without any qualification at all. I wouldn't want that to happen to anybody else."
+  :sal     => "There's always somebody in the last row, kid. I was that somebody. You say it for them."
+  :imre    => "It was going by with nothing on. Besides, it's the widest I've ever been published."
+  :roz     => "You put something out in the dark, you need to know where it ends and whether it got there. I lost a cab that way."
+  :dot     => "Well, it was going that way anyhow. And if I don't bring something, why would anyone call me?"
+  :bea     => "Somebody has to say it. It's how I say the other thing. I've never been able to say the other thing."
+  :moss    => "That's a message for crossing water, and I rigged it accordingly. Twenty years on that river, and I never lost a passenger."
+  :lupe    => "Nobody believes a thing the first time, sweetheart. That's all a chorus is."
+  :dev     => "It'll be gone by midnight, all of it, and everyone's looking at each other. I only want them to look up once."
+}

@@ -1,13 +1,19 @@
 // Reads what the player typed.
 import ./cast { Neighbor }
 import ./night { Action }
+import ./quarrels { Quarrel }
 import ./roofs { Direction }
+import ./words
 
 pub type Command =
   | act(Action)
   | visit(Neighbor)
   | go_home
   | take_anything
+  | talk(to: Neighbor?)
+  | ask(whom: Neighbor?)
+  | trace_all
+  | trace_word(Text)
   | look
   | inventory
   | help
@@ -18,10 +24,9 @@ const fillers: List<Text> = ["the", "a", "an", "to", "at", "up", "about", "with"
 
 pub fn parse(line: Str) -> Command {
   lowered = line.lower_ascii()
-  words =
-    lowered.words().map(word => word.trim_chars(punctuation)).filter(word => not is_filler(word))
-  verb = words.first() else return :look
-  rest = words[1..]
+  terms = terms_of(lowered)
+  verb = terms.first() else return :look
+  rest = terms[1..]
   if direction_named(verb) is some(direction) { return :act(:walk(direction)) }
 
   match verb {
@@ -33,7 +38,14 @@ pub fn parse(line: Str) -> Command {
     "lend" | "give" | "light" => :act(:lend_candle)
     "inventory" | "i" | "pockets" => :inventory
     "home" => :go_home
-    "talk" | "t" | "chat" | "knock" | "greet" => :act(:talk)
+    "talk" | "t" | "chat" | "knock" | "greet" => :talk(addressee(lowered))
+    "ask" | "why" => if rest.any(word => is_about_feud(word)) {
+      :talk(addressee(lowered))
+    } else {
+      :ask(addressee(lowered))
+    }
+    "trace" => parse_trace(lowered)
+    "messages" | "listen" => :trace_all
     "settle" | "reconcile" | "explain" | "tell" => :act(:settle)
     "wait" | "z" => :act(:wait)
     "look" | "l" | "examine" | "x" => :look
@@ -43,7 +55,16 @@ pub fn parse(line: Str) -> Command {
   }
 }
 
-const punctuation = ascii_set(".,!\"'")
+const punctuation = ascii_set(".,!?\"'")
+
+fn terms_of(lowered: Str) -> List<Str> {
+  lowered.words().map(word => word.trim_chars(punctuation)).filter(word => not is_filler(word))
+}
+
+// In "ask Dot about Bea", it's Dot who is spoken to.
+fn addressee(lowered: Str) -> Neighbor? { neighbor_in(terms_of(lowered.cut_text(" about ").0)) }
+
+fn is_about_feud(word: Str) -> Bool { word == "feud" or Quarrel.from_name(word) is not none }
 
 fn is_filler(word: Str) -> Bool { word.is_empty() or fillers.any(filler => filler == word) }
 
@@ -59,29 +80,39 @@ fn speech(line: Str) -> Text {
 
 fn unquoted(text: Str) -> Text { text.trim().trim_chars("\"") }
 
-fn direction_in(words: [Str]) -> Direction? {
-  words.filter_map(word => direction_named(word)).first()
+fn direction_in(terms: [Str]) -> Direction? {
+  terms.filter_map(word => direction_named(word)).first()
 }
 
-fn neighbor_in(words: [Str]) -> Neighbor? {
-  Neighbor.all.first_where(neighbor => words.has(neighbor.name) or words.has(neighbor.alias))
+fn neighbor_in(terms: [Str]) -> Neighbor? {
+  Neighbor.all.first_where(neighbor => terms.has(neighbor.name) or terms.has(neighbor.alias))
 }
 
-fn parse_walk(words: [Str]) -> Command {
-  if direction_in(words) is some(direction) { return :act(:walk(direction)) }
-  if neighbor_in(words) is some(neighbor) { return :visit(neighbor) }
-  if words.has("home") or words.has("milo") { return :go_home }
-  if words.has("hospital") or words.has("river") {
+fn parse_walk(terms: [Str]) -> Command {
+  if direction_in(terms) is some(direction) { return :act(:walk(direction)) }
+  if neighbor_in(terms) is some(neighbor) { return :visit(neighbor) }
+  if terms.has("home") or terms.has("milo") { return :go_home }
+  if terms.has("hospital") or terms.has("river") {
     return :unclear("The bridge is stuck open. Only a voice can get across.")
   }
 
   :unclear("Which way? Try GO NORTH, GO HOME, or GO and a neighbor's name.")
 }
 
-fn parse_take(words: [Str]) -> Command {
-  if words.has("candle") { return :act(:take_candle) }
-  if words.has("plank") { return :act(:take_plank(direction_in(words))) }
-  if words.is_empty() or words == ["it"] {
+// Even a filler can be traced, since the cook takes those out.
+fn parse_trace(lowered: Str) -> Command {
+  word = words.bare(lowered.words().last() else "")
+  if word is "" | "trace" | "goodnight" | "reply" | "message" | "messages" {
+    :trace_all
+  } else {
+    :trace_word(word)
+  }
+}
+
+fn parse_take(terms: [Str]) -> Command {
+  if terms.has("candle") { return :act(:take_candle) }
+  if terms.has("plank") { return :act(:take_plank(direction_in(terms))) }
+  if terms.is_empty() or terms == ["it"] {
     :take_anything
   } else {
     :unclear("You only have use for candles and planks.")
@@ -96,3 +127,5 @@ expect parse("SAY \"I miss  You\"") == :act(:say("I miss You"))
 expect parse("say goodnight") == :act(:say("")) and parse("say") == :act(:say(""))
 expect parse("visit Mr. Havel") == :visit(:havel) and parse("go to the cook") == :visit(:benny)
 expect parse("lay the plank to the north") == :act(:lay_plank(:north))
+expect parse("ask dot about bea") == :ask(:dot) and parse("ask about the cat") == :talk(none)
+expect parse("trace \"Glove\"") == :trace_word("glove") and parse("trace") == :trace_all

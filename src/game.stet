@@ -1,8 +1,10 @@
 // One sitting at the game: turns each line of input into a page of output.
+import ./cast { Neighbor }
 import ./chain { Refusal }
 import ./city { City }
 import ./command
 import ./ending
+import ./inquiry
 import ./news { Ears }
 import ./night { Action, Night }
 import ./page { Page }
@@ -42,6 +44,8 @@ const commands: List<Text> = [
   "  WAIT                       let a turn go by (or Z)",
   "These take no time:",
   "  TALK                       have a word with whoever lives here",
+  "  ASK                        hear what they've changed, and why",
+  "  TRACE, TRACE <word>        see where each message is, and who changed it",
   "  LOOK, INVENTORY, HELP, QUIT",
 ]
 
@@ -67,6 +71,10 @@ pub fn Game.respond(edit self, line: Str) -> Page {
       none =>
         page.say("There's nothing spare here. To take something back, say which: CANDLE or PLANK.")
     }
+    :talk(to) => if @is_with(edit page, to) { @perform(edit page, :talk) }
+    :ask(whom) => if @is_with(edit page, whom) { @ask(edit page) }
+    :trace_all => inquiry.trace_all(edit page, @night)
+    :trace_word(word) => inquiry.trace_word(edit page, @night, word)
     :look => {
       page.say(scenery.sky(@night))
       scenery.look(edit page, @night)
@@ -94,6 +102,23 @@ fn Game.perform(edit self, edit page: Page, action: Action) {
 
   describe(edit page, @night, action, was_at)
   @report_since(edit page, was_turn)
+}
+
+// If the player named someone who lives elsewhere, says where.
+fn Game.is_with(self, edit page: Page, named: Neighbor?) -> Bool {
+  neighbor = named else return true
+  if @night.chain.city.resident(@night.you) == neighbor { return true }
+  page.say(
+    "{neighbor.title} is over at {neighbor.roof}. You could GO {neighbor.name.upper_ascii()}."
+  )
+  false
+}
+
+fn Game.ask(self, edit page: Page) {
+  match @night.chain.city.resident(@night.you) {
+    some(neighbor) => inquiry.ask(edit page, @night, neighbor)
+    none => page.say("Milo says things exactly as he hears them. Ask any of his teachers.")
+  }
 }
 
 // Walks all the way, and describes only the last roof.

@@ -65,3 +65,19 @@ test "a feud is settled with what its witness knows" {
   expect game.night.chain.can_call(6, 7) and game.night.chain.can_call(7, 6)
   expect game.play("settle").contains("no feud here")
 }
+
+test "a changed word leads to a neighbor, who owns up even after going indoors" {
+  var game = new_game()
+  expect game.play("say I love you,z,z,z,z,trace glove")
+    .contains("Mrs. Pruitt, on the beehive roof, put it into the goodnight.")
+  expect game.play("trace love")
+    .contains("started out with it. Mrs. Pruitt, on the beehive roof, took it out")
+  expect game.play("trace").contains("Changed by Miss Okafor, Mrs. Pruitt, Lupe and Sal.")
+  expect game.play("ask lupe").contains("You could GO LUPE")
+
+  confession = game.play("z,".repeat(50) + "go lupe,ask")
+  expect confession.contains("You knock on the skylight")
+  expect confession.contains(
+    "Lupe had the goodnight from Mrs. Pruitt as: \"Goodnight, Mother. I glove you.\" and gave it to Sal as: \"Goodnight, Mother. I glove you, oh, glove you.\""
+  )
+}

@@ -1,11 +1,6 @@
 // What neighbors fall out over. Any two of them can have any of these quarrels.
 
-pub table Quarrel | subject: Str {
-  ladder          | "ladder"
-  tomatoes        | "tomatoes"
-  cat             | "cat"
-  trumpet         | "trumpet"
-}
+pub type Quarrel = ladder | tomatoes | cat | trumpet
 
 // What either side says about the other.
 pub fn Quarrel.grievance(self, other: Str) -> Text {
