@@ -1,8 +1,10 @@
 // Every message of the night, and the calls that haven't started yet.
 import ./chain { Chain }
 import ./family
-import ./message { Call, Message }
+import ./message { Call, Errand, Message }
 import ./routing
+import ./stories { Story }
+import ./words
 
 pub type Air {
   // A message keeps its position here after it has landed or been lost.
@@ -14,9 +16,15 @@ pub fn Air.new() -> Air { Air {} }
 
 pub fn Air.queue(edit self, take call: Call) { @waiting.push(call) }
 
+pub fn Air.has_delivered(self, errand: Errand) -> Bool {
+  @messages.any(sent => sent.call.errand == errand and sent.state is :delivered)
+}
+
 // Moves every message for the turn that `chain` has just begun.
 pub fn Air.advance(edit self, chain: Chain) {
   require chain.turn > 0
+
+  @waiting.append(stories_starting(chain))
 
   @messages.append(
     @waiting.filter(call => can_start(chain, call)).map(call => Message.new(call, chain.turn - 1))
@@ -27,6 +35,16 @@ pub fn Air.advance(edit self, chain: Chain) {
     message.advance(chain)
     if follow_up(message, id) is some(call) { @waiting.push(call) }
   }
+}
+
+fn stories_starting(chain: Chain) -> List<Call> {
+  city = chain.city
+  Story.all.filter(story => story.starts_at(city) == chain.turn).map(story => Call {
+    errand: :story(story),
+    from: city.roof_of(story.from),
+    to: city.roof_of(story.to),
+    words: words.of(stories.opening(story)),
+  })
 }
 
 fn can_start(chain: Chain, call: Call) -> Bool {
@@ -52,6 +70,13 @@ fn answer(message: Message, id: Size) -> Call? {
       words: family.reply(message.words()),
       answers: id,
     }
-    :reply => none
+    :story(story) => Call {
+      errand: :answer(story),
+      from,
+      to,
+      words: words.of(story.answer(message.words())),
+      answers: id,
+    }
+    :reply | :answer(_) => none
   }
 }

@@ -3,18 +3,30 @@ import ./message { Message }
 import ./night { Night }
 import ./page { Page }
 import ./scenery
+import ./stories { Story }
 import ./words
 
 pub fn tell(edit page: Page, night: Night) {
-  reply = night.lullaby() else {
-    page.say("You go and sit with Milo, who is still awake. It will have to be your goodnight.")
-    return
+  if night.lullaby() is some(reply) {
+    page.say("Milo fell asleep at {scenery.clock(reply.landed_at())}.")
+    compare(edit page, goodnight_behind(night, reply), "He said:", "She heard")
+    compare(edit page, reply, "She said:", "He heard")
+    page.say("In the morning they will each swear that it was word for word.")
+  } else if night.air.has_delivered(:goodnight) {
+    page.say(
+      "You sit up with Milo. She heard him, you tell him, and she did say it. It's just still out there."
+    )
+  } else {
+    page.say("You sit up with Milo, who is still awake when her key turns in the morning.")
   }
 
-  page.say("Milo fell asleep at {scenery.clock(reply.landed_at())}.")
-  compare(edit page, goodnight_behind(night, reply), "He said:", "She heard")
-  compare(edit page, reply, "She said:", "He heard")
-  page.say("In the morning they will each swear that it was word for word. Goodnight.")
+  for story in Story.all {
+    if story.starts_at(night.chain.city) <= night.chain.turn {
+      page.say(stories.epilogue(story, night.outcome(story)))
+    }
+  }
+
+  page.say("Goodnight.")
 }
 
 fn goodnight_behind(night: Night, reply: Message) -> Message {

@@ -15,7 +15,9 @@ test "words are heard nearby, and only the voices from far off" {
   expect game.play("say I love you")
     .contains("Milo calls the goodnight to Miss Okafor: \"Goodnight, Mama. I love you.\"")
   expect game.play("wait").contains("\"Goodnight, Mother. I love you.\"")
-  expect game.play("wait").contains("Far off, Mrs. Pruitt calls the goodnight to Lupe. --")
+  far = game.play("wait")
+  expect far.contains("Far off, Mrs. Pruitt calls the goodnight to Lupe.")
+  expect not far.contains("Goodnight, Mother")
 }
 
 test "the ending sets what was said beside what was heard" {
@@ -80,4 +82,11 @@ test "a changed word leads to a neighbor, who owns up even after going indoors" 
   expect confession.contains(
     "Lupe had the goodnight from Mrs. Pruitt as: \"Goodnight, Mother. I glove you.\" and gave it to Sal as: \"Goodnight, Mother. I glove you, oh, glove you.\""
   )
+}
+
+test "other people's messages are heard in passing, and have their endings" {
+  var near = new_game(), far = new_game()
+  expect near.play("n,e,z").contains("Benny starts a message for Juno: \"Juno. I got six tubs")
+  expect not far.play("s,z,z").contains("ice cream")
+  expect far.play("z,quit").contains("Juno ate one and a half tubs")
 }

@@ -3,10 +3,11 @@ import ./cast { Neighbor }
 import ./chain { Chain }
 import ./roofs { Roof }
 import ./routing
+import ./stories { Story }
 import ./voices
 import ./words { Words }
 
-pub type Errand = goodnight | reply
+pub type Errand = goodnight | reply | story(Story) | answer(Story)
 
 // What somebody wants to say, and to whom.
 pub data Call {

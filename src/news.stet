@@ -1,10 +1,12 @@
 // Tells the player what happened on a turn, as far as they could hear it.
+import ./city { City }
 import ./districts { District }
 import ./message { Errand, Message }
 import ./night { Night }
 import ./page { Page }
 import ./roofs { Roof }
 import ./scenery
+import ./stories
 import ./words
 
 // What the player has heard, as a message's position and how many changes it had by then.
@@ -12,10 +14,17 @@ pub type Ears { heard: Set<(Int, Int)> = Set() }
 
 pub fn Ears.new() -> Ears { Ears {} }
 
-pub table name(errand: Errand) -> Str {
-  :goodnight => "the goodnight"
-  :reply     => "the reply"
+pub fn name(errand: Errand) -> Text {
+  match errand {
+    :goodnight => "the goodnight"
+    :reply => "the reply"
+    :story(story) => story.title
+    :answer(story) => "{story.to.title}'s answer"
+  }
 }
+
+// The player follows these from any distance, and other people's only as they pass.
+fn is_milos(sent: Message) -> Bool { sent.call.errand is :goodnight | :reply }
 
 pub fn Ears.report(edit self, edit page: Page, night: Night, turn: Int) {
   report_lights(edit page, night, turn)
@@ -51,6 +60,7 @@ const too_late = """
   """
 
 fn report_loss(edit page: Page, night: Night, sent: Message) {
+  if not is_milos(sent) and not is_in_earshot(night, sent.roof()) { return }
   (holder, what) = (night.chain.city.caller(sent.roof()), name(sent.call.errand))
   page.say("{holder} has {what}, and nobody to call it to. It's lost.")
   if not night.chain.is_lit(sent.call.from) and not night.chain.is_lit(sent.call.to) {
@@ -67,8 +77,17 @@ fn Ears.report_call(edit self, edit page: Page, night: Night, id: Int, hop: Int)
   is_near = is_in_earshot(night, from) or is_in_earshot(night, to)
   if is_near and not @heard.has((id, version)) {
     @heard.add((id, version))
-    page.say("{city.caller(from)} calls {what} to {city.caller(to)}:")
+    is_own = hop == 1 and not is_milos(sent)
+    page.say(
+      if is_own {
+        "{city.caller(from)} starts a message for {city.caller(sent.call.to)}{by_way_of(city, sent)}:"
+      } else {
+        "{city.caller(from)} calls {what} to {city.caller(to)}:"
+      }
+    )
     page.indented(4, words.quoted(sent.version(version)))
+  } else if not is_milos(sent) {
+    return
   } else if hop > 1 and sent.path[hop - 2] == to {
     page.say(
       "{city.caller(from)} can get {what} no further, and calls it back to {city.caller(to)}."
@@ -78,6 +97,10 @@ fn Ears.report_call(edit self, edit page: Page, night: Night, id: Int, hop: Int)
       "{if is_near { "Nearby" } else { "Far off" }}, {city.caller(from)} calls {what} to {city.caller(to)}."
     )
   }
+}
+
+fn by_way_of(city: City, sent: Message) -> Text {
+  if sent.path[1] == sent.call.to { "" } else { ", by way of {city.caller(sent.path[1])}" }
 }
 
 fn is_in_earshot(night: Night, roof: Roof) -> Bool { roofs.distance(night.you, roof) <= 1 }
@@ -94,6 +117,9 @@ const falling_asleep = """
 fn report_arrival(edit page: Page, night: Night, sent: Message) {
   match sent.call.errand {
     :goodnight => page.say(crossing)
+    :story(story) =>
+      page.say("A hush spreads over the roofs. {story.title} has reached {story.to.title}.")
+    :answer(story) => page.say("{name(sent.call.errand)} is in. {stories.rejoicing(story)}")
     :reply => if night.lullaby() == sent {
       if not is_in_earshot(night, sent.path[sent.path.size - 2])
           and not is_in_earshot(night, roofs.home) {

@@ -5,6 +5,7 @@ import ./city { City }
 import ./family
 import ./message { Call, Message }
 import ./roofs { Direction, NearRoof }
+import ./stories { Outcome, Story }
 import ./walking
 
 pub type Action =
@@ -32,8 +33,11 @@ pub fn Night.lullaby(self) -> Message? {
   arrived.min_by(sent => sent.landed_at())
 }
 
-pub fn Night.is_asleep(self) -> Bool {
-  @air.messages.any(sent => sent.call.errand is :reply and sent.state is :delivered)
+pub fn Night.is_asleep(self) -> Bool { @air.has_delivered(:reply) }
+
+pub fn Night.outcome(self, story: Story) -> Outcome {
+  if @air.has_delivered(:answer(story)) { return :answered }
+  if @air.has_delivered(:story(story)) { :heard } else { :unheard }
 }
 
 pub fn Night.act(edit self, action: Action) {

@@ -1,6 +1,11 @@
 import ./fixtures { open_city }
 import ./words
 
+// Milo's messages and his mother's, without the neighbors' own.
+fn Night.milos(self) -> List<Message> {
+  @air.messages.filter(sent => sent.call.errand is :goodnight | :reply)
+}
+
 fn Night.wait(edit self, turns: Size) {
   for _ in 0..turns { @act(:wait) }
 }
@@ -11,7 +16,7 @@ test "the goodnight goes there and back, a roof a turn" {
   night.wait(8)
   expect not night.is_asleep()
   night.wait(1)
-  [there, back] = night.air.messages else panic("expected two messages")
+  [there, back] = night.milos() else panic("expected two messages")
   expect there.path == [5, 6, 7, 8, 9, 15] and back.path == [15, 9, 8, 7, 6, 5]
   expect there.changes.map(change => change.by) == [:okafor, :pruitt, :lupe, :sal]
   expect there.version(2) == words.of("Goodnight, Mother. I glove you.")
@@ -30,7 +35,7 @@ test "the reply bends around a district that lit up behind the goodnight" {
   night.wait(5)
   night.act(:say(""))
   night.wait(10)
-  expect night.air.messages.map(sent => sent.path) == [[5, 6, 7, 8, 9, 15], [15, 4, 3, 2, 1, 0, 5]]
+  expect night.milos().map(sent => sent.path) == [[5, 6, 7, 8, 9, 15], [15, 4, 3, 2, 1, 0, 5]]
 }
 
 test "nothing is called once the last lights are on" {
@@ -38,7 +43,7 @@ test "nothing is called once the last lights are on" {
   night.wait(46)
   night.act(:say(""))
   night.wait(10)
-  expect night.air.messages.map(sent => (sent.path, sent.state)) == [([5, 6, 7, 2], :lost)]
+  expect night.milos().map(sent => (sent.path, sent.state)) == [([5, 6, 7, 2], :lost)]
   expect night.act(:say("")) fails :too_late
 }
 
@@ -49,8 +54,8 @@ fn Night.do(edit self, actions: [Action]) {
 test "a message is kept going beside a gap, and goes on when a candle closes it" {
   var night = Night.new(City { ..open_city(), afraid: [2, 7, 12] })
   night.do([:say(""), :walk(:east), :walk(:east), :wait, :lend_candle, :wait])
-  expect night.air.messages[0].path == [5, 0, 1, 0, 1, 6, 7]
-  expect night.air.messages[0].changes.map(change => change.by) == [:dot, :juno, :okafor]
+  expect night.milos()[0].path == [5, 0, 1, 0, 1, 6, 7]
+  expect night.milos()[0].changes.map(change => change.by) == [:dot, :juno, :okafor]
 }
 
 test "a candle goes only to someone who needs it, and can be taken back" {
@@ -73,7 +78,7 @@ test "a message that the lights surround is lost, and is called again" {
 
   night.act(:say(""))
   night.wait(10)
-  [first, second] = night.air.messages else panic("expected two messages")
+  [first, second] = night.milos() else panic("expected two messages")
   expect first.roof() == 2 and first.state == :lost
   expect second.call == first.call and second.path == [5, 6]
 }
@@ -94,4 +99,18 @@ test "an alley takes two turns and stops a voice, until it has a plank" {
   expect night.act(:lay_plank(:west)) fails :no_alley
   night.act(:lay_plank(:east))
   expect night.chain.can_call(6, 7) and not night.chain.can_call(6, 11)
+}
+
+test "the neighbors' stories play out with nobody watching, if the way is open" {
+  var night = Night.new(open_city())
+  night.wait(50)
+  expect Story.all.all(story => night.outcome(story) is :answered)
+}
+
+test "a story waits for the player to close a gap" {
+  var night = Night.new(City { ..open_city(), afraid: [1] })
+  night.do([:walk(:north), :walk(:east), :wait, :wait, :wait])
+  expect night.outcome(:offer) == :unheard
+  night.do([:lend_candle, :wait, :wait, :wait, :wait])
+  expect night.outcome(:offer) == :answered
 }
