@@ -42,6 +42,8 @@ pub fn City.district(self, roof: Roof) -> District {
   if roof == roofs.hospital { :old_line } else { @districts[roof] }
 }
 
+pub fn City.is_on_line(self, roof: Roof) -> Bool { @district(roof) is :old_line }
+
 pub fn City.lights_at(self, district: District) -> Size {
   place = @first_lit.find(district) else return districts.last_lights
   districts.relighting[place]

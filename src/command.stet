@@ -13,6 +13,7 @@ pub type Command =
   | talk(to: Neighbor?)
   | ask(whom: Neighbor?)
   | trace_all
+  | hint
   | trace_word(Text)
   | look
   | inventory
@@ -38,6 +39,7 @@ pub fn parse(line: Str) -> Command {
     "lend" | "give" | "light" => :act(:lend_candle)
     "inventory" | "i" | "pockets" => :inventory
     "home" => :go_home
+    "hint" | "think" => :hint
     "talk" | "t" | "chat" | "knock" | "greet" => :talk(addressee(lowered))
     "ask" | "why" => if rest.any(word => is_about_feud(word)) {
       :talk(addressee(lowered))

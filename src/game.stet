@@ -4,6 +4,7 @@ import ./chain { Refusal }
 import ./city { City }
 import ./command
 import ./ending
+import ./hints
 import ./inquiry
 import ./news { Ears }
 import ./night { Action, Night }
@@ -46,7 +47,7 @@ const commands: List<Text> = [
   "  TALK                       have a word with whoever lives here",
   "  ASK                        hear what they've changed, and why",
   "  TRACE, TRACE <word>        see where each message is, and who changed it",
-  "  LOOK, INVENTORY, HELP, QUIT",
+  "  LOOK, INVENTORY, HINT, HELP, QUIT",
 ]
 
 pub fn Game.opening(self) -> Page {
@@ -73,6 +74,7 @@ pub fn Game.respond(edit self, line: Str) -> Page {
     }
     :talk(to) => if @is_with(edit page, to) { @perform(edit page, :talk) }
     :ask(whom) => if @is_with(edit page, whom) { @ask(edit page) }
+    :hint => page.say(hints.next(@night))
     :trace_all => inquiry.trace_all(edit page, @night)
     :trace_word(word) => inquiry.trace_word(edit page, @night, word)
     :look => {

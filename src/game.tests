@@ -90,3 +90,18 @@ test "other people's messages are heard in passing, and have their endings" {
   expect not far.play("s,z,z").contains("ice cream")
   expect far.play("z,quit").contains("Juno ate one and a half tubs")
 }
+
+// Types just what the hints say, until Milo is asleep or the last lights are on.
+fn Game.follow_hints(edit self) {
+  while not @night.is_asleep() and not @night.chain.is_lit(roofs.home) {
+    hint = @play("hint")
+    _ = @play(hint.cut('.').0.cut(':').1 else "wait")
+  }
+}
+
+test "the hints can be typed as they stand, and win" {
+  var game = Game.new(city.standard())
+  expect game.play("hint").starts_with("Milo hasn't called yet: SAY.")
+  game.follow_hints()
+  expect game.night.is_asleep()
+}

@@ -35,6 +35,11 @@ pub fn Night.lullaby(self) -> Message? {
 
 pub fn Night.is_asleep(self) -> Bool { @air.has_delivered(:reply) }
 
+pub fn Night.has_said_goodnight(self) -> Bool {
+  @air.waiting.any(call => call.errand is :goodnight)
+    or @air.messages.any(sent => sent.call.errand is :goodnight)
+}
+
 pub fn Night.outcome(self, story: Story) -> Outcome {
   if @air.has_delivered(:answer(story)) { return :answered }
   if @air.has_delivered(:story(story)) { :heard } else { :unheard }

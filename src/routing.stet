@@ -15,10 +15,6 @@ pub fn next_roof(chain: Chain, at: Roof, target: Roof, came_from: Roof? = none) 
   listeners.min_by(roof => (calls[roof] else roofs.roof_count, roof != came_from))
 }
 
-pub fn is_open(chain: Chain, from: Roof, to: Roof) -> Bool {
-  calls_from(chain, from)[to] is not none
-}
-
 fn nearest_reachable(chain: Chain, from: Roof, target: Roof) -> Roof {
   calls = calls_from(chain, from)
   reachable = roofs.all().filter(roof => calls[roof] is not none and chain.is_listening(roof))
