@@ -44,6 +44,10 @@ pub fn City.district(self, roof: Roof) -> District {
 
 pub fn City.is_on_line(self, roof: Roof) -> Bool { @district(roof) is :old_line }
 
+pub fn City.is_along_line(self, edge: Edge) -> Bool {
+  @is_on_line(edge.low) and @is_on_line(edge.high)
+}
+
 pub fn City.lights_at(self, district: District) -> Size {
   place = @first_lit.find(district) else return districts.last_lights
   districts.relighting[place]
@@ -53,7 +57,7 @@ pub fn City.neighbors_in(self, district: District) -> List<Neighbor> {
   roofs.near().filter(roof => @district(roof) == district).filter_map(roof => @resident(roof))
 }
 
-// A city laid out by hand.
+// A city laid out by hand, for a seed whose own proposals all fall short.
 pub fn standard() -> City {
   City {
     residents: [

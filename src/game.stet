@@ -50,9 +50,10 @@ const commands: List<Text> = [
   "  LOOK, INVENTORY, HINT, HELP, QUIT",
 ]
 
-pub fn Game.opening(self) -> Page {
+pub fn Game.opening(self, seed: Int) -> Page {
   var page = Page.new()
   page.say("PASS IT ALONG THE ROOFS")
+  page.indented(0, "(seed {seed})")
   page.say(premise)
   page.say(predicament)
   scenery.look(edit page, @night)

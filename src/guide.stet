@@ -54,7 +54,8 @@ fn candle_jobs(chain: Chain) -> List<Job> {
 }
 
 fn plank_jobs(chain: Chain) -> List<Job> {
-  open = chain.city.alleys.filter(edge => is_on_line(chain, edge) and chain.is_open_alley(edge))
+  open =
+    chain.city.alleys.filter(edge => chain.city.is_along_line(edge) and chain.is_open_alley(edge))
   uses = open.flat_map(edge => at_either_end(edge, way => :lay_plank(way)))
   if chain.planks.has(:on_shoulder) { return uses.map(stop => [stop]) }
 
@@ -62,7 +63,7 @@ fn plank_jobs(chain: Chain) -> List<Job> {
   for plank in chain.planks {
     match plank {
       :spare(roof) => sources.push(Stop { roof, action: :take_plank(none) })
-      :laid(edge) if not is_on_line(chain, edge) =>
+      :laid(edge) if not chain.city.is_along_line(edge) =>
         sources.append(at_either_end(edge, way => :take_plank(way)))
       else => {}
     }
@@ -72,15 +73,11 @@ fn plank_jobs(chain: Chain) -> List<Job> {
 }
 
 fn feud_jobs(chain: Chain) -> List<Job> {
-  chain.feuds().filter(feud => is_on_line(chain, feud.edge)).flat_map(feud => {
+  chain.feuds().filter(feud => chain.city.is_along_line(feud.edge)).flat_map(feud => {
     uses = at_either_end(feud.edge, _ => :settle)
     if chain.explained.has(feud.edge) { return uses.map(stop => [stop]) }
     pairs([Stop { roof: chain.city.roof_of(feud.witness), action: :talk }], uses)
   })
-}
-
-fn is_on_line(chain: Chain, edge: Edge) -> Bool {
-  chain.city.is_on_line(edge.low) and chain.city.is_on_line(edge.high)
 }
 
 fn pairs(firsts: [Stop], seconds: [Stop]) -> List<Job> {

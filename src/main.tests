@@ -3,15 +3,31 @@ import server/scenarios { run_command }
 
 test "walking takes a turn, and looking and bumping into the edge don't" with scenarios {
   scenarios.run(main, autostart: false, () => {
-    result = run_command("", input: "west\nlook\neast\n")
+    result = run_command("--seed 1", input: "west\nlook\neast\n")
     expect result.exit_code == 0 and result.stderr == ""
     expect result.stdout.count("-- 9:00, your own roof --") == 3
-    expect result.stdout.contains("-- 9:03, the geranium roof --")
+    expect result.stdout.contains("-- 9:03, the ")
   })
 }
 
 test "nothing is read after quit" with scenarios {
   scenarios.run(main, autostart: false, () => {
-    expect run_command("", input: "quit\neast\n") == run_command("", input: "")
+    expect run_command("--seed 1", input: "quit\neast\n") == run_command("--seed 1", input: "")
+  })
+}
+
+test "a new night prints its seed, which plays it again" with scenarios {
+  scenarios.run(main, autostart: false, () => {
+    first = run_command("", input: "say\ne\ne\n")
+    seed = (first.stdout.cut_text("(seed ").1 else panic("no seed")).cut(')').0
+    expect run_command("--seed {seed}", input: "say\ne\ne\n") == first
+    expect run_command("--seed dusk").exit_code == 2
+  })
+}
+
+test "what's typed can't drive the terminal" with scenarios {
+  scenarios.run(main, autostart: false, () => {
+    result = run_command("--seed 1", input: "say\thello \u{1b}[2J\n")
+    expect result.stdout.contains("Mama. Hello") and not result.stdout.contains("\u{1b}")
   })
 }

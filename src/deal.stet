@@ -1,0 +1,108 @@
+// Makes a city from a seed. Chance proposes one, and it's played through before it's accepted.
+import random { Rng }
+import ./cast { Neighbor }
+import ./city { City, Feud }
+import ./districts { District }
+import ./guide
+import ./night { Night }
+import ./quarrels { Quarrel }
+import ./roofs { Direction, Edge, NearRoof }
+import ./stories { Story }
+
+const attempts = 200
+
+// The guide has to win with this many turns left, since a player has things to find out first.
+const spare_turns = 15
+
+// A night that the guide wins sooner than this is over before the stars have thinned.
+const shortest_night = 22
+
+pub fn city_for(seed: Int) -> City {
+  claim can_be_won(result)
+
+  var rng = random.new(seed)
+  for _ in 0..attempts {
+    proposed = propose(edit rng)
+    if can_be_won(proposed) and is_lively(proposed) { return proposed }
+  }
+
+  standby = city.standard()
+  if not can_be_won(standby) { panic("the standard city can be won") }
+  standby
+}
+
+// Plays the night by its real rules, with only the moves that a player could make.
+pub fn can_be_won(city: City) -> Bool { guided(city).is_asleep() }
+
+fn guided(city: City) -> Night {
+  var night = Night.new(city)
+  while not night.is_asleep() and night.chain.turn < districts.last_lights - spare_turns {
+    night.act(guide.next_action(night)) catch _ { panic("the guide's moves are never refused") }
+  }
+
+  night
+}
+
+// A lively night starts at once, lasts a while, and can't be won by waiting. The lights take away
+// part of the goodnight's route, and at least two of the neighbors' stories get told.
+fn is_lively(city: City) -> Bool {
+  night = guided(city)
+  reply = night.lullaby() else return false
+  goodnight = night.air.messages[reply.call.answers else panic("a reply answers something")]
+  first = night.air.messages[0]
+  first.call.errand is :goodnight
+    and first.sent_at == 0
+    and night.chain.turn >= shortest_night
+    and goodnight.path.any(roof => night.chain.is_lit(roof))
+    and Story.all.count(story => night.outcome(story) is not :unheard) >= 2
+    and not is_won_by_waiting(city)
+}
+
+fn is_won_by_waiting(city: City) -> Bool {
+  var night = Night.new(city)
+  while not night.chain.is_lit(roofs.home) {
+    night.act(if night.chain.turn == 0 { :say("") } else { :wait }) catch _ {
+      panic("Milo can call on the first turn")
+    }
+  }
+
+  night.is_asleep()
+}
+
+// The Old Line gets a gap of every kind, and the other districts get a few.
+fn propose(edit rng: Rng) -> City {
+  var city = city.standard()
+  rng.shuffle(edit city.residents)
+  rng.shuffle(edit city.first_lit)
+  plan = districts.plans[rng.below(districts.plans.size)]
+  city.districts = districts.laid_out(plan, rng.chance(0.5))
+
+  away = roofs.near().filter(roof => roof != roofs.home)
+  city.afraid = rng.sample(away.filter(roof => city.is_on_line(roof)), 1 + rng.below(2))
+    + rng.sample(away.filter(roof => not city.is_on_line(roof)), 2)
+  caches = rng.sample(away, 3)
+  city.spare_candle = caches[0]
+  city.spare_planks = [caches[1], caches[2]]
+
+  edges = edges_between(away)
+  on_line = rng.sample(edges.filter(edge => city.is_along_line(edge)), 2)
+  off_line = rng.sample(edges.filter(edge => not city.is_along_line(edge)), 3)
+  city.alleys = [on_line[0], off_line[0], off_line[1]]
+  quarrels = rng.sample(Quarrel.all, 2)
+  city.feuds = [
+    feud(edit rng, city, on_line[1], quarrels[0]),
+    feud(edit rng, city, off_line[2], quarrels[1]),
+  ]
+  city
+}
+
+fn edges_between(places: [NearRoof]) -> List<Edge> {
+  places.flat_map(
+    a => places.filter(b => a < b and roofs.are_adjacent(a, b)).map(b => roofs.edge(a, b))
+  )
+}
+
+fn feud(edit rng: Rng, city: City, edge: Edge, quarrel: Quarrel) -> Feud {
+  bystanders = Neighbor.all.filter(neighbor => not edge.touches(city.roof_of(neighbor)))
+  Feud { edge, quarrel, witness: bystanders[rng.below(bystanders.size)] }
+}
