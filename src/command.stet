@@ -14,6 +14,7 @@ pub type Command =
   | ask(whom: Neighbor?)
   | trace_all
   | hint
+  | map
   | trace_word(Text)
   | look
   | inventory
@@ -39,6 +40,7 @@ pub fn parse(line: Str) -> Command {
     "lend" | "give" | "light" => :act(:lend_candle)
     "inventory" | "i" | "pockets" => :inventory
     "home" => :go_home
+    "map" | "m" => :map
     "hint" | "think" => :hint
     "talk" | "t" | "chat" | "knock" | "greet" => :talk(addressee(lowered))
     "ask" | "why" => if rest.any(word => is_about_feud(word)) {

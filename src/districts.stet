@@ -1,11 +1,11 @@
 // The districts that the power comes back to, one at a time.
 
-pub table District | title: Str      | letter: Char {
-  tanneries        | "the Tanneries" | 't'
-  market           | "Market Side"   | 'm'
-  chapel           | "Chapel Hill"   | 'c'
-  docks            | "Coal Dock"     | 'd'
-  old_line         | "the Old Line"  | '.'
+pub table District | title: Str      | label: Str  | letter: Char {
+  tanneries        | "the Tanneries" | "tanneries" | 't'
+  market           | "Market Side"   | "market"    | 'm'
+  chapel           | "Chapel Hill"   | "chapel"    | 'c'
+  docks            | "Coal Dock"     | "dock"      | 'd'
+  old_line         | "the Old Line"  | "old line"  | '.'
 }
 
 // The turns on which the first four districts light up, and then the Old Line.

@@ -1,8 +1,10 @@
 // One sitting at the game: turns each line of input into a page of output.
 import ./cast { Neighbor }
 import ./chain { Refusal }
+import ./chart
 import ./city { City }
 import ./command
+import ./districts
 import ./ending
 import ./hints
 import ./inquiry
@@ -34,6 +36,11 @@ const predicament = """
   at least until the lights come back.
   """
 
+const first_advice = """
+  Type SAY to start Milo's goodnight, or SAY and some words of your own. MAP shows the
+  gaps that you'll have to close, and HELP has the rest. The last lights are due at {scenery.clock(districts.last_lights)}.
+  """
+
 const commands: List<Text> = [
   "These take a turn:",
   "  SAY, SAY <words>           at home, have Milo call his goodnight",
@@ -47,7 +54,7 @@ const commands: List<Text> = [
   "  TALK                       have a word with whoever lives here",
   "  ASK                        hear what they've changed, and why",
   "  TRACE, TRACE <word>        see where each message is, and who changed it",
-  "  LOOK, INVENTORY, HINT, HELP, QUIT",
+  "  MAP, LOOK, INVENTORY, HINT, HELP, QUIT",
 ]
 
 pub fn Game.opening(self, seed: Int) -> Page {
@@ -57,7 +64,7 @@ pub fn Game.opening(self, seed: Int) -> Page {
   page.say(premise)
   page.say(predicament)
   scenery.look(edit page, @night)
-  page.say("Type SAY to start Milo's goodnight, or SAY and some words of your own. HELP has more.")
+  page.say(first_advice)
   page.say(scenery.status(@night))
   page
 }
@@ -76,6 +83,7 @@ pub fn Game.respond(edit self, line: Str) -> Page {
     :talk(to) => if @is_with(edit page, to) { @perform(edit page, :talk) }
     :ask(whom) => if @is_with(edit page, whom) { @ask(edit page) }
     :hint => page.say(hints.next(@night))
+    :map => chart.draw(edit page, @night)
     :trace_all => inquiry.trace_all(edit page, @night)
     :trace_word(word) => inquiry.trace_word(edit page, @night, word)
     :look => {

@@ -105,3 +105,21 @@ test "the hints can be typed as they stand, and win" {
   game.follow_hints()
   expect game.night.is_asleep()
 }
+
+test "the map shows the gaps, the things, the messages and the lights" {
+  var game = Game.new(city.standard())
+  _ = game.play("say,go dev,take,go pruitt,lay north,z,z,z")
+  expect game.respond("map").lines[..11].join("\n") == """
+    Dot      --- Juno     ) ( Benny    --- Havel    --- Moss         ~~
+    tanneries    tanneries    old line     old line     old line     ~~
+                 [i]                       [?]                       ~~
+     |            |           ===                                    ~~
+    Milo     --- Okafor   >x< Pruitt       Lupe         Sal          ~~ HOSPITAL
+    old line     old line     old line     * LIT *      * LIT *      ~~
+                 [m]          [@G]                      [/]          ~~
+     |            |            |                                     ~~
+    Roz      --- Dev      --- Bea      ) ( Imre     >x< Castell      ~~
+    chapel       chapel       dock         dock         dock         ~~
+                                                                     ~~
+    """
+}
