@@ -27,22 +27,25 @@ const fillers: List<Text> = ["the", "a", "an", "to", "at", "up", "about", "with"
 pub fn parse(line: Str) -> Command {
   lowered = line.lower_ascii()
   terms = terms_of(lowered)
+  if lowered.trim() == "?" { return :help }
   verb = terms.first() else return :look
   rest = terms[1..]
   if direction_named(verb) is some(direction) { return :act(:walk(direction)) }
 
   match verb {
     "go" | "walk" | "climb" | "cross" | "visit" => parse_walk(rest)
-    "say" | "send" | "call" | "shout" | "pass" => :act(:say(speech(line)))
+    "say" | "send" | "call" | "shout" | "pass" => :act(:say(speech(line, verb)))
     "goodnight" => :act(:say(unquoted(line)))
     "take" | "get" | "pick" | "lift" | "borrow" => parse_take(rest)
-    "lay" | "put" | "place" | "bridge" | "drop" => :act(:lay_plank(direction_in(rest)))
-    "lend" | "give" | "light" => :act(:lend_candle)
+    "lay" | "put" | "place" | "bridge" | "drop" if not rest.has("candle") =>
+      :act(:lay_plank(direction_in(rest)))
+    "lend" | "give" if rest.has("plank") => :act(:lay_plank(direction_in(rest)))
+    "lend" | "give" | "light" | "put" | "place" => :act(:lend_candle)
     "inventory" | "i" | "pockets" => :inventory
     "home" => :go_home
     "map" | "m" => :map
     "hint" | "think" => :hint
-    "talk" | "t" | "chat" | "knock" | "greet" => :talk(addressee(lowered))
+    "talk" | "t" | "chat" | "tell" | "knock" | "greet" => :talk(addressee(lowered))
     "ask" | "why" => if rest.any(word => is_about_feud(word)) {
       :talk(addressee(lowered))
     } else {
@@ -50,7 +53,7 @@ pub fn parse(line: Str) -> Command {
     }
     "trace" => parse_trace(lowered)
     "messages" | "listen" => :trace_all
-    "settle" | "reconcile" | "explain" | "tell" => :act(:settle)
+    "settle" | "reconcile" | "explain" => :act(:settle)
     "wait" | "z" => :act(:wait)
     "look" | "l" | "examine" | "x" => :look
     "help" | "commands" => :help
@@ -77,9 +80,11 @@ fn direction_named(word: Str) -> Direction? {
 }
 
 // All that follows the verb, as it was typed. "Say goodnight" leaves the words to Milo.
-fn speech(line: Str) -> Text {
-  said = unquoted(line.words().list()[1..].join(" "))
-  if said.lower_ascii() == "goodnight" { "" } else { said }
+fn speech(line: Str, verb: Str) -> Text {
+  typed = words.of(line)
+  at = typed.find_where(word => words.bare(word) == verb) else panic("the verb is in the line")
+  said = unquoted(typed[at + 1..].join(" "))
+  if words.bare(said) is "goodnight" | "good night" { "" } else { said }
 }
 
 fn unquoted(text: Str) -> Text { text.trim().trim_chars("\"") }
@@ -133,3 +138,9 @@ expect parse("visit Mr. Havel") == :visit(:havel) and parse("go to the cook") ==
 expect parse("lay the plank to the north") == :act(:lay_plank(:north))
 expect parse("ask dot about bea") == :ask(:dot) and parse("ask about the cat") == :talk(none)
 expect parse("trace \"Glove\"") == :trace_word("glove") and parse("trace") == :trace_all
+
+expect parse("please say hello") == :act(:say("hello"))
+  and parse("Say good night.") == :act(:say(""))
+
+expect parse("put candle on parapet") == :act(:lend_candle) and parse("?") == :help
+expect parse("give plank") == :act(:lay_plank(none)) and parse("drop candle") is :unclear(_)

@@ -161,8 +161,13 @@ fn describe(edit page: Page, night: Night, action: Action, was_at: NearRoof) {
       page.say(scenery.crossing(night, was_at, night.you))
       scenery.look(edit page, night)
     }
-    :wait => page.say("You lean on the parapet and listen.")
-    :say(_) => page.say("Milo stands up on the mattress and fills his lungs.")
+    :wait => page.say(scenery.waiting(night))
+    :say(_) => {
+      page.say("Milo stands up on the mattress and fills his lungs.")
+      if night.air.waiting.any(call => call.errand is :goodnight) {
+        page.indented(0, "Nobody can hear him yet. He'll call as soon as someone can.")
+      }
+    }
     :take_candle => page.say("You pocket the candle.")
     :lend_candle => page.say("You light the candle, and {host} follows it to the parapet.")
     :take_plank(_) => page.say("You get the plank onto your shoulder.")

@@ -123,3 +123,17 @@ test "the map shows the gaps, the things, the messages and the lights" {
                                                                      ~~
     """
 }
+
+test "a goodnight that's held up is reported once, and then by the status line" {
+  var game = Game.new(City { ..open_city(), afraid: [2, 7, 12] })
+  expect game.play("say,z,z").contains("Juno calls the goodnight back to Dot")
+  later = game.play("z,z,z")
+  expect not later.contains("calls the goodnight") and later.contains(" has the goodnight --")
+}
+
+test "Milo waits for someone who can hear him" {
+  var game = Game.new(City { ..open_city(), afraid: [0, 6, 10] })
+  expect game.play("say").contains("Nobody can hear him yet")
+  expect game.play("e").ends_with("Milo has the goodnight --")
+  expect game.play("lend").contains("Milo calls the goodnight to Miss Okafor")
+}

@@ -68,5 +68,8 @@ fn Message.next_change(self, chain: Chain) -> Change? {
   if @roof() == @call.from or @changes.any(change => change.by == neighbor) { return none }
   hop = @path.size - 1
   heard = @words()
-  Change { by: neighbor, hop, said: voices.retell(neighbor, heard, chain.turn + heard.size) }
+  Change { by: neighbor, hop, said: voices.retell(neighbor, heard, whim(heard, @sent_at)) }
 }
+
+// This varies from one message to the next, so that neighbors don't keep repeating themselves.
+fn whim(heard: Words, sent_at: Size) -> Size { sent_at + heard.sum(word => word.size) }

@@ -70,38 +70,33 @@ fn report_loss(edit page: Page, night: Night, sent: Message) {
 
 // Words are printed only within earshot, and only when they're new to the player.
 fn Ears.report_call(edit self, edit page: Page, night: Night, id: Int, hop: Int) {
-  (sent, city) = (night.air.messages[id], night.chain.city)
-  (from, to) = (sent.path[hop - 1], sent.path[hop])
+  sent = night.air.messages[id]
   version = sent.changes.count(change => change.hop < hop)
-  what = name(sent.call.errand)
-  is_near = is_in_earshot(night, from) or is_in_earshot(night, to)
+  is_near = is_in_earshot(night, sent.path[hop - 1]) or is_in_earshot(night, sent.path[hop])
+  call = describe_call(night.chain.city, sent, hop)
   if is_near and not @heard.has((id, version)) {
     @heard.add((id, version))
-    is_own = hop == 1 and not is_milos(sent)
-    page.say(
-      if is_own {
-        "{city.caller(from)} starts a message for {city.caller(sent.call.to)}{by_way_of(city, sent)}:"
-      } else {
-        "{city.caller(from)} calls {what} to {city.caller(to)}:"
-      }
-    )
+    page.say("{call}:")
     page.indented(4, words.quoted(sent.version(version)))
-  } else if not is_milos(sent) {
-    return
-  } else if hop > 1 and sent.path[hop - 2] == to {
-    page.say(
-      "{city.caller(from)} can get {what} no further, and calls it back to {city.caller(to)}."
-    )
-  } else {
-    page.say(
-      "{if is_near { "Nearby" } else { "Far off" }}, {city.caller(from)} calls {what} to {city.caller(to)}."
-    )
+  } else if is_milos(sent) and not goes_back(sent, hop) {
+    page.say("{if is_near { "Nearby" } else { "Far off" }}, {call}.")
+  } else if is_milos(sent) and not goes_back(sent, hop - 1) {
+    // While it keeps going back and forth, the status line is news enough.
+    page.say("Finding no way onward, {call}.")
   }
 }
 
-fn by_way_of(city: City, sent: Message) -> Text {
-  if sent.path[1] == sent.call.to { "" } else { ", by way of {city.caller(sent.path[1])}" }
+fn describe_call(city: City, sent: Message, hop: Int) -> Text {
+  (from, to) = (city.caller(sent.path[hop - 1]), city.caller(sent.path[hop]))
+  if hop > 1 or is_milos(sent) {
+    return "{from} calls {name(sent.call.errand)} {if goes_back(sent, hop) { "back to" } else { "to" }} {to}"
+  }
+
+  relay = if sent.path[hop] == sent.call.to { "" } else { ", by way of {to}" }
+  "{from} starts a message for {city.caller(sent.call.to)}{relay}"
 }
+
+fn goes_back(sent: Message, hop: Int) -> Bool { hop > 1 and sent.path[hop - 2] == sent.path[hop] }
 
 fn is_in_earshot(night: Night, roof: Roof) -> Bool { roofs.distance(night.you, roof) <= 1 }
 
@@ -119,7 +114,9 @@ fn report_arrival(edit page: Page, night: Night, sent: Message) {
     :goodnight => page.say(crossing)
     :story(story) =>
       page.say("A hush spreads over the roofs. {story.title} has reached {story.to.title}.")
-    :answer(story) => page.say("{name(sent.call.errand)} is in. {stories.rejoicing(story)}")
+    :answer(story) => page.say(
+      "{name(sent.call.errand)} has reached {story.from.title}. {stories.rejoicing(story)}"
+    )
     :reply => if night.lullaby() == sent {
       if not is_in_earshot(night, sent.path[sent.path.size - 2])
           and not is_in_earshot(night, roofs.home) {

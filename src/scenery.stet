@@ -1,6 +1,8 @@
 // Describes where the player is standing.
 import ./cast
 import ./districts { District }
+import ./message { Errand }
+import ./news
 import ./night { Night }
 import ./page { Page }
 import ./roofs { Direction, NearRoof }
@@ -17,7 +19,35 @@ pub fn place(night: Night) -> Str {
   night.chain.city.resident(night.you)?.roof else "your own roof"
 }
 
-pub fn status(night: Night) -> Text { "-- {clock(night.chain.turn)}, {place(night)} --" }
+pub fn status(night: Night) -> Text {
+  "-- {clock(night.chain.turn)}, {place(night)}{progress(night)} --"
+}
+
+// Where the reply has got to, or failing that the goodnight.
+fn progress(night: Night) -> Text {
+  if night.is_asleep() or night.chain.is_lit(roofs.home) { return "" }
+  for errand in [Errand.reply, :goodnight] {
+    flying =
+      night.air.messages.first_where(sent => sent.call.errand == errand and sent.state is :flying)
+    unsent = night.air.waiting.first_where(call => call.errand == errand)
+    holder = (flying?.roof() else unsent?.from) else continue
+    return "; {night.chain.city.caller(holder)} has {news.name(errand)}"
+  }
+
+  ""
+}
+
+const waiting_sounds: List<Text> = [
+  "You lean on the parapet and listen.",
+  "You wait. The tar is still giving back the day's heat.",
+  "You wait. Somewhere a piano is being played by feel.",
+  "You wait. It turns out that you can hear the river from here.",
+  "You wait. A dog barks, and another dog passes it along.",
+  "You wait. The whole city smells of other people's suppers.",
+  "You wait, and a moth inspects you.",
+]
+
+pub fn waiting(night: Night) -> Str { waiting_sounds[night.chain.turn % waiting_sounds.size] }
 
 pub fn look(edit page: Page, night: Night) {
   page.say((["{company(night)}"] + things(night)).join(" "))
@@ -120,7 +150,11 @@ fn obstacles(night: Night, roof: NearRoof) -> List<Text> {
   }
 
   if night.chain.planks.has(:laid(edge)) { found.push("over your plank") }
-  if night.chain.is_feuding(edge) { found.push("a feud, which you could TALK about") }
+  if night.chain.is_feuding(edge)
+      and not night.chain.is_lit(roof)
+      and not night.chain.is_lit(night.you) {
+    found.push("a feud, which you could TALK about")
+  }
 
   found
 }

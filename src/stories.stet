@@ -10,10 +10,10 @@ pub table Story | title: Str               | from: Neighbor | to: Neighbor | lat
   invitation    | "Mr. Havel's invitation" | :havel         | :okafor      | 21
 }
 
-// People speak up sooner if either of them will soon be going indoors.
+// People speak up sooner if either of them will soon be going indoors, but not all at once.
 pub fn Story.starts_at(self, city: City) -> Int {
   deadline = min(lights_for(city, @from), lights_for(city, @to))
-  max(2, min(@latest_turn, deadline - 12))
+  max(2 + Int(self), min(@latest_turn, deadline - 12))
 }
 
 fn lights_for(city: City, neighbor: Neighbor) -> Size {

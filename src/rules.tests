@@ -1,0 +1,164 @@
+// Plays at random on dealt cities, and checks the rules in NOTES.md after every command. The checks
+// are written from the rules' own words, and use none of the routing code.
+import ./cast { Neighbor }
+import ./chain { Chain }
+import ./city
+import ./deal
+import ./game { Game }
+import ./hints
+import ./night { Night }
+import ./roofs { Direction, Roof }
+
+type Move =
+  | step(Direction)
+  | visit(Neighbor)
+  | lay(Direction)
+  | lift(Direction)
+  | say(Text)
+  | plain(Verb)
+  | hinted
+
+table Verb | typed: Str {
+  wait     | "wait"
+  home     | "go home"
+  call     | "say"
+  candle   | "take candle"
+  plank    | "take plank"
+  lend     | "lend"
+  talk     | "talk"
+  settle   | "settle"
+}
+
+fn typed(game: Game, move: Move) -> Text {
+  match move {
+    :step(direction) => direction.name
+    :visit(neighbor) => "go {neighbor.name}"
+    :lay(direction) => "lay {direction.name}"
+    :lift(direction) => "take plank {direction.name}"
+    :say(text) => "say {text}"
+    :plain(verb) => verb.typed
+    :hinted => hinted(game)
+  }
+}
+
+// The first command of the hint.
+fn hinted(game: Game) -> Text {
+  hint = hints.next(game.night)
+  (hint.cut('.').0.cut(':').1 else "wait").cut(',').0
+}
+
+fn are_side_by_side(a: Roof, b: Roof) -> Bool {
+  (low, high) = (min(a, b), max(a, b))
+  if high == 15 { return low is 4 | 9 | 14 }
+  high - low == 5 or (high - low == 1 and high % 5 != 0)
+}
+
+fn expect_a_fair_call(chain: Chain, from: Roof, to: Roof) {
+  (city, edge) = (chain.city, roofs.edge(from, to))
+  expect not city.alleys.has(edge) or chain.planks.has(:laid(edge))
+  expect city.feuds.all(feud => feud.edge != edge) or chain.settled.has(edge)
+  for afraid in city.afraid { expect afraid != to or chain.candles.has(:lent(afraid)) }
+}
+
+fn expect_rules(before: Night, after: Night) {
+  city = after.chain.city
+  for id, sent in after.air.messages {
+    if sent.state is :flying { expect sent.path.size - 1 == after.chain.turn - sent.sent_at }
+    if sent.state is :delivered { expect sent.path.last() == sent.call.to }
+    earlier = before.air.messages.get(id)?.path.size else 1
+    for hop in 1..sent.path.size {
+      (from, to) = (sent.path[hop - 1], sent.path[hop])
+      expect are_side_by_side(from, to) and sent.sent_at + hop < city.lights_at(city.district(to))
+      if hop >= earlier { expect_a_fair_call(after.chain, from, to) }
+    }
+
+    relays = sent.path[..sent.path.size - 1].filter(roof => roof != sent.call.from)
+    expect sent.changes.map(change => change.by)
+      == Set.of(relays.filter_map(roof => city.resident(roof))).keys()
+    if sent.call.errand is :goodnight | :reply {
+      expect sent.words().join(" ").lower_ascii().contains("goodnight")
+    }
+  }
+
+  expect after.air.messages.size >= before.air.messages.size
+  if after.lullaby() is some(reply) {
+    goodnight = after.air.messages[reply.call.answers else panic("it answers nothing")]
+    expect goodnight.path.first() == 5 and goodnight.path.last() == 15
+    expect reply.path.first() == 15
+      and reply.path.last() == 5
+      and reply.sent_at >= goodnight.landed_at()
+  }
+}
+
+fn Game.obey(edit self, line: Str) -> Text {
+  before = copy @night
+  printed = @respond(line).lines.join(" ")
+  expect_rules(before, @night)
+  printed.words().list().join(" ")
+}
+
+test "the rules hold whatever the player does" (seed: u16, moves: List<Move>) {
+  var game = Game.new(deal.city_for(seed))
+  for move in moves { _ = game.obey(typed(game, move)) }
+
+  // However the player has left things, the hints never get stuck.
+  while not game.night.is_asleep() and not game.night.chain.is_lit(roofs.home) {
+    (turn, known) = (game.night.chain.turn, game.night.chain.explained.size)
+    _ = game.obey(hinted(game))
+    expect game.night.chain.turn > turn or game.night.chain.explained.size > known
+  }
+
+  expect game.obey("quit").ends_with("Goodnight.")
+}
+
+test "on any seed the hints win, and every change can then be traced and asked about" (seed: Int) {
+  var game = Game.new(deal.city_for(seed))
+  while not game.night.is_asleep() and not game.night.chain.is_lit(roofs.home) {
+    _ = game.obey(hinted(game))
+  }
+
+  expect game.night.is_asleep()
+
+  messages = copy game.night.air.messages
+  listing = game.obey("trace")
+  for neighbor in Neighbor.all {
+    _ = game.obey("go {neighbor.name}")
+    confession = game.obey("ask")
+    for sent in messages {
+      for change in sent.changes.filter(change => change.by == neighbor) {
+        expect listing.contains(neighbor.title)
+          and confession.contains("as: \"{change.said.join(" ")}\"")
+      }
+    }
+  }
+}
+
+test "looking, asking and mistyping change nothing" (seed: u8, moves: List<Move>, noise: Text) {
+  var game = Game.new(deal.city_for(seed))
+  for move in moves { _ = game.respond(typed(game, move)) }
+  before = copy game.night
+  for line in [
+    "look",
+    "map",
+    "ask",
+    "ask dot",
+    "trace",
+    "trace {noise}",
+    "hint",
+    "i",
+    "help",
+    "",
+    "zz{noise}",
+  ] {
+    _ = game.respond(line)
+    expect game.night == before
+  }
+
+  _ = game.respond("talk")
+  expect game.night.chain.turn == before.chain.turn
+}
+
+test "any line gets an answer" (line: Text) {
+  var game = Game.new(city.standard())
+  expect not game.respond(line).lines.is_empty()
+}
