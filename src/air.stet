@@ -20,9 +20,22 @@ pub fn Air.has_delivered(self, errand: Errand) -> Bool {
   @messages.any(sent => sent.call.errand == errand and sent.state is :delivered)
 }
 
+// Everything in the air has gone one roof for each turn since it was sent.
+pub spec fn Air.is_on_time(self, turn: Int) -> Bool {
+  every sent in @messages {
+    if sent.state is :flying { sent.path.size - 1 == turn - sent.sent_at }
+  }
+}
+
 // Moves every message for the turn that `chain` has just begun.
 pub fn Air.advance(edit self, chain: Chain) {
   require chain.turn > 0
+  claim @messages.size >= old @messages.size
+  claim every id in 0..old @messages.size {
+    message.moved_on((old @messages)[id], @messages[id], chain)
+  }
+
+  claim if (old self).is_on_time(chain.turn - 1) { @is_on_time(chain.turn) }
 
   @waiting.append(stories_starting(chain))
 
@@ -30,10 +43,10 @@ pub fn Air.advance(edit self, chain: Chain) {
     @waiting.filter(call => can_start(chain, call)).map(call => Message.new(call, chain.turn - 1))
   )
   @waiting.retain(call => not can_start(chain, call))
-  for id, edit message in @messages {
-    if message.state is not :flying { continue }
-    message.advance(chain)
-    if follow_up(message, id) is some(call) { @waiting.push(call) }
+  for id, edit sent in @messages {
+    if sent.state is not :flying { continue }
+    sent.advance(chain)
+    if follow_up(sent, id) is some(call) { @waiting.push(call) }
   }
 }
 
@@ -52,29 +65,23 @@ fn can_start(chain: Chain, call: Call) -> Bool {
 }
 
 // A message that arrives is answered, and one that's lost is called again.
-fn follow_up(message: Message, id: Size) -> Call? {
-  match message.state {
+fn follow_up(sent: Message, id: Size) -> Call? {
+  match sent.state {
     :flying => none
-    :lost => message.call
-    :delivered => answer(message, id)
+    :lost => sent.call
+    :delivered => answer(sent, id)
   }
 }
 
-fn answer(message: Message, id: Size) -> Call? {
-  (from, to) = (message.call.to, message.call.from)
-  match message.call.errand {
-    :goodnight => Call {
-      errand: :reply,
-      from,
-      to,
-      words: family.reply(message.words()),
-      answers: id,
-    }
+fn answer(sent: Message, id: Size) -> Call? {
+  (from, to) = (sent.call.to, sent.call.from)
+  match sent.call.errand {
+    :goodnight => Call { errand: :reply, from, to, words: family.reply(sent.words()), answers: id }
     :story(story) => Call {
       errand: :answer(story),
       from,
       to,
-      words: words.of(story.answer(message.words())),
+      words: words.of(story.answer(sent.words())),
       answers: id,
     }
     :reply | :answer(_) => none

@@ -66,6 +66,23 @@ pub fn Chain.feuds(self) -> List<Feud> { @city.feuds.filter(feud => @is_feuding(
 // Only the one who is called has to be listening. Someone whose lights have just come on still
 // calls out what they're holding, on their way downstairs.
 pub fn Chain.can_call(self, from: Roof, to: Roof) -> Bool {
+  // No call lands on a lit roof, or crosses a gap that the player hasn't closed.
+  claim if result {
+    roofs.are_adjacent(from, to) and @turn < @city.lights_at(@city.district(to))
+  }
+
+  claim every alley in @city.alleys {
+    if result and alley == roofs.edge(from, to) { @planks.has(:laid(alley)) }
+  }
+
+  claim every feud in @city.feuds {
+    if result and feud.edge == roofs.edge(from, to) { @settled.has(feud.edge) }
+  }
+
+  claim every afraid in @city.afraid {
+    if result and afraid == to { @candles.has(:lent(afraid)) }
+  }
+
   roofs.are_adjacent(from, to)
     and @is_listening(to)
     and not @is_open_alley(roofs.edge(from, to))

@@ -31,7 +31,11 @@ pub type Message {
   pub readonly changes: List<Change> = [],
   pub readonly state: State = :flying,
 }
-  claim @path.size > 0
+  claim @path.size > 0 and @path[0] == @call.from
+
+  // It never skips a roof, and it's only delivered to whoever it's for.
+  claim every hop in 1..@path.size { roofs.are_adjacent(@path[hop - 1], @path[hop]) }
+  claim if @state is :delivered { @path[@path.size - 1] == @call.to }
 
 pub fn Message.new(take call: Call, sent_at: Size) -> Message {
   Message { path: [call.from], call, sent_at }
@@ -49,8 +53,37 @@ pub fn Message.version(self, changes: Size) -> Words {
 
 pub fn Message.words(self) -> Words { @version(@changes.size) }
 
+// What a turn does to a message. One that's in the air goes exactly one roof, by a call that can
+// be heard. It's lost only if there's no such call, or nobody left to say it to.
+pub spec fn moved_on(before: Message, after: Message, chain: Chain) -> Bool {
+  at = before.path[before.path.size - 1]
+  after.call == before.call
+    and after.sent_at == before.sent_at
+    and if before.state is not :flying {
+      after == before
+    } else if routing.is_hopeless(chain, at, before.call.to) {
+      after.state is :lost and after.path == before.path
+    } else {
+      next = after.path[after.path.size - 1]
+      after.path == before.path + [next]
+        and chain.can_call(at, next)
+        and after.state is not :lost
+        and (after.state is :delivered) == (next == before.call.to)
+    }
+}
+
 // Moves a message that's in the air on to its next roof.
 pub fn Message.advance(edit self, chain: Chain) {
+  claim moved_on(old self, self, chain)
+
+  // The words change only by a neighbor on the roof that they leave, and that's put on record.
+  claim @changes == old @changes
+    or (@changes.size == old @changes.size + 1
+      and @changes[..@changes.size - 1] == old @changes
+      and chain.city.resident((old self).roof()) == @changes[@changes.size - 1].by
+      and @changes[@changes.size - 1].hop == old @path.size - 1)
+  claim if voices.says_goodnight((old self).words()) { voices.says_goodnight(@words()) }
+
   if @state is not :flying { return }
   next = routing.next_roof(chain, @roof(), @call.to, @path.get(@path.size - 2)) else {
     @state = :lost

@@ -24,6 +24,8 @@ pub type Night {
   pub readonly air: Air = Air.new(),
   pub readonly you: NearRoof = roofs.home,
 }
+  // Every message moves one roof a turn, wherever the player is and whatever they do.
+  claim @air.is_on_time(@chain.turn)
 
 pub fn Night.new(take city: City) -> Night { Night { chain: Chain.new(city) } }
 
@@ -46,6 +48,11 @@ pub fn Night.outcome(self, story: Story) -> Outcome {
 }
 
 pub fn Night.act(edit self, action: Action) {
+  claim if fails { self == old self }
+  claim if action is :walk(direction) and roofs.step(old @you, direction) is some(next) {
+    succeeds and @you == next
+  }
+
   match action {
     :walk(direction) => @walk(direction)
     :wait => {}

@@ -20,7 +20,11 @@ pub table Direction | across: Int | down: Int {
   west              | -1          | 0
 }
 
-pub fn all() -> List<Roof> { List.filled_by(roof_count, at => Roof(at)) }
+pub fn all() -> List<Roof> {
+  claim every roof in 0..roof_count { result.has(roof) }
+
+  List.filled_by(roof_count, at => Roof(at))
+}
 
 pub fn near() -> List<NearRoof> { List.filled_by(columns * rows, at => NearRoof(at)) }
 
@@ -40,7 +44,16 @@ pub fn distance(a: Roof, b: Roof) -> Int {
   (a % columns - b % columns).abs() + (a / columns - b / columns).abs()
 }
 
-pub fn are_adjacent(a: Roof, b: Roof) -> Bool { distance(a, b) == 1 }
+pub fn are_adjacent(a: Roof, b: Roof) -> Bool {
+  claim result == (is_just_before(a, b) or is_just_before(b, a))
+
+  distance(a, b) == 1
+}
+
+// The map, said another way: b is next in a's row, next in its column, or across the river from it.
+spec fn is_just_before(a: Roof, b: Roof) -> Bool {
+  if b == 15 { a is 4 | 9 | 14 } else { (b == a + 1 and b % 5 != 0) or b == a + 5 }
+}
 
 // The space between two roofs, which is the same from either side.
 pub data Edge { low: Roof, high: Roof }

@@ -6,6 +6,9 @@ import ./roofs { Roof }
 // gets as near as it can, and is called back and forth there. Returns none if nobody can hear, or
 // if there's no longer anyone at `target` to say it to.
 pub fn next_roof(chain: Chain, at: Roof, target: Roof, came_from: Roof? = none) -> Roof? {
+  claim if result is some(next) { chain.can_call(at, next) }
+  claim (result is none) == is_hopeless(chain, at, target)
+
   if chain.is_lit(target) { return none }
   listeners = roofs.all().filter(roof => chain.can_call(at, roof))
   calls = calls_from(chain, nearest_reachable(chain, at, target))
@@ -13,6 +16,10 @@ pub fn next_roof(chain: Chain, at: Roof, target: Roof, came_from: Roof? = none) 
   // Going back the way it came saves the message from one more neighbor's improvements.
   // Any other tie goes to the northwest.
   listeners.min_by(roof => (calls[roof] else roofs.roof_count, roof != came_from))
+}
+
+pub spec fn is_hopeless(chain: Chain, at: Roof, target: Roof) -> Bool {
+  chain.is_lit(target) or every roof in 0..roofs.roof_count { not chain.can_call(at, roof) }
 }
 
 fn nearest_reachable(chain: Chain, from: Roof, target: Roof) -> Roof {

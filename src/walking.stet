@@ -9,6 +9,13 @@ pub fn turns_to_cross(chain: Chain, from: NearRoof, to: NearRoof) -> Size {
 
 // Returns the first step of the quickest walk that never doubles back, or none on arrival.
 pub fn first_step(chain: Chain, from: NearRoof, to: NearRoof) -> Direction? {
+  // Each step is onto a roof, and one roof nearer, so everyone can be visited.
+  claim (result is none) == (from == to)
+  claim if result is some(direction) {
+    roofs.step(from, direction) is some(next)
+      and roofs.distance(next, to) == roofs.distance(from, to) - 1
+  }
+
   toward(from, to).min_by(direction => turns_by(chain, from, direction, to))
 }
 
