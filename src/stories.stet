@@ -75,7 +75,7 @@ pub table epilogue(story: Story, outcome: Outcome) -> Str {
   :proposal   | :unheard  => "Dev's question never reached Lupe. There's an eclipse in August, and he'll try then."
   :invitation | :answered => "Mr. Havel has moved his two chairs a few inches closer together."
   :invitation | :heard    => "Mr. Havel carried both chairs down. Miss Okafor is looking for a cushion."
-  :invitation | :unheard  => "Mr. Havel carried both chairs down again. But he did say it, out loud."
+  :invitation | :unheard  => "Mr. Havel carried both chairs down again. He has the words ready, though."
 }
 
 expect Story.proposal.answer(words.of("Will you carry me?")).contains("carry you where?")
