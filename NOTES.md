@@ -18,3 +18,21 @@
 5. Every neighbor changes what they pass on, but a goodnight still says goodnight when it arrives.
 6. The boy sleeps when his mother's answer to his goodnight reaches him, and not before.
 7. Looking, asking and mistyping never cost me time.
+
+## Other rules that a player would notice
+- The other four districts light up at 9:30, 9:51, 10:12 and 10:33, in an order that the seed picks,
+  and flicker three turns before. The Old Line, which winds from home to the river, is always last.
+- Someone whose lights come on still calls out the message that they're holding.
+- A message takes the shortest open way. The player can't steer it, or carry it, or cross the river.
+- Words are heard when either caller is on your roof or the next. The goodnight and the reply can be
+  followed from anywhere.
+- Milo calls only when you're at home to tell him to, as often as you like until he sleeps. If your
+  words have no "goodnight", he adds one. His mother answers each, going by what reached her.
+- There are two candles and two planks. You can carry one plank at a time, and take back either.
+- Crossing an alley that has no plank takes two turns.
+- A feud can be settled from either side's roof, while both are dark, after you TALK to its witness.
+- A dealt night can't be won by waiting, takes the built-in player at least 22 turns, and in that
+  player's game loses part of the goodnight's route to the lights. The hand-made standby city is only
+  required to be winnable.
+- A side story may go undelivered. Its ending says how far it got.
+- The end of input is the same as QUIT. Nothing is saved.
