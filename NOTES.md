@@ -35,4 +35,5 @@
   player's game loses part of the goodnight's route to the lights. The hand-made standby city is only
   required to be winnable.
 - A side story may go undelivered. Its ending says how far it got.
-- The end of input is the same as QUIT. Nothing is saved.
+- Only QUIT or EXIT, alone on its line, ends the game, and so does the end of input. Nothing is
+  saved, so Q and END, which are slips for W and LEND, just say how to quit.

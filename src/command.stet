@@ -24,7 +24,16 @@ pub type Command =
 
 const fillers: List<Text> = ["the", "a", "an", "to", "at", "up", "about", "with", "for", "please"]
 
+const padding = ascii_set(" \t.!")
+
+// Nothing is saved, so quitting takes the whole word and no other. Q is the key beside W, and END
+// is one slip from LEND.
+pub fn is_quit(line: Str) -> Bool { line.lower_ascii().trim_chars(padding) is "quit" | "exit" }
+
 pub fn parse(line: Str) -> Command {
+  claim (result is :quit) == is_quit(line)
+
+  if is_quit(line) { return :quit }
   lowered = line.lower_ascii()
   terms = terms_of(lowered)
   if lowered.trim() == "?" { return :help }
@@ -57,7 +66,9 @@ pub fn parse(line: Str) -> Command {
     "wait" | "z" => :act(:wait)
     "look" | "l" | "examine" | "x" => :look
     "help" | "commands" => :help
-    "quit" | "q" | "exit" | "end" => :quit
+    "end" if rest.any(word => is_about_feud(word)) => :act(:settle)
+    "quit" | "q" | "exit" | "end" =>
+      :unclear("To stop playing, type QUIT by itself. HELP lists what else you can do.")
     else => :unclear("You can't think how to do that. HELP lists what you can do.")
   }
 }
@@ -144,3 +155,9 @@ expect parse("please say hello") == :act(:say("hello"))
 
 expect parse("put candle on parapet") == :act(:lend_candle) and parse("?") == :help
 expect parse("give plank") == :act(:lay_plank(none)) and parse("drop candle") is :unclear(_)
+
+expect [" QUIT ", "Quit.", "exit"].all(line => parse(line) == :quit)
+expect parse("end the feud") == :act(:settle) and parse("End a feud.") == :act(:settle)
+
+expect parse(each("exit north", "the exit", "quit it", "quit?", "q", "end", "end candle"))
+  is :unclear(_)

@@ -68,6 +68,15 @@ test "a feud is settled with what its witness knows" {
   expect game.play("settle").contains("no feud here")
 }
 
+test "ending a feud doesn't end the night, and nor does leaving a roof" {
+  var game = Game.new(city.standard())
+  expect game.play("exit north").contains("type QUIT by itself")
+  expect game.play("end the feud").contains("no feud here")
+  expect game.night == Night.new(city.standard())
+  expect game.play("go roz,talk,go pruitt,end the feud").contains("Mrs. Pruitt holds up Admiral")
+  expect not game.has_quit
+}
+
 test "a changed word leads to a neighbor, who owns up even after going indoors" {
   var game = new_game()
   expect game.play("say I love you,z,z,z,z,trace glove")
