@@ -9,6 +9,10 @@
   mother repeat what they hear exactly.
 - **How do you ask someone whose roof has emptied, or whose change came at the very end?** You knock
   at their skylight. The game goes on after the boy sleeps and after the last lights, until you quit.
+- **What counts as mistyping?** A line with any word that makes no sense after its verb, such as
+  "s ay" or "lay plank nroth". A slip that spells another whole command, as E does for W, is obeyed,
+  and so is any line that begins with SAY, SEND, CALL, SHOUT, PASS or GOODNIGHT, since the rest is
+  the message.
 
 ## Rules that must always hold
 1. On any seed, I can get the goodnight there and back before the last lights return.

@@ -39,6 +39,16 @@ pub fn parse(line: Str) -> Command {
   if lowered.trim() == "?" { return :help }
   verb = terms.first() else return :look
   rest = terms[1..]
+  command = guess(line, verb, rest)
+
+  // A guess is good enough if it's free. Time is spent only on a line that's understood in full.
+  stray = rest.first_where(word => not command.allows(word)) else return command
+  :unclear("You can't think what \"{stray}\" means there. HELP lists what you can do.")
+}
+
+// Goes by the verb, and by whichever of the other words it recognizes.
+fn guess(line: Str, verb: Str, rest: [Str]) -> Command {
+  lowered = line.lower_ascii()
   if direction_named(verb) is some(direction) { return :act(:walk(direction)) }
 
   match verb {
@@ -48,6 +58,7 @@ pub fn parse(line: Str) -> Command {
     "take" | "get" | "pick" | "lift" | "borrow" => parse_take(rest)
     "lay" | "put" | "place" | "bridge" | "drop" if not rest.has("candle") =>
       :act(:lay_plank(direction_in(rest)))
+    "give" if rest.is_empty() => :unclear("Try LEND CANDLE or LAY PLANK. To give up, type QUIT.")
     "lend" | "give" if rest.has("plank") => :act(:lay_plank(direction_in(rest)))
     "lend" | "give" | "light" | "put" | "place" => :act(:lend_candle)
     "inventory" | "i" | "pockets" => :inventory
@@ -71,6 +82,54 @@ pub fn parse(line: Str) -> Command {
       :unclear("To stop playing, type QUIT by itself. HELP lists what else you can do.")
     else => :unclear("You can't think how to do that. HELP lists what you can do.")
   }
+}
+
+// Whether this word makes sense after the command's verb.
+fn Command.allows(self, word: Str) -> Bool {
+  match self {
+    :act(:walk(way)) =>
+      direction_named(word) == way or is_among(word, walking_words) or is_name(word)
+    :visit(neighbor) => describes(word, neighbor) or is_among(word, walking_words)
+    :go_home => word is "home" | "milo" or is_among(word, walking_words)
+    :act(:wait) => is_among(word, waiting_words) or is_name(word)
+    :act(:take_candle | :lend_candle) => word == "candle" or is_about_handling(word)
+    :act(:take_plank(way) | :lay_plank(way)) => is_among(word, plank_words)
+      or (way is not none and direction_named(word) == way)
+      or is_about_handling(word)
+    :act(:settle) => is_about_feud(word) or is_among(word, settling_words) or is_name(word)
+    :take_anything => word == "it"
+    :act(:say(_) | :talk)
+      | :talk(_)
+      | :ask(_)
+      | :trace_all
+      | :trace_word(_)
+      | :hint
+      | :map
+      | :look
+      | :inventory
+      | :help
+      | :quit
+      | :unclear(_) => true
+  }
+}
+
+const walking_words = "back over across down on onto next my roof alley plank fire escape see"
+const waiting_words = "here one turn moment minute while bit goodnight reply answer message"
+const plank_words = "plank alley gap side between and"
+
+const handling_words =
+  "it my her him them spare back down on onto over across from here roof parapet"
+
+const settling_words = "it them their this quarrel truth between and"
+
+fn is_among(word: Str, vocabulary: Str) -> Bool { vocabulary.words().any(known => known == word) }
+
+fn is_about_handling(word: Str) -> Bool { is_among(word, handling_words) or is_name(word) }
+
+fn is_name(word: Str) -> Bool { Neighbor.all.any(neighbor => describes(word, neighbor)) }
+
+fn describes(word: Str, neighbor: Neighbor) -> Bool {
+  words.mention(words.of("{neighbor.title} {neighbor.alias} {neighbor.role} {neighbor.roof}"), word)
 }
 
 const punctuation = ascii_set(".,!?\"'")

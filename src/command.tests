@@ -1,0 +1,95 @@
+// Whether the command can take a turn or end the game.
+fn is_costly(command: Command) -> Bool {
+  command is :act(_) | :visit(_) | :go_home | :take_anything | :quit
+}
+
+// Every line that's one key away: one left out, added, wrong, or swapped with the next.
+fn slips(line: Str) -> List<Text> {
+  var found = List<Text>()
+  for at in 0..=line.size {
+    (before, after) = (line[..at], line[at..])
+    if after.size > 0 { found.push("{before}{after[1..]}") }
+    if after.size > 1 { found.push("{before}{after[1..2]}{after[..1]}{after[2..]}") }
+    for key in "abcdefghijklmnopqrstuvwxyz ,;1".chars {
+      found.push("{before}{key}{after}")
+      if after.size > 0 { found.push("{before}{key}{after[1..]}") }
+    }
+  }
+
+  found
+}
+
+const everyday_lines: List<Text> = [
+  "look", "map", "ask", "ask dot", "talk", "talk to bea", "trace", "trace glove", "hint", "help",
+  "inventory", "say", "north", "east", "south", "west", "go north", "go east", "go home", "go sal",
+  "go okafor", "wait", "take", "take candle", "lend", "lend candle", "take plank",
+  "take plank west", "lay", "lay north", "lay plank south", "settle", "end the feud",
+]
+
+test "one wrong key is free, unless it leaves the meaning alone or spells another command" {
+  var obeyed = List<Text>()
+  for line in everyday_lines {
+    for slip in slips(line) {
+      if is_costly(parse(slip)) and parse(slip) != parse(line) { obeyed.push_unique(slip) }
+    }
+  }
+
+  // Each of these has a real verb, and words that make sense after it.
+  expect obeyed == [
+    "walk to bea", "lay", "send", "send candle", "say", "say north", "say plank south",
+    "send the feud",
+  ]
+}
+
+test "a line that's only partly understood is free" {
+  line = each(
+    "s ay hello",
+    "w ait",
+    "e mail",
+    "n e",
+    "z zz",
+    "go north east",
+    "go dot bea",
+    "go look at dot",
+    "home work",
+    "wait what",
+    "take a look at the plank",
+    "take plank nroth",
+    "lay plank nroth",
+    "lay of the land",
+    "give up",
+    "give me a hint",
+    "explain the map",
+    "lend plnak",
+  )
+  expect parse(line) is :unclear(_)
+}
+
+test parse {
+  "go to the retired teacher"            => :visit(:okafor)
+  "go see Captain Moss"                  => :visit(:moss)
+  "go back home"                         => :go_home
+  "cross the plank to the south"         => :act(:walk(:south))
+  "climb down the fire escape, east"     => :act(:walk(:east))
+  "wait for the reply"                   => :act(:wait)
+  "pick it up"                           => :take_anything
+  "take back my candle from Mrs. Pruitt" => :act(:take_candle)
+  "give her a candle"                    => :act(:lend_candle)
+  "pick up the spare plank"              => :act(:take_plank(none))
+  "bridge an alley"                      => :act(:lay_plank(none))
+  "put the plank across the west alley"  => :act(:lay_plank(:west))
+  "settle the feud between Dot and Bea"  => :act(:settle)
+  "explain about the cat"                => :act(:settle)
+}
+
+test "a word that the game doesn't know makes any line free, except a message" (
+  at: u8,
+  noise: Text,
+) {
+  unknown = "{noise.words().list().join("")}#"
+  for line in everyday_lines.filter(line => line != "say") {
+    var typed = words.of(line)
+    typed.insert(at % (typed.size + 1), unknown)
+    expect not is_costly(parse(typed.join(" ")))
+  }
+}
