@@ -70,6 +70,18 @@ pub fn Game.opening(self, seed: Int) -> Page {
 }
 
 pub fn Game.respond(edit self, line: Str) -> Page {
+  // Only doing something or going somewhere takes time, and only QUIT ends the game.
+  claim if command.parse(line) is not :act(_) | :visit(_) | :go_home | :take_anything {
+    @night.stands_still(old @night)
+  }
+
+  claim @has_quit == (old @has_quit or command.is_quit(line))
+
+  // Any neighbor can be visited, at any time of the night.
+  claim if command.parse(line) is :visit(neighbor) {
+    @night.chain.city.resident(@night.you) == neighbor
+  }
+
   var page = Page.new()
   match command.parse(line) {
     :act(action) => @perform(edit page, action)
@@ -134,6 +146,8 @@ fn Game.ask(self, edit page: Page) {
 
 // Walks all the way, and describes only the last roof.
 fn Game.travel(edit self, edit page: Page, to: NearRoof) {
+  claim @night.you == to and @night.chain.city == old @night.chain.city
+
   if @night.you == to { page.say("You're there already.") }
   while walking.first_step(@night.chain, @night.you, to) is some(direction) {
     if roofs.step(@night.you, direction) == to { return @perform(edit page, :walk(direction)) }

@@ -47,11 +47,38 @@ pub fn Night.outcome(self, story: Story) -> Outcome {
   if @air.has_delivered(:story(story)) { :heard } else { :unheard }
 }
 
+// The clock, the messages, the player and the gaps are all as they were. The player may know more.
+pub spec fn Night.stands_still(self, before: Night) -> Bool {
+  @chain.turn == before.chain.turn
+    and @air == before.air
+    and @you == before.you
+    and @chain.candles == before.chain.candles
+    and @chain.planks == before.chain.planks
+    and @chain.settled == before.chain.settled
+}
+
+pub spec fn Night.turns_for(self, action: Action) -> Int {
+  if action is :walk(direction) and roofs.step(@you, direction) is some(next) {
+    edge = roofs.edge(@you, next)
+    if @chain.city.alleys.has(edge) and not @chain.planks.has(:laid(edge)) { return 2 }
+  }
+
+  if action is :talk { 0 } else { 1 }
+}
+
 pub fn Night.act(edit self, action: Action) {
   claim if fails { self == old self }
   claim if action is :walk(direction) and roofs.step(old @you, direction) is some(next) {
     succeeds and @you == next
   }
+
+  // Talking is free, an alley with no plank takes two turns, and anything else takes one.
+  claim if succeeds {
+    @chain.turn == old @chain.turn + (old self).turns_for(action)
+  }
+
+  claim if action is :talk { @stands_still(old self) }
+  claim @chain.city == old @chain.city
 
   match action {
     :walk(direction) => @walk(direction)
