@@ -11,6 +11,20 @@ pub type Air {
   pub readonly messages: List<Message> = [],
   pub readonly waiting: List<Call> = [],
 }
+  // Nobody gives up on a message that's lost, and Milo's mother answers each goodnight she gets.
+  claim every id, sent in @messages {
+    if sent.state is :lost {
+      @waiting.has(sent.call)
+        or any later in id + 1..@messages.size { @messages[later].call == sent.call }
+    }
+  }
+
+  claim every id, sent in @messages {
+    if sent.state is :delivered and sent.call.errand is :goodnight {
+      (any call in @waiting { call.is_reply_to(id) })
+        or any later in @messages { later.call.is_reply_to(id) }
+    }
+  }
 
 pub fn Air.new() -> Air { Air {} }
 
@@ -37,12 +51,58 @@ pub fn Air.advance(edit self, chain: Chain) {
 
   claim if (old self).is_on_time(chain.turn - 1) { @is_on_time(chain.turn) }
 
+  claim @has_started_calls(old self, chain)
+
   @waiting.append(stories_starting(chain))
+  @start_calls(chain)
+  @move_messages(chain)
+}
+
+// A call that was waiting starts on the first turn that it can be heard, and is kept until then.
+pub spec fn Air.has_started_calls(self, before: Air, chain: Chain) -> Bool {
+  every call in before.waiting {
+    if can_be_heard(chain, call) {
+      any id in before.messages.size..@messages.size {
+        @messages[id].call == call and @messages[id].path.size == 2
+      }
+    } else {
+      @waiting.has(call)
+    }
+  }
+}
+
+// The sender is out at the parapet, someone is in earshot, and whoever it's for is still up.
+pub spec fn can_be_heard(chain: Chain, call: Call) -> Bool {
+  chain.is_listening(call.from) and not routing.is_hopeless(chain, call.from, call.to)
+}
+
+fn Air.start_calls(edit self, chain: Chain) {
+  require chain.turn > 0
+  claim (old @messages).is_prefix_of(@messages)
+  claim every id in old @messages.size..@messages.size {
+    sent = @messages[id]
+    sent == Message.new(sent.call, chain.turn - 1) and can_be_heard(chain, sent.call)
+  }
+
+  claim every call in old @waiting {
+    if can_be_heard(chain, call) {
+      any id in old @messages.size..@messages.size { @messages[id].call == call }
+    } else {
+      @waiting.has(call)
+    }
+  }
 
   @messages.append(
     @waiting.filter(call => can_start(chain, call)).map(call => Message.new(call, chain.turn - 1))
   )
   @waiting.retain(call => not can_start(chain, call))
+}
+
+fn Air.move_messages(edit self, chain: Chain) {
+  claim @messages.size == old @messages.size
+  claim every id, sent in @messages { message.moved_on((old @messages)[id], sent, chain) }
+  claim every call in old @waiting { @waiting.has(call) }
+
   for id, edit sent in @messages {
     if sent.state is not :flying { continue }
     sent.advance(chain)
@@ -61,6 +121,8 @@ fn stories_starting(chain: Chain) -> List<Call> {
 }
 
 fn can_start(chain: Chain, call: Call) -> Bool {
+  claim result == can_be_heard(chain, call)
+
   chain.is_listening(call.from) and routing.next_roof(chain, call.from, call.to) is not none
 }
 

@@ -18,6 +18,10 @@ pub data Call {
   answers: Size? = none,  // The position of the message that this is the answer to.
 }
 
+pub spec fn Call.is_reply_to(self, id: Int) -> Bool {
+  @errand is :reply and @answers is some(answered) and answered == id
+}
+
 // A neighbor's version of a message, which they called out from `path[hop]`.
 pub data Change { by: Neighbor, hop: Size, said: Words }
 

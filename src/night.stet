@@ -80,6 +80,18 @@ pub fn Night.act(edit self, action: Action) {
   claim if action is :talk { @stands_still(old self) }
   claim @chain.city == old @chain.city
 
+  // Milo calls whenever he's told to, if he's awake and the roofs aren't empty.
+  claim if action is :say(_) {
+    succeeds
+      == (old @you == roofs.home
+        and not (old self).is_asleep()
+        and not (old @chain).is_lit(roofs.home))
+  }
+
+  claim if succeeds and (old self).turns_for(action) == 1 {
+    @air.has_started_calls(old @air, @chain)
+  }
+
   match action {
     :walk(direction) => @walk(direction)
     :wait => {}
@@ -110,6 +122,8 @@ fn Night.say(edit self, suggestion: Str) {
 }
 
 fn Night.pass_turn(edit self) {
+  claim @air.has_started_calls(old @air, @chain)
+
   @chain.tick()
   @air.advance(@chain)
 }

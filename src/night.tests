@@ -83,6 +83,33 @@ test "a message that the lights surround is lost, and is called again" {
   expect second.call == first.call and second.path == [5, 6]
 }
 
+test "a reply that's lost is called again, and still puts Milo to sleep" {
+  // The reply can get no nearer than Lupe and Sal, until their lights cut it off.
+  var night = Night.new(City { ..open_city(), afraid: [3, 7, 13], spare_candle: 2 })
+  night.do([:say(""), :walk(:east), :walk(:east), :lend_candle, :wait, :take_candle])
+  night.wait(4)
+  [_, first] = night.milos() else panic("expected two messages")
+  expect first.path == [15, 9, 8] and first.state == :lost
+
+  night.wait(1)
+  [_, _, second] = night.milos() else panic("expected three messages")
+  expect second.call == first.call and second.path == [15, 4]
+
+  night.do([:walk(:north), :walk(:east), :lend_candle])
+  night.wait(4)
+  expect night.lullaby()?.path == [15, 4, 15, 4, 3, 2, 1, 0, 5]
+}
+
+test "each goodnight is answered once, going by what reached her" {
+  var night = Night.new(open_city())
+  night.do([:say("I love you"), :say("I'm scared")])
+  night.wait(10)
+  [first, second] =
+    night.milos().filter(sent => sent.call.errand is :reply) else panic("expected two replies")
+  expect first.call.words.join(" ").contains("I glove you too.")
+  expect second.call.words.join(" ").contains("Nothing in the dark is bigger than me.")
+}
+
 test "an alley takes two turns and stops a voice, until it has a plank" {
   var night = Night.new(City { ..open_city(), alleys: [roofs.edge(6, 11), roofs.edge(6, 7)] })
   night.do([:walk(:east), :walk(:south)])
