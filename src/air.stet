@@ -2,8 +2,10 @@
 import ./chain { Chain }
 import ./family
 import ./message { Call, Errand, Message }
+import ./roofs
 import ./routing
 import ./stories { Story }
+import ./voices
 import ./words
 
 pub type Air {
@@ -26,9 +28,33 @@ pub type Air {
     }
   }
 
+  claim every call in @waiting { is_genuine(call, @messages) }
+  claim every sent in @messages { is_genuine(sent.call, @messages) }
+
+// A goodnight goes from Milo to his mother. A reply goes the other way, and is her answer to the
+// words of a goodnight that reached her. Both say goodnight.
+pub spec fn is_genuine(call: Call, messages: [Message]) -> Bool {
+  match call.errand {
+    :goodnight =>
+      call.from == roofs.home and call.to == roofs.hospital and voices.says_goodnight(call.words)
+    :reply => call.from == roofs.hospital
+      and call.to == roofs.home
+      and voices.says_goodnight(call.words)
+      and call.answers is some(id)
+      and id < messages.size
+      and messages[id].call.errand is :goodnight
+      and messages[id].state is :delivered
+      and call.words == family.reply(messages[id].words())
+    :story(_) | :answer(_) => true
+  }
+}
+
 pub fn Air.new() -> Air { Air {} }
 
-pub fn Air.queue(edit self, take call: Call) { @waiting.push(call) }
+pub fn Air.queue_goodnight(edit self, suggestion: Str) {
+  said = family.goodnight(suggestion)
+  @waiting.push(Call { errand: :goodnight, from: roofs.home, to: roofs.hospital, words: said })
+}
 
 pub fn Air.has_delivered(self, errand: Errand) -> Bool {
   @messages.any(sent => sent.call.errand == errand and sent.state is :delivered)

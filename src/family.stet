@@ -2,24 +2,29 @@
 import ./voices
 import ./words { Words }
 
+const to_mama: Words = words.of("Goodnight, Mama.")
+const to_milo: Words = words.of("Goodnight, Milo.")
 const own_words = "Me and Bear can't sleep. It's very dark and there's forty stars. I love you."
 
 // Whatever Milo is given to say, he makes sure that it has a goodnight in it.
 pub fn goodnight(suggestion: Str) -> Words {
+  claim voices.says_goodnight(result)
+
   text = if suggestion.is_blank() { own_words } else { suggestion }
   said = words.tidied(
     words.of(text.replace("good night", "goodnight").replace("Good night", "Goodnight"))
   )
-  if voices.says_goodnight(said) { said } else { words.of("Goodnight, Mama.") + said }
+  if voices.says_goodnight(said) { said } else { to_mama + said }
 }
 
 // She answers what reaches her, which isn't what Milo said.
 pub fn reply(heard: Words) -> Words {
+  claim voices.says_goodnight(result)
+
   remarks = Remark.all.filter(remark => remark.cues.words().any(cue => words.mention(heard, cue)))
   chosen = remarks.first_items(2).map(remark => remark.text).join(" ")
-  words.of(
-    "Goodnight, Milo. I love you. {chosen} Close your eyes, brave boy. I'll be home for breakfast."
-  )
+
+  to_milo + words.of("I love you. {chosen} Close your eyes, brave boy. I'll be home for breakfast.")
 }
 
 // She has breath for two of these, and the earlier ones matter more to her.

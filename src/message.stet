@@ -41,6 +41,11 @@ pub type Message {
   claim every hop in 1..@path.size { roofs.are_adjacent(@path[hop - 1], @path[hop]) }
   claim if @state is :delivered { @path[@path.size - 1] == @call.to }
 
+  // No retelling loses the goodnight.
+  claim if voices.says_goodnight(@call.words) {
+    every change in @changes { voices.says_goodnight(change.said) }
+  }
+
 pub fn Message.new(take call: Call, sent_at: Size) -> Message {
   Message { path: [call.from], call, sent_at }
 }

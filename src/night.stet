@@ -2,10 +2,10 @@
 import ./air { Air }
 import ./chain { Chain, Refusal }
 import ./city { City }
-import ./family
-import ./message { Call, Message }
-import ./roofs { Direction, NearRoof }
+import ./message { Errand, Message }
+import ./roofs { Direction, NearRoof, Roof }
 import ./stories { Outcome, Story }
+import ./voices
 import ./walking
 
 pub type Action =
@@ -31,11 +31,31 @@ pub fn Night.new(take city: City) -> Night { Night { chain: Chain.new(city) } }
 
 // The first of his mother's replies to reach Milo.
 pub fn Night.lullaby(self) -> Message? {
+  claim (result is not none) == @is_asleep()
+
   arrived = @air.messages.filter(sent => sent.call.errand is :reply and sent.state is :delivered)
   arrived.min_by(sent => sent.landed_at())
 }
 
-pub fn Night.is_asleep(self) -> Bool { @air.has_delivered(:reply) }
+pub fn Night.is_asleep(self) -> Bool {
+  // He sleeps when a reply has reached him, and only if his own goodnight reached her.
+  claim result
+    == any sent in @air.messages { has_crossed(sent, :reply, roofs.hospital, roofs.home) }
+  claim if result {
+    any sent in @air.messages { has_crossed(sent, :goodnight, roofs.home, roofs.hospital) }
+  }
+
+  @air.has_delivered(:reply)
+}
+
+// It went all the way from one roof to the other, and still said goodnight when it got there.
+spec fn has_crossed(sent: Message, errand: Errand, from: Roof, to: Roof) -> Bool {
+  sent.call.errand == errand
+    and sent.state is :delivered
+    and sent.path[0] == from
+    and sent.roof() == to
+    and voices.says_goodnight(sent.words())
+}
 
 pub fn Night.has_said_goodnight(self) -> Bool {
   @air.waiting.any(call => call.errand is :goodnight)
@@ -117,8 +137,7 @@ fn Night.say(edit self, suggestion: Str) {
   if @you != roofs.home { fail Refusal.not_home }
   if @is_asleep() { fail Refusal.already_asleep }
   if @chain.is_lit(roofs.home) { fail Refusal.too_late }
-  words = family.goodnight(suggestion)
-  @air.queue(Call { errand: :goodnight, from: roofs.home, to: roofs.hospital, words })
+  @air.queue_goodnight(suggestion)
 }
 
 fn Night.pass_turn(edit self) {
