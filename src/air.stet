@@ -1,5 +1,6 @@
 // Every message of the night, and the calls that haven't started yet.
 import ./chain { Chain }
+import ./city { City }
 import ./family
 import ./message { Call, Errand, Message }
 import ./roofs
@@ -67,6 +68,10 @@ pub spec fn Air.is_on_time(self, turn: Int) -> Bool {
   }
 }
 
+pub spec fn Air.is_traceable(self, city: City) -> Bool {
+  every sent in @messages { sent.is_traceable(city) }
+}
+
 // Moves every message for the turn that `chain` has just begun.
 pub fn Air.advance(edit self, chain: Chain) {
   require chain.turn > 0
@@ -78,6 +83,7 @@ pub fn Air.advance(edit self, chain: Chain) {
   claim if (old self).is_on_time(chain.turn - 1) { @is_on_time(chain.turn) }
 
   claim @has_started_calls(old self, chain)
+  claim if (old self).is_traceable(chain.city) { @is_traceable(chain.city) }
 
   @waiting.append(stories_starting(chain))
   @start_calls(chain)
@@ -128,6 +134,7 @@ fn Air.move_messages(edit self, chain: Chain) {
   claim @messages.size == old @messages.size
   claim every id, sent in @messages { message.moved_on((old @messages)[id], sent, chain) }
   claim every call in old @waiting { @waiting.has(call) }
+  claim if (old self).is_traceable(chain.city) { @is_traceable(chain.city) }
 
   for id, edit sent in @messages {
     if sent.state is not :flying { continue }

@@ -1,6 +1,7 @@
 // One message, with everywhere that it has been and everything that was done to it.
 import ./cast { Neighbor }
 import ./chain { Chain }
+import ./city { City }
 import ./roofs { Roof }
 import ./routing
 import ./stories { Story }
@@ -40,6 +41,15 @@ pub type Message {
   // It never skips a roof, and it's only delivered to whoever it's for.
   claim every hop in 1..@path.size { roofs.are_adjacent(@path[hop - 1], @path[hop]) }
   claim if @state is :delivered { @path[@path.size - 1] == @call.to }
+
+  // Each change was made between two calls, and is a real one. No neighbor makes two.
+  claim every at, change in @changes {
+    1 <= change.hop < @path.size - 1
+      and change.said != if at == 0 { @call.words } else { @changes[at - 1].said }
+      and every earlier in 0..at {
+        @changes[earlier].by != change.by and @changes[earlier].hop < change.hop
+      }
+  }
 
   // No retelling loses the goodnight.
   claim if voices.says_goodnight(@call.words) {
@@ -81,9 +91,21 @@ pub spec fn moved_on(before: Message, after: Message, chain: Chain) -> Bool {
     }
 }
 
+// Each change is put down to the neighbor whose roof it was called from, and every neighbor who has
+// passed the message on for someone else has changed it.
+pub spec fn Message.is_traceable(self, city: City) -> Bool {
+  (every change in @changes { city.resident(@path[change.hop]) == change.by })
+    and every hop in 0..@path.size - 1 {
+      if @path[hop] != @call.from and city.resident(@path[hop]) is some(neighbor) {
+        any change in @changes { change.by == neighbor and change.hop <= hop }
+      }
+    }
+}
+
 // Moves a message that's in the air on to its next roof.
 pub fn Message.advance(edit self, chain: Chain) {
   claim moved_on(old self, self, chain)
+  claim if (old self).is_traceable(chain.city) { @is_traceable(chain.city) }
 
   // The words change only by a neighbor on the roof that they leave, and that's put on record.
   claim @changes == old @changes

@@ -26,6 +26,7 @@ pub type Night {
 }
   // Every message moves one roof a turn, wherever the player is and whatever they do.
   claim @air.is_on_time(@chain.turn)
+  claim @air.is_traceable(@chain.city)
 
 pub fn Night.new(take city: City) -> Night { Night { chain: Chain.new(city) } }
 
