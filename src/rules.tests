@@ -5,47 +5,9 @@ import ./chain { Chain }
 import ./city
 import ./deal
 import ./game { Game }
-import ./hints
 import ./night { Night }
-import ./roofs { Direction, Roof }
-
-type Move =
-  | step(Direction)
-  | visit(Neighbor)
-  | lay(Direction)
-  | lift(Direction)
-  | say(Text)
-  | plain(Verb)
-  | hinted
-
-table Verb | typed: Str {
-  wait     | "wait"
-  home     | "go home"
-  call     | "say"
-  candle   | "take candle"
-  plank    | "take plank"
-  lend     | "lend"
-  talk     | "talk"
-  settle   | "settle"
-}
-
-fn typed(game: Game, move: Move) -> Text {
-  match move {
-    :step(direction) => direction.name
-    :visit(neighbor) => "go {neighbor.name}"
-    :lay(direction) => "lay {direction.name}"
-    :lift(direction) => "take plank {direction.name}"
-    :say(text) => "say {text}"
-    :plain(verb) => verb.typed
-    :hinted => hinted(game)
-  }
-}
-
-// The first command of the hint.
-fn hinted(game: Game) -> Text {
-  hint = hints.next(game.night)
-  (hint.cut('.').0.cut(':').1 else "wait").cut(',').0
-}
+import ./player { Move, hinted, typed }
+import ./roofs { Roof }
 
 fn are_side_by_side(a: Roof, b: Roof) -> Bool {
   (low, high) = (min(a, b), max(a, b))

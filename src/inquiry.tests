@@ -1,0 +1,179 @@
+// Compares all that TRACE, ASK and the ending print with an account that's worked out here, from
+// each message's path and its record of changes.
+import ./city { City }
+import ./deal
+import ./fixtures { open_city }
+import ./game { Game }
+import ./player { Move }
+import ./roofs
+
+// What a command prints above its status line, as one line.
+fn answer(edit game: Game, line: Str) -> Text {
+  lines = game.respond(line).lines
+  lines[..lines.size - 1].join(" ").words().list().join(" ")
+}
+
+// What the sender said, and then each neighbor in turn.
+fn wordings(sent: Message) -> List<Text> {
+  [sent.call.words.join(" ")] + sent.changes.map(change => change.said.join(" "))
+}
+
+fn plain_words(wording: Str) -> List<Text> {
+  wording.lower_ascii().words().map(word => "{word.trim_chars(ascii_set(".,!?;:\"'()"))}")
+}
+
+fn changers(sent: Message) -> Text {
+  var names = ""
+  for at, change in sent.changes {
+    if at > 0 {
+      names.add(if at == sent.changes.size - 1 { " and " } else { ", " })
+    }
+
+    names.add(change.by.title)
+  }
+
+  names
+}
+
+fn label(sent: Message) -> Text {
+  "{words.capitalized(news.name(sent.call.errand))} of {scenery.clock(sent.sent_at + 1)}"
+}
+
+fn expect_every_message_listed(edit game: Game) {
+  var entries = List<Text>()
+  for sent in game.night.air.messages {
+    calls = sent.path.size - 1
+    holder = game.night.chain.city.caller(sent.path[calls])
+    whereabouts = match sent.state {
+      :flying => "is with {holder}"
+      :delivered => "reached {holder} at {scenery.clock(sent.sent_at + calls)}"
+      :lost => "was lost after it reached {holder}"
+    }
+
+    blame = if sent.changes.is_empty() {
+      "Nobody has changed it"
+    } else {
+      "Changed by {changers(sent)}"
+    }
+
+    entries.push("{label(sent)} {whereabouts}. {blame}.")
+  }
+
+  expect answer(edit game, "trace").starts_with(entries.join(" "))
+}
+
+fn history_of(word: Text, messages: [Message]) -> Text {
+  var findings = List<Text>()
+  for sent in messages {
+    has_it = wordings(sent).map(wording => plain_words(wording).has(word))
+    if has_it[0] { findings.push("{label(sent)} started out with it.") }
+    for at, change in sent.changes {
+      (who, what) = ("{change.by.title}, on {change.by.roof},", news.name(sent.call.errand))
+      if has_it[at + 1] and not has_it[at] { findings.push("{who} put it into {what}.") }
+      if has_it[at] and not has_it[at + 1] { findings.push("{who} took it out of {what}.") }
+    }
+  }
+
+  findings.join(" ")
+}
+
+fn expect_every_word_traced(edit game: Game) {
+  messages = copy game.night.air.messages
+  called = messages.flat_map(sent => wordings(sent)).flat_map(wording => plain_words(wording))
+  for word in Set.of(called) {
+    // After TRACE, these ask for the whole list.
+    if word is "" | "trace" | "goodnight" | "reply" | "message" | "messages" { continue }
+    expect answer(edit game, "trace {word}") == history_of(word, messages)
+  }
+}
+
+fn deeds_of(neighbor: Neighbor, night: Night) -> List<Text> {
+  city = night.chain.city
+  var deeds = List<Text>()
+  for sent in night.air.messages {
+    at = sent.changes.find_where(change => change.by == neighbor) else continue
+    hop = sent.path.find(city.roof_of(neighbor)) else panic("it never passed their roof")
+    (from, to) = (city.caller(sent.path[hop - 1]), city.caller(sent.path[hop + 1]))
+    deeds.push(
+      "{neighbor.title} had {news.name(sent.call.errand)} from {from} as: \"{wordings(sent)[at]}\""
+    )
+    deeds.push("and gave it to {to} as: \"{wordings(sent)[at + 1]}\"")
+  }
+
+  deeds
+}
+
+fn expect_everyone_to_own_up(edit game: Game) {
+  for neighbor in Neighbor.all {
+    _ = game.respond("go {neighbor.name}")
+    deeds = deeds_of(neighbor, game.night)
+    expected = if deeds.is_empty() {
+      "{neighbor.title} hasn't had the chance to change anything, but will TALK."
+    } else {
+      "{deeds.join(" ")} You ask why. \"{cast.reason(neighbor)}\""
+    }
+
+    knock = "You knock on the skylight, and {neighbor.title} comes to the foot of the ladder. "
+    is_indoors = game.night.chain.is_lit(game.night.you)
+    expect answer(edit game, "ask") == if is_indoors { knock + expected } else { expected }
+  }
+}
+
+fn expect_both_versions_at_the_end(edit game: Game) {
+  reply = game.night.lullaby() else return
+  goodnight = game.night.air.messages[reply.call.answers else panic("it answers nothing")]
+  expected = [(goodnight, "He", "She"), (reply, "She", "He")].map(((sent, sender, hearer)) => {
+    (first, last) = (wordings(sent)[0], wordings(sent)[sent.changes.size])
+    "{sender} said: \"{first}\" {hearer} heard, by way of {changers(sent)}: \"{last}\""
+  })
+
+  expect answer(edit game, "quit").contains(expected.join(" "))
+}
+
+fn expect_a_full_account(edit game: Game) {
+  expect_every_message_listed(edit game)
+  expect_every_word_traced(edit game)
+  expect_everyone_to_own_up(edit game)
+  expect_both_versions_at_the_end(edit game)
+}
+
+// One way winds over all the roofs, which stay dark to the end. Roz's is a dead end beside home.
+fn winding_city() -> City {
+  way: List<roofs.Roof> = [10, 5, 0, 1, 6, 11, 12, 7, 2, 3, 8, 13, 14, 9, 4, 15]
+  var alleys = List<roofs.Edge>()
+  for at, roof in way {
+    for other in way.last_items(max(way.size - at - 2, 0)) {
+      if roofs.are_adjacent(roof, other) { alleys.push(roofs.edge(roof, other)) }
+    }
+  }
+
+  City { ..open_city(), districts: List.filled(15, :old_line), afraid: [0], alleys }
+}
+
+test "a goodnight that all fourteen have changed is accounted for, and so is the rest" {
+  var game = Game.new(winding_city())
+  for line in ["say", "north", "lend"] { _ = game.respond(line) }
+  for _ in 0..each(9, 47) { _ = game.respond("wait") }
+  expect_a_full_account(edit game)
+  expect game.night.air.messages[0].changes.size == 14 and game.night.is_asleep()
+}
+
+test "every change is accounted for, however the night went" (
+  seed: u16,
+  moves: List<Move>,
+  hints: u8,
+) {
+  var game = Game.new(deal.city_for(seed))
+  for move in moves { _ = game.respond(player.typed(game, move)) }
+  for _ in 0..hints % 32 { _ = game.respond(player.hinted(game)) }
+  expect_a_full_account(edit game)
+}
+
+test "TRACE says so when there's nothing to find, and names who is waiting to call" {
+  var game = Game.new(City { ..open_city(), afraid: [0, 6, 10] })
+  expect answer(edit game, "trace") == "Nothing has been called yet."
+  _ = game.respond("say hello")
+  expect answer(edit game, "trace hello") == "Nobody has called that word tonight."
+  expect answer(edit game, "trace")
+    .starts_with("Milo is waiting for a chance to call the goodnight.")
+}
