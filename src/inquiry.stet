@@ -4,8 +4,9 @@ import ./message { Message }
 import ./news
 import ./night { Night }
 import ./page { Page }
+import ./roofs { Roof }
 import ./scenery
-import ./words
+import ./words { Words }
 
 // Lists every message, with where it is and who has changed it.
 pub fn trace_all(edit page: Page, night: Night) {
@@ -46,19 +47,70 @@ pub fn trace_word(edit page: Page, night: Night, word: Str) {
       findings.push("{heading(sent)} started out with it.")
     }
 
-    for at, change in sent.changes {
-      has_it = words.mention(change.said, word)
-      if has_it != words.mention(sent.version(at), word) {
-        deed = if has_it { "put it into" } else { "took it out of" }
-        findings.push(
-          "{change.by.title}, on {change.by.roof}, {deed} {news.name(sent.call.errand)}."
-        )
-      }
+    for at in changes_to(word, sent) {
+      change = sent.changes[at]
+      deed = if words.mention(change.said, word) { "put it into" } else { "took it out of" }
+      findings.push("{change.by.title}, on {change.by.roof}, {deed} {news.name(sent.call.errand)}.")
     }
   }
 
   if findings.is_empty() { findings.push("Nobody has called that word tonight.") }
   page.say(findings.join(" "))
+}
+
+// Returns the positions of the changes that put the word in or took it out.
+fn changes_to(word: Str, sent: Message) -> List<Size> {
+  claim every at, change in sent.changes {
+    result.has(at) == (words.mention(change.said, word) != words.mention(heard_by(sent, at), word))
+  }
+
+  // A word never comes or goes with nobody to answer for it.
+  claim if result.is_empty() {
+    words.mention(sent.words(), word) == words.mention(sent.call.words, word)
+  }
+
+  var found = List<Size>()
+  for at, change in sent.changes {
+    invariant every earlier in found {
+      earlier < at
+        and words.mention(sent.changes[earlier].said, word)
+          != words.mention(heard_by(sent, earlier), word)
+    }
+
+    if words.mention(change.said, word) != words.mention(sent.version(at), word) { found.push(at) }
+  }
+
+  found
+}
+
+// Whoever made this change had the words from the one before, or else from the sender.
+spec fn heard_by(sent: Message, at: Size) -> Words {
+  if at == 0 { sent.call.words } else { sent.changes[at - 1].said }
+}
+
+// What one neighbor did to one message.
+data Confession { from: Roof, heard: Words, to: Roof, said: Words }
+
+fn confession(neighbor: Neighbor, sent: Message) -> Confession? {
+  claim (result is none) == every change in sent.changes { change.by != neighbor }
+  claim every at, change in sent.changes {
+    if change.by == neighbor {
+      result is some(told)
+        and told.heard == heard_by(sent, at)
+        and told.said == change.said
+        and told.from == sent.path[change.hop - 1]
+        and told.to == sent.path[change.hop + 1]
+    }
+  }
+
+  at = try sent.changes.find_where(change => change.by == neighbor)
+  change = sent.changes[at]
+  Confession {
+    from: sent.path[change.hop - 1],
+    heard: sent.version(at),
+    to: sent.path[change.hop + 1],
+    said: change.said,
+  }
 }
 
 // The neighbor owns up to every change that they've made tonight.
@@ -70,15 +122,12 @@ pub fn ask(edit page: Page, night: Night, neighbor: Neighbor) {
 
   var has_meddled = false
   for sent in night.air.messages {
-    at = sent.changes.find_where(change => change.by == neighbor) else continue
-    change = sent.changes[at]
+    told = confession(neighbor, sent) else continue
     has_meddled = true
-    page.say(
-      "{neighbor.title} had {news.name(sent.call.errand)} from {city.caller(sent.path[change.hop - 1])} as:"
-    )
-    page.indented(4, words.quoted(sent.version(at)))
-    page.indented(0, "and gave it to {city.caller(sent.path[change.hop + 1])} as:")
-    page.indented(4, words.quoted(change.said))
+    page.say("{neighbor.title} had {news.name(sent.call.errand)} from {city.caller(told.from)} as:")
+    page.indented(4, words.quoted(told.heard))
+    page.indented(0, "and gave it to {city.caller(told.to)} as:")
+    page.indented(4, words.quoted(told.said))
   }
 
   if has_meddled {
