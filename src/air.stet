@@ -72,6 +72,23 @@ pub spec fn Air.is_traceable(self, city: City) -> Bool {
   every sent in @messages { sent.is_traceable(city) }
 }
 
+// Every call of the night has landed on a roof whose lights weren't back yet.
+pub spec fn Air.has_kept_to_the_dark(self, city: City) -> Bool {
+  every sent in @messages {
+    every hop in 1..sent.path.size {
+      sent.sent_at + hop < city.lights_at(city.district(sent.path[hop]))
+    }
+  }
+}
+
+// None of the calls that have been made since `before` crossed one of the chain's gaps.
+pub spec fn Air.has_crossed_no_gap(self, before: Air, chain: Chain) -> Bool {
+  every id, sent in @messages {
+    first_new = if id < before.messages.size { before.messages[id].path.size } else { 1 }
+    every hop in first_new..sent.path.size { not chain.has_gap(sent.path[hop - 1], sent.path[hop]) }
+  }
+}
+
 // Moves every message for the turn that `chain` has just begun.
 pub fn Air.advance(edit self, chain: Chain) {
   require chain.turn > 0
@@ -83,6 +100,11 @@ pub fn Air.advance(edit self, chain: Chain) {
   claim if (old self).is_on_time(chain.turn - 1) { @is_on_time(chain.turn) }
 
   claim @has_started_calls(old self, chain)
+  claim @has_crossed_no_gap(old self, chain)
+  claim if (old self).is_on_time(chain.turn - 1) and (old self).has_kept_to_the_dark(chain.city) {
+    @has_kept_to_the_dark(chain.city)
+  }
+
   claim if (old self).is_traceable(chain.city) { @is_traceable(chain.city) }
 
   @waiting.append(stories_starting(chain))

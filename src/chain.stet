@@ -32,6 +32,11 @@ pub type Chain {
 }
 
 pub fn Chain.new(take city: City) -> Chain {
+  // Every gap starts out open.
+  claim result.turn == 0 and result.explained.is_empty() and result.settled.is_empty()
+  claim every candle in result.candles { candle is not :lent(_) }
+  claim every plank in result.planks { plank is not :laid(_) }
+
   Chain {
     candles: [:in_pocket, :spare(city.spare_candle)],
     planks: [:spare(city.spare_planks[0]), :spare(city.spare_planks[1])],
@@ -63,6 +68,14 @@ pub fn Chain.is_feuding(self, edge: Edge) -> Bool {
 // The feuds that are still going on.
 pub fn Chain.feuds(self) -> List<Feud> { @city.feuds.filter(feud => @is_feuding(feud.edge)) }
 
+// Something that the player could mend is in the way of this call.
+pub spec fn Chain.has_gap(self, from: Roof, to: Roof) -> Bool {
+  edge = roofs.edge(from, to)
+  (@city.alleys.has(edge) and not @planks.has(:laid(edge)))
+    or (any feud in @city.feuds { feud.edge == edge and not @settled.has(edge) })
+    or any afraid in @city.afraid { afraid == to and not @candles.has(:lent(afraid)) }
+}
+
 // Only the one who is called has to be listening. Someone whose lights have just come on still
 // calls out what they're holding, on their way downstairs.
 pub fn Chain.can_call(self, from: Roof, to: Roof) -> Bool {
@@ -82,6 +95,9 @@ pub fn Chain.can_call(self, from: Roof, to: Roof) -> Bool {
   claim every afraid in @city.afraid {
     if result and afraid == to { @candles.has(:lent(afraid)) }
   }
+
+  // Nothing else stops a call, so closing a gap always opens the way.
+  claim result == (roofs.are_adjacent(from, to) and not @is_lit(to) and not @has_gap(from, to))
 
   roofs.are_adjacent(from, to)
     and @is_listening(to)

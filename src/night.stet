@@ -27,6 +27,7 @@ pub type Night {
   // Every message moves one roof a turn, wherever the player is and whatever they do.
   claim @air.is_on_time(@chain.turn)
   claim @air.is_traceable(@chain.city)
+  claim @air.has_kept_to_the_dark(@chain.city)
 
 pub fn Night.new(take city: City) -> Night { Night { chain: Chain.new(city) } }
 
@@ -111,6 +112,25 @@ pub fn Night.act(edit self, action: Action) {
 
   claim if succeeds and (old self).turns_for(action) == 1 {
     @air.has_started_calls(old @air, @chain)
+  }
+
+  // No message crosses a gap, and only the player closes one, from the roof beside it.
+  claim @air.has_crossed_no_gap(old @air, @chain)
+  claim every candle in @chain.candles {
+    if candle is :lent(roof) and not (old @chain).candles.has(candle) {
+      action is :lend_candle and roof == @you
+    }
+  }
+
+  claim every plank in @chain.planks {
+    if plank is :laid(edge) and not (old @chain).planks.has(plank) {
+      action is :lay_plank(_) and edge.touches(@you)
+    }
+  }
+
+  claim every edge in @chain.settled {
+    (old @chain).settled.has(edge)
+      or (action is :settle and edge.touches(@you) and @chain.explained.has(edge))
   }
 
   match action {

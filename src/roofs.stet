@@ -59,6 +59,8 @@ spec fn is_just_before(a: Roof, b: Roof) -> Bool {
 pub data Edge { low: Roof, high: Roof }
 
 pub fn edge(a: Roof, b: Roof) -> Edge {
+  claim result.low == min(a, b) and result.high == max(a, b)
+
   if a < b { Edge { low: a, high: b } } else { Edge { low: b, high: a } }
 }
 
