@@ -32,9 +32,17 @@ pub fn city_for(seed: Int) -> City {
 }
 
 // Plays the night by its real rules, with only the moves that a player could make.
-pub fn can_be_won(city: City) -> Bool { guided(city).is_asleep() }
+pub fn can_be_won(city: City) -> Bool {
+  // Turn 35 is 10:45.
+  claim if result { guided(city).is_asleep() and guided(city).chain.turn <= 35 }
+
+  night = guided(city)
+  night.is_asleep() and night.chain.turn + spare_turns <= districts.last_lights
+}
 
 fn guided(city: City) -> Night {
+  claim result.chain.city == city
+
   var night = Night.new(city)
   while not night.is_asleep() and night.chain.turn < districts.last_lights - spare_turns {
     night.act(guide.next_action(night)) catch _ { panic("the guide's moves are never refused") }

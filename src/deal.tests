@@ -5,6 +5,28 @@ test "a city that can't be mended is refused" {
   expect not can_be_won(walled)
 }
 
+test "a city that's only won with fewer than 15 turns to spare is refused" {
+  feud = Feud { edge: roofs.edge(3, 4), quarrel: :cat, witness: :roz }
+  slow = City {
+    ..city.standard(),
+    afraid: [6, 7],
+    spare_candle: 14,
+    spare_planks: [0, 4],
+    feuds: [feud],
+  }
+
+  var night = Night.new(slow)
+  while not night.is_asleep() and night.chain.turn < 49 { night.act(guide.next_action(night)) }
+  expect night.is_asleep() and night.chain.turn > 35 and not can_be_won(slow)
+}
+
+test "the lights keep to their timetable, and home and the hospital are last" (seed: Int) {
+  dealt = city_for(seed)
+  expect District.all.map(district => dealt.lights_at(district)).sorted() == [10, 17, 24, 31, 50]
+  expect dealt.lights_at(dealt.district(roofs.home)) == 50
+  expect dealt.lights_at(dealt.district(roofs.hospital)) == 50
+}
+
 test "every seed has a lively city of its own" (seed: Int) {
   dealt = city_for(seed)
   expect can_be_won(dealt) and is_lively(dealt) and dealt != city.standard()
