@@ -92,24 +92,29 @@ pub spec fn Air.has_crossed_no_gap(self, before: Air, chain: Chain) -> Bool {
 // Moves every message for the turn that `chain` has just begun.
 pub fn Air.advance(edit self, chain: Chain) {
   require chain.turn > 0
-  claim @messages.size >= old @messages.size
-  claim every id in 0..old @messages.size {
-    message.moved_on((old @messages)[id], @messages[id], chain)
-  }
-
-  claim if (old self).is_on_time(chain.turn - 1) { @is_on_time(chain.turn) }
-
+  claim @has_moved_on(old self, chain)
   claim @has_started_calls(old self, chain)
   claim @has_crossed_no_gap(old self, chain)
+
+  // These carry a Night's own claims from one turn to the next.
+  claim if (old self).is_on_time(chain.turn - 1) { @is_on_time(chain.turn) }
+  claim if (old self).is_traceable(chain.city) { @is_traceable(chain.city) }
   claim if (old self).is_on_time(chain.turn - 1) and (old self).has_kept_to_the_dark(chain.city) {
     @has_kept_to_the_dark(chain.city)
   }
 
-  claim if (old self).is_traceable(chain.city) { @is_traceable(chain.city) }
-
   @waiting.append(stories_starting(chain))
   @start_calls(chain)
   @move_messages(chain)
+}
+
+// No message has been forgotten, and each has had its turn. One that has just been lost is waiting
+// to be called afresh.
+pub spec fn Air.has_moved_on(self, before: Air, chain: Chain) -> Bool {
+  @messages.size >= before.messages.size and every id, sent in before.messages {
+    is_just_lost = sent.state is :flying and @messages[id].state is :lost
+    message.moved_on(sent, @messages[id], chain) and if is_just_lost { @waiting.has(sent.call) }
+  }
 }
 
 // A call that was waiting starts on the first turn that it can be heard, and is kept until then.
@@ -153,8 +158,7 @@ fn Air.start_calls(edit self, chain: Chain) {
 }
 
 fn Air.move_messages(edit self, chain: Chain) {
-  claim @messages.size == old @messages.size
-  claim every id, sent in @messages { message.moved_on((old @messages)[id], sent, chain) }
+  claim @messages.size == old @messages.size and @has_moved_on(old self, chain)
   claim every call in old @waiting { @waiting.has(call) }
   claim if (old self).is_traceable(chain.city) { @is_traceable(chain.city) }
 

@@ -26,6 +26,8 @@ pub type Night {
 }
   // Every message moves one roof a turn, wherever the player is and whatever they do.
   claim @air.is_on_time(@chain.turn)
+
+  // Every change has its neighbor, and no call has landed on a lit roof.
   claim @air.is_traceable(@chain.city)
   claim @air.has_kept_to_the_dark(@chain.city)
 
@@ -110,8 +112,16 @@ pub fn Night.act(edit self, action: Action) {
         and not (old @chain).is_lit(roofs.home))
   }
 
+  claim if succeeds and action is :say(_) {
+    (any call in @air.waiting { call.errand is :goodnight })
+      or any id in old @air.messages.size..@air.messages.size {
+        @air.messages[id].call.errand is :goodnight
+      }
+  }
+
+  // A walk over an alley is two such turns in a row.
   claim if succeeds and (old self).turns_for(action) == 1 {
-    @air.has_started_calls(old @air, @chain)
+    @air.has_moved_on(old @air, @chain) and @air.has_started_calls(old @air, @chain)
   }
 
   // No message crosses a gap, and only the player closes one, from the roof beside it.
@@ -162,7 +172,7 @@ fn Night.say(edit self, suggestion: Str) {
 }
 
 fn Night.pass_turn(edit self) {
-  claim @air.has_started_calls(old @air, @chain)
+  claim @air.has_moved_on(old @air, @chain) and @air.has_started_calls(old @air, @chain)
 
   @chain.tick()
   @air.advance(@chain)
