@@ -128,6 +128,21 @@ test "an alley takes two turns and stops a voice, until it has a plank" {
   expect night.chain.can_call(6, 7) and not night.chain.can_call(6, 11)
 }
 
+test "with a plank on two sides, the player has to say which gap to open" {
+  alleys = [roofs.edge(6, 11), roofs.edge(6, 7)]
+  var night = Night.new(City { ..open_city(), alleys, spare_planks: [6, 6] })
+  night.do([
+    :walk(:east),
+    :take_plank(none),
+    :lay_plank(:east),
+    :take_plank(none),
+    :lay_plank(none),
+  ])
+  expect night.act(:take_plank(none)) fails :which_way
+  night.act(:take_plank(:south))
+  expect night.chain.can_call(6, 7) and not night.chain.can_call(6, 11)
+}
+
 test "the neighbors' stories play out with nobody watching, if the way is open" {
   var night = Night.new(open_city())
   night.wait(50)
