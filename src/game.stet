@@ -77,6 +77,9 @@ pub fn Game.respond(edit self, line: Str) -> Page {
 
   claim @has_quit == (old @has_quit or command.is_quit(line))
 
+  // An action is taken just once, and costs nothing if it's refused.
+  claim if command.parse(line) is :act(action) { @night == after(old @night, action) }
+
   // Any neighbor can be visited, at any time of the night.
   claim if command.parse(line) is :visit(neighbor) {
     @night.chain.city.resident(@night.you) == neighbor
@@ -116,7 +119,16 @@ pub fn Game.respond(edit self, line: Str) -> Page {
   page
 }
 
+// For claims: the night once the action has been taken or refused, with nothing else done.
+fn after(night: Night, action: Action) -> Night {
+  var next = copy night
+  next.act(action) catch _ { return night }
+  next
+}
+
 fn Game.perform(edit self, edit page: Page, action: Action) {
+  claim @night == after(old @night, action)
+
   (was_at, was_turn) = (@night.you, @night.chain.turn)
   @night.act(action) catch refusal {
     page.say(excuse(refusal))
