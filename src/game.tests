@@ -146,3 +146,11 @@ test "Milo waits for someone who can hear him" {
   expect game.play("e").ends_with("Milo has the goodnight --")
   expect game.play("lend").contains("Milo calls the goodnight to Miss Okafor")
 }
+
+test "a candle that's meant for one neighbor isn't lent to another, or taken from them" {
+  var game = Game.new(City { ..open_city(), afraid: [6, 7] })
+  expect game.play("e,lend the candle to Mrs. Pruitt").contains("You could GO PRUITT")
+  expect game.play("lend the candle to Miss Okafor").contains("Miss Okafor follows it")
+  expect game.play("take the candle from Mrs. Pruitt").contains("You could GO PRUITT")
+  expect game.night.chain.is_listening(6) and game.night.chain.turn == 2
+}
