@@ -1,4 +1,4 @@
-import ./city
+import ./city { Feud }
 import ./fixtures { open_city }
 
 // Returns what the last of these commands prints, on one line.
@@ -153,4 +153,61 @@ test "a candle that's meant for one neighbor isn't lent to another, or taken fro
   expect game.play("lend the candle to Miss Okafor").contains("Miss Okafor follows it")
   expect game.play("take the candle from Mrs. Pruitt").contains("You could GO PRUITT")
   expect game.night.chain.is_listening(6) and game.night.chain.turn == 2
+}
+
+// The roofs that the player has moved to, or where a candle, a plank or a feud has changed.
+fn roofs_affected(before: Night, now: Night) -> List<NearRoof> {
+  (was, chain) = (before.chain, now.chain)
+  roofs.near().filter(roof => {
+    edges = roofs.near().map(other => roofs.edge(roof, other))
+    (now.you == roof and before.you != roof)
+      or was.candles.has(:lent(roof)) != chain.candles.has(:lent(roof))
+      or was.candles.has(:spare(roof)) != chain.candles.has(:spare(roof))
+      or was.planks.has(:spare(roof)) != chain.planks.has(:spare(roof))
+      or edges.any(edge => was.is_open_alley(edge) != chain.is_open_alley(edge))
+      or edges.any(edge => was.is_feuding(edge) != chain.is_feuding(edge))
+  })
+}
+
+// The player is with Miss Okafor, who needs a candle, has a spare plank, is across an alley from
+// Dev, and has fallen out with Juno and Mrs. Pruitt. Dot has explained both feuds.
+fn at_a_busy_roof() -> Game {
+  var game = Game.new(City {
+    ..open_city(),
+    afraid: [6],
+    alleys: [roofs.edge(6, 11)],
+    spare_planks: [6, 0],
+    feuds: [
+      Feud { edge: roofs.edge(6, 7), quarrel: :cat, witness: :dot },
+      Feud { edge: roofs.edge(1, 6), quarrel: :ladder, witness: :dot },
+    ],
+  })
+
+  _ = game.play("n,talk,e,s")
+  game
+}
+
+test "what's done in a neighbor's name is done to them, or else is free" {
+  (setup, verb, concerned) = each(
+    ("look", "lend a candle to", "okafor"),
+    ("lend", "take the candle from", "okafor"),
+    ("look", "take the plank from", "okafor"),
+    ("take plank", "lay the plank across to", "okafor dev"),
+    ("take plank,lay", "take the plank from", "okafor dev"),
+    ("look", "settle the feud with", "okafor pruitt juno"),
+    ("look", "go east to", "pruitt"),
+  )
+  for neighbor in Neighbor.all {
+    for name in [neighbor.title, neighbor.alias, neighbor.roof] {
+      var game = at_a_busy_roof()
+      _ = game.play(setup)
+      before = copy game.night
+      _ = game.respond("{verb} {name}")
+      if concerned.words().has(neighbor.name) {
+        expect roofs_affected(before, game.night).has(before.chain.city.roof_of(neighbor))
+      } else {
+        expect game.night == before
+      }
+    }
+  }
 }
