@@ -35,6 +35,8 @@
 - There are two candles and two planks. You can carry one plank at a time, and take back either.
 - Crossing an alley that has no plank takes two turns.
 - A feud can be settled from either side's roof, while both are dark, after you TALK to its witness.
+- If you name a neighbor in an action, it's done to them or not at all. Naming someone on the next
+  roof picks that side for a plank or a feud.
 - A dealt night can't be won by waiting, takes the built-in player at least 22 turns, and in that
   player's game loses part of the goodnight's route to the lights. The hand-made standby city is only
   required to be winnable.

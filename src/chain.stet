@@ -15,6 +15,7 @@ pub type Refusal =
   | no_candle_in_pocket
   | needs_no_candle
   | no_plank_here
+  | no_plank_that_way
   | no_plank_on_shoulder
   | shoulder_full
   | no_alley
@@ -125,6 +126,7 @@ pub fn Chain.take_plank(edit self, here: NearRoof, direction: Direction?) {
   if direction is not none or not @planks.has(wanted) {
     bridged = edges_from(here, direction).filter(edge => @planks.has(:laid(edge)))
     if bridged.size > 1 { fail Refusal.which_way }
+    if bridged.is_empty() and direction is not none { fail Refusal.no_plank_that_way }
     if bridged.first() is some(edge) { wanted = :laid(edge) }
   }
 
@@ -152,10 +154,11 @@ pub fn Chain.hear_witness(edit self, here: NearRoof) {
 }
 
 // Both sides have to be out on their roofs.
-pub fn Chain.settle(edit self, here: NearRoof) {
+pub fn Chain.settle(edit self, here: NearRoof, direction: Direction?) {
+  sides = edges_from(here, direction)
   nearby = @feuds()
     .map(feud => feud.edge)
-    .filter(edge => edge.touches(here) and not @is_lit(edge.low) and not @is_lit(edge.high))
+    .filter(edge => sides.has(edge) and not @is_lit(edge.low) and not @is_lit(edge.high))
   if nearby.is_empty() { fail Refusal.no_feud }
   edge = nearby.first_where(edge => @explained.has(edge)) else fail Refusal.truth_unknown
   @settled.push(edge)

@@ -7,6 +7,7 @@ import ./words
 
 pub type Command =
   | act(Action)
+  | act_with(Action, named: List<Neighbor>)
   | visit(Neighbor)
   | go_home
   | take_anything
@@ -42,8 +43,16 @@ pub fn parse(line: Str) -> Command {
   command = guess(line, verb, rest)
 
   // A guess is good enough if it's free. Time is spent only on a line that's understood in full.
-  stray = rest.first_where(word => not command.allows(word)) else return command
-  :unclear("You can't think what \"{stray}\" means there. HELP lists what you can do.")
+  if rest.first_where(word => not command.allows(word)) is some(stray) {
+    return :unclear("You can't think what \"{stray}\" means there. HELP lists what you can do.")
+  }
+
+  named = neighbors_in(rest)
+  if command is :act(action) and action is not :say(_) | :wait and not named.is_empty() {
+    return :act_with(action, named)
+  }
+
+  command
 }
 
 // Goes by the verb, and by whichever of the other words it recognizes.
@@ -73,11 +82,11 @@ fn guess(line: Str, verb: Str, rest: [Str]) -> Command {
     }
     "trace" => parse_trace(lowered)
     "messages" | "listen" => :trace_all
-    "settle" | "reconcile" | "explain" => :act(:settle)
+    "settle" | "reconcile" | "explain" => :act(:settle(none))
     "wait" | "z" => :act(:wait)
     "look" | "l" | "examine" | "x" => :look
     "help" | "commands" => :help
-    "end" if rest.any(word => is_about_feud(word)) => :act(:settle)
+    "end" if rest.any(word => is_about_feud(word)) => :act(:settle(none))
     "quit" | "q" | "exit" | "end" =>
       :unclear("To stop playing, type QUIT by itself. HELP lists what else you can do.")
     else => :unclear("You can't think how to do that. HELP lists what you can do.")
@@ -96,9 +105,10 @@ fn Command.allows(self, word: Str) -> Bool {
     :act(:take_plank(way) | :lay_plank(way)) => is_among(word, plank_words)
       or (way is not none and direction_named(word) == way)
       or is_about_handling(word)
-    :act(:settle) => is_about_feud(word) or is_among(word, settling_words) or is_name(word)
+    :act(:settle(_)) => is_about_feud(word) or is_among(word, settling_words) or is_name(word)
     :take_anything => word == "it"
     :act(:say(_) | :talk)
+      | :act_with(_, _)
       | :talk(_)
       | :ask(_)
       | :trace_all
@@ -139,7 +149,9 @@ fn terms_of(lowered: Str) -> List<Str> {
 }
 
 // In "ask Dot about Bea", it's Dot who is spoken to.
-fn addressee(lowered: Str) -> Neighbor? { neighbor_in(terms_of(lowered.cut_text(" about ").0)) }
+fn addressee(lowered: Str) -> Neighbor? {
+  neighbors_in(terms_of(lowered.cut_text(" about ").0)).first()
+}
 
 fn is_about_feud(word: Str) -> Bool { word == "feud" or Quarrel.from_name(word) is not none }
 
@@ -163,13 +175,21 @@ fn direction_in(terms: [Str]) -> Direction? {
   terms.filter_map(word => direction_named(word)).first()
 }
 
-fn neighbor_in(terms: [Str]) -> Neighbor? {
-  Neighbor.all.first_where(neighbor => terms.has(neighbor.name) or terms.has(neighbor.alias))
+// Everyone who is named, in the order that they were typed.
+fn neighbors_in(terms: [Str]) -> List<Neighbor> {
+  terms.filter_map(
+    word => Neighbor.all.first_where(
+      neighbor => word == neighbor.name or word == neighbor.alias or word == landmark(neighbor)
+    )
+  )
 }
+
+// The word that tells this neighbor's roof from the others, such as "diner" or "loft".
+fn landmark(neighbor: Neighbor) -> Str? { neighbor.roof.trim_suffix(" roof").words().last() }
 
 fn parse_walk(terms: [Str]) -> Command {
   if direction_in(terms) is some(direction) { return :act(:walk(direction)) }
-  if neighbor_in(terms) is some(neighbor) { return :visit(neighbor) }
+  if neighbors_in(terms).first() is some(neighbor) { return :visit(neighbor) }
   if terms.has("home") or terms.has("milo") { return :go_home }
   if terms.has("hospital") or terms.has("river") {
     return :unclear("The bridge is stuck open. Only a voice can get across.")
@@ -207,6 +227,8 @@ expect parse("say goodnight") == :act(:say("")) and parse("say") == :act(:say(""
 expect parse("visit Mr. Havel") == :visit(:havel) and parse("go to the cook") == :visit(:benny)
 expect parse("lay the plank to the north") == :act(:lay_plank(:north))
 expect parse("ask dot about bea") == :ask(:dot) and parse("ask about the cat") == :talk(none)
+expect parse("ask dev what benny said") == :ask(:dev)
+expect parse("go to the pigeon loft") == :visit(:havel) and parse("cross the water") is :unclear(_)
 expect parse("trace \"Glove\"") == :trace_word("glove") and parse("trace") == :trace_all
 
 expect parse("please say hello") == :act(:say("hello"))
@@ -216,7 +238,7 @@ expect parse("put candle on parapet") == :act(:lend_candle) and parse("?") == :h
 expect parse("give plank") == :act(:lay_plank(none)) and parse("drop candle") is :unclear(_)
 
 expect [" QUIT ", "Quit.", "exit"].all(line => parse(line) == :quit)
-expect parse("end the feud") == :act(:settle) and parse("End a feud.") == :act(:settle)
+expect parse("end the feud") == :act(:settle(none)) and parse("End a feud.") == :act(:settle(none))
 
 expect parse(each("exit north", "the exit", "quit it", "quit?", "q", "end", "end candle"))
   is :unclear(_)

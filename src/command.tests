@@ -1,6 +1,6 @@
 // Whether the command can take a turn or end the game.
 fn is_costly(command: Command) -> Bool {
-  command is :act(_) | :visit(_) | :go_home | :take_anything | :quit
+  command is :act(_) | :act_with(_, _) | :visit(_) | :go_home | :take_anything | :quit
 }
 
 // Every line that's one key away: one left out, added, wrong, or swapped with the next.
@@ -73,13 +73,13 @@ test parse {
   "climb down the fire escape, east"     => :act(:walk(:east))
   "wait for the reply"                   => :act(:wait)
   "pick it up"                           => :take_anything
-  "take back my candle from Mrs. Pruitt" => :act(:take_candle)
+  "take back my candle from Mrs. Pruitt" => :act_with(:take_candle, [:pruitt])
   "give her a candle"                    => :act(:lend_candle)
   "pick up the spare plank"              => :act(:take_plank(none))
   "bridge an alley"                      => :act(:lay_plank(none))
   "put the plank across the west alley"  => :act(:lay_plank(:west))
-  "settle the feud between Dot and Bea"  => :act(:settle)
-  "explain about the cat"                => :act(:settle)
+  "settle the feud between Dot and Bea"  => :act_with(:settle(none), [:dot, :bea])
+  "explain about the cat"                => :act(:settle(none))
 }
 
 test "a word that the game doesn't know makes any line free, except a message" (

@@ -1,4 +1,5 @@
 // One sitting at the game: turns each line of input into a page of output.
+import ./aim
 import ./cast { Neighbor }
 import ./chain { Refusal }
 import ./chart
@@ -71,7 +72,11 @@ pub fn Game.opening(self, seed: Int) -> Page {
 
 pub fn Game.respond(edit self, line: Str) -> Page {
   // Only doing something or going somewhere takes time, and only QUIT ends the game.
-  claim if command.parse(line) is not :act(_) | :visit(_) | :go_home | :take_anything {
+  claim if command.parse(line) is not :act(_)
+      | :act_with(_, _)
+      | :visit(_)
+      | :go_home
+      | :take_anything {
     @night.stands_still(old @night)
   }
 
@@ -88,6 +93,7 @@ pub fn Game.respond(edit self, line: Str) -> Page {
   var page = Page.new()
   match command.parse(line) {
     :act(action) => @perform(edit page, action)
+    :act_with(action, named) => @perform_with(edit page, action, named)
     :visit(neighbor) => @travel(edit page, @night.chain.city.roof_of(neighbor))
     :go_home => @travel(edit page, roofs.home)
     :take_anything => match @likeliest_take() {
@@ -137,6 +143,18 @@ fn Game.perform(edit self, edit page: Page, action: Action) {
 
   describe(edit page, @night, action, was_at)
   @report_since(edit page, was_turn)
+}
+
+fn Game.perform_with(edit self, edit page: Page, action: Action, named: [Neighbor]) {
+  var meant = copy action
+  for neighbor in named {
+    meant = aim.at(neighbor, meant, @night) else {
+      if @is_with(edit page, neighbor) { page.say("You're there already.") }
+      return
+    }
+  }
+
+  @perform(edit page, meant)
 }
 
 // If the player named someone who lives elsewhere, says where.
@@ -198,7 +216,7 @@ fn describe(edit page: Page, night: Night, action: Action, was_at: NearRoof) {
     :lend_candle => page.say("You light the candle, and {host} follows it to the parapet.")
     :take_plank(_) => page.say("You get the plank onto your shoulder.")
     :lay_plank(_) => page.say("The plank just reaches. Now they can walk out and be heard.")
-    :settle => talk.make_peace(edit page, night)
+    :settle(_) => talk.make_peace(edit page, night)
     :talk => talk.chat(edit page, night)
   }
 }
@@ -212,6 +230,7 @@ table excuse(refusal: Refusal) -> Str {
   :no_candle_in_pocket  => "You have no candle. You could find another, or TAKE back one that you lent."
   :needs_no_candle      => "Nobody here needs a candle."
   :no_plank_here        => "There's no plank here that you could shift."
+  :no_plank_that_way    => "You haven't laid a plank on that side."
   :no_plank_on_shoulder => "You'd have to find a plank first."
   :shoulder_full        => "One plank is all that you can carry."
   :no_alley             => "There's no alley there that needs a plank."

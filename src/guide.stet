@@ -74,7 +74,7 @@ fn plank_jobs(chain: Chain) -> List<Job> {
 
 fn feud_jobs(chain: Chain) -> List<Job> {
   chain.feuds().filter(feud => chain.city.is_along_line(feud.edge)).flat_map(feud => {
-    uses = at_either_end(feud.edge, _ => :settle)
+    uses = at_either_end(feud.edge, _ => :settle(none))
     if chain.explained.has(feud.edge) { return uses.map(stop => [stop]) }
     pairs([Stop { roof: chain.city.roof_of(feud.witness), action: :talk }], uses)
   })

@@ -49,7 +49,7 @@ fn typed(action: Action) -> Text {
     :lend_candle => "LEND CANDLE"
     :take_plank(direction) => "TAKE PLANK{side(direction)}"
     :lay_plank(direction) => "LAY PLANK{side(direction)}"
-    :settle => "SETTLE"
+    :settle(_) => "SETTLE"
     :talk => "TALK"
   }
 }

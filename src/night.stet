@@ -16,7 +16,7 @@ pub type Action =
   | lend_candle
   | take_plank(Direction?)
   | lay_plank(Direction?)
-  | settle
+  | settle(Direction?)
   | talk
 
 pub type Night {
@@ -140,7 +140,7 @@ pub fn Night.act(edit self, action: Action) {
 
   claim every edge in @chain.settled {
     (old @chain).settled.has(edge)
-      or (action is :settle and edge.touches(@you) and @chain.explained.has(edge))
+      or (action is :settle(_) and edge.touches(@you) and @chain.explained.has(edge))
   }
 
   match action {
@@ -151,7 +151,7 @@ pub fn Night.act(edit self, action: Action) {
     :lend_candle => @chain.lend_candle(@you)
     :take_plank(direction) => @chain.take_plank(@you, direction)
     :lay_plank(direction) => @chain.lay_plank(@you, direction)
-    :settle => @chain.settle(@you)
+    :settle(direction) => @chain.settle(@you, direction)
     :talk => return @chain.hear_witness(@you)  // This is the only one that takes no time.
   }
 

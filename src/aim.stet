@@ -1,0 +1,19 @@
+// Works out what an action means when the player names a neighbor, as in "settle with Dot".
+import ./cast { Neighbor }
+import ./night { Action, Night }
+import ./roofs { Direction }
+
+// Naming someone on the next roof picks that side. Returns none if the action can't be done to this
+// neighbor from where the player stands.
+pub fn at(neighbor: Neighbor, action: Action, night: Night) -> Action? {
+  roof = night.chain.city.roof_of(neighbor)
+  if roof == night.you and action is not :walk(_) { return action }
+  way = try Direction.all.first_where(direction => roofs.step(night.you, direction) == roof)
+  match action {
+    :walk(given) if given == way => action
+    :take_plank(given) if (given else way) == way => :take_plank(way)
+    :lay_plank(given) if (given else way) == way => :lay_plank(way)
+    :settle(given) if (given else way) == way => :settle(way)
+    else => none
+  }
+}
