@@ -211,3 +211,15 @@ test "what's done in a neighbor's name is done to them, or else is free" {
     }
   }
 }
+
+test "passing the time isn't a message" {
+  var game = new_game()
+  _ = game.play(each("pass the time", "pass", "send candle", "call Dot", "about the goodnight"))
+  expect game.night == Night.new(open_city())
+}
+
+test "passing it along sends Milo's own words" {
+  var game = new_game()
+  expect game.play(each("pass it along", "call Mama", "send the goodnight", "goodnight"))
+    .contains("\"Goodnight, Mama. Me and Bear can't sleep.")
+}
