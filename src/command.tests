@@ -35,10 +35,7 @@ test "one wrong key is free, unless it leaves the meaning alone or spells anothe
   }
 
   // Each of these has a real verb, and words that make sense after it.
-  expect obeyed == [
-    "walk to bea", "lay", "send", "send candle", "say", "say north", "say plank south",
-    "send the feud",
-  ]
+  expect obeyed == ["walk to bea", "lay", "say", "say north", "say plank south"]
 }
 
 test "a line that's only partly understood is free" {
@@ -91,5 +88,21 @@ test "a word that the game doesn't know makes any line free, except a message" (
     var typed = words.of(line)
     typed.insert(at % (typed.size + 1), unknown)
     expect not is_costly(parse(typed.join(" ")))
+  }
+}
+
+test "words are put in Milo's mouth only if they're marked as a message" {
+  vocabulary = words.of(
+    "say shout send call pass goodnight lend go wait the about please it along mama dot time \"hi\""
+  )
+  for first in vocabulary {
+    for second in vocabulary + [""] {
+      for third in vocabulary + [""] {
+        line = "{first} {second} {third}"
+        if parse(line) is not :act(:say(_)) or parse(line) == :act(:say("")) { continue }
+        expect line.starts_with("goodnight")
+          or ["say", "shout", "\""].any(mark => line.contains(mark))
+      }
+    }
   }
 }
