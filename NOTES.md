@@ -11,8 +11,8 @@
   at their skylight. The game goes on after the boy sleeps and after the last lights, until you quit.
 - **What counts as mistyping?** A line with any word that makes no sense after its verb, such as
   "s ay" or "lay plank nroth". A slip that spells another whole command, as E does for W, is obeyed,
-  and so is any line that begins with SAY, SEND, CALL, SHOUT, PASS or GOODNIGHT, since the rest is
-  the message.
+  and so is any line that begins with SAY, SHOUT or GOODNIGHT, since the rest is the message. Only an
+  UNDO could make those free, and it would also let a player try a move and take it back.
 
 ## Rules that must always hold
 1. On any seed, I can get the goodnight there and back before the last lights return.
@@ -32,6 +32,8 @@
   followed from anywhere.
 - Milo calls only when you're at home to tell him to, as often as you like until he sleeps. If your
   words have no "goodnight", he adds one. His mother answers each, going by what reached her.
+- After SEND, CALL or PASS, your own words have to be in quotes. "Pass it along", "call Mama" and a
+  plain "goodnight" send Milo's.
 - There are two candles and two planks. You can carry one plank at a time, and take back either.
 - Crossing an alley that has no plank takes two turns.
 - A feud can be settled from either side's roof, while both are dark, after you TALK to its witness.

@@ -62,8 +62,9 @@ fn guess(line: Str, verb: Str, rest: [Str]) -> Command {
 
   match verb {
     "go" | "walk" | "climb" | "cross" | "visit" => parse_walk(rest)
-    "say" | "send" | "call" | "shout" | "pass" => :act(:say(speech(line, verb)))
-    "goodnight" => :act(:say(unquoted(line)))
+    "say" | "shout" => speech(after_verb(line, verb))
+    "send" | "call" | "pass" => parse_send(after_verb(line, verb), rest)
+    "goodnight" if words.mention(words.of(line).first_items(1), verb) => speech(line)
     "take" | "get" | "pick" | "lift" | "borrow" => parse_take(rest)
     "lay" | "put" | "place" | "bridge" | "drop" if not rest.has("candle") =>
       :act(:lay_plank(direction_in(rest)))
@@ -125,6 +126,7 @@ fn Command.allows(self, word: Str) -> Bool {
 
 const walking_words = "back over across down on onto next my roof alley plank fire escape see"
 const waiting_words = "here one turn moment minute while bit goodnight reply answer message"
+const sending_words = "it on along goodnight good night message his milo's mother mama mom mum"
 const plank_words = "plank alley gap side between and"
 
 const handling_words =
@@ -161,12 +163,25 @@ fn direction_named(word: Str) -> Direction? {
   Direction.all.first_where(direction => word == direction.name or word == direction.name[..1])
 }
 
-// All that follows the verb, as it was typed. "Say goodnight" leaves the words to Milo.
-fn speech(line: Str, verb: Str) -> Text {
+// All that follows the verb, as it was typed.
+fn after_verb(line: Str, verb: Str) -> Text {
   typed = words.of(line)
   at = typed.find_where(word => words.bare(word) == verb) else panic("the verb is in the line")
-  said = unquoted(typed[at + 1..].join(" "))
-  if words.bare(said) is "goodnight" | "good night" { "" } else { said }
+  typed[at + 1..].join(" ")
+}
+
+// A plain "goodnight" leaves the words to Milo.
+fn speech(text: Str) -> Command {
+  said = unquoted(text)
+  :act(:say(if words.bare(said) is "goodnight" | "good night" { "" } else { said }))
+}
+
+// SEND is one key from LEND, and PASS and CALL have other meanings, so what follows them is a
+// message only if it's in quotes.
+fn parse_send(text: Str, terms: [Str]) -> Command {
+  if text.starts_with("\"") { return speech(text) }
+  if not terms.is_empty() and terms.all(word => is_among(word, sending_words)) { return speech("") }
+  :unclear("To have Milo call, type SAY, or SAY and some words. To let a turn go by, WAIT.")
 }
 
 fn unquoted(text: Str) -> Text { text.trim().trim_chars("\"") }

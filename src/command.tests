@@ -69,6 +69,8 @@ test parse {
   "cross the plank to the south"         => :act(:walk(:south))
   "climb down the fire escape, east"     => :act(:walk(:east))
   "wait for the reply"                   => :act(:wait)
+  "send \"I miss you\""                  => :act(:say("I miss you"))
+  "Goodnight, moon"                      => :act(:say("Goodnight, moon"))
   "pick it up"                           => :take_anything
   "take back my candle from Mrs. Pruitt" => :act_with(:take_candle, [:pruitt])
   "give her a candle"                    => :act(:lend_candle)
