@@ -223,3 +223,9 @@ test "passing it along sends Milo's own words" {
   expect game.play(each("pass it along", "call Mama", "send the goodnight", "goodnight"))
     .contains("\"Goodnight, Mama. Me and Bear can't sleep.")
 }
+
+test "Milo calls the words that he's given" {
+  given = each("I have a good nightlight", "Hello (I miss you)", "Bear says \"hi\"")
+  var game = new_game()
+  expect game.play("say {given}").contains("\"Goodnight, Mama. {given}.\"")
+}
