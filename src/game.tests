@@ -229,3 +229,16 @@ test "Milo calls the words that he's given" {
   var game = new_game()
   expect game.play("say {given}").contains("\"Goodnight, Mama. {given}.\"")
 }
+
+test "nothing that's typed is altered before a neighbor has it, apart from capitals" {
+  pieces = "good nightgown nights (so) \"hi\" 'oh' :) né? 3.5 well... Mr.".words().list()
+  for first in pieces {
+    for last in pieces {
+      var game = new_game()
+      _ = game.respond("say {first} {last}")
+      expect game.night.air.messages[0].call.words.join(" ")
+        .lower_ascii()
+        .contains("{first} {last}".lower_ascii())
+    }
+  }
+}
