@@ -184,7 +184,12 @@ fn parse_send(text: Str, terms: [Str]) -> Command {
   :unclear("To have Milo call, type SAY, or SAY and some words. To let a turn go by, WAIT.")
 }
 
-fn unquoted(text: Str) -> Text { text.trim().trim_chars("\"") }
+// Takes off quotes that go around the whole text, even if they were never closed.
+fn unquoted(text: Str) -> Text {
+  whole = text.trim()
+  inside = (whole.strip_prefix("\"") else return whole).trim_suffix("\"")
+  if inside.contains("\"") { whole } else { inside }
+}
 
 fn direction_in(terms: [Str]) -> Direction? {
   terms.filter_map(word => direction_named(word)).first()

@@ -11,10 +11,23 @@ pub fn goodnight(suggestion: Str) -> Words {
   claim voices.says_goodnight(result)
 
   text = if suggestion.is_blank() { own_words } else { suggestion }
-  said = words.tidied(
-    words.of(text.replace("good night", "goodnight").replace("Good night", "Goodnight"))
-  )
+  said = words.tidied(with_goodnight_joined(words.of(text)))
   if voices.says_goodnight(said) { said } else { to_mama + said }
+}
+
+// Spells "good night" as one word.
+fn with_goodnight_joined(typed: Words) -> Words {
+  var joined = Words()
+  for word in typed {
+    if joined.last()?.lower_ascii() == "good"
+        and words.stem_and_mark(word).0.lower_ascii() == "night" {
+      joined[joined.size - 1] += word
+    } else {
+      joined.push(word)
+    }
+  }
+
+  joined
 }
 
 // She answers what reaches her, which isn't what Milo said.
@@ -45,6 +58,7 @@ table Remark | cues: Str                                  | text: Str {
 }
 
 expect goodnight("good night, moon") == words.of("Goodnight, moon.")
+expect goodnight("GOOD NIGHT Mama") == words.of("GOODNIGHT Mama.")
 expect goodnight("i'm scared") == words.of("Goodnight, Mama. I'm scared.")
 expect goodnight(" ") == words.of("Goodnight, Mama. {own_words}")
 

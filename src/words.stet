@@ -59,7 +59,7 @@ pub fn tidied(words: [Text]) -> Words {
   }
 
   if not is_start {
-    tidy[tidy.size - 1] = "{stem_and_mark(tidy[tidy.size - 1]).0}."
+    tidy[tidy.size - 1] = "{tidy[tidy.size - 1].trim_suffix(",")}."
   }
 
   tidy
