@@ -242,3 +242,22 @@ test "nothing that's typed is altered before a neighbor has it, apart from capit
     }
   }
 }
+
+test "a changed word can be traced, whatever it is and however politely it's asked for" {
+  (said, question) = each(
+    ("Send message", "trace message"),
+    ("Send help", "trace help please"),
+    ("Send Émile", "trace émile"),
+    ("Send “help”", "trace help"),
+  )
+
+  // The cook has it first, and he drops the last word.
+  var game = Game.new(City { ..open_city(), residents: cook_next_door() })
+  expect game.play("say {said},z,{question}").contains("Benny, on the diner roof, took it out")
+}
+
+fn cook_next_door() -> [Neighbor; 14] {
+  var residents = city.standard().residents
+  residents.swap(2, 5)
+  residents
+}
