@@ -81,9 +81,15 @@ fn expect_every_word_traced(edit game: Game) {
   messages = copy game.night.air.messages
   called = messages.flat_map(sent => wordings(sent)).flat_map(wording => plain_words(wording))
   for word in Set.of(called) {
-    // After TRACE, these ask for the whole list.
-    if word is "" | "trace" | "goodnight" | "reply" | "message" | "messages" { continue }
-    expect answer(edit game, "trace {word}") == history_of(word, messages)
+    if word.is_empty() { continue }
+    (printed, history) = (answer(edit game, "trace {word}"), history_of(word, messages))
+
+    // After TRACE, these also ask for the whole list.
+    if word is "goodnight" | "reply" | "message" | "messages" {
+      expect printed.ends_with(history) or not history.contains(", on ")
+    } else {
+      expect printed == history
+    }
   }
 }
 
@@ -176,4 +182,24 @@ test "TRACE says so when there's nothing to find, and names who is waiting to ca
   expect answer(edit game, "trace hello") == "Nobody has called that word tonight."
   expect answer(edit game, "trace")
     .starts_with("Milo is waiting for a chance to call the goodnight.")
+}
+
+test "a word is found however it was written, and however it's asked for" {
+  (word, shouted) = each(
+    ("reply", "REPLY"),
+    ("message", "MESSAGE"),
+    ("trace", "TRACE"),
+    ("word", "WORD"),
+    ("mañana", "MAÑANA"),
+    ("мама", "МАМА"),
+  )
+  var cook_first = open_city()
+  cook_first.residents.swap(2, 5)
+  for written in [word, shouted, "({word})", "“{word}”", "{word}…", "¡{word}!"] {
+    var game = Game.new(cook_first)
+    for line in ["say Send {written}", "wait"] { _ = game.respond(line) }
+    for asked in [word, shouted, written, "{word} please", "the word {word}"] {
+      expect answer(edit game, "trace {asked}").ends_with("took it out of the goodnight.")
+    }
+  }
 }
