@@ -30,6 +30,7 @@
 - A message takes the shortest open way. The player can't steer it, or carry it, or cross the river.
 - Words are heard when either caller is on your roof or the next. The goodnight and the reply can be
   followed from anywhere.
+- TRACE follows one whole word at a time, whatever its capitals or the punctuation around it.
 - Milo calls only when you're at home to tell him to, as often as you like until he sleeps. If your
   words have no "goodnight", he adds one. His mother answers each, going by what reached her.
 - After SEND, CALL or PASS, your own words have to be in quotes. "Pass it along", "call Mama" and a

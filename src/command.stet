@@ -81,7 +81,7 @@ fn guess(line: Str, verb: Str, rest: [Str]) -> Command {
     } else {
       :ask(addressee(lowered))
     }
-    "trace" => parse_trace(lowered)
+    "trace" => parse_trace(after_verb(line, verb))
     "messages" | "listen" => :trace_all
     "settle" | "reconcile" | "explain" => :act(:settle(none))
     "wait" | "z" => :act(:wait)
@@ -218,13 +218,13 @@ fn parse_walk(terms: [Str]) -> Command {
   :unclear("Which way? Try GO NORTH, GO HOME, or GO and a neighbor's name.")
 }
 
-// Even a filler can be traced, since the cook takes those out.
-fn parse_trace(lowered: Str) -> Command {
-  word = words.bare(lowered.words().last() else "")
-  if word is "" | "trace" | "goodnight" | "reply" | "message" | "messages" {
-    :trace_all
-  } else {
-    :trace_word(word)
+fn parse_trace(text: Str) -> Command {
+  asked = words.of(text).map(word => words.bare(word)).filter(word => not word.is_empty())
+  last = (asked.last_where(word => word != "please") else asked.last()) else return :trace_all
+  match asked.filter(word => not is_filler(word) and word != "word") {
+    [] => :trace_word(last)  // Even a filler can be traced, since the cook takes those out.
+    [word] => :trace_word(word)
+    else => :unclear("You can TRACE one word at a time. By itself, TRACE lists every message.")
   }
 }
 
@@ -250,6 +250,8 @@ expect parse("ask dot about bea") == :ask(:dot) and parse("ask about the cat") =
 expect parse("ask dev what benny said") == :ask(:dev)
 expect parse("go to the pigeon loft") == :visit(:havel) and parse("cross the water") is :unclear(_)
 expect parse("trace \"Glove\"") == :trace_word("glove") and parse("trace") == :trace_all
+
+expect parse("trace yellow curtains") is :unclear(_)
 
 expect parse("please say hello") == :act(:say("hello"))
   and parse("Say good night.") == :act(:say(""))

@@ -41,6 +41,12 @@ const trace_advice =
   "GO to any of them and ASK, or TRACE a word to see who put it in or took it out."
 
 pub fn trace_word(edit page: Page, night: Night, word: Str) {
+  // "Trace the reply" asks where it is. But a neighbor may have changed that very word too.
+  if word is "goodnight" | "reply" | "message" | "messages" {
+    trace_all(edit page, night)
+    if night.air.messages.all(sent => changes_to(word, sent).is_empty()) { return }
+  }
+
   var findings = List<Text>()
   for sent in night.air.messages {
     if words.mention(sent.call.words, word) {

@@ -1,5 +1,6 @@
 // Compares all that TRACE, ASK and the ending print with an account that's worked out here, from
 // each message's path and its record of changes.
+import unicode
 import ./city { City }
 import ./deal
 import ./fixtures { open_city }
@@ -19,7 +20,9 @@ fn wordings(sent: Message) -> List<Text> {
 }
 
 fn plain_words(wording: Str) -> List<Text> {
-  wording.lower_ascii().words().map(word => "{word.trim_chars(ascii_set(".,!?;:\"'()"))}")
+  unicode.lower(wording)
+    .words()
+    .map(word => "{unicode.trim_where(word, char => ".,!?;:\"'()“”‘’«»…¡¿".contains("{char}"))}")
 }
 
 fn changers(sent: Message) -> Text {

@@ -1,4 +1,5 @@
 // Small edits to what's said. Each word keeps the punctuation that's attached to it.
+import unicode
 
 pub type Words = List<Text>
 
@@ -16,7 +17,14 @@ pub fn listed(names: [Str]) -> Text {
 }
 
 // The form in which words are compared: in lower case, and without punctuation.
-pub fn bare(word: Str) -> Text { word.trim_chars(marks).lower_ascii() }
+pub fn bare(word: Str) -> Text {
+  unicode.lower(unicode.trim_where(word, char => is_mark(char)))
+}
+
+fn is_mark(char: Char) -> Bool {
+  char is '“' | '”' | '‘' | '’' | '«' | '»' | '…' | '¡' | '¿'
+    or (u8.of(Int(char)) is some(byte) and marks.has(byte))
+}
 
 pub fn mention(words: [Text], wanted: Str) -> Bool { words.any(word => bare(word) == wanted) }
 
