@@ -261,3 +261,8 @@ fn cook_next_door() -> [Neighbor; 14] {
   residents.swap(2, 5)
   residents
 }
+
+test "Juno owns up to the tiger when she's asked about the cat" {
+  var game = Game.new(City { ..open_city(), afraid: [6, 10] })
+  expect game.play("say I saw a cat,go juno,ask Juno about the cat").contains("I saw a tiger.")
+}
