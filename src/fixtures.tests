@@ -4,3 +4,10 @@ import ./city { City }
 pub fn open_city() -> City {
   City { ..city.standard(), afraid: [], alleys: [], feuds: [] }
 }
+
+// Benny is the first to have the goodnight. If it has no little words, he drops its last one.
+pub fn cook_next_door() -> City {
+  var moved = open_city()
+  moved.residents.swap(2, 5)
+  moved
+}

@@ -251,15 +251,8 @@ test "a changed word can be traced, whatever it is and however politely it's ask
     ("Send “help”", "trace help"),
   )
 
-  // The cook has it first, and he drops the last word.
-  var game = Game.new(City { ..open_city(), residents: cook_next_door() })
+  var game = Game.new(fixtures.cook_next_door())
   expect game.play("say {said},z,{question}").contains("Benny, on the diner roof, took it out")
-}
-
-fn cook_next_door() -> [Neighbor; 14] {
-  var residents = city.standard().residents
-  residents.swap(2, 5)
-  residents
 }
 
 test "Juno owns up to the tiger when she's asked about the cat" {

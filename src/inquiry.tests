@@ -125,6 +125,22 @@ fn expect_everyone_to_own_up(edit game: Game) {
     knock = "You knock on the skylight, and {neighbor.title} comes to the foot of the ladder. "
     is_indoors = game.night.chain.is_lit(game.night.you)
     expect answer(edit game, "ask") == if is_indoors { knock + expected } else { expected }
+    if not deeds.is_empty() { expect_the_same_on_any_topic(game, neighbor, expected) }
+  }
+}
+
+// They own up just as fully when they're asked about any word that they put in or took out.
+fn expect_the_same_on_any_topic(game: Game, neighbor: Neighbor, expected: Str) {
+  var topics = Set<Text>()
+  for sent in game.night.air.messages {
+    at = sent.changes.find_where(change => change.by == neighbor) else continue
+    (heard, said) = (plain_words(wordings(sent)[at]), plain_words(wordings(sent)[at + 1]))
+    topics.extend((heard + said).filter(word => heard.has(word) != said.has(word)))
+  }
+
+  var asking = copy game
+  for topic in topics {
+    expect answer(edit asking, "ask about {topic}").ends_with(expected)
   }
 }
 
@@ -196,13 +212,23 @@ test "a word is found however it was written, and however it's asked for" {
     ("mañana", "MAÑANA"),
     ("мама", "МАМА"),
   )
-  var cook_first = open_city()
-  cook_first.residents.swap(2, 5)
   for written in [word, shouted, "({word})", "“{word}”", "{word}…", "¡{word}!"] {
-    var game = Game.new(cook_first)
+    var game = Game.new(fixtures.cook_next_door())
     for line in ["say Send {written}", "wait"] { _ = game.respond(line) }
     for asked in [word, shouted, written, "{word} please", "the word {word}"] {
       expect answer(edit game, "trace {asked}").ends_with("took it out of the goodnight.")
     }
   }
+}
+
+test "a change is accounted for even if the game has another use for the word" {
+  var game = Game.new(fixtures.cook_next_door())
+  for line in [
+    "say Mind {each("feud", "ladder", "tomatoes", "cat", "trumpet", "Dot", "reply")}",
+    "z",
+  ] {
+    _ = game.respond(line)
+  }
+
+  expect_a_full_account(edit game)
 }
