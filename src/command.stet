@@ -13,6 +13,7 @@ pub type Command =
   | take_anything
   | talk(to: Neighbor?)
   | ask(whom: Neighbor?)
+  | ask_about_feud(whom: Neighbor?, topic: Text)
   | trace_all
   | hint
   | map
@@ -76,8 +77,8 @@ fn guess(line: Str, verb: Str, rest: [Str]) -> Command {
     "map" | "m" => :map
     "hint" | "think" => :hint
     "talk" | "t" | "chat" | "tell" | "knock" | "greet" => :talk(addressee(lowered))
-    "ask" | "why" => if rest.any(word => is_about_feud(word)) {
-      :talk(addressee(lowered))
+    "ask" | "why" => if rest.first_where(word => is_about_feud(word)) is some(topic) {
+      :ask_about_feud(addressee(lowered), topic)
     } else {
       :ask(addressee(lowered))
     }
@@ -112,6 +113,7 @@ fn Command.allows(self, word: Str) -> Bool {
       | :act_with(_, _)
       | :talk(_)
       | :ask(_)
+      | :ask_about_feud(_, _)
       | :trace_all
       | :trace_word(_)
       | :hint
@@ -246,7 +248,10 @@ expect parse("SAY \"I miss  You\"") == :act(:say("I miss You"))
 expect parse("say goodnight") == :act(:say("")) and parse("say") == :act(:say(""))
 expect parse("visit Mr. Havel") == :visit(:havel) and parse("go to the cook") == :visit(:benny)
 expect parse("lay the plank to the north") == :act(:lay_plank(:north))
-expect parse("ask dot about bea") == :ask(:dot) and parse("ask about the cat") == :talk(none)
+
+expect parse("ask dot about bea") == :ask(:dot)
+  and parse("ask about the cat") == :ask_about_feud(none, "cat")
+
 expect parse("ask dev what benny said") == :ask(:dev)
 expect parse("go to the pigeon loft") == :visit(:havel) and parse("cross the water") is :unclear(_)
 expect parse("trace \"Glove\"") == :trace_word("glove") and parse("trace") == :trace_all

@@ -103,6 +103,10 @@ pub fn Game.respond(edit self, line: Str) -> Page {
     }
     :talk(to) => if @is_with(edit page, to) { @perform(edit page, :talk) }
     :ask(whom) => if @is_with(edit page, whom) { @ask(edit page) }
+    :ask_about_feud(whom, topic) => if @is_with(edit page, whom) {
+      @perform(edit page, :talk)
+      inquiry.own_up_to(edit page, @night, topic)
+    }
     :hint => page.say(hints.next(@night))
     :map => chart.draw(edit page, @night)
     :trace_all => inquiry.trace_all(edit page, @night)

@@ -119,13 +119,27 @@ fn confession(neighbor: Neighbor, sent: Message) -> Confession? {
   }
 }
 
-// The neighbor owns up to every change that they've made tonight.
 pub fn ask(edit page: Page, night: Night, neighbor: Neighbor) {
-  city = night.chain.city
   if night.chain.is_lit(night.you) {
     page.say("You knock on the skylight, and {neighbor.title} comes to the foot of the ladder.")
   }
 
+  own_up(edit page, night, neighbor)
+}
+
+// Whoever lives here owns up, but only if they've changed this word.
+pub fn own_up_to(edit page: Page, night: Night, word: Str) {
+  neighbor = night.chain.city.resident(night.you) else return
+  if night.air.messages.any(
+    sent => changes_to(word, sent).any(at => sent.changes[at].by == neighbor)
+  ) {
+    own_up(edit page, night, neighbor)
+  }
+}
+
+// The neighbor owns up to every change that they've made tonight.
+fn own_up(edit page: Page, night: Night, neighbor: Neighbor) {
+  city = night.chain.city
   var has_meddled = false
   for sent in night.air.messages {
     told = confession(neighbor, sent) else continue
