@@ -38,3 +38,6 @@ test "odd words don't trouble anyone" {
   heard = words.of(each("", "?", "... !!", "é", "me and", "me and ,", "the", "the a", "\"\" ,"))
   expect retell(each(Neighbor.all), heard, 0) != heard
 }
+
+expect retell(:lupe, words.of(retold(:sal, "Hi. Tell Mr. Havel she knew.")), 0).join(" ")
+  == "Hi. TELL MR. HAVEL SHE KNEW, FOLKS, oh, KNEW FOLKS."
