@@ -41,3 +41,14 @@ test "odd words don't trouble anyone" {
 
 expect retell(:lupe, words.of(retold(:sal, "Hi. Tell Mr. Havel she knew.")), 0).join(" ")
   == "Hi. TELL MR. HAVEL SHE KNEW, FOLKS, oh, KNEW FOLKS."
+
+test "a message has the same sentences whether it's shouted or muttered" (
+  chain: List<(Neighbor, u8)>,
+) {
+  var said = words.of("Goodnight. Tell {each("Mr.", "Mrs.", "Ms.", "Dr.", "St.")} Havel she knew.")
+  for (neighbor, whim) in chain.first_items(14) { said = retell(neighbor, said, whim) }
+  sizes = words.sentences(said).map(sentence => sentence.size)
+  for text in [said.join(" ").upper_ascii(), said.join(" ").lower_ascii()] {
+    expect words.sentences(words.of(text)).map(sentence => sentence.size) == sizes
+  }
+}
