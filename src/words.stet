@@ -4,7 +4,6 @@ import unicode
 pub type Words = List<Text>
 
 const marks = ascii_set(".,!?;:\"'()")
-const abbreviations: List<Text> = ["Mr.", "Mrs.", "Ms.", "Dr.", "St."]
 
 pub fn of(text: Str) -> Words { text.words().map(word => "{word}") }
 
@@ -35,9 +34,11 @@ pub fn stem_and_mark(word: Str) -> (Str, Str) {
   (word[..end], word[end..])
 }
 
+pub fn is_title(word: Str) -> Bool { word.lower_ascii() is "mr." | "mrs." | "ms." | "dr." | "st." }
+
 pub fn ends_sentence(word: Str) -> Bool {
   (_, mark) = stem_and_mark(word)
-  mark.bytes.any(byte => byte is '.' | '!' | '?') and not abbreviations.any(short => short == word)
+  mark.bytes.any(byte => byte is '.' | '!' | '?') and not is_title(word)
 }
 
 // None of the sentences is empty.
