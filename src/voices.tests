@@ -52,3 +52,6 @@ test "a message has the same sentences whether it's shouted or muttered" (
     expect words.sentences(words.of(text)).map(sentence => sentence.size) == sizes
   }
 }
+
+expect retold(:okafor, "Me and my bear can't sleep. I've got a cold.")
+  == "My bear and I cannot sleep. I've got a cold."
