@@ -55,3 +55,32 @@ test "a message has the same sentences whether it's shouted or muttered" (
 
 expect retold(:okafor, "Me and my bear can't sleep. I've got a cold.")
   == "My bear and I cannot sleep. I've got a cold."
+
+test "the teacher leaves a phrase alone or puts it right, and never makes it worse" {
+  // Each is what she hears, and what would be right.
+  (subject, good_subject, be, have) = each(
+    ("I", "I", "am", "have"),
+    ("We", "We", "are", "have"),
+    ("Bear", "Bear", "is", "has"),
+    ("Me and Bear", "Bear and I", "are", "have"),
+    ("Me and you", "You and I", "are", "have"),
+    ("Me and the cat", "The cat and I", "are", "have"),
+    ("Me and Mr. Bell", "Mr. Bell and I", "are", "have"),
+    ("Me and my old bear", "My old bear and I", "are", "have"),
+    ("Me and Bear and Dot", "Bear and Dot and I", "are", "have"),
+    ("Hug me and I", "Hug me and I", "am", "have"),
+  )
+  for (rest, good_rest) in [
+    ("can't sleep", "cannot sleep"),
+    ("ain't tired", "{be} not tired"),
+    ("got a cold", "{have} a cold"),
+    ("got six stars", "{have} six stars"),
+    ("got up", "got up"),
+    ("{have} got to go", "{have} to go"),
+  ] {
+    said = retold(:okafor, "Mama. {subject} {rest}.")
+    expect [subject, good_subject].any(
+      start => [rest, good_rest].any(end => said == "Mother. {start} {end}.")
+    )
+  }
+}
