@@ -33,7 +33,7 @@ table tic(neighbor: Neighbor) -> Str {
 
 fn habit(neighbor: Neighbor, heard: Words, whim: Size) -> Words {
   match neighbor {
-    :okafor => words.swapped(with_self_last(heard), heard.size, word => corrected(word))
+    :okafor => words.swapped(grammatical(heard), heard.size, word => corrected(word))
     :benny => shortened(heard)
     :havel => heard + words.of(one_of(regrets, whim))
     :pruitt => words.swapped(heard, 2, word => misheard(word))
@@ -70,19 +70,38 @@ fn sung(sentence: Words) -> Words {
   words.with_clause(sentence, "oh, {refrain}")
 }
 
-// Turns "me and Bear" into "Bear and I".
-fn with_self_last(heard: Words) -> Words {
-  var said = copy heard
-  for at in 2..heard.size {
-    if heard[at - 2].lower_ascii() == "me" and heard[at - 1] == "and" {
-      (other, mark) = words.stem_and_mark(heard[at])
-      if other.is_empty() or words.ends_sentence(heard[at]) { continue }
-      said[at - 2] = other
-      said[at] = "I{mark}"
-    }
+// The teacher mends only what she's sure of.
+fn grammatical(heard: Words) -> Words {
+  words.sentences(heard).flat_map(sentence => with_self_last(with_first_verb_mended(sentence)))
+}
+
+// Turns "I ain't" into "I am not", and "I got two" into "I have two".
+fn with_first_verb_mended(sentence: Words) -> Words {
+  mended = match sentence.first_items(3).map(word => word.lower_ascii()) {
+    ["i", "ain't", _] => "I am not"
+    ["i", "got", "a" | "an" | "no" | "one" | "two" | "six" | "forty"] => "I have"
+    else => return sentence
   }
 
-  said
+  words.of(mended) + sentence[2..]
+}
+
+// Turns "Me and my bear are" into "my bear and I are". The verb shows where the subject ends.
+fn with_self_last(sentence: Words) -> Words {
+  if sentence.first_items(2).join(" ").lower_ascii() != "me and" { return sentence }
+  rest = sentence[2..]
+  size = if rest.first() is some(word) and comes_before_noun(word) { 2 } else { 1 }
+  if rest.size <= size or not is_verb(rest[size]) { return sentence }
+  rest[..size] + words.of("and I") + rest[size..]
+}
+
+fn comes_before_noun(word: Str) -> Bool {
+  word.lower_ascii() is "a" | "the" | "my" | "our" | "your" or words.is_title(word)
+}
+
+fn is_verb(word: Str) -> Bool {
+  words.bare(word) is "are" | "were" | "can" | "can't" | "don't" | "will" | "won't" | "have" | "got"
+    | "love" | "miss" | "need" | "want" | "say" | "see" | "saw"
 }
 
 // Drops the little words, and the end of anything long. Failing that, it drops one word.
@@ -113,7 +132,7 @@ table corrected(word: Str) -> Text? {
   "can't"                             => "cannot"
   "don't"                             => "do not"
   "won't"                             => "shall not"
-  "ain't" or "isn't"                  => "is not"
+  "isn't"                             => "is not"
   "i'm"                               => "I am"
   "i'll"                              => "I shall"
   "it's"                              => "it is"
@@ -122,7 +141,6 @@ table corrected(word: Str) -> Text? {
   "you're"                            => "you are"
   "gonna"                             => "going to"
   "wanna"                             => "wish to"
-  "got"                               => "have"
   "lots"                              => "a great deal"
   "scared"                            => "apprehensive"
   "ok" or "okay"                      => "satisfactory"

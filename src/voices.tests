@@ -53,6 +53,8 @@ test "a message has the same sentences whether it's shouted or muttered" (
   }
 }
 
+expect retold(:okafor, "I ain't tired. I got six tubs.") == "I am not tired. I have six tubs."
+
 expect retold(:okafor, "Me and my bear can't sleep. I've got a cold.")
   == "My bear and I cannot sleep. I've got a cold."
 
