@@ -259,3 +259,14 @@ test "Juno owns up to the tiger when she's asked about the cat" {
   var game = Game.new(City { ..open_city(), afraid: [6, 10] })
   expect game.play("say I saw a cat,go juno,ask Juno about the cat").contains("I saw a tiger.")
 }
+
+test "Milo doesn't pass messages on in his sleep" {
+  // Dev's proposal goes by way of home, on the sixth turn after the reply.
+  var moved = City { ..open_city(), districts: List.filled(15, :old_line) }
+  moved.residents.swap(0, 7)
+  moved.residents.swap(9, 10)
+  var game = Game.new(moved)
+  expect game.play("say,z,z,z,z,z,z,z,z,z").contains("is asleep before")
+  expect game.play("z,z,z,z,z,z").contains("Dev's proposal has reached Lupe")
+  expect game.play("z").contains("Lupe starts a message for Dev, by way of Mr. Bell")
+}
