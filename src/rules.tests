@@ -4,6 +4,7 @@ import ./cast { Neighbor }
 import ./chain { Chain }
 import ./city
 import ./deal
+import ./fixtures
 import ./game { Game }
 import ./night { Night }
 import ./player { Move, hinted, typed }
@@ -123,4 +124,24 @@ test "looking, asking and mistyping change nothing" (seed: u8, moves: List<Move>
 test "any line gets an answer" (line: Text) {
   var game = Game.new(city.standard())
   expect not game.respond(line).lines.is_empty()
+}
+
+test "once Milo is asleep, he calls nothing and is called nothing" (seed: u16, calls: u8) {
+  // With no gaps and no early lights, there's the most traffic after he has gone to sleep.
+  var game = Game.new(city.City {
+    ..fixtures.open_city(),
+    residents: deal.city_for(seed).residents,
+    districts: List.filled(15, :old_line),
+  })
+
+  var printed = ""
+  for turn in 0..51 {
+    printed.add(game.obey(if turn <= calls % 10 { "say hi" } else { "wait" }))
+  }
+
+  afterward = printed.cut_text("is asleep before").1 else panic("he never slept")
+  expect not afterward.replace("Milo's mother", "").contains("Milo")
+
+  // Only the reply that put him to sleep ever reached him.
+  expect game.obey("trace").count("reached Milo at") == 1
 }
