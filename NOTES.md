@@ -33,6 +33,7 @@
 - TRACE follows one whole word at a time, whatever its capitals or the punctuation around it.
 - Milo calls only when you're at home to tell him to, as often as you like until he sleeps. If your
   words have no "goodnight", he adds one. His mother answers each, going by what reached her.
+- Once Milo is asleep, Mr. Bell makes and takes the calls at home, and changes nothing.
 - After SEND, CALL or PASS, your own words have to be in quotes. "Pass it along", "call Mama" and a
   plain "goodnight" send Milo's.
 - There are two candles and two planks. You can carry one plank at a time, and take back either.

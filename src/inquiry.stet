@@ -10,9 +10,8 @@ import ./words { Words }
 
 // Lists every message, with where it is and who has changed it.
 pub fn trace_all(edit page: Page, night: Night) {
-  city = night.chain.city
   for sent in night.air.messages {
-    holder = city.caller(sent.roof())
+    holder = night.caller(sent.roof(), sent.landed_at())
     whereabouts = match sent.state {
       :flying => "is with {holder}"
       :delivered => "reached {holder} at {scenery.clock(sent.landed_at())}"
@@ -29,7 +28,8 @@ pub fn trace_all(edit page: Page, night: Night) {
 
   for call in night.air.waiting {
     if night.chain.is_lit(call.from) or night.chain.is_lit(call.to) { continue }
-    page.say("{city.caller(call.from)} is waiting for a chance to call {news.name(call.errand)}.")
+    sender = night.caller(call.from, night.chain.turn + 1)
+    page.say("{sender} is waiting for a chance to call {news.name(call.errand)}.")
   }
 
   page.say(
@@ -95,7 +95,7 @@ spec fn heard_by(sent: Message, at: Size) -> Words {
 }
 
 // What one neighbor did to one message.
-data Confession { from: Roof, heard: Words, to: Roof, said: Words }
+data Confession { from: Roof, heard: Words, heard_at: Int, to: Roof, said: Words }
 
 fn confession(neighbor: Neighbor, sent: Message) -> Confession? {
   claim (result is none) == every change in sent.changes { change.by != neighbor }
@@ -103,6 +103,7 @@ fn confession(neighbor: Neighbor, sent: Message) -> Confession? {
     if change.by == neighbor {
       result is some(told)
         and told.heard == heard_by(sent, at)
+        and told.heard_at == sent.sent_at + change.hop
         and told.said == change.said
         and told.from == sent.path[change.hop - 1]
         and told.to == sent.path[change.hop + 1]
@@ -114,6 +115,7 @@ fn confession(neighbor: Neighbor, sent: Message) -> Confession? {
   Confession {
     from: sent.path[change.hop - 1],
     heard: sent.version(at),
+    heard_at: sent.sent_at + change.hop,
     to: sent.path[change.hop + 1],
     said: change.said,
   }
@@ -139,14 +141,14 @@ pub fn own_up_to(edit page: Page, night: Night, word: Str) {
 
 // The neighbor owns up to every change that they've made tonight.
 fn own_up(edit page: Page, night: Night, neighbor: Neighbor) {
-  city = night.chain.city
   var has_meddled = false
   for sent in night.air.messages {
     told = confession(neighbor, sent) else continue
     has_meddled = true
-    page.say("{neighbor.title} had {news.name(sent.call.errand)} from {city.caller(told.from)} as:")
+    (from, to) = (night.caller(told.from, told.heard_at), night.caller(told.to, told.heard_at + 1))
+    page.say("{neighbor.title} had {news.name(sent.call.errand)} from {from} as:")
     page.indented(4, words.quoted(told.heard))
-    page.indented(0, "and gave it to {city.caller(told.to)} as:")
+    page.indented(0, "and gave it to {to} as:")
     page.indented(4, words.quoted(told.said))
   }
 

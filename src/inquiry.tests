@@ -38,6 +38,13 @@ fn changers(sent: Message) -> Text {
   names
 }
 
+fn voice_on(roof: Roof, night: Night, turn: Int) -> Text {
+  has_slept = night.air.messages.any(
+    other => other.call.errand is :reply and other.state is :delivered and other.landed_at() < turn
+  )
+  if roof == 5 and has_slept { "Mr. Bell" } else { night.chain.city.caller(roof) }
+}
+
 fn label(sent: Message) -> Text {
   "{words.capitalized(news.name(sent.call.errand))} of {scenery.clock(sent.sent_at + 1)}"
 }
@@ -46,7 +53,7 @@ fn expect_every_message_listed(edit game: Game) {
   var entries = List<Text>()
   for sent in game.night.air.messages {
     calls = sent.path.size - 1
-    holder = game.night.chain.city.caller(sent.path[calls])
+    holder = voice_on(sent.path[calls], game.night, sent.sent_at + calls)
     whereabouts = match sent.state {
       :flying => "is with {holder}"
       :delivered => "reached {holder} at {scenery.clock(sent.sent_at + calls)}"
@@ -102,7 +109,8 @@ fn deeds_of(neighbor: Neighbor, night: Night) -> List<Text> {
   for sent in night.air.messages {
     at = sent.changes.find_where(change => change.by == neighbor) else continue
     hop = sent.path.find(city.roof_of(neighbor)) else panic("it never passed their roof")
-    (from, to) = (city.caller(sent.path[hop - 1]), city.caller(sent.path[hop + 1]))
+    from = voice_on(sent.path[hop - 1], night, sent.sent_at + hop)
+    to = voice_on(sent.path[hop + 1], night, sent.sent_at + hop + 1)
     deeds.push(
       "{neighbor.title} had {news.name(sent.call.errand)} from {from} as: \"{wordings(sent)[at]}\""
     )

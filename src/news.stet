@@ -1,5 +1,4 @@
 // Tells the player what happened on a turn, as far as they could hear it.
-import ./city { City }
 import ./districts { District }
 import ./message { Errand, Message }
 import ./night { Night }
@@ -35,7 +34,13 @@ pub fn Ears.report(edit self, edit page: Page, night: Night, turn: Int) {
       report_arrival(edit page, night, sent)
     }
 
-    if hop == sent.path.size and sent.state is :lost { report_loss(edit page, night, sent) }
+    if hop == sent.path.size and sent.state is :lost { report_loss(edit page, night, sent, turn) }
+  }
+
+  // This comes last, since he may have called something himself on the same turn.
+  if night.lullaby()?.landed_at() == turn {
+    page.say(falling_asleep)
+    page.say("You've done it. Stay up as long as you like, or QUIT to see how it all came out.")
   }
 }
 
@@ -59,12 +64,12 @@ const too_late = """
   bulb with his arms folded. You can still call on the neighbors, or QUIT.
   """
 
-fn report_loss(edit page: Page, night: Night, sent: Message) {
+fn report_loss(edit page: Page, night: Night, sent: Message, turn: Int) {
   if not is_milos(sent) and not is_in_earshot(night, sent.roof()) { return }
-  (holder, what) = (night.chain.city.caller(sent.roof()), name(sent.call.errand))
+  (holder, what) = (night.caller(sent.roof(), turn), name(sent.call.errand))
   page.say("{holder} has {what}, and nobody to call it to. It's lost.")
   if not night.chain.is_lit(sent.call.from) and not night.chain.is_lit(sent.call.to) {
-    page.indented(0, "{night.chain.city.caller(sent.call.from)} will try again.")
+    page.indented(0, "{night.caller(sent.call.from, turn + 1)} will try again.")
   }
 }
 
@@ -73,7 +78,7 @@ fn Ears.report_call(edit self, edit page: Page, night: Night, id: Int, hop: Int)
   sent = night.air.messages[id]
   version = sent.changes.count(change => change.hop < hop)
   is_near = is_in_earshot(night, sent.path[hop - 1]) or is_in_earshot(night, sent.path[hop])
-  call = describe_call(night.chain.city, sent, hop)
+  call = describe_call(night, sent, hop)
   if is_near and not @heard.has((id, version)) {
     @heard.add((id, version))
     page.say("{call}:")
@@ -86,14 +91,15 @@ fn Ears.report_call(edit self, edit page: Page, night: Night, id: Int, hop: Int)
   }
 }
 
-fn describe_call(city: City, sent: Message, hop: Int) -> Text {
-  (from, to) = (city.caller(sent.path[hop - 1]), city.caller(sent.path[hop]))
+fn describe_call(night: Night, sent: Message, hop: Int) -> Text {
+  turn = sent.sent_at + hop
+  (from, to) = (night.caller(sent.path[hop - 1], turn), night.caller(sent.path[hop], turn))
   if hop > 1 or is_milos(sent) {
     return "{from} calls {name(sent.call.errand)} {if goes_back(sent, hop) { "back to" } else { "to" }} {to}"
   }
 
   relay = if sent.path[hop] == sent.call.to { "" } else { ", by way of {to}" }
-  "{from} starts a message for {city.caller(sent.call.to)}{relay}"
+  "{from} starts a message for {night.caller(sent.call.to, turn)}{relay}"
 }
 
 fn goes_back(sent: Message, hop: Int) -> Bool { hop > 1 and sent.path[hop - 2] == sent.path[hop] }
@@ -123,9 +129,6 @@ fn report_arrival(edit page: Page, night: Night, sent: Message) {
         page.say("Every roof goes quiet for it, so that even you can hear:")
         page.indented(4, words.quoted(sent.words()))
       }
-
-      page.say(falling_asleep)
-      page.say("You've done it. Stay up as long as you like, or QUIT to see how it all came out.")
     }
   }
 }

@@ -61,6 +61,15 @@ spec fn has_crossed(sent: Message, errand: Errand, from: Roof, to: Roof) -> Bool
     and voices.says_goodnight(sent.words())
 }
 
+// Names whoever called from this roof on that turn. Mr. Bell takes over once Milo is asleep.
+pub fn Night.caller(self, roof: Roof, turn: Int) -> Text {
+  if roof == roofs.home and @lullaby() is some(reply) and reply.landed_at() < turn {
+    return "Mr. Bell"
+  }
+
+  @chain.city.caller(roof)
+}
+
 pub fn Night.has_said_goodnight(self) -> Bool {
   @air.waiting.any(call => call.errand is :goodnight)
     or @air.messages.any(sent => sent.call.errand is :goodnight)

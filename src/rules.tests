@@ -140,7 +140,10 @@ test "once Milo is asleep, he calls nothing and is called nothing" (seed: u16, c
   }
 
   afterward = printed.cut_text("is asleep before").1 else panic("he never slept")
-  expect not afterward.replace("Milo's mother", "").contains("Milo")
+  for at, piece in afterward.split('"').list() {
+    is_quoted = at % 2 == 1
+    expect is_quoted or not piece.replace("Milo's mother", "").contains("Milo")
+  }
 
   // Only the reply that put him to sleep ever reached him.
   expect game.obey("trace").count("reached Milo at") == 1

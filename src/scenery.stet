@@ -106,7 +106,7 @@ const crossings: List<Text> = [
 
 fn home_scene(night: Night) -> Text {
   if night.is_asleep() {
-    return "Milo is asleep, with Bear on his face. So is Mr. Bell."
+    return "Milo is asleep, with Bear on his face. Mr. Bell is taking his calls, in a whisper."
   }
 
   """
