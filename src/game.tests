@@ -270,3 +270,15 @@ test "Milo doesn't pass messages on in his sleep" {
   expect game.play("z,z,z,z,z,z").contains("Dev's proposal has reached Lupe")
   expect game.play("z").contains("Lupe starts a message for Dev, by way of Mr. Bell")
 }
+
+test "Milo is heard, even on the turn that an earlier goodnight is lost" {
+  var game = Game.new(City {
+    ..open_city(),
+    afraid: [3, 7, 12],
+    first_lit: [:tanneries, :market, :chapel, :docks],
+  })
+
+  printed = game.play("say,z,z,z,z,z,z,z,z,say")
+  expect printed.contains("It's lost") and printed.contains("Milo calls the goodnight")
+  expect not printed.contains("Nobody can hear him")
+}
