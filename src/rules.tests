@@ -148,3 +148,19 @@ test "once Milo is asleep, he calls nothing and is called nothing" (seed: u16, c
   // Only the reply that put him to sleep ever reached him.
   expect game.obey("trace").count("reached Milo at") == 1
 }
+
+test "Milo is said to be unheard just when nobody beside him is listening" (
+  seed: u16,
+  is_cut_off: Bool,
+) {
+  var dealt = deal.city_for(seed)
+  if is_cut_off {
+    dealt.afraid.extend(roofs.near().filter(roof => roof != 5 and dealt.is_on_line(roof)))
+  }
+
+  var game = Game.new(dealt)
+  for _ in 0..32 {
+    is_unheard = game.obey("say hi").contains("Nobody can hear him")
+    expect is_unheard != [Roof(0), 6, 10].any(roof => game.night.chain.is_listening(roof))
+  }
+}
