@@ -212,7 +212,10 @@ fn describe(edit page: Page, night: Night, action: Action, was_at: NearRoof) {
     :wait => page.say(scenery.waiting(night))
     :say(_) => {
       page.say("Milo stands up on the mattress and fills his lungs.")
-      if night.air.waiting.any(call => call.errand is :goodnight) {
+      is_heard = night.air.messages.any(
+        sent => sent.call.errand is :goodnight and sent.sent_at == night.chain.turn - 1
+      )
+      if not is_heard {
         page.indented(0, "Nobody can hear him yet. He'll call as soon as someone can.")
       }
     }
