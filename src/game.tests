@@ -282,3 +282,11 @@ test "Milo is heard, even on the turn that an earlier goodnight is lost" {
   expect printed.contains("It's lost") and printed.contains("Milo calls the goodnight")
   expect not printed.contains("Nobody can hear him")
 }
+
+test "nobody sends the player to settle a feud after one side has gone indoors" {
+  var game = Game.new(city.standard())
+  _ = game.play("z,".repeat(24))
+  expect not game.play("go havel,talk").contains("you could SETTLE")
+  expect not game.play("go imre,talk").contains("who saw it all")
+  expect game.play("settle").contains("no feud here")
+}
