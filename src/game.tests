@@ -290,3 +290,15 @@ test "nobody sends the player to settle a feud after one side has gone indoors" 
   expect not game.play("go imre,talk").contains("who saw it all")
   expect game.play("settle").contains("no feud here")
 }
+
+test "whatever the neighbors advise about a feud works, if it's done at once" {
+  // Benny saw it, and lives next to Juno. Her lights are back on turn 31.
+  feud = Feud { edge: roofs.edge(1, 6), quarrel: :ladder, witness: :benny }
+  var game = Game.new(City { ..open_city(), feuds: [feud] })
+  (turns, is_in_time) = each((0, true), (24, true), (31, false), (50, false))
+  complaint = game.play("z,".repeat(turns) + "go {each("okafor", "juno")},talk")
+  advice = complaint.cut_text("Go and ").1?.cut(',').0
+  expect (advice is not none) == is_in_time
+  expect game.play("go benny,{advice else "talk"}").contains("you could SETTLE") == is_in_time
+  expect game.play("go juno,settle").contains("You tell them both") == is_in_time
+}
