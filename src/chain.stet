@@ -66,6 +66,11 @@ pub fn Chain.is_feuding(self, edge: Edge) -> Bool {
   @city.feuds.any(feud => feud.edge == edge) and not @settled.has(edge)
 }
 
+// Both sides have to be out on their roofs.
+pub fn Chain.can_be_settled(self, edge: Edge) -> Bool {
+  @is_feuding(edge) and not @is_lit(edge.low) and not @is_lit(edge.high)
+}
+
 // The feuds that are still going on.
 pub fn Chain.feuds(self) -> List<Feud> { @city.feuds.filter(feud => @is_feuding(feud.edge)) }
 
@@ -153,12 +158,9 @@ pub fn Chain.hear_witness(edit self, here: NearRoof) {
   }
 }
 
-// Both sides have to be out on their roofs.
 pub fn Chain.settle(edit self, here: NearRoof, direction: Direction?) {
   sides = edges_from(here, direction)
-  nearby = @feuds()
-    .map(feud => feud.edge)
-    .filter(edge => sides.has(edge) and not @is_lit(edge.low) and not @is_lit(edge.high))
+  nearby = @feuds().map(feud => feud.edge).filter(edge => sides.has(edge) and @can_be_settled(edge))
   if nearby.is_empty() { fail Refusal.no_feud }
   edge = nearby.first_where(edge => @explained.has(edge)) else fail Refusal.truth_unknown
   @settled.push(edge)

@@ -57,7 +57,7 @@ test "GO walks all the way, and takes two turns over an alley" {
 test "a feud is settled with what its witness knows" {
   var game = Game.new(city.standard())
   expect game.play("e").contains("east: Mrs. Pruitt (a feud")
-  expect game.play("talk").contains("Go and ask Roz")
+  expect game.play("talk").contains("Go and talk to Roz")
   expect game.play("settle").contains("Good will won't do it")
   expect game.night.chain.turn == 1 and not game.night.chain.can_call(6, 7)
 

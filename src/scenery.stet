@@ -150,11 +150,7 @@ fn obstacles(night: Night, roof: NearRoof) -> List<Text> {
   }
 
   if night.chain.planks.has(:laid(edge)) { found.push("over your plank") }
-  if night.chain.is_feuding(edge)
-      and not night.chain.is_lit(roof)
-      and not night.chain.is_lit(night.you) {
-    found.push("a feud, which you could TALK about")
-  }
+  if night.chain.can_be_settled(edge) { found.push("a feud, which you could TALK about") }
 
   found
 }

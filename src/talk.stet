@@ -15,7 +15,8 @@ pub fn chat(edit page: Page, night: Night) {
   }
 
   if neighbor is :roz { forecast(edit page, night) }
-  for feud in night.chain.feuds() {
+  for feud in night.chain.city.feuds {
+    if not night.chain.can_be_settled(feud.edge) { continue }
     if feud.witness == neighbor { testify(edit page, night, feud) }
     if feud.edge.touches(night.you) { complain(edit page, night, feud) }
   }
@@ -49,7 +50,7 @@ fn testify(edit page: Page, night: Night, feud: Feud) {
 fn complain(edit page: Page, night: Night, feud: Feud) {
   other = night.chain.city.caller(feud.edge.across(night.you))
   page.say(
-    "\"But I'm not calling anything to {other}. {feud.quarrel.grievance(other)} Go and ask {feud.witness.title}, who saw it all.\""
+    "\"But I'm not calling anything to {other}. {feud.quarrel.grievance(other)} Go and talk to {feud.witness.title}, who saw it all.\""
   )
 }
 
