@@ -302,3 +302,9 @@ test "whatever the neighbors advise about a feud works, if it's done at once" {
   expect game.play("go benny,{advice else "talk"}").contains("you could SETTLE") == is_in_time
   expect game.play("go juno,settle").contains("You tell them both") == is_in_time
 }
+
+test "home is empty too, once the last lights are on" {
+  var game = new_game()
+  expect game.play("z,".repeat(49) + "z").contains("Milo sits under the hall bulb")
+  expect not game.play("look").contains("Milo sits on a mattress")
+}
