@@ -308,3 +308,16 @@ test "home is empty too, once the last lights are on" {
   expect game.play("z,".repeat(49) + "z").contains("Milo sits under the hall bulb")
   expect not game.play("look").contains("Milo sits on a mattress")
 }
+
+test "each roof is described as empty just when its lights are on" {
+  var game = new_game()
+  _ = game.play(each("say", "wait"))
+  for _ in 0..3 {
+    for place in Neighbor.all.map(neighbor => neighbor.name) + ["home"] {
+      is_empty = game.play("go {place},look").contains("The roof is empty.")
+      expect is_empty == game.night.chain.is_lit(game.night.you)
+    }
+  }
+
+  expect game.night.chain.is_lit(roofs.home)
+}
