@@ -105,6 +105,16 @@ const crossings: List<Text> = [
 ]
 
 fn home_scene(night: Night) -> Text {
+  if night.chain.is_lit(roofs.home) {
+    milo = if night.is_asleep() {
+      "has been carried down without waking"
+    } else {
+      "sits up with his arms folded"
+    }
+
+    return "The roof is empty. Under the bright skylight, Milo {milo}."
+  }
+
   if night.is_asleep() {
     return "Milo is asleep, with Bear on his face. Mr. Bell is taking his calls, in a whisper."
   }
