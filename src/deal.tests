@@ -36,3 +36,16 @@ test "every seed has a lively city of its own" (seed: Int) {
 test "a seed always deals the same city, and its neighbors deal others" {
   expect city_for(7) == city_for(7) and city_for(7) != city_for(8) and city_for(7) != city_for(-7)
 }
+
+fn is_won_from_home(dealt: City, is_call: fn(Int) -> Bool) -> Bool {
+  var night = Night.new(dealt)
+  while night.chain.turn < 50 and not night.is_asleep() {
+    night.act(if is_call(night.chain.turn) { :say("hi") } else { :wait })
+  }
+
+  night.is_asleep()
+}
+
+test "seed 81929 can't be won by waiting a little before the goodnight" {
+  expect not is_won_from_home(city_for(81929), turn => turn == 3)
+}
