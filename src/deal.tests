@@ -49,3 +49,17 @@ fn is_won_from_home(dealt: City, is_call: fn(Int) -> Bool) -> Bool {
 test "seed 81929 can't be won by waiting a little before the goodnight" {
   expect not is_won_from_home(city_for(81929), turn => turn == 3)
 }
+
+test "a city counts as won by waiting if a goodnight on any one turn would win it" {
+  set_time_limit(120s)
+  var rng = random.new(81929)
+  for _ in 0..60 {
+    proposed = propose(edit rng)
+    var can_wait = false
+    for start in 0..41 {
+      can_wait = can_wait or is_won_from_home(proposed, turn => turn == start)
+    }
+
+    expect is_won_by_waiting(proposed) == can_wait
+  }
+}
