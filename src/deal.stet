@@ -66,12 +66,12 @@ fn is_lively(city: City) -> Bool {
     and not is_won_by_waiting(city)
 }
 
+// A later goodnight can take a better route. Messages don't get in each other's way, so calling on
+// every turn tries them all.
 fn is_won_by_waiting(city: City) -> Bool {
   var night = Night.new(city)
-  while not night.chain.is_lit(roofs.home) {
-    night.act(if night.chain.turn == 0 { :say("") } else { :wait }) catch _ {
-      panic("Milo can call on the first turn")
-    }
+  while not night.is_asleep() and not night.chain.is_lit(roofs.home) {
+    night.act(:say("Goodnight")) catch _ { panic("Milo can call while he's awake and it's dark") }
   }
 
   night.is_asleep()
