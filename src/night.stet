@@ -4,6 +4,7 @@ import ./chain { Chain, Refusal }
 import ./city { City }
 import ./message { Errand, Message }
 import ./roofs { Direction, NearRoof, Roof }
+import ./routing
 import ./stories { Outcome, Story }
 import ./voices
 import ./walking
@@ -36,6 +37,15 @@ pub fn Night.new(take city: City) -> Night { Night { chain: Chain.new(city) } }
 // The first of his mother's replies to reach Milo.
 pub fn Night.lullaby(self) -> Message? {
   claim (result is not none) == @is_asleep()
+  claim if result is some(first) {
+    @air.messages.has(first) and first.call.errand is :reply and first.state is :delivered
+  }
+
+  claim every sent in @air.messages {
+    if sent.call.errand is :reply and sent.state is :delivered {
+      result is some(first) and first.landed_at() <= sent.landed_at()
+    }
+  }
 
   arrived = @air.messages.filter(sent => sent.call.errand is :reply and sent.state is :delivered)
   arrived.min_by(sent => sent.landed_at())
@@ -133,6 +143,14 @@ pub fn Night.act(edit self, action: Action) {
     @air.has_moved_on(old @air, @chain) and @air.has_started_calls(old @air, @chain)
   }
 
+  // Even then, a message is lost only if it has nowhere to go.
+  claim every id, sent in old @air.messages {
+    id < @air.messages.size
+      and if sent.state is :flying and @air.messages[id].state is :lost {
+        routing.is_hopeless(@chain, @air.messages[id].roof(), sent.call.to)
+      }
+  }
+
   // No message crosses a gap, and only the player closes one, from the roof beside it.
   claim @air.has_crossed_no_gap(old @air, @chain)
   claim every candle in @chain.candles {
@@ -151,6 +169,20 @@ pub fn Night.act(edit self, action: Action) {
     (old @chain).settled.has(edge)
       or (action is :settle(_) and edge.touches(@you) and @chain.explained.has(edge))
   }
+
+  // The truth of a feud comes only from its witness.
+  claim every edge in @chain.explained {
+    (old @chain).explained.has(edge)
+      or (action is :talk and any feud in @chain.city.feuds {
+        feud.edge == edge and @chain.city.resident(@you) == feud.witness
+      })
+  }
+
+  // A gap stays closed until the player takes back what closed it, and only walking moves them.
+  claim action is :take_candle | :lend_candle or @chain.candles == old @chain.candles
+  claim action is :take_plank(_) | :lay_plank(_) or @chain.planks == old @chain.planks
+  claim (old @chain.settled).is_prefix_of(@chain.settled)
+  claim action is :walk(_) or @you == old @you
 
   match action {
     :walk(direction) => @walk(direction)

@@ -2,7 +2,7 @@
 import ./cast { Neighbor }
 import ./words { Words }
 
-pub fn says_goodnight(said: [Text]) -> Bool { words.mention(said, "goodnight") }
+pub fn says_goodnight(said: [Text]) -> Bool { said.any(word => words.is_goodnight(word)) }
 
 // Returns what the neighbor calls out after hearing these words. Where they have a choice of
 // things to say, `whim` makes it.
@@ -88,7 +88,7 @@ fn with_first_verb_mended(sentence: Words) -> Words {
 
 // Turns "Me and my bear are" into "my bear and I are". The verb shows where the subject ends.
 fn with_self_last(sentence: Words) -> Words {
-  if sentence.first_items(2).join(" ").lower_ascii() != "me and" { return sentence }
+  if sentence.size < 2 or sentence[..2].join(" ").lower_ascii() != "me and" { return sentence }
   rest = sentence[2..]
   size = if rest.first() is some(word) and comes_before_noun(word) { 2 } else { 1 }
   if rest.size <= size or not is_verb(rest[size]) { return sentence }
@@ -116,7 +116,7 @@ fn shortened(heard: Words) -> Words {
 
   said = heard
   if said.size > 1 {
-    _ = said.remove(said.find_last_where(word => words.bare(word) != "goodnight") else 0)
+    _ = said.remove(said.find_last_where(word => not words.is_goodnight(word)) else 0)
   }
 
   said

@@ -27,6 +27,9 @@ fn is_mark(char: Char) -> Bool {
 
 pub fn mention(words: [Text], wanted: Str) -> Bool { words.any(word => bare(word) == wanted) }
 
+// The claims rest on this, so it's kept clear of the Unicode tables that `bare` uses.
+pub fn is_goodnight(word: Str) -> Bool { word.trim_chars(marks).lower_ascii() == "goodnight" }
+
 // Splits a word from the punctuation that follows it.
 pub fn stem_and_mark(word: Str) -> (Str, Str) {
   var end = word.size
