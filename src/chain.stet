@@ -112,6 +112,11 @@ pub fn Chain.can_call(self, from: Roof, to: Roof) -> Bool {
 }
 
 pub fn Chain.lend_candle(edit self, here: NearRoof) {
+  // Anyone who is out in the dark can be lent a candle, by a player who has one.
+  claim succeeds
+    == ((old @candles).has(:in_pocket) and (old self).needs_candle(here) and not @is_lit(here))
+  claim if succeeds { @candles.has(:lent(here)) }
+
   if @is_lit(here) or not @needs_candle(here) { fail Refusal.needs_no_candle }
   which = @candles.find(:in_pocket) else fail Refusal.no_candle_in_pocket
   @candles[which] = :lent(here)
@@ -140,6 +145,14 @@ pub fn Chain.take_plank(edit self, here: NearRoof, direction: Direction?) {
 }
 
 pub fn Chain.lay_plank(edit self, here: NearRoof, direction: Direction?) {
+  // Any alley can be bridged from beside it, by a player who has a plank.
+  claim if direction is some(way) and roofs.step(here, way) is some(next) {
+    edge = roofs.edge(here, next)
+    if (old @planks).has(:on_shoulder) and (old self).is_open_alley(edge) {
+      succeeds and @planks.has(:laid(edge))
+    }
+  }
+
   which = @planks.find(:on_shoulder) else fail Refusal.no_plank_on_shoulder
   alleys = edges_from(here, direction).filter(edge => @is_open_alley(edge))
   if alleys.size > 1 { fail Refusal.which_way }
@@ -153,12 +166,27 @@ fn edges_from(here: NearRoof, direction: Direction?) -> List<Edge> {
 }
 
 pub fn Chain.hear_witness(edit self, here: NearRoof) {
-  for feud in @feuds() {
+  // A witness always tells what they saw.
+  claim every feud in @city.feuds {
+    if @city.resident(here) == feud.witness { @explained.has(feud.edge) }
+  }
+
+  for at, feud in @city.feuds {
+    invariant every earlier in @city.feuds[..at] {
+      if @city.resident(here) == earlier.witness { @explained.has(earlier.edge) }
+    }
+
     if @city.resident(here) == feud.witness { @explained.push_unique(feud.edge) }
   }
 }
 
 pub fn Chain.settle(edit self, here: NearRoof, direction: Direction?) {
+  // Any feud can be settled from beside it while it's dark, by a player who knows the truth.
+  claim if direction is some(way) and roofs.step(here, way) is some(next) {
+    edge = roofs.edge(here, next)
+    if @explained.has(edge) and (old self).can_be_settled(edge) { succeeds and @settled.has(edge) }
+  }
+
   sides = edges_from(here, direction)
   nearby = @feuds().map(feud => feud.edge).filter(edge => sides.has(edge) and @can_be_settled(edge))
   if nearby.is_empty() { fail Refusal.no_feud }
