@@ -90,6 +90,27 @@ pub fn Game.respond(edit self, line: Str) -> Page {
     @night.chain.city.resident(@night.you) == neighbor
   }
 
+  claim if command.parse(line) is :go_home { @night.you == roofs.home }
+  claim if command.parse(line) is :visit(_) | :go_home { has_only_walked(old @night, @night) }
+
+  // A bare TAKE is one of the two kinds, or nothing, and never reopens a gap.
+  claim if command.parse(line) is :take_anything {
+    (@night == old @night
+        or @night == after(old @night, :take_candle)
+        or @night == after(old @night, :take_plank(none)))
+      and (every candle in old @night.chain.candles {
+        if candle is :lent(_) { @night.chain.candles.has(candle) }
+      })
+      and every plank in old @night.chain.planks {
+        if plank is :laid(_) { @night.chain.planks.has(plank) }
+      }
+  }
+
+  // Naming someone adds no time, and nothing happens unless they're within reach.
+  claim if command.parse(line) is :act_with(action, named) {
+    @night == old @night or has_acted_with(named, action, old @night, @night)
+  }
+
   var page = Page.new()
   match command.parse(line) {
     :act(action) => @perform(edit page, action)
@@ -136,6 +157,19 @@ fn after(night: Night, action: Action) -> Night {
   next
 }
 
+// The walk took one or two turns for each roof, so none if the player was there already.
+spec fn has_only_walked(before: Night, now: Night) -> Bool {
+  distance = roofs.distance(before.you, now.you)
+  distance <= now.chain.turn - before.chain.turn <= 2 * distance
+    and now.chain.candles == before.chain.candles
+    and now.chain.planks == before.chain.planks
+}
+
+spec fn has_acted_with(named: [Neighbor], action: Action, before: Night, now: Night) -> Bool {
+  now.chain.turn == before.chain.turn + before.turns_for(action)
+    and every neighbor in named { aim.is_within(aim.reach(action), neighbor, before) }
+}
+
 fn Game.perform(edit self, edit page: Page, action: Action) {
   claim @night == after(old @night, action)
 
@@ -150,8 +184,14 @@ fn Game.perform(edit self, edit page: Page, action: Action) {
 }
 
 fn Game.perform_with(edit self, edit page: Page, action: Action, named: [Neighbor]) {
+  claim @night == old @night or has_acted_with(named, action, old @night, @night)
+
   var meant = copy action
-  for neighbor in named {
+  for at, neighbor in named {
+    invariant aim.reach(meant) == aim.reach(action)
+      and @night.turns_for(meant) == @night.turns_for(action)
+    invariant every earlier in named[..at] { aim.is_within(aim.reach(action), earlier, @night) }
+
     meant = aim.at(neighbor, meant, @night) else {
       if @is_with(edit page, neighbor) { page.say("You're there already.") }
       return
@@ -181,9 +221,14 @@ fn Game.ask(self, edit page: Page) {
 // Walks all the way, and describes only the last roof.
 fn Game.travel(edit self, edit page: Page, to: NearRoof) {
   claim @night.you == to and @night.chain.city == old @night.chain.city
+  claim has_only_walked(old @night, @night)
 
   if @night.you == to { page.say("You're there already.") }
   while walking.first_step(@night.chain, @night.you, to) is some(direction) {
+    invariant roofs.distance(old @night.you, to) - roofs.distance(@night.you, to)
+      <= @night.chain.turn - old @night.chain.turn
+      <= 2 * (roofs.distance(old @night.you, to) - roofs.distance(@night.you, to))
+
     if roofs.step(@night.you, direction) == to { return @perform(edit page, :walk(direction)) }
     was_turn = @night.chain.turn
     @night.act(:walk(direction)) catch _ { panic("a step toward a roof is never refused") }
