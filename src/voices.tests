@@ -1,3 +1,5 @@
+import ./family
+
 const sample = "Goodnight, Mama. Me and Bear can't sleep. I love you."
 
 fn retold(neighbor: Neighbor, text: Str) -> Text { retell(neighbor, words.of(text), 1).join(" ") }
@@ -84,5 +86,16 @@ test "the teacher leaves a phrase alone or puts it right, and never makes it wor
     expect [subject, good_subject].any(
       start => [rest, good_rest].any(end => said == "Mother. {start} {end}.")
     )
+  }
+}
+
+test "every change can be heard, and isn't just a capital or a comma" (
+  text: Text,
+  chain: List<(Neighbor, u8)>,
+) {
+  var said = family.goodnight(text)
+  for (neighbor, whim) in chain.first_items(14) {
+    heard = replace(edit said, retell(neighbor, said, whim))
+    expect said.map(word => words.bare(word)) != heard.map(word => words.bare(word))
   }
 }
