@@ -71,7 +71,9 @@ pub fn tidied(words: [Text]) -> Words {
   }
 
   if not is_start {
-    tidy[tidy.size - 1] = "{tidy[tidy.size - 1].trim_suffix(",")}."
+    (last, _) =
+      unicode.split_suffix_where(tidy[tidy.size - 1], char => char is ',' | ';' | ':' | '.')
+    tidy[tidy.size - 1] = "{last}."
   }
 
   tidy
@@ -106,6 +108,7 @@ pub fn with_clause(sentence: [Text], clause: Str) -> Words {
 expect bare("\"Can't!\"") == "can't" and stem_and_mark("né?!") == ("né", "?!")
 expect sentences(of("Hi, Mr. Bell! Well? so")) == [of("Hi, Mr. Bell!"), of("Well?"), of("so")]
 expect tidied(of("hello. émile is here,")) == of("Hello. émile is here.") and tidied([]) == []
+expect tidied(of("on Main St.")) == of("On Main St.") and tidied(of("so:")) == of("So.")
 expect swapped(of("Go, go go"), 2, word => "not {word}") == of("not go, not go go")
 expect with_clause(of("Is it?"), "my dear") == of("Is it, my dear?")
 
