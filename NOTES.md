@@ -26,7 +26,9 @@
 ## Other rules that a player would notice
 - The other four districts light up at 9:30, 9:51, 10:12 and 10:33, in an order that the seed picks,
   and flicker three turns before. The Old Line, which winds from home to the river, is always last.
-- Someone whose lights come on still calls out the message that they're holding.
+- Someone whose lights come on, or whose candle you take back, still calls out the message that
+  they're holding.
+- A neighbor whose habit finds nothing to work on adds a few words of their own.
 - A message takes the shortest open way. The player can't steer it, or carry it, or cross the river.
 - Words are heard when either caller is on your roof or the next. The goodnight and the reply can be
   followed from anywhere.
