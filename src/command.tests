@@ -55,6 +55,7 @@ test "a line that's only partly understood is free" {
     "lay plank nroth",
     "lay of the land",
     "give up",
+    "call it a night",
     "give me a hint",
     "explain the map",
     "lend plnak",
