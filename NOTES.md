@@ -11,8 +11,8 @@
   at their skylight. The game goes on after the boy sleeps and after the last lights, until you quit.
 - **What counts as mistyping?** A line with any word that makes no sense after its verb, such as
   "s ay" or "lay plank nroth". A slip that spells another whole command, as E does for W, is obeyed,
-  and so is any line that begins with SAY, SHOUT or GOODNIGHT, since the rest is the message. Only an
-  UNDO could make those free, and it would also let a player try a move and take it back.
+  and so is any line that begins with SAY, SHOUT or GOODNIGHT, since the rest is the message. Only
+  an UNDO could make those free, and it would also let a player try a move and take it back.
 
 ## Rules that must always hold
 1. On any seed, I can get the goodnight there and back before the last lights return.
