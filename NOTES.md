@@ -1,18 +1,7 @@
 # Notes
 
 ## Open questions about the spec
-- **What does a message do at a gap, if it has to move every turn?** It never waits. The neighbors
-  beside the gap call it back and forth until a way opens. If nobody at all can hear its holder, or
-  the person it's for has gone indoors, it's lost, and its sender calls it afresh if they still can.
-- **Does a neighbor change a message every time it passes?** Only the first time, or a message that
-  was kept going beside a gap would be ruined. Nobody changes their own message, and the boy and his
-  mother repeat what they hear exactly.
-- **How do you ask someone whose roof has emptied, or whose change came at the very end?** You knock
-  at their skylight. The game goes on after the boy sleeps and after the last lights, until you quit.
-- **What counts as mistyping?** A line with any word that makes no sense after its verb, such as
-  "s ay" or "lay plank nroth". A slip that spells another whole command, as E does for W, is obeyed,
-  and so is any line that begins with SAY, SHOUT or GOODNIGHT, since the rest is the message. Only
-  an UNDO could make those free, and it would also let a player try a move and take it back.
+There are none.
 
 ## Rules that must always hold
 1. On any seed, I can get the goodnight there and back before the last lights return.
@@ -22,12 +11,24 @@
 5. Every neighbor changes what they pass on, but a goodnight still says goodnight when it arrives.
 6. The boy sleeps when his mother's answer to his goodnight reaches him, and not before.
 7. Looking, asking and mistyping never cost me time.
+8. A neighbor never takes out or alters a word while they've promised to keep it, capitals and
+   punctuation aside.
+9. On any seed, I can have Milo both asleep and comforted before the last lights return.
+10. He's comforted when the reply to a goodnight that reached her with his word gets home, and not
+    otherwise.
+
+A check on every run is enough for "on any seed", and tests are enough against crashes.
 
 ## Other rules that a player would notice
 - The other four districts light up at 9:30, 9:51, 10:12 and 10:33, in an order that the seed picks,
   and flicker three turns before. The Old Line, which winds from home to the river, is always last.
 - Someone whose lights come on, or whose candle you take back, still calls out the message that
   they're holding.
+- A message never waits at a gap. The neighbors beside it call it back and forth until a way opens.
+  If nobody at all can hear its holder, or the person it's for has gone indoors, it's lost, and its
+  sender calls it afresh if they still can.
+- A neighbor changes a message only the first time that it passes. Nobody changes their own, and the
+  boy and his mother repeat what they hear exactly.
 - A neighbor whose habit finds nothing to work on adds a few words of their own.
 - A message takes the shortest open way. The player can't steer it, or carry it, or cross the river.
 - Words are heard when either caller is on your roof or the next. The goodnight and the reply can be
@@ -47,5 +48,39 @@
   player's game loses part of the goodnight's route to the lights. The hand-made standby city is only
   required to be winnable.
 - A side story may go undelivered. Its ending says how far it got.
+- To ask someone whose roof has emptied, you knock at their skylight. The game goes on after the boy
+  sleeps and after the last lights, until you quit.
+- A line is mistyped if any word makes no sense after its verb, as in "s ay" or "lay plank nroth". A
+  slip that spells another whole command, as E does for W, is obeyed, and so is any line that begins
+  with SAY, SHOUT or GOODNIGHT, since the rest is the message. There is no UNDO.
 - Only QUIT or EXIT, alone on its line, ends the game, and so does the end of input. Nothing is
   saved, so Q and END, which are slips for W and LEND, just say how to quit.
+
+### The worry
+- Each night Milo has one worry, a sentence with one word that matters. The seed picks it from at
+  least eight, and it has no effect on the seed's city. The opening mentions it, and TALK at home
+  gives the sentence and its word.
+- A plain SAY includes it. Your own words go as typed, and count if they have the word. Words match
+  as in TRACE. Only what reaches her matters, so a word that a neighbor put in counts too.
+- When a goodnight loses the word, you're told on that turn, wherever you are.
+- If a goodnight reaches his mother with the word, her reply also answers the worry, and comforts
+  him however it's changed on the way.
+- He sleeps on the first reply of any sort, and you're told then if he's still worried. Mr. Bell
+  whispers a later one to him, which counts.
+- The ending says whether he was comforted. If not, it says whether she heard the worry, and if she
+  didn't, names everyone who took the word out of a goodnight.
+- HINT WORRY gives the next step toward having him both asleep and comforted, or says that it sees
+  no way. Followed from the start, it does both on any seed.
+- On at least three nights in five, following plain HINT leaves him worried, and the neighbor to
+  blame varies from night to night.
+
+### Promises
+- KEEP and a word has the neighbor on your roof promise to leave that word alone. It takes a turn.
+  They promise only after ASK has had them own up to some change tonight.
+- The promise covers anybody's message that they pass on, from that very turn. It never puts back a
+  word that's already gone, and changes no route or timing.
+- They still change each message: their habit moves on to other words, or they add their own.
+- Each neighbor keeps one word, so a new promise replaces the old. LOOK and ASK say which.
+- KEEP is refused, free and with the reason, at home, on a lit roof, before they've owned up, with
+  no word or several, for the word they already keep, and for one that nobody has called tonight,
+  unless it's the worry's. "The" or "the word" before it, and "please" after it, aren't counted.
