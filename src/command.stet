@@ -129,7 +129,7 @@ fn Command.allows(self, word: Str) -> Bool {
 const walking_words = "back over across down on onto next my roof alley plank fire escape see"
 const waiting_words = "here one turn moment minute while bit goodnight reply answer message"
 const sending_words = "it on along goodnight message his milo's mother mama mom mum"
-const plank_words = "plank alley gap side between and"
+const plank_words = "plank painter's painter’s painters alley gap side between and"
 
 const handling_words =
   "it my her him them spare back down on onto over across from here roof parapet"

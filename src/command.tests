@@ -76,6 +76,7 @@ test parse {
   "take back my candle from Mrs. Pruitt" => :act_with(:take_candle, [:pruitt])
   "give her a candle"                    => :act(:lend_candle)
   "pick up the spare plank"              => :act(:take_plank(none))
+  "lay the painter's plank north"        => :act(:lay_plank(:north))
   "bridge an alley"                      => :act(:lay_plank(none))
   "put the plank across the west alley"  => :act(:lay_plank(:west))
   "settle the feud between Dot and Bea"  => :act_with(:settle(none), [:dot, :bea])

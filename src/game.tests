@@ -1,4 +1,5 @@
 import ./city { Feud }
+import ./deal
 import ./fixtures { open_city }
 
 // Returns what the last of these commands prints, on one line.
@@ -320,4 +321,13 @@ test "each roof is described as empty just when its lights are on" {
   }
 
   expect game.night.chain.is_lit(roofs.home)
+}
+
+test "the plank can be taken by the name that the game gives it" {
+  var game = Game.new(deal.city_for(77))
+  expect game.play("go okafor").contains("There's a painter's plank here")
+  expect game.play(
+    each("take the painter's plank", "TAKE THE PAINTER’S PLANK", "take painters plank")
+  ).contains("-- 9:09, ")
+  expect game.play("i").contains("a plank on your shoulder")
 }
