@@ -8,8 +8,11 @@ import ./routing
 import ./stories { Story }
 import ./voices
 import ./words
+import ./worries { Worry }
 
 pub type Air {
+  pub readonly worry: Worry,
+
   // A message keeps its position here after it has landed or been lost.
   pub readonly messages: List<Message> = [],
   pub readonly waiting: List<Call> = [],
@@ -50,10 +53,10 @@ pub spec fn is_genuine(call: Call, messages: [Message]) -> Bool {
   }
 }
 
-pub fn Air.new() -> Air { Air {} }
+pub fn Air.new(worry: Worry) -> Air { Air { worry } }
 
 pub fn Air.queue_goodnight(edit self, suggestion: Str) {
-  said = family.goodnight(suggestion)
+  said = family.goodnight(suggestion, @worry)
   @waiting.push(Call { errand: :goodnight, from: roofs.home, to: roofs.hospital, words: said })
 }
 

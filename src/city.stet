@@ -1,9 +1,10 @@
-// What stays the same all through one night: who lives where, when their lights return, and where
-// the gaps in the chain are.
+// What stays the same all through one night: who lives where, when their lights return, where the
+// gaps in the chain are, and what's on Milo's mind.
 import ./cast { Neighbor }
 import ./districts { District }
 import ./quarrels { Quarrel }
 import ./roofs { Edge, NearRoof, Roof }
+import ./worries { Worry }
 
 // Two neighbors who won't call to each other, and a third who knows what really happened.
 pub data Feud { edge: Edge, quarrel: Quarrel, witness: Neighbor }
@@ -18,6 +19,7 @@ pub data City {
   alleys: List<Edge>,         // These are too wide to call across without a plank.
   spare_planks: [NearRoof; 2],
   feuds: List<Feud>,
+  worry: Worry,
 }
 
 // Returns none for home and the hospital.
@@ -86,6 +88,7 @@ pub fn standard() -> City {
       Feud { edge: roofs.edge(6, 7), quarrel: :cat, witness: :roz },
       Feud { edge: roofs.edge(13, 14), quarrel: :ladder, witness: :havel },
     ],
+    worry: :tooth,
   }
 }
 

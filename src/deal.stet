@@ -8,6 +8,7 @@ import ./night { Night }
 import ./quarrels { Quarrel }
 import ./roofs { Direction, Edge, NearRoof }
 import ./stories { Story }
+import ./worries { Worry }
 
 const attempts = 200
 
@@ -23,12 +24,22 @@ pub fn city_for(seed: Int) -> City {
   var rng = random.new(seed)
   for _ in 0..attempts {
     proposed = propose(edit rng)
-    if can_be_won(proposed) and is_lively(proposed) { return proposed }
+    if can_be_won(proposed) and is_lively(proposed) { return with_worry(edit rng, proposed) }
   }
 
-  standby = city.standard()
-  if not can_be_won(standby) { panic("the standard city can be won") }
-  standby
+  with_worry(edit rng, city.standard())
+}
+
+// The worry is drawn last, so that it has no say in which city a seed gets.
+fn with_worry(edit rng: Rng, city: City) -> City {
+  claim can_be_won(result)
+
+  worried = City { ..city, worry: Worry.all[rng.below(Worry.all.size)] }
+  if not can_be_won(worried) {
+    panic("words have no effect on routes, and the standard city can be won")
+  }
+
+  worried
 }
 
 // Plays the night by its real rules, with only the moves that a player could make.

@@ -29,7 +29,9 @@ test "the lights keep to their timetable, and home and the hospital are last" (s
 
 test "every seed has a lively city of its own" (seed: Int) {
   dealt = city_for(seed)
-  expect can_be_won(dealt) and is_lively(dealt) and dealt != city.standard()
+  expect can_be_won(dealt)
+    and is_lively(dealt)
+    and City { ..dealt, worry: city.standard().worry } != city.standard()
   expect Neighbor.all.all(neighbor => dealt.residents.has(neighbor))
 }
 

@@ -1,16 +1,18 @@
 // What Milo says, and what his mother makes of it.
 import ./voices
 import ./words { Words }
+import ./worries { Worry }
 
 const to_mama: Words = words.of("Goodnight, Mama.")
 const to_milo: Words = words.of("Goodnight, Milo.")
 const own_words = "Me and Bear can't sleep. It's very dark and there's forty stars. I love you."
 
-// Whatever Milo is given to say, he makes sure that it has a goodnight in it.
-pub fn goodnight(suggestion: Str) -> Words {
+// Whatever Milo is given to say, he makes sure that it has a goodnight in it. Left to himself, he
+// starts with his worry.
+pub fn goodnight(suggestion: Str, worry: Worry) -> Words {
   claim voices.says_goodnight(result)
 
-  text = if suggestion.is_blank() { own_words } else { suggestion }
+  text = if suggestion.is_blank() { "{worry.sentence} {own_words}" } else { "{suggestion}" }
   said = words.tidied(with_goodnight_joined(words.of(text)))
   if voices.says_goodnight(said) { said } else { to_mama + said }
 }
@@ -57,15 +59,16 @@ table Remark | cues: Str                                  | text: Str {
   missed     | "miss"                                     | "I miss you more."
 }
 
-expect goodnight("good night, moon") == words.of("Goodnight, moon.")
-expect goodnight("GOOD NIGHT Mama") == words.of("GOODNIGHT Mama.")
-expect goodnight("i'm scared") == words.of("Goodnight, Mama. I'm scared.")
-expect goodnight(" ") == words.of("Goodnight, Mama. {own_words}")
+expect goodnight("good night, moon", :cat) == words.of("Goodnight, moon.")
+expect goodnight("GOOD NIGHT Mama", :cat) == words.of("GOODNIGHT Mama.")
+expect goodnight("i'm scared", :cat) == words.of("Goodnight, Mama. I'm scared.")
+expect goodnight(" ", :cat) == words.of("Goodnight, Mama. The cat hasn't come in. {own_words}")
 
 expect reply(words.of("Bear, beer, curtains!"))
   .join(" ")
   .contains("she knew. Put down the beer. Close")
 
-test "both of them always say goodnight" (text: Text) {
-  expect voices.says_goodnight(goodnight(text)) and voices.says_goodnight(reply(words.of(text)))
+test "both of them always say goodnight" (text: Text, worry: Worry) {
+  expect voices.says_goodnight(goodnight(text, worry))
+    and voices.says_goodnight(reply(words.of(text)))
 }

@@ -64,6 +64,9 @@ pub fn Game.opening(self, seed: Int) -> Page {
   page.indented(0, "(seed {seed})")
   page.say(premise)
   page.say(predicament)
+  page.say(
+    "He has a worry, too: \"{@night.chain.city.worry.sentence}\" You could TALK to him about it."
+  )
   scenery.look(edit page, @night)
   page.say(first_advice)
   page.say(scenery.status(@night))

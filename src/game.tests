@@ -222,7 +222,7 @@ test "passing the time isn't a message" {
 test "passing it along sends Milo's own words" {
   var game = new_game()
   expect game.play(each("pass it along", "call Mama", "send the goodnight", "goodnight"))
-    .contains("\"Goodnight, Mama. Me and Bear can't sleep.")
+    .contains("\"Goodnight, Mama. My tooth is wobbly. Me and Bear can't sleep.")
 }
 
 test "Milo calls the words that he's given" {
@@ -330,4 +330,14 @@ test "the plank can be taken by the name that the game gives it" {
     each("take the painter's plank", "TAKE THE PAINTER’S PLANK", "take painters plank")
   ).contains("-- 9:09, ")
   expect game.play("i").contains("a plank on your shoulder")
+}
+
+test "the opening and TALK give the worry, and only a plain SAY adds it" (seed: u16) {
+  var game = Game.new(deal.city_for(seed))
+  worry = game.night.chain.city.worry
+  expect game.opening(seed).lines.join(" ").contains("a worry, too: \"{worry.sentence}\"")
+  expect game.play("talk")
+    .contains("\"{worry.sentence}\" The word that matters is \"{worry.word}\".")
+  expect game.play("say").contains("\"Goodnight, Mama. {worry.sentence} Me and Bear can't sleep.")
+  expect game.play("say hello").contains("\"Goodnight, Mama. Hello.\"")
 }

@@ -22,9 +22,11 @@ pub type Action =
 
 pub type Night {
   pub readonly chain: Chain,
-  pub readonly air: Air = Air.new(),
+  pub readonly air: Air,
   pub readonly you: NearRoof = roofs.home,
 }
+  claim @air.worry == @chain.city.worry
+
   // Every message moves one roof a turn, wherever the player is and whatever they do.
   claim @air.is_on_time(@chain.turn)
 
@@ -32,7 +34,9 @@ pub type Night {
   claim @air.is_traceable(@chain.city)
   claim @air.has_kept_to_the_dark(@chain.city)
 
-pub fn Night.new(take city: City) -> Night { Night { chain: Chain.new(city) } }
+pub fn Night.new(take city: City) -> Night {
+  Night { air: Air.new(city.worry), chain: Chain.new(city) }
+}
 
 // The first of his mother's replies to reach Milo.
 pub fn Night.lullaby(self) -> Message? {

@@ -7,7 +7,7 @@ import ./quarrels
 import ./scenery
 
 pub fn chat(edit page: Page, night: Night) {
-  neighbor = night.chain.city.resident(night.you) else return page.say(milo(night))
+  neighbor = night.chain.city.resident(night.you) else return chat_at_home(edit page, night)
   if night.chain.is_lit(night.you) {
     page.say("You knock on the skylight, and {neighbor.title} comes to the foot of the ladder.")
   } else {
@@ -20,6 +20,12 @@ pub fn chat(edit page: Page, night: Night) {
     if feud.witness == neighbor { testify(edit page, night, feud) }
     if feud.edge.touches(night.you) { complain(edit page, night, feud) }
   }
+}
+
+fn chat_at_home(edit page: Page, night: Night) {
+  worry = night.chain.city.worry
+  page.say(milo(night))
+  page.say("His worry tonight is: \"{worry.sentence}\" The word that matters is \"{worry.word}\".")
 }
 
 fn milo(night: Night) -> Str {

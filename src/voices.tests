@@ -1,4 +1,5 @@
 import ./family
+import ./worries { Worry }
 
 const sample = "Goodnight, Mama. Me and Bear can't sleep. I love you."
 
@@ -91,9 +92,10 @@ test "the teacher leaves a phrase alone or puts it right, and never makes it wor
 
 test "every change can be heard, and isn't just a capital or a comma" (
   text: Text,
+  worry: Worry,
   chain: List<(Neighbor, u8)>,
 ) {
-  var said = family.goodnight(text)
+  var said = family.goodnight(text, worry)
   for (neighbor, whim) in chain.first_items(14) {
     heard = replace(edit said, retell(neighbor, said, whim))
     expect said.map(word => words.bare(word)) != heard.map(word => words.bare(word))
