@@ -32,12 +32,12 @@ pub type Air {
     }
   }
 
-  claim every call in @waiting { is_genuine(call, @messages) }
-  claim every sent in @messages { is_genuine(sent.call, @messages) }
+  claim every call in @waiting { is_genuine(call, @messages, @worry) }
+  claim every sent in @messages { is_genuine(sent.call, @messages, @worry) }
 
 // A goodnight goes from Milo to his mother. A reply goes the other way, and is her answer to the
 // words of a goodnight that reached her. Both say goodnight.
-pub spec fn is_genuine(call: Call, messages: [Message]) -> Bool {
+pub spec fn is_genuine(call: Call, messages: [Message], worry: Worry) -> Bool {
   match call.errand {
     :goodnight =>
       call.from == roofs.home and call.to == roofs.hospital and voices.says_goodnight(call.words)
@@ -48,7 +48,8 @@ pub spec fn is_genuine(call: Call, messages: [Message]) -> Bool {
       and id < messages.size
       and messages[id].call.errand is :goodnight
       and messages[id].state is :delivered
-      and call.words == family.reply(messages[id].words())
+      and call.words == family.reply(messages[id].words(), worry)
+      and call.is_comforting == worry.is_in(messages[id].words())
     :story(_) | :answer(_) => true
   }
 }
@@ -168,7 +169,7 @@ fn Air.move_messages(edit self, chain: Chain) {
   for id, edit sent in @messages {
     if sent.state is not :flying { continue }
     sent.advance(chain)
-    if follow_up(sent, id) is some(call) { @waiting.push(call) }
+    if follow_up(sent, id, @worry) is some(call) { @waiting.push(call) }
   }
 }
 
@@ -189,18 +190,25 @@ fn can_start(chain: Chain, call: Call) -> Bool {
 }
 
 // A message that arrives is answered, and one that's lost is called again.
-fn follow_up(sent: Message, id: Size) -> Call? {
+fn follow_up(sent: Message, id: Size, worry: Worry) -> Call? {
   match sent.state {
     :flying => none
     :lost => sent.call
-    :delivered => answer(sent, id)
+    :delivered => answer(sent, id, worry)
   }
 }
 
-fn answer(sent: Message, id: Size) -> Call? {
+fn answer(sent: Message, id: Size, worry: Worry) -> Call? {
   (from, to) = (sent.call.to, sent.call.from)
   match sent.call.errand {
-    :goodnight => Call { errand: :reply, from, to, words: family.reply(sent.words()), answers: id }
+    :goodnight => Call {
+      errand: :reply,
+      from,
+      to,
+      words: family.reply(sent.words(), worry),
+      answers: id,
+      is_comforting: worry.is_in(sent.words()),
+    }
     :story(story) => Call {
       errand: :answer(story),
       from,

@@ -33,13 +33,16 @@ fn with_goodnight_joined(typed: Words) -> Words {
 }
 
 // She answers what reaches her, which isn't what Milo said.
-pub fn reply(heard: Words) -> Words {
+pub fn reply(heard: Words, worry: Worry) -> Words {
   claim voices.says_goodnight(result)
 
   remarks = Remark.all.filter(remark => remark.cues.words().any(cue => words.mention(heard, cue)))
   chosen = remarks.first_items(2).map(remark => remark.text).join(" ")
+  comfort = if worry.is_in(heard) { worry.answer } else { "" }
 
-  to_milo + words.of("I love you. {chosen} Close your eyes, brave boy. I'll be home for breakfast.")
+  to_milo + words.of(
+    "I love you. {comfort} {chosen} Close your eyes, brave boy. I'll be home for breakfast."
+  )
 }
 
 // She has breath for two of these, and the earlier ones matter more to her.
@@ -64,11 +67,11 @@ expect goodnight("GOOD NIGHT Mama", :cat) == words.of("GOODNIGHT Mama.")
 expect goodnight("i'm scared", :cat) == words.of("Goodnight, Mama. I'm scared.")
 expect goodnight(" ", :cat) == words.of("Goodnight, Mama. The cat hasn't come in. {own_words}")
 
-expect reply(words.of("Bear, beer, curtains!"))
+expect reply(words.of("Bear, beer, curtains!"), :cat)
   .join(" ")
   .contains("she knew. Put down the beer. Close")
 
 test "both of them always say goodnight" (text: Text, worry: Worry) {
   expect voices.says_goodnight(goodnight(text, worry))
-    and voices.says_goodnight(reply(words.of(text)))
+    and voices.says_goodnight(reply(words.of(text), worry))
 }

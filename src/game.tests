@@ -1,13 +1,9 @@
 import ./city { Feud }
 import ./deal
 import ./fixtures { open_city }
+import ./player
 
-// Returns what the last of these commands prints, on one line.
-fn Game.play(edit self, commands: Str) -> Text {
-  var printed = ""
-  for line in commands.split(',') { printed = @respond(line).lines.join(" ") }
-  printed.words().list().join(" ")
-}
+fn Game.play(edit self, commands: Str) -> Text { player.play(edit self, commands) }
 
 fn new_game() -> Game { Game.new(open_city()) }
 

@@ -16,7 +16,8 @@ pub data Call {
   from: Roof,
   to: Roof,
   words: Words,
-  answers: Size? = none,  // The position of the message that this is the answer to.
+  answers: Size? = none,        // The position of the message that this is the answer to.
+  is_comforting: Bool = false,  // It's a reply to a goodnight that arrived with the worry's word.
 }
 
 pub spec fn Call.is_reply_to(self, id: Int) -> Bool {

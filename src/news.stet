@@ -38,9 +38,13 @@ pub fn Ears.report(edit self, edit page: Page, night: Night, turn: Int) {
   }
 
   // This comes last, since he may have called something himself on the same turn.
+  is_comforted_now = night.comfort()?.landed_at() == turn
   if night.lullaby()?.landed_at() == turn {
     page.say(falling_asleep)
+    page.say(if is_comforted_now { comforted } else { still_worried })
     page.say("You've done it. Stay up as long as you like, or QUIT to see how it all came out.")
+  } else if is_comforted_now {
+    page.say(whispered)
   }
 }
 
@@ -113,6 +117,14 @@ const crossing = """
 const falling_asleep = """
   Milo listens to the very end. "That's her," he says. "That's just how she says it."
   He lies down to think about it, and is asleep before Mr. Bell has found the blanket.
+  """
+
+const comforted = "She has answered his worry, and he is comforted. Even his feet look relieved."
+const still_worried = "But he's still worried. You can tell by the grip that he has on Bear."
+
+const whispered = """
+  This reply answers his worry. Mr. Bell gets down on one knee, by stages, and whispers
+  it into the blanket. The grip on Bear loosens. He is comforted.
   """
 
 fn report_arrival(edit page: Page, night: Night, sent: Message) {

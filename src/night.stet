@@ -66,6 +66,18 @@ pub fn Night.is_asleep(self) -> Bool {
   @air.has_delivered(:reply)
 }
 
+// The first reply to get home that answers Milo's worry, whether or not he was still awake.
+pub fn Night.comfort(self) -> Message? {
+  arrived = @air.messages.filter(sent => brings_comfort(sent))
+  arrived.min_by(sent => sent.landed_at())
+}
+
+pub fn Night.is_comforted(self) -> Bool { @air.messages.any(sent => brings_comfort(sent)) }
+
+fn brings_comfort(sent: Message) -> Bool {
+  sent.call.errand is :reply and sent.state is :delivered and sent.call.is_comforting
+}
+
 // It went all the way from one roof to the other, and still said goodnight when it got there.
 spec fn has_crossed(sent: Message, errand: Errand, from: Roof, to: Roof) -> Bool {
   sent.call.errand == errand

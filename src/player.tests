@@ -41,3 +41,10 @@ pub fn hinted(game: Game) -> Text {
   hint = hints.next(game.night)
   (hint.cut('.').0.cut(':').1 else "wait").cut(',').0
 }
+
+// Returns what the last of these commands prints, on one line.
+pub fn play(edit game: Game, commands: Str) -> Text {
+  var printed = ""
+  for line in commands.split(',') { printed = game.respond(line).lines.join(" ") }
+  printed.words().list().join(" ")
+}

@@ -1,0 +1,66 @@
+// Milo's worry, from the goodnight that carries it to the reply that answers it.
+import ./city { City }
+import ./fixtures { open_city }
+import ./game { Game }
+import ./player { play }
+import ./worries { Worry }
+
+// The way is open, by Miss Okafor, Mrs. Pruitt, Lupe and Sal, and a reply is home in ten turns.
+fn game_about(worry: Worry) -> Game { Game.new(City { ..open_city(), worry }) }
+
+test "a worry that reaches her is answered, and the reply comforts him however it's changed" {
+  var game = game_about(:tooth)
+  _ = play(edit game, "{each("say", "say (TOOTH!) so there")},z,z,z,z,z,z,z,z")
+  expect not game.night.is_comforted()
+  printed = play(edit game, "z")
+  expect printed.contains("he is comforted") and not printed.contains("still worried")
+  reply = game.night.comfort() else panic("he was comforted")
+  expect reply.call.words.join(" ").contains(Worry.tooth.answer)
+  expect not reply.words().join(" ").contains(Worry.tooth.answer)
+}
+
+test "he sleeps on a reply that doesn't answer the worry, and is still worried" {
+  var game = game_about(:kiss)
+  printed = play(edit game, "{each("say", "say hello", "say kisses")},z,z,z,z,z,z,z,z,z")
+  expect printed.contains("is asleep before") and printed.contains("still worried")
+  expect not game.night.is_comforted()
+  expect game.night.air.messages.all(sent => not sent.call.words.join(" ").contains("pillow"))
+}
+
+test "Mr. Bell whispers a later reply, and only the first that comforts is news" {
+  var game = game_about(:tooth)
+  expect play(edit game, "say hello,say,say,z,z,z,z,z,z,z").contains("still worried")
+  expect not game.night.is_comforted()
+  for _ in 0..20 {
+    was_comforted = game.night.is_comforted()
+    is_whispered = play(edit game, "z").contains("and whispers it")
+    expect is_whispered == (game.night.is_comforted() and not was_comforted)
+  }
+
+  expect game.night.air.messages.count(sent => sent.call.is_comforting and sent.state is :delivered)
+    == 2
+}
+
+test "he isn't called worried if the answer comes on the same turn as an earlier reply" {
+  // Nobody can hear him until the candle is lent, so both goodnights start together.
+  var game =
+    Game.new(City { ..open_city(), afraid: [0, 6, 10], districts: List.filled(15, :old_line) })
+  printed = play(edit game, "say hello,say,e,lend,z,z,z,z,z,z,z,z,z")
+  expect game.night.lullaby() != game.night.comfort()
+  expect printed.contains("he is comforted") and not printed.contains("still worried")
+}
+
+test "the word counts if a neighbor puts it in" {
+  var moved = City { ..open_city(), worry: :moon }
+  moved.residents.swap(8, 12)  // Imre takes Sal's place, as the last before the river.
+  var heard_of_the_moon = 0
+  for text in ["a", "ab", "abc", "abcd"] {
+    var game = Game.new(moved)
+    _ = play(edit game, "say hello. {text}!,z,z,z,z,z,z,z,z,z")
+    has_moon = game.night.air.messages[0].words().join(" ").contains("tin moon")
+    expect game.night.is_comforted() == has_moon
+    if has_moon { heard_of_the_moon += 1 }
+  }
+
+  expect heard_of_the_moon > 0
+}
