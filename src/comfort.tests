@@ -3,6 +3,7 @@ import ./city { City }
 import ./fixtures { open_city }
 import ./game { Game }
 import ./player { play }
+import ./roofs
 import ./worries { Worry }
 
 // The way is open, by Miss Okafor, Mrs. Pruitt, Lupe and Sal, and a reply is home in ten turns.
@@ -63,4 +64,51 @@ test "the word counts if a neighbor puts it in" {
   }
 
   expect heard_of_the_moon > 0
+}
+
+test "a lost word is news on that turn alone, wherever the player is" {
+  var game = game_about(:kiss)
+  for turn, line in ["say", each("z", "s"), "z", "z", "z"] {
+    is_told = play(edit game, line)
+      .contains("has lost \"kiss\", and the worry with it. That was Mrs. Pruitt.")
+    expect is_told == (turn == 2)
+  }
+}
+
+test "a word that's lost while the player is on a fire escape is news too" {
+  var game = Game.new(City { ..open_city(), worry: :shift, alleys: [roofs.edge(5, 10)] })
+  expect play(edit game, "say,s").count("has lost \"okay\"") == 1
+}
+
+test "it's no news when a reply or a story loses the word, or a goodnight never had it" {
+  // Mrs. Pruitt turns the bed in this reply into bread.
+  var game = game_about(:lump)
+  var printed = play(edit game, "say shark")
+  for _ in 0..30 { printed.add(play(edit game, "z")) }
+  expect play(edit game, "trace bed").contains("took it out of the reply")
+  expect not printed.contains("has lost")
+  expect play(edit game, "quit").contains("though nobody took out \"bed\".")
+}
+
+test "the ending says what became of the worry" {
+  (worry, commands, expected) = each(
+    (Worry.tooth, "say,z,z,z,z,z,z,z,z,z", "was comforted at 9:30. She had heard his worry"),
+    (Worry.tooth, "say,z,z,z,z", "was not comforted. She heard his worry, but"),
+    (
+      Worry.tooth,
+      "say,z,z,z",
+      "was not comforted. She never heard his worry, though nobody took out",
+    ),
+    (Worry.tooth, "look", "was not comforted. She never heard his worry, though nobody took out"),
+    (Worry.kiss, "say,say,z,z", "never heard his worry, because Mrs. Pruitt took out \"kiss\"."),
+    (Worry.kiss, "say,say kiss kiss kiss,z,z,z,z", "was not comforted. She heard his worry, but"),
+  )
+  var game = game_about(worry)
+  expect play(edit game, "{commands},quit").contains(expected)
+}
+
+test "the ending names everyone who took the word out of a goodnight" {
+  var game = Game.new(City { ..fixtures.cook_next_door(), worry: :kiss })
+  expect play(edit game, "say Send kiss,say,z,z,quit")
+    .contains("because Benny and Mrs. Pruitt took out")
 }

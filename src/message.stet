@@ -73,6 +73,11 @@ pub fn Message.version(self, changes: Size) -> Words {
 
 pub fn Message.words(self) -> Words { @version(@changes.size) }
 
+// Whether the neighbor who made this change heard the word, and didn't pass it on.
+pub fn Message.loses(self, word: Str, at: Size) -> Bool {
+  words.mention(@version(at), word) and not words.mention(@changes[at].said, word)
+}
+
 // What a turn does to a message. One that's in the air goes exactly one roof, by a call that can
 // be heard. It's lost only if there's no such call, or nobody left to say it to.
 pub spec fn moved_on(before: Message, after: Message, chain: Chain) -> Bool {

@@ -29,7 +29,11 @@ pub fn Ears.report(edit self, edit page: Page, night: Night, turn: Int) {
   report_lights(edit page, night, turn)
   for id, sent in night.air.messages {
     hop = turn - sent.sent_at
-    if 1 <= hop < sent.path.size { @report_call(edit page, night, id, hop) }
+    if 1 <= hop < sent.path.size {
+      @report_call(edit page, night, id, hop)
+      if sent.call.errand is :goodnight { report_spoiling(edit page, night, sent, hop) }
+    }
+
     if hop == sent.path.size - 1 and sent.state is :delivered {
       report_arrival(edit page, night, sent)
     }
@@ -92,6 +96,17 @@ fn Ears.report_call(edit self, edit page: Page, night: Night, id: Int, hop: Int)
   } else if is_milos(sent) and not goes_back(sent, hop - 1) {
     // While it keeps going back and forth, the status line is news enough.
     page.say("Finding no way onward, {call}.")
+  }
+}
+
+// This is news at any distance.
+fn report_spoiling(edit page: Page, night: Night, goodnight: Message, hop: Int) {
+  word = night.chain.city.worry.word
+  at = goodnight.changes.find_where(change => change.hop == hop - 1) else return
+  if goodnight.loses(word, at) {
+    page.say(
+      "The goodnight has lost \"{word}\", and the worry with it. That was {goodnight.changes[at].by.title}."
+    )
   }
 }
 
