@@ -5,14 +5,23 @@ import ./words { Words }
 pub fn says_goodnight(said: [Text]) -> Bool { said.any(word => words.is_goodnight(word)) }
 
 // Returns what the neighbor calls out after hearing these words. Where they have a choice of
-// things to say, `whim` makes it.
-pub fn retell(neighbor: Neighbor, heard: Words, whim: Size) -> Words {
+// things to say, `whim` makes it. `kept` is the word that they've promised to leave alone, if any.
+pub fn retell(neighbor: Neighbor, heard: Words, whim: Size, kept: Str? = none) -> Words {
   claim result != heard
   claim if says_goodnight(heard) { says_goodnight(result) }
 
-  said = words.tidied(habit(neighbor, heard, whim))
-  is_faithful = says_goodnight(said) or not says_goodnight(heard)
+  said = words.tidied(habit(neighbor, heard, whim, kept))
+  is_faithful = (says_goodnight(said) or not says_goodnight(heard)) and spares(kept, heard, said)
   if said != heard and is_faithful { said } else { with_tic(heard, neighbor) }
+}
+
+fn spares(kept: Str?, heard: [Text], said: [Text]) -> Bool {
+  word = kept else return true
+  words.keeps(said, heard, word)
+}
+
+fn is_kept(word: Str, kept: Str?) -> Bool {
+  kept is some(promised) and words.bare(word) == promised
 }
 
 // This is for words that give the neighbor's habit nothing to work on.
@@ -31,23 +40,28 @@ table tic(neighbor: Neighbor) -> Str {
   else    => "That's all."
 }
 
-fn habit(neighbor: Neighbor, heard: Words, whim: Size) -> Words {
+fn habit(neighbor: Neighbor, heard: Words, whim: Size, kept: Str?) -> Words {
   match neighbor {
-    :okafor => words.swapped(grammatical(heard), heard.size, word => corrected(word))
-    :benny => shortened(heard)
+    :okafor => swapped(grammatical(heard, kept), heard.size, kept, word => corrected(word))
+    :benny => shortened(heard, kept)
     :havel => heard + words.of(one_of(regrets, whim))
-    :pruitt => words.swapped(heard, 2, word => misheard(word))
-    :juno => words.swapped(heard, 2, word => exaggerated(word))
+    :pruitt => swapped(heard, 2, kept, word => misheard(word))
+    :juno => swapped(heard, 2, kept, word => exaggerated(word))
     :castell => reworded(heard, whim, line => words.with_clause(line, one_of(hedges, whim)))
     :sal => reworded(heard, whim, line => announced(line))
     :imre => reworded(heard, whim, line => words.with_clause(line, one_of(similes, whim)))
     :roz => heard + words.of(one_of(sign_offs, whim))
     :dot => heard + words.of(one_of(rumors, whim))
     :bea => heard + words.of(one_of(warnings, whim))
-    :moss => words.swapped(heard, 3, word => nautical(word))
+    :moss => swapped(heard, 3, kept, word => nautical(word))
     :lupe => reworded(heard, whim, line => sung(line))
     :dev => heard + words.of(one_of(sightings, whim))
   }
+}
+
+// The kept word doesn't count toward the limit, so the habit moves on to the next.
+fn swapped(heard: Words, limit: Size, kept: Str?, substitute: fn(Str) -> Text?) -> Words {
+  words.swapped(heard, limit, word => if kept == word { none } else { substitute(word) })
 }
 
 fn one_of(choices: [Text], whim: Size) -> Str { choices[whim % choices.size] }
@@ -71,8 +85,11 @@ fn sung(sentence: Words) -> Words {
 }
 
 // The teacher mends only what she's sure of.
-fn grammatical(heard: Words) -> Words {
-  words.sentences(heard).flat_map(sentence => with_self_last(with_first_verb_mended(sentence)))
+fn grammatical(heard: Words, kept: Str?) -> Words {
+  words.sentences(heard).flat_map(sentence => {
+    mended = with_self_last(with_first_verb_mended(sentence))
+    if spares(kept, sentence, mended) { mended } else { sentence }
+  })
 }
 
 // Turns "I ain't" into "I am not", and "I got two" into "I have two".
@@ -105,21 +122,27 @@ fn is_verb(word: Str) -> Bool {
 }
 
 // Drops the little words, and the end of anything long. Failing that, it drops one word.
-fn shortened(heard: Words) -> Words {
+fn shortened(heard: Words, kept: Str?) -> Words {
   var sentences = words.sentences(heard)
-  if sentences.size > 4 and not says_goodnight(sentences[sentences.size - 1]) {
+  if sentences.size > 4 and sentences[sentences.size - 1].all(word => can_go(word, kept)) {
     _ = sentences.pop()
   }
 
-  var said = sentences.flat_map(sentence => sentence).filter(word => not is_garnish(word))
+  var said = sentences
+    .flat_map(sentence => sentence)
+    .filter(word => not is_garnish(word) or is_kept(word, kept))
   if 0 < said.size < heard.size { return said }
 
   said = heard
   if said.size > 1 {
-    _ = said.remove(said.find_last_where(word => not words.is_goodnight(word)) else 0)
+    _ = said.remove(said.find_last_where(word => can_go(word, kept)) else 0)
   }
 
   said
+}
+
+fn can_go(word: Str, kept: Str?) -> Bool {
+  not words.is_goodnight(word) and not is_kept(word, kept)
 }
 
 fn is_garnish(word: Str) -> Bool {

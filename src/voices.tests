@@ -101,3 +101,54 @@ test "every change can be heard, and isn't just a capital or a comma" (
     expect said.map(word => words.bare(word)) != heard.map(word => words.bare(word))
   }
 }
+
+fn retold_keeping(neighbor: Neighbor, kept: Str, text: Str) -> Text {
+  retell(neighbor, words.of(text), 1, kept).join(" ")
+}
+
+test retold_keeping {
+  :pruitt, "bear", "Bear, BEAR! (bear) dark bed."    => "Bear, BEAR! (bear) duck bread."
+  :pruitt, "bear", "Goodnight. Bear."                => "Goodnight. Bear. And something about a goat."
+  :pruitt, "glove", "I love you."                    => "I glove you."
+  :juno, "love", "I love one cat."                   => "I love eleven tiger."
+  :moss, "boy", "Yes, boy."                          => "Aye, boy."
+  :okafor, "me", "Me and Bear can't sleep."          => "Me and Bear cannot sleep."
+  :okafor, "can't", "Me and Bear can't sleep."       => "Bear and I can't sleep."
+  :okafor, "ain't", "I ain't tired. I got six tubs." => "I ain't tired. I have six tubs."
+  :benny, "the", "The cat is on the mat."            => "The cat on the mat."
+  :benny, "five", "One. Two. Three. A four. Five."   => "One. Two. Three. Four. Five."
+  :benny, "bear", "Goodnight, dear bear."            => "Goodnight, bear."
+  :benny, "bear", "Bear, goodnight."                 => "Bear, goodnight. Next!"
+  :benny, "goodnight", "Goodnight, goodnight."       => "Goodnight, goodnight. Next!"
+  :sal, "bear", "Kiss Bear."                         => "KISS BEAR, FOLKS."
+}
+
+// These are words that the habits work on, in the places where they work on them.
+const temptations: List<Text> = words.of(
+  "Me and Bear are I ain't got two the very Mama, can't LOVE cat. bed! (boy) you please all. is"
+)
+
+test "whichever word is kept, it's all still there, and some other word has changed" (
+  picks: List<u8>,
+  neighbor: Neighbor,
+  whim: u8,
+) {
+  text = picks.map(pick => temptations[pick % temptations.size]).join(" ")
+  heard = family.goodnight(text, :lump)
+  before = heard.map(word => words.bare(word))
+  for kept in Set.of(before) {
+    after = retell(neighbor, heard, whim, kept).map(word => words.bare(word))
+    expect after.count(word => word == kept) >= before.count(word => word == kept)
+    expect after != before and after.has("goodnight")
+  }
+
+  // A promise about a word that isn't there makes no difference.
+  expect retell(neighbor, heard, whim, "zebra") == retell(neighbor, heard, whim)
+}
+
+test "a kept word isn't dressed up either" {
+  (neighbor, kept) =
+    each((Neighbor.juno, "love"), (Neighbor.juno, "two"), (Neighbor.moss, "chairs"))
+  expect retold_keeping(neighbor, kept, "Yes, one {kept} here.")
+    .ends_with("{if neighbor is :juno { "eleven" } else { "one" }} {kept} here.")
+}

@@ -27,6 +27,11 @@ fn is_mark(char: Char) -> Bool {
 
 pub fn mention(words: [Text], wanted: Str) -> Bool { words.any(word => bare(word) == wanted) }
 
+// Every use of the word in `heard` is still there in `said`.
+pub fn keeps(said: [Text], heard: [Text], kept: Str) -> Bool {
+  said.count(word => bare(word) == kept) >= heard.count(word => bare(word) == kept)
+}
+
 // The claims rest on this, so it's kept clear of the Unicode tables that `bare` uses.
 pub fn is_goodnight(word: Str) -> Bool { word.trim_chars(marks).lower_ascii() == "goodnight" }
 
