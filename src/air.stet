@@ -1,8 +1,10 @@
 // Every message of the night, and the calls that haven't started yet.
+import ./cast { Neighbor }
 import ./chain { Chain }
 import ./city { City }
 import ./family
 import ./message { Call, Errand, Message }
+import ./promises { Promises }
 import ./roofs
 import ./routing
 import ./stories { Story }
@@ -65,6 +67,18 @@ pub fn Air.has_delivered(self, errand: Errand) -> Bool {
   @messages.any(sent => sent.call.errand == errand and sent.state is :delivered)
 }
 
+pub fn Air.has_change_by(self, neighbor: Neighbor) -> Bool {
+  @messages.any(sent => sent.changes.any(change => change.by == neighbor))
+}
+
+// Whether anybody has called this word tonight, in any version of any message.
+pub fn Air.has_carried(self, word: Str) -> Bool {
+  @messages.any(
+    sent => words.mention(sent.call.words, word)
+      or sent.changes.any(change => words.mention(change.said, word))
+  )
+}
+
 // Everything in the air has gone one roof for each turn since it was sent.
 pub spec fn Air.is_on_time(self, turn: Int) -> Bool {
   every sent in @messages {
@@ -94,7 +108,7 @@ pub spec fn Air.has_crossed_no_gap(self, before: Air, chain: Chain) -> Bool {
 }
 
 // Moves every message for the turn that `chain` has just begun.
-pub fn Air.advance(edit self, chain: Chain) {
+pub fn Air.advance(edit self, chain: Chain, promises: Promises) {
   require chain.turn > 0
   claim @has_moved_on(old self, chain)
   claim @has_started_calls(old self, chain)
@@ -109,7 +123,7 @@ pub fn Air.advance(edit self, chain: Chain) {
 
   @waiting.append(stories_starting(chain))
   @start_calls(chain)
-  @move_messages(chain)
+  @move_messages(chain, promises)
 }
 
 // No message has been forgotten, and each has had its turn. One that has just been lost is waiting
@@ -161,14 +175,14 @@ fn Air.start_calls(edit self, chain: Chain) {
   @waiting.retain(call => not can_start(chain, call))
 }
 
-fn Air.move_messages(edit self, chain: Chain) {
+fn Air.move_messages(edit self, chain: Chain, promises: Promises) {
   claim @messages.size == old @messages.size and @has_moved_on(old self, chain)
   claim every call in old @waiting { @waiting.has(call) }
   claim if (old self).is_traceable(chain.city) { @is_traceable(chain.city) }
 
   for id, edit sent in @messages {
     if sent.state is not :flying { continue }
-    sent.advance(chain)
+    sent.advance(chain, promises)
     if follow_up(sent, id, @worry) is some(call) { @waiting.push(call) }
   }
 }

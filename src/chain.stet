@@ -22,6 +22,12 @@ pub type Refusal =
   | which_way
   | no_feud
   | truth_unknown
+  | nobody_to_promise
+  | gone_indoors
+  | nothing_to_own_up_to
+  | not_asked
+  | already_kept
+  | never_called
 
 pub type Chain {
   pub readonly city: City,

@@ -49,7 +49,7 @@ pub fn parse(line: Str) -> Command {
   }
 
   named = neighbors_in(rest)
-  if command is :act(action) and action is not :say(_) | :wait and not named.is_empty() {
+  if command is :act(action) and action is not :say(_) | :keep(_) | :wait and not named.is_empty() {
     return :act_with(action, named)
   }
 
@@ -83,6 +83,7 @@ fn guess(line: Str, verb: Str, rest: [Str]) -> Command {
       :ask(addressee(lowered))
     }
     "trace" => parse_trace(after_verb(line, verb))
+    "keep" => parse_keep(after_verb(line, verb))
     "messages" | "listen" => :trace_all
     "settle" | "reconcile" | "explain" => :act(:settle(none))
     "wait" | "z" => :act(:wait)
@@ -109,7 +110,7 @@ fn Command.allows(self, word: Str) -> Bool {
       or is_about_handling(word)
     :act(:settle(_)) => is_about_feud(word) or is_among(word, settling_words) or is_name(word)
     :take_anything => word == "it"
-    :act(:say(_) | :talk)
+    :act(:say(_) | :keep(_) | :talk | :ask)
       | :act_with(_, _)
       | :talk(_)
       | :ask(_)
@@ -220,13 +221,28 @@ fn parse_walk(terms: [Str]) -> Command {
   :unclear("Which way? Try GO NORTH, GO HOME, or GO and a neighbor's name.")
 }
 
+fn bare_words(text: Str) -> List<Text> {
+  words.of(text).map(word => words.bare(word)).filter(word => not word.is_empty())
+}
+
 fn parse_trace(text: Str) -> Command {
-  asked = words.of(text).map(word => words.bare(word)).filter(word => not word.is_empty())
+  asked = bare_words(text)
   last = (asked.last_where(word => word != "please") else asked.last()) else return :trace_all
   match asked.filter(word => not is_filler(word) and word != "word") {
     [] => :trace_word(last)  // Even a filler can be traced, since the cook takes those out.
     [word] => :trace_word(word)
     else => :unclear("You can TRACE one word at a time. By itself, TRACE lists every message.")
+  }
+}
+
+// This takes a turn, so unlike TRACE it doesn't pick a word out of a phrase like "keep your word".
+fn parse_keep(text: Str) -> Command {
+  var asked = bare_words(text)
+  if asked.size > 1 and asked.last() == "please" { _ = asked.pop() }
+  match asked {
+    [] => :unclear("Keep which word? Type KEEP and the word that you want left alone.")
+    [word] | ["the", word] | ["the", "word", word] => :act(:keep(word))
+    else => :unclear("A neighbor can KEEP only one word. Which is it to be?")
   }
 }
 

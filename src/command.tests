@@ -59,6 +59,10 @@ test "a line that's only partly understood is free" {
     "give me a hint",
     "explain the map",
     "lend plnak",
+    "keep ...",
+    "keep your word",
+    "keep at it",
+    "keep bed bed",
   )
   expect parse(line) is :unclear(_)
 }
@@ -77,6 +81,11 @@ test parse {
   "give her a candle"                    => :act(:lend_candle)
   "pick up the spare plank"              => :act(:take_plank(none))
   "lay the painter's plank north"        => :act(:lay_plank(:north))
+  "KEEP “Kitchen!”"                      => :act(:keep("kitchen"))
+  "please keep the word Dot, please"     => :act(:keep("dot"))
+  "keep the kitchen"                     => :act(:keep("kitchen"))
+  "keep the"                             => :act(:keep("the"))
+  "keep please"                          => :act(:keep("please"))
   "bridge an alley"                      => :act(:lay_plank(none))
   "put the plank across the west alley"  => :act(:lay_plank(:west))
   "settle the feud between Dot and Bea"  => :act_with(:settle(none), [:dot, :bea])

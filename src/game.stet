@@ -50,6 +50,7 @@ const commands: List<Text> = [
   "  TAKE CANDLE, LEND          bring a neighbor out of the dark",
   "  TAKE PLANK, LAY <way>      bridge an alley",
   "  SETTLE                     end a feud, once you know the truth of it",
+  "  KEEP <word>                after ASK, have a neighbor leave a word alone",
   "  WAIT                       let a turn go by (or Z)",
   "These take no time:",
   "  TALK                       have a word with whoever lives here",
@@ -126,10 +127,10 @@ pub fn Game.respond(edit self, line: Str) -> Page {
         page.say("There's nothing spare here. To take something back, say which: CANDLE or PLANK.")
     }
     :talk(to) => if @is_with(edit page, to) { @perform(edit page, :talk) }
-    :ask(whom) => if @is_with(edit page, whom) { @ask(edit page) }
+    :ask(whom) => if @is_with(edit page, whom) { @perform(edit page, :ask) }
     :ask_about_feud(whom, topic) => if @is_with(edit page, whom) {
       @perform(edit page, :talk)
-      inquiry.own_up_to(edit page, @night, topic)
+      if inquiry.has_changed(@night, topic) { @hear_confession(edit page) }
     }
     :hint => page.say(hints.next(@night))
     :map => chart.draw(edit page, @night)
@@ -214,11 +215,10 @@ fn Game.is_with(self, edit page: Page, named: Neighbor?) -> Bool {
   false
 }
 
-fn Game.ask(self, edit page: Page) {
-  match @night.chain.city.resident(@night.you) {
-    some(neighbor) => inquiry.ask(edit page, @night, neighbor)
-    none => page.say("Milo says things exactly as he hears them. Ask any of his teachers.")
-  }
+// This is ASK, for a player who is already talking to the neighbor and needn't knock.
+fn Game.hear_confession(edit self, edit page: Page) {
+  @night.act(:ask) catch _ { panic("asking is never refused") }
+  inquiry.own_up(edit page, @night)
 }
 
 // Walks all the way, and describes only the last roof.
@@ -272,7 +272,10 @@ fn describe(edit page: Page, night: Night, action: Action, was_at: NearRoof) {
     :take_plank(_) => page.say("You get the plank onto your shoulder.")
     :lay_plank(_) => page.say("The plank just reaches. Now they can walk out and be heard.")
     :settle(_) => talk.make_peace(edit page, night)
+    :keep(word) =>
+      page.say("{host} tries it over once or twice, and promises to leave \"{word}\" alone.")
     :talk => talk.chat(edit page, night)
+    :ask => inquiry.ask(edit page, night)
   }
 }
 
@@ -292,4 +295,10 @@ table excuse(refusal: Refusal) -> Str {
   :which_way            => "Which side? Add a direction, as in LAY PLANK NORTH or TAKE PLANK EAST."
   :no_feud              => "There's no feud here with both sides up to hear you."
   :truth_unknown        => "Good will won't do it. TALK, find out who saw what happened, and TALK to them."
+  :nobody_to_promise    => "Nobody changes a word at home. GO to a neighbor who does."
+  :gone_indoors         => "The lights are on here, so there's nobody on the roof to promise."
+  :nothing_to_own_up_to => "They've had nothing to own up to yet. ASK once they've changed a message, and then they'll promise."
+  :not_asked            => "They won't promise until they've owned up to a change. ASK first."
+  :already_kept         => "They're already keeping that word."
+  :never_called         => "Nobody has called that word tonight."
 }

@@ -50,7 +50,9 @@ fn typed(action: Action) -> Text {
     :take_plank(direction) => "TAKE PLANK{side(direction)}"
     :lay_plank(direction) => "LAY PLANK{side(direction)}"
     :settle(_) => "SETTLE"
+    :keep(word) => "KEEP {word.upper_ascii()}"
     :talk => "TALK"
+    :ask => "ASK"
   }
 }
 

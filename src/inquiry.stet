@@ -121,26 +121,24 @@ fn confession(neighbor: Neighbor, sent: Message) -> Confession? {
   }
 }
 
-pub fn ask(edit page: Page, night: Night, neighbor: Neighbor) {
-  if night.chain.is_lit(night.you) {
+pub fn ask(edit page: Page, night: Night) {
+  if night.chain.city.resident(night.you) is some(neighbor) and night.chain.is_lit(night.you) {
     page.say("You knock on the skylight, and {neighbor.title} comes to the foot of the ladder.")
   }
 
-  own_up(edit page, night, neighbor)
+  own_up(edit page, night)
 }
 
-// Whoever lives here owns up, but only if they've changed this word.
-pub fn own_up_to(edit page: Page, night: Night, word: Str) {
-  neighbor = night.chain.city.resident(night.you) else return
-  if night.air.messages.any(
-    sent => changes_to(word, sent).any(at => sent.changes[at].by == neighbor)
-  ) {
-    own_up(edit page, night, neighbor)
-  }
+// Whether whoever lives here has put this word into a message, or taken it out.
+pub fn has_changed(night: Night, word: Str) -> Bool {
+  neighbor = night.chain.city.resident(night.you) else return false
+  night.air.messages.any(sent => changes_to(word, sent).any(at => sent.changes[at].by == neighbor))
 }
 
-// The neighbor owns up to every change that they've made tonight.
-fn own_up(edit page: Page, night: Night, neighbor: Neighbor) {
+// Whoever lives here owns up to every change that they've made tonight.
+pub fn own_up(edit page: Page, night: Night) {
+  neighbor = night.chain.city.resident(night.you)
+    else return page.say("Milo says things exactly as he hears them. Ask any of his teachers.")
   var has_meddled = false
   for sent in night.air.messages {
     told = confession(neighbor, sent) else continue
@@ -157,6 +155,8 @@ fn own_up(edit page: Page, night: Night, neighbor: Neighbor) {
   } else {
     page.say("{neighbor.title} hasn't had the chance to change anything, but will TALK.")
   }
+
+  if scenery.promise(night) is some(text) { page.say(text) }
 }
 
 fn heading(sent: Message) -> Text {

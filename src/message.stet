@@ -2,6 +2,7 @@
 import ./cast { Neighbor }
 import ./chain { Chain }
 import ./city { City }
+import ./promises { Promises }
 import ./roofs { Roof }
 import ./routing
 import ./stories { Story }
@@ -109,7 +110,7 @@ pub spec fn Message.is_traceable(self, city: City) -> Bool {
 }
 
 // Moves a message that's in the air on to its next roof.
-pub fn Message.advance(edit self, chain: Chain) {
+pub fn Message.advance(edit self, chain: Chain, promises: Promises) {
   claim moved_on(old self, self, chain)
   claim if (old self).is_traceable(chain.city) { @is_traceable(chain.city) }
 
@@ -127,18 +128,19 @@ pub fn Message.advance(edit self, chain: Chain) {
     return
   }
 
-  if @next_change(chain) is some(change) { @changes.push(change) }
+  if @next_change(chain, promises) is some(change) { @changes.push(change) }
   @path.push(next)
   if next == @call.to { @state = :delivered }
 }
 
 // Each neighbor has their say once, and leaves their own message alone.
-fn Message.next_change(self, chain: Chain) -> Change? {
+fn Message.next_change(self, chain: Chain, promises: Promises) -> Change? {
   neighbor = try chain.city.resident(@roof())
   if @roof() == @call.from or @changes.any(change => change.by == neighbor) { return none }
   hop = @path.size - 1
   heard = @words()
-  Change { by: neighbor, hop, said: voices.retell(neighbor, heard, whim(heard, @sent_at)) }
+  said = voices.retell(neighbor, heard, whim(heard, @sent_at), promises.kept_by(neighbor))
+  Change { by: neighbor, hop, said }
 }
 
 // This varies from one message to the next, so that neighbors don't keep repeating themselves.

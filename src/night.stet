@@ -3,6 +3,7 @@ import ./air { Air }
 import ./chain { Chain, Refusal }
 import ./city { City }
 import ./message { Errand, Message }
+import ./promises { Promises }
 import ./roofs { Direction, NearRoof, Roof }
 import ./routing
 import ./stories { Outcome, Story }
@@ -18,11 +19,14 @@ pub type Action =
   | take_plank(Direction?)
   | lay_plank(Direction?)
   | settle(Direction?)
+  | keep(word: Text)
   | talk
+  | ask
 
 pub type Night {
   pub readonly chain: Chain,
   pub readonly air: Air,
+  pub readonly promises: Promises = Promises.new(),
   pub readonly you: NearRoof = roofs.home,
 }
   claim @air.worry == @chain.city.worry
@@ -106,7 +110,8 @@ pub fn Night.outcome(self, story: Story) -> Outcome {
   if @air.has_delivered(:story(story)) { :heard } else { :unheard }
 }
 
-// The clock, the messages, the player and the gaps are all as they were. The player may know more.
+// The clock, the messages, the player, the gaps and the promises are all as they were. The player
+// may know more.
 pub spec fn Night.stands_still(self, before: Night) -> Bool {
   @chain.turn == before.chain.turn
     and @air == before.air
@@ -114,6 +119,7 @@ pub spec fn Night.stands_still(self, before: Night) -> Bool {
     and @chain.candles == before.chain.candles
     and @chain.planks == before.chain.planks
     and @chain.settled == before.chain.settled
+    and @promises.words == before.promises.words
 }
 
 pub spec fn Night.turns_for(self, action: Action) -> Int {
@@ -122,7 +128,7 @@ pub spec fn Night.turns_for(self, action: Action) -> Int {
     if @chain.city.alleys.has(edge) and not @chain.planks.has(:laid(edge)) { return 2 }
   }
 
-  if action is :talk { 0 } else { 1 }
+  if action is :talk | :ask { 0 } else { 1 }
 }
 
 pub fn Night.act(edit self, action: Action) {
@@ -131,12 +137,13 @@ pub fn Night.act(edit self, action: Action) {
     succeeds and @you == next
   }
 
-  // Talking is free, an alley with no plank takes two turns, and anything else takes one.
+  // Talking and asking are free, an alley with no plank takes two turns, and anything else takes
+  // one.
   claim if succeeds {
     @chain.turn == old @chain.turn + (old self).turns_for(action)
   }
 
-  claim if action is :talk { @stands_still(old self) }
+  claim if action is :talk | :ask { @stands_still(old self) }
   claim @chain.city == old @chain.city
 
   // Milo calls whenever he's told to, if he's awake and the roofs aren't empty.
@@ -209,7 +216,11 @@ pub fn Night.act(edit self, action: Action) {
     :take_plank(direction) => @chain.take_plank(@you, direction)
     :lay_plank(direction) => @chain.lay_plank(@you, direction)
     :settle(direction) => @chain.settle(@you, direction)
-    :talk => return @chain.hear_witness(@you)  // This is the only one that takes no time.
+    :keep(word) => @keep(word)
+
+    // These are the only ones that take no time.
+    :talk => return @chain.hear_witness(@you)
+    :ask => return @ask()
   }
 
   @pass_turn()
@@ -228,9 +239,26 @@ fn Night.say(edit self, suggestion: Str) {
   @air.queue_goodnight(suggestion)
 }
 
+fn Night.ask(edit self) {
+  neighbor = @chain.city.resident(@you) else return
+  if @air.has_change_by(neighbor) { @promises.own_up(neighbor) }
+}
+
+fn Night.keep(edit self, word: Str) {
+  neighbor = @chain.city.resident(@you) else fail Refusal.nobody_to_promise
+  if @chain.is_lit(@you) { fail Refusal.gone_indoors }
+  if not @promises.owned_up.has(neighbor) {
+    fail if @air.has_change_by(neighbor) { Refusal.not_asked } else { Refusal.nothing_to_own_up_to }
+  }
+
+  if @promises.kept_by(neighbor) == word { fail Refusal.already_kept }
+  if word != @chain.city.worry.word and not @air.has_carried(word) { fail Refusal.never_called }
+  @promises.keep(neighbor, word)
+}
+
 fn Night.pass_turn(edit self) {
   claim @air.has_moved_on(old @air, @chain) and @air.has_started_calls(old @air, @chain)
 
   @chain.tick()
-  @air.advance(@chain)
+  @air.advance(@chain, @promises)
 }

@@ -100,21 +100,17 @@ test "looking, asking and mistyping change nothing" (seed: u8, moves: List<Move>
   var game = Game.new(deal.city_for(seed))
   for move in moves { _ = game.respond(typed(game, move)) }
   before = copy game.night
-  for line in [
-    "look",
-    "map",
-    "ask",
-    "ask dot",
-    "trace",
-    "trace {noise}",
-    "hint",
-    "i",
-    "help",
-    "",
-    "zz{noise}",
-  ] {
+  for line in ["look", "map", "trace", "trace {noise}", "hint", "i", "help", "", "zz{noise}"] {
     _ = game.respond(line)
     expect game.night == before
+  }
+
+  // The only mark that ASK leaves is that the neighbor has owned up.
+  for line in ["ask", "ask dot"] {
+    _ = game.respond(line)
+    now = game.night
+    expect (now.chain, now.air, now.you) == (before.chain, before.air, before.you)
+    expect now.promises.words == before.promises.words
   }
 
   _ = game.respond("talk")

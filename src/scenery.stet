@@ -136,7 +136,15 @@ fn things(night: Night) -> List<Text> {
     found.push("There's a painter's plank here that you could TAKE.")
   }
 
+  if promise(night) is some(text) { found.push(text) }
   found
+}
+
+// The word that whoever lives here is keeping.
+pub fn promise(night: Night) -> Text? {
+  neighbor = try night.chain.city.resident(night.you)
+  word = try night.promises.kept_by(neighbor)
+  "{neighbor.title} has promised to keep the word \"{word}\"."
 }
 
 pub fn pockets(night: Night) -> Text {
