@@ -124,10 +124,15 @@ fn expect_everyone_to_own_up(edit game: Game) {
   for neighbor in Neighbor.all {
     _ = game.respond("go {neighbor.name}")
     deeds = deeds_of(neighbor, game.night)
-    expected = if deeds.is_empty() {
+    account = if deeds.is_empty() {
       "{neighbor.title} hasn't had the chance to change anything, but will TALK."
     } else {
       "{deeds.join(" ")} You ask why. \"{cast.reason(neighbor)}\""
+    }
+
+    expected = match game.night.promises.kept_by(neighbor) {
+      some(word) => "{account} {neighbor.title} has promised to keep the word \"{word}\"."
+      none => account
     }
 
     knock = "You knock on the skylight, and {neighbor.title} comes to the foot of the ladder. "

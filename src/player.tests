@@ -10,6 +10,7 @@ pub type Move =
   | lay(Direction)
   | lift(Direction)
   | say(Text)
+  | keep(pick: u8)
   | plain(Verb)
   | hinted
 
@@ -21,6 +22,7 @@ pub table Verb | typed: Str {
   plank        | "take plank"
   lend         | "lend"
   talk         | "talk"
+  ask          | "ask"
   settle       | "settle"
 }
 
@@ -31,9 +33,23 @@ pub fn typed(game: Game, move: Move) -> Text {
     :lay(direction) => "lay {direction.name}"
     :lift(direction) => "take plank {direction.name}"
     :say(text) => "say {text}"
+    :keep(pick) => "keep {word_to_keep(game, pick)}"
     :plain(verb) => verb.typed
     :hinted => hinted(game)
   }
+}
+
+// One of the words that the neighbor here has lately changed, or else the worry's.
+fn word_to_keep(game: Game, pick: u8) -> Text {
+  var choices: List<Text> = [game.night.chain.city.worry.word]
+  for sent in game.night.air.messages {
+    for at, change in sent.changes {
+      if game.night.chain.city.resident(game.night.you) != change.by { continue }
+      choices.append(sent.version(at).filter(word => not change.said.has(word)))
+    }
+  }
+
+  choices[pick % choices.size]
 }
 
 // The first command of the hint.

@@ -9,6 +9,7 @@ import ./game { Game }
 import ./night { Night }
 import ./player { Move, hinted, typed }
 import ./roofs { Roof }
+import ./words
 
 fn are_side_by_side(a: Roof, b: Roof) -> Bool {
   (low, high) = (min(a, b), max(a, b))
@@ -23,7 +24,30 @@ fn expect_a_fair_call(chain: Chain, from: Roof, to: Roof) {
   for afraid in city.afraid { expect afraid != to or chain.candles.has(:lent(afraid)) }
 }
 
+fn times_said(word: Str, said: [Text]) -> Int { said.count(other => words.bare(other) == word) }
+
+fn expect_promises_kept(before: Night, after: Night) {
+  for id, sent in after.air.messages {
+    for at in (before.air.messages.get(id)?.changes.size else 0)..sent.changes.size {
+      word = after.promises.kept_by(sent.changes[at].by) else continue
+      expect times_said(word, sent.changes[at].said) >= times_said(word, sent.version(at))
+    }
+  }
+}
+
+fn expect_comfort_just_when_due(night: Night) {
+  is_due = night.air.messages.any(
+    reply => reply.call.errand is :reply
+      and reply.state is :delivered
+      and reply.call.answers is some(id)
+      and times_said(night.chain.city.worry.word, night.air.messages[id].words()) > 0
+  )
+  expect night.is_comforted() == is_due
+}
+
 fn expect_rules(before: Night, after: Night) {
+  expect_promises_kept(before, after)
+  expect_comfort_just_when_due(after)
   city = after.chain.city
   for id, sent in after.air.messages {
     if sent.state is :flying { expect sent.path.size - 1 == after.chain.turn - sent.sent_at }
@@ -158,5 +182,24 @@ test "Milo is said to be unheard just when nobody beside him is listening" (
   for _ in 0..32 {
     is_unheard = game.obey("say hi").contains("Nobody can hear him")
     expect is_unheard != [Roof(0), 6, 10].any(roof => game.night.chain.is_listening(roof))
+  }
+}
+
+test "promises are kept in heavy traffic, and change no route or timing" (
+  seed: u16,
+  visits: List<(Neighbor, u8)>,
+) {
+  var game = Game.new(city.City { ..deal.city_for(seed), districts: List.filled(15, :old_line) })
+  var idle = copy game
+  for (neighbor, pick) in visits.first_items(6) {
+    for line in ["go home", "say", "go {neighbor.name}", "ask"] {
+      _ = game.obey(line)
+      _ = idle.respond(line)
+    }
+
+    _ = game.obey(typed(game, :keep(pick)))
+    if idle.night.chain.turn < game.night.chain.turn { _ = idle.respond("wait") }
+    expect game.night.air.messages.map(sent => (sent.sent_at, sent.path, sent.state))
+      == idle.night.air.messages.map(sent => (sent.sent_at, sent.path, sent.state))
   }
 }
