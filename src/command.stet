@@ -16,6 +16,7 @@ pub type Command =
   | ask_about_feud(whom: Neighbor?, topic: Text)
   | trace_all
   | hint
+  | hint_worry
   | map
   | trace_word(Text)
   | look
@@ -75,7 +76,11 @@ fn guess(line: Str, verb: Str, rest: [Str]) -> Command {
     "inventory" | "i" | "pockets" => :inventory
     "home" => :go_home
     "map" | "m" => :map
-    "hint" | "think" => :hint
+    "hint" | "think" => if rest.any(word => word is "worry" | "worries" | "worried") {
+      :hint_worry
+    } else {
+      :hint
+    }
     "talk" | "t" | "chat" | "tell" | "knock" | "greet" => :talk(addressee(lowered))
     "ask" | "why" => if rest.first_where(word => is_about_feud(word)) is some(topic) {
       :ask_about_feud(addressee(lowered), topic)
@@ -118,6 +123,7 @@ fn Command.allows(self, word: Str) -> Bool {
       | :trace_all
       | :trace_word(_)
       | :hint
+      | :hint_worry
       | :map
       | :look
       | :inventory

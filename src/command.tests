@@ -86,6 +86,8 @@ test parse {
   "keep the kitchen"                     => :act(:keep("kitchen"))
   "keep the"                             => :act(:keep("the"))
   "keep please"                          => :act(:keep("please"))
+  "HINT about Milo's worry"              => :hint_worry
+  "hint please"                          => :hint
   "bridge an alley"                      => :act(:lay_plank(none))
   "put the plank across the west alley"  => :act(:lay_plank(:west))
   "settle the feud between Dot and Bea"  => :act_with(:settle(none), [:dot, :bea])

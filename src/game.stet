@@ -56,7 +56,8 @@ const commands: List<Text> = [
   "  TALK                       have a word with whoever lives here",
   "  ASK                        hear what they've changed, and why",
   "  TRACE, TRACE <word>        see where each message is, and who changed it",
-  "  MAP, LOOK, INVENTORY, HINT, HELP, QUIT",
+  "  HINT, HINT WORRY           how to get him to sleep, or comforted as well",
+  "  MAP, LOOK, INVENTORY, HELP, QUIT",
 ]
 
 pub fn Game.opening(self, seed: Int) -> Page {
@@ -133,6 +134,7 @@ pub fn Game.respond(edit self, line: Str) -> Page {
       if inquiry.has_changed(@night, topic) { @hear_confession(edit page) }
     }
     :hint => page.say(hints.next(@night))
+    :hint_worry => page.say(hints.about_worry(@night))
     :map => chart.draw(edit page, @night)
     :trace_all => inquiry.trace_all(edit page, @night)
     :trace_word(word) => inquiry.trace_word(edit page, @night, word)

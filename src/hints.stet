@@ -1,6 +1,7 @@
-// Puts the guide's next job into words.
+// Puts the guide's next job, or the planner's next step, into words.
 import ./guide { Stop }
 import ./night { Action, Night }
+import ./planner { Step }
 import ./roofs { Direction, NearRoof }
 
 pub fn next(night: Night) -> Text {
@@ -30,12 +31,51 @@ pub fn next(night: Night) -> Text {
   "{reason}: {steps.join(", ")}."
 }
 
+// Gives the plan as far as the first action that takes a turn.
+pub fn about_worry(night: Night) -> Text {
+  if night.is_comforted() {
+    return "He's asleep, and comforted. You could see other people's messages through, or QUIT."
+  }
+
+  plan = planner.plan(night) else return "You can see no way to have him comforted tonight."
+  var commands = List<Text>()
+  for step in plan {
+    commands.push(typed_step(night, step))
+    if step is :do(action) and action is not :talk | :ask {
+      return "{purpose(action)}: {commands.join(", ")}."
+    }
+  }
+
+  // Her answer will be home before the walk is over.
+  "{purpose(:wait)}: {commands.join(", ")}."
+}
+
+fn purpose(action: Action) -> Text {
+  match action {
+    :keep(word) => "Get a promise to leave \"{word}\" alone"
+    :say(_) => "Have Milo call, with his worry"
+    :wait => "Give the calls time"
+    else => "Mend the Old Line, which stays dark the longest"
+  }
+}
+
+fn typed_step(night: Night, step: Step) -> Text {
+  match step {
+    :go(roof) => going_to(night, roof)
+    :do(action) => typed(action)
+  }
+}
+
+fn going_to(night: Night, roof: NearRoof) -> Text {
+  place = night.chain.city.resident(roof)?.name else "home"
+  "GO {place.upper_ascii()}"
+}
+
 fn directions(night: Night, from: NearRoof, stop: Stop) -> Text {
-  place = night.chain.city.resident(stop.roof)?.name else "home"
   if stop.roof == from {
     typed(stop.action)
   } else {
-    "GO {place.upper_ascii()}, {typed(stop.action)}"
+    "{going_to(night, stop.roof)}, {typed(stop.action)}"
   }
 }
 

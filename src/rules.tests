@@ -124,7 +124,18 @@ test "looking, asking and mistyping change nothing" (seed: u8, moves: List<Move>
   var game = Game.new(deal.city_for(seed))
   for move in moves { _ = game.respond(typed(game, move)) }
   before = copy game.night
-  for line in ["look", "map", "trace", "trace {noise}", "hint", "i", "help", "", "zz{noise}"] {
+  for line in [
+    "look",
+    "map",
+    "trace",
+    "trace {noise}",
+    "hint",
+    "hint worry",
+    "i",
+    "help",
+    "",
+    "zz{noise}",
+  ] {
     _ = game.respond(line)
     expect game.night == before
   }

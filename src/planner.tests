@@ -1,0 +1,74 @@
+import ./city { City }
+import ./deal
+import ./districts
+import ./fixtures { open_city }
+import ./game { Game }
+import ./player { Move, play }
+
+// Follows HINT WORRY until it has no more to say, and returns what was typed. A hasty player asks
+// again after the first command of each hint.
+fn obey(edit game: Game, is_hasty: Bool) -> List<Text> {
+  var typed = List<Text>()
+  while play(edit game, "hint worry").cut('.').0.cut(':').1 is some(advice) {
+    commands = advice.split(',').map(line => "{line.trim()}")
+    for line in commands.first_items(if is_hasty { 1 } else { commands.size }) {
+      before = copy game.night
+      _ = game.respond(line)
+      expect game.night != before
+      typed.push(line)
+    }
+  }
+
+  typed
+}
+
+// The only way is along the middle row, by Captain Moss and Mrs. Pruitt, and Lupe needs a candle.
+fn one_way_game(worry: Worry) -> Game {
+  var narrow = City {
+    ..open_city(),
+    worry,
+    afraid: [0, 1, 2, 8, 10, 11, 12],
+    districts: districts.laid_out("ttttt ..... ttttt", false),
+  }
+
+  narrow.residents.swap(4, 5)
+  Game.new(narrow)
+}
+
+test "the hints get a promise from whoever spoils the word, and have Milo call again" {
+  var game = one_way_game(:edge)
+  typed = obey(edit game, each(false, true))
+  expect typed.join(", ").starts_with("SAY, GO MOSS, ASK, KEEP ROOF, GO HOME, SAY, GO LUPE, LEND")
+  expect game.night.is_comforted()
+  expect play(edit game, "hint worry").starts_with("He's asleep, and comforted.")
+}
+
+test "the hints get two promises if the word has two enemies on the way" {
+  var game = one_way_game(:lump)
+  expect obey(edit game, each(false, true)).count(line => line == "KEEP BED") == 2
+  expect game.night.is_comforted()
+}
+
+test "a goodnight without the worry is followed by one that has it" {
+  var game = Game.new(open_city())
+  expect play(edit game, "say hello,hint worry").starts_with("Have Milo call, with his worry: SAY.")
+}
+
+test "there's no way once he's asleep with nothing in the air, or it's too late" {
+  var game = Game.new(open_city())
+  _ = play(edit game, each("say hello" + ",z".repeat(9), "z,".repeat(45), "z,".repeat(60)))
+  expect play(edit game, "hint worry").starts_with("You can see no way")
+}
+
+test "whatever the player has done, a way that HINT WORRY sees leads to the end" (
+  seed: u16,
+  moves: List<Move>,
+  is_hasty: Bool,
+) {
+  set_time_limit(120s)
+  var game = Game.new(deal.city_for(seed))
+  for move in moves.first_items(8) { _ = game.respond(player.typed(game, move)) }
+  sees_a_way = not play(edit game, "hint worry").contains("no way")
+  _ = obey(edit game, is_hasty)
+  expect game.night.is_comforted() == sees_a_way
+}
