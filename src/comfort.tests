@@ -1,5 +1,7 @@
 // Milo's worry, from the goodnight that carries it to the reply that answers it.
 import ./city { City }
+import ./cast { Neighbor }
+import ./deal
 import ./fixtures { open_city }
 import ./game { Game }
 import ./player { play }
@@ -111,4 +113,36 @@ test "the ending names everyone who took the word out of a goodnight" {
   var game = Game.new(City { ..fixtures.cook_next_door(), worry: :kiss })
   expect play(edit game, "say Send kiss,say,z,z,quit")
     .contains("because Benny and Mrs. Pruitt took out")
+}
+
+// Follows plain HINT until Milo is asleep, and returns all that was printed.
+fn follow_hints(edit game: Game) -> Text {
+  var printed = ""
+  while not game.night.is_asleep() { printed.add(play(edit game, player.hinted(game))) }
+  printed
+}
+
+test "plain HINT leaves him worried on most nights, and the worry and the culprit vary" {
+  set_time_limit(120s)
+  var worries = Set<Worry>(), blamed = Map<Neighbor, Int>(), worried_nights = 0
+  for seed in 0..100 {
+    var game = Game.new(deal.city_for(seed))
+    (worry, printed) = (game.night.chain.city.worry, follow_hints(edit game))
+    worries.add(worry)
+    if game.night.is_comforted() { continue }
+    worried_nights += 1
+
+    (trace, ending) = (play(edit game, "trace {worry.word}"), play(edit game, "quit"))
+    culprit = Neighbor.all.first_where(
+      neighbor => trace.contains(
+        "{neighbor.title}, on {neighbor.roof}, took it out of the goodnight"
+      )
+    ) else panic("somebody took it out")
+    expect printed.contains("That was {culprit.title}.") and printed.contains("still worried")
+    expect ending.contains("because {culprit.title} took out \"{worry.word}\".")
+    blamed.increment(culprit)
+  }
+
+  expect worried_nights >= 60 and worries.size >= 8
+  expect blamed.size == 5 and blamed.all((_, nights) => nights <= 40)
 }

@@ -5,6 +5,7 @@ import ./city { City, Feud }
 import ./districts { District }
 import ./guide
 import ./night { Night }
+import ./planner
 import ./quarrels { Quarrel }
 import ./roofs { Direction, Edge, NearRoof }
 import ./stories { Story }
@@ -19,7 +20,7 @@ const spare_turns = 15
 const shortest_night = 22
 
 pub fn city_for(seed: Int) -> City {
-  claim can_be_won(result)
+  claim can_be_won(result) and can_be_comforted(result)
 
   var rng = random.new(seed)
   for _ in 0..attempts {
@@ -30,16 +31,32 @@ pub fn city_for(seed: Int) -> City {
   with_worry(edit rng, city.standard())
 }
 
-// The worry is drawn last, so that it has no say in which city a seed gets.
+// The worry is drawn last, so that it has no say in which city a seed gets. It should be one that
+// has to be fought for. Failing that, no neighbor spoils the tooth, so there's always one to be
+// had.
 fn with_worry(edit rng: Rng, city: City) -> City {
-  claim can_be_won(result)
+  claim can_be_won(result) and can_be_comforted(result)
 
-  worried = City { ..city, worry: Worry.all[rng.below(Worry.all.size)] }
-  if not can_be_won(worried) {
-    panic("words have no effect on routes, and the standard city can be won")
+  choices = rng.sample(Worry.all, Worry.all.size).map(worry => City { ..city, worry })
+  chosen = choices.first_where(choice => not guided(choice).is_comforted() and is_fair(choice))
+    else choices.first_where(choice => is_fair(choice))
+  chosen else panic("in a city that can be won, the tooth gets through")
+}
+
+fn is_fair(city: City) -> Bool { can_be_won(city) and can_be_comforted(city) }
+
+// Plays the planner's moves by the real rules.
+pub fn can_be_comforted(city: City) -> Bool {
+  planned(city).comfort() is some(reply) and reply.landed_at() < districts.last_lights
+}
+
+fn planned(city: City) -> Night {
+  var night = Night.new(city)
+  for step in planner.plan(night) else [] {
+    planner.follow(edit night, step) catch _ { panic("the planner's moves are never refused") }
   }
 
-  worried
+  night
 }
 
 // Plays the night by its real rules, with only the moves that a player could make.

@@ -1,3 +1,6 @@
+import ./family
+import ./voices
+
 test "the standby can be won" { expect can_be_won(city.standard()) }
 
 test "a city that can't be mended is refused" {
@@ -64,4 +67,26 @@ test "a city counts as won by waiting if a goodnight on any one turn would win i
 
     expect is_won_by_waiting(proposed) == can_wait
   }
+}
+
+test "a city that can't be mended can't have its worry answered" {
+  expect not can_be_comforted(City { ..city.standard(), afraid: [2, 3, 4, 7, 8, 9, 12, 13, 14] })
+}
+
+test "the standby gets a worry too" (seed: Int) {
+  var rng = random.new(seed)
+  dealt = with_worry(edit rng, city.standard())
+  expect can_be_comforted(dealt) and City { ..dealt, worry: :tooth } == city.standard()
+}
+
+test "no chain of neighbors spoils the tooth" (order: Int, whims: [u8; 14]) {
+  var rng = random.new(order), said = family.goodnight("", :tooth)
+  for at, neighbor in rng.sample(Neighbor.all, 14) {
+    said = voices.retell(neighbor, said, whims[at])
+    expect Worry.tooth.is_in(said)
+  }
+}
+
+test "in any city that's dealt, the tooth would have done" (seed: Int) {
+  expect is_fair(City { ..city_for(seed), worry: :tooth })
 }

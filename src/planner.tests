@@ -72,3 +72,13 @@ test "whatever the player has done, a way that HINT WORRY sees leads to the end"
   _ = obey(edit game, is_hasty)
   expect game.night.is_comforted() == sees_a_way
 }
+
+test "on any seed, HINT WORRY has him asleep and comforted before 11:30" (
+  seed: Int,
+  is_hasty: Bool,
+) {
+  set_time_limit(120s)
+  var game = Game.new(deal.city_for(seed))
+  _ = obey(edit game, is_hasty)
+  expect game.night.is_asleep() and game.night.is_comforted() and game.night.chain.turn < 50
+}
