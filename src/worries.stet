@@ -12,7 +12,7 @@ pub table Worry | word: Str | sentence: Str                       | answer: Str 
   growing       | "little"  | "What if I stay little forever?"    | "You've grown an inch since spring. I measured."
   edge          | "roof"    | "What if I roll off the roof?"      | "Mr. Bell has never dropped anybody."
   lump          | "bed"     | "There's something under my bed."   | "That's only your other slipper."
-  manners       | "please"  | "I forgot to say please at supper." | "You can say it twice tomorrow."
+  morning       | "really"  | "Are you really coming back?"       | "Really and truly, and with doughnuts."
   tooth         | "tooth"   | "My tooth is wobbly."               | "It's meant to be. There's a new tooth behind it."
 }
 
