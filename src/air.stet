@@ -107,12 +107,25 @@ pub spec fn Air.has_crossed_no_gap(self, before: Air, chain: Chain) -> Bool {
   }
 }
 
+// The changes made since `before` have all kept these promises, and the earlier ones still stand.
+pub spec fn Air.has_kept(self, promises: Promises, before: Air) -> Bool {
+  every id, sent in @messages {
+    if id < before.messages.size {
+      sent.has_kept(promises, before.messages[id].changes.size)
+        and before.messages[id].changes.is_prefix_of(sent.changes)
+    } else {
+      sent.has_kept(promises, 0)
+    }
+  }
+}
+
 // Moves every message for the turn that `chain` has just begun.
 pub fn Air.advance(edit self, chain: Chain, promises: Promises) {
   require chain.turn > 0
   claim @has_moved_on(old self, chain)
   claim @has_started_calls(old self, chain)
   claim @has_crossed_no_gap(old self, chain)
+  claim @has_kept(promises, old self)
 
   // These carry a Night's own claims from one turn to the next.
   claim if (old self).is_on_time(chain.turn - 1) { @is_on_time(chain.turn) }
@@ -178,6 +191,7 @@ fn Air.start_calls(edit self, chain: Chain) {
 fn Air.move_messages(edit self, chain: Chain, promises: Promises) {
   claim @messages.size == old @messages.size and @has_moved_on(old self, chain)
   claim every call in old @waiting { @waiting.has(call) }
+  claim @has_kept(promises, old self)
   claim if (old self).is_traceable(chain.city) { @is_traceable(chain.city) }
 
   for id, edit sent in @messages {

@@ -47,10 +47,17 @@ fn is_fair(city: City) -> Bool { can_be_won(city) and can_be_comforted(city) }
 
 // Plays the planner's moves by the real rules.
 pub fn can_be_comforted(city: City) -> Bool {
+  // Turn 50 is 11:30.
+  claim if result {
+    planned(city).is_asleep() and planned(city).comfort() is some(reply) and reply.landed_at() < 50
+  }
+
   planned(city).comfort() is some(reply) and reply.landed_at() < districts.last_lights
 }
 
 fn planned(city: City) -> Night {
+  claim result.chain.city == city
+
   var night = Night.new(city)
   for step in planner.plan(night) else [] {
     planner.follow(edit night, step) catch _ { panic("the planner's moves are never refused") }

@@ -109,10 +109,21 @@ pub spec fn Message.is_traceable(self, city: City) -> Bool {
     }
 }
 
+// In each change from this one on, the neighbor passed on every use of the word that they keep.
+pub spec fn Message.has_kept(self, promises: Promises, first: Int) -> Bool {
+  every at, change in @changes {
+    if at >= first and promises.words[Int(change.by)] is some(word) {
+      heard = if at == 0 { @call.words } else { @changes[at - 1].said }
+      voices.uses_of(word, change.said) >= voices.uses_of(word, heard)
+    }
+  }
+}
+
 // Moves a message that's in the air on to its next roof.
 pub fn Message.advance(edit self, chain: Chain, promises: Promises) {
   claim moved_on(old self, self, chain)
   claim if (old self).is_traceable(chain.city) { @is_traceable(chain.city) }
+  claim @has_kept(promises, old @changes.size) and (old @changes).is_prefix_of(@changes)
 
   // The words change only by a neighbor on the roof that they leave, and that's put on record.
   claim @changes == old @changes

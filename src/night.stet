@@ -1,5 +1,6 @@
 // The state of one game, and the actions that change it.
 import ./air { Air }
+import ./cast { Neighbor }
 import ./chain { Chain, Refusal }
 import ./city { City }
 import ./message { Errand, Message }
@@ -9,6 +10,7 @@ import ./routing
 import ./stories { Outcome, Story }
 import ./voices
 import ./walking
+import ./words
 
 pub type Action =
   | walk(Direction)
@@ -72,11 +74,33 @@ pub fn Night.is_asleep(self) -> Bool {
 
 // The first reply to get home that answers Milo's worry, whether or not he was still awake.
 pub fn Night.comfort(self) -> Message? {
+  claim (result is not none) == @is_comforted()
+  claim if result is some(first) { @air.messages.has(first) and @answers_the_worry(first) }
+  claim every sent in @air.messages {
+    if @answers_the_worry(sent) {
+      result is some(first) and first.landed_at() <= sent.landed_at()
+    }
+  }
+
   arrived = @air.messages.filter(sent => brings_comfort(sent))
   arrived.min_by(sent => sent.landed_at())
 }
 
-pub fn Night.is_comforted(self) -> Bool { @air.messages.any(sent => brings_comfort(sent)) }
+pub fn Night.is_comforted(self) -> Bool {
+  claim result == any sent in @air.messages { @answers_the_worry(sent) }
+  claim if result { @is_asleep() }
+
+  @air.messages.any(sent => brings_comfort(sent))
+}
+
+// It's a reply that got home, and the goodnight that it answers reached her with Milo's word.
+spec fn Night.answers_the_worry(self, sent: Message) -> Bool {
+  has_crossed(sent, :reply, roofs.hospital, roofs.home)
+    and sent.call.answers is some(id)
+    and id < @air.messages.size
+    and has_crossed(@air.messages[id], :goodnight, roofs.home, roofs.hospital)
+    and words.mention(@air.messages[id].words(), @chain.city.worry.word)
+}
 
 fn brings_comfort(sent: Message) -> Bool {
   sent.call.errand is :reply and sent.state is :delivered and sent.call.is_comforting
@@ -129,6 +153,17 @@ pub spec fn Night.turns_for(self, action: Action) -> Int {
   }
 
   if action is :talk | :ask { 0 } else { 1 }
+}
+
+pub spec fn Night.would_promise(self, word: Str) -> Bool {
+  @chain.city.resident(@you) is some(neighbor)
+    and not @chain.is_lit(@you)
+    and @promises.owned_up.has(neighbor)
+    and @promises.kept_by(neighbor) != word
+    and (word == @chain.city.worry.word or any sent in @air.messages {
+      words.mention(sent.call.words, word)
+        or any change in sent.changes { words.mention(change.said, word) }
+    })
 }
 
 pub fn Night.act(edit self, action: Action) {
@@ -206,6 +241,29 @@ pub fn Night.act(edit self, action: Action) {
   claim action is :take_plank(_) | :lay_plank(_) or @chain.planks == old @chain.planks
   claim (old @chain.settled).is_prefix_of(@chain.settled)
   claim action is :walk(_) or @you == old @you
+
+  // A promise holds from the turn on which it's made, until that neighbor makes another.
+  claim @air.has_kept(@promises, old @air)
+  claim every neighbor: Neighbor {
+    if succeeds and action is :keep(word) and @chain.city.resident(@you) == neighbor {
+      @promises.kept_by(neighbor) == word
+    } else {
+      @promises.kept_by(neighbor) == (old @promises).kept_by(neighbor)
+    }
+  }
+
+  claim if action is :keep(word) { succeeds == (old self).would_promise(word) }
+
+  // A neighbor owns up just when they're asked, if they've changed anything.
+  claim every neighbor: Neighbor {
+    @promises.owned_up.has(neighbor)
+      == ((old @promises).owned_up.has(neighbor)
+        or (action is :ask
+          and @chain.city.resident(@you) == neighbor
+          and any sent in @air.messages {
+            any change in sent.changes { change.by == neighbor }
+          }))
+  }
 
   match action {
     :walk(direction) => @walk(direction)

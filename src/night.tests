@@ -1,5 +1,4 @@
 import ./fixtures { open_city }
-import ./words
 
 // Milo's messages and his mother's, without the neighbors' own.
 fn Night.milos(self) -> List<Message> {

@@ -31,6 +31,8 @@ pub fn plan(night: Night) -> List<Step>? {
 }
 
 pub fn follow(edit night: Night, step: Step) {
+  claim night.chain.city == old night.chain.city
+
   match step {
     :do(action) => night.act(action)
     :go(roof) => while walking.first_step(night.chain, night.you, roof) is some(direction) {

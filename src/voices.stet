@@ -4,11 +4,17 @@ import ./words { Words }
 
 pub fn says_goodnight(said: [Text]) -> Bool { said.any(word => words.is_goodnight(word)) }
 
+// How often the word is said, capitals and punctuation aside.
+pub spec fn uses_of(word: Str, said: [Text]) -> Int {
+  said.count(other => words.bare(other) == word)
+}
+
 // Returns what the neighbor calls out after hearing these words. Where they have a choice of
 // things to say, `whim` makes it. `kept` is the word that they've promised to leave alone, if any.
 pub fn retell(neighbor: Neighbor, heard: Words, whim: Size, kept: Str? = none) -> Words {
   claim result != heard
   claim if says_goodnight(heard) { says_goodnight(result) }
+  claim if kept is some(word) { uses_of(word, result) >= uses_of(word, heard) }
 
   said = words.tidied(habit(neighbor, heard, whim, kept))
   is_faithful = (says_goodnight(said) or not says_goodnight(heard)) and spares(kept, heard, said)
