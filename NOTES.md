@@ -72,11 +72,12 @@ A check on every run is enough for "on any seed", and tests are enough against c
 - HINT WORRY gives the next step toward having him both asleep and comforted, or says that it sees
   no way. Followed from the start, it does both on any seed.
 - On at least three nights in five, following plain HINT leaves him worried, and the neighbor to
-  blame varies from night to night.
+  blame varies from night to night. Where it can, the seed picks a worry that plain HINT would lose.
 
 ### Promises
 - KEEP and a word has the neighbor on your roof promise to leave that word alone. It takes a turn.
-  They promise only after ASK has had them own up to some change tonight.
+  They promise only after ASK has had them own up to some change tonight. Asking about a
+  feud counts only if it gets them to own up, and an ASK before their first change doesn't count.
 - The promise covers anybody's message that they pass on, from that very turn. It never puts back a
   word that's already gone, and changes no route or timing.
 - They still change each message: their habit moves on to other words, or they add their own.

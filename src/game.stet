@@ -39,7 +39,8 @@ const predicament = """
 
 const first_advice = """
   Type SAY to start Milo's goodnight, or SAY and some words of your own. MAP shows the
-  gaps that you'll have to close, and HELP has the rest. The last lights are due at {scenery.clock(districts.last_lights)}.
+  gaps that you'll have to close. If a neighbor spoils a word, ASK, and have them KEEP it.
+  HINT WORRY has advice, and HELP has the rest. The last lights are due at {scenery.clock(districts.last_lights)}.
   """
 
 const commands: List<Text> = [

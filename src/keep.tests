@@ -113,3 +113,10 @@ test "a promise covers anybody's message, from that very turn" {
     else panic("she replied")
   expect reply.words().join(" ").contains(expected)
 }
+
+test "the opening and HELP both cover KEEP and HINT WORRY" {
+  var game = night_of(3)
+  for text in [game.opening(3).lines.join(" "), play(edit game, "help")] {
+    expect text.contains("KEEP") and text.contains("HINT WORRY")
+  }
+}

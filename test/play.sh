@@ -1,28 +1,34 @@
 #!/bin/sh
-# Plays the built program: a whole night by its own hints, and then some awkward input.
+# Plays the built program: whole nights by its own hints, and then some awkward input.
 set -e
 
 play() { "$PROGRAM" --seed "$1"; }
 
-# Prints the commands of the hint that follows the moves so far.
+# Prints the commands of the hint ($2) that follows the moves so far.
 next_moves() {
-  { cat moves; echo hint; } | play "$1" | tr '\n' ' ' | sed 's/ -- [^-]* -- /\n/g' |
+  { cat moves; echo "$2"; } | play "$1" | tr '\n' ' ' | sed 's/ -- [^-]* -- /\n/g' |
     tail -n 2 | head -n 1 | cut -d . -f 1 | { grep ':' || echo ': wait'; } | cut -d : -f 2 | tr ',' '\n'
 }
 
-for seed in 0 3 99999; do
+# Follows a hint ($2) on a seed ($1), until the ending says $3.
+follow() {
   : > moves
   rounds=0
-  until play "$seed" < moves | grep -q 'Milo fell asleep at'; do
+  until play "$1" < moves | grep -q "$3"; do
     rounds=$((rounds + 1))
     test "$rounds" -le 50
-    next_moves "$seed" > more
+    next_moves "$1" "$2" > more
     cat more >> moves
   done
 
   # Every line fits an ordinary terminal.
-  { cat moves; printf 'map\nhelp\ntrace\nask\n'; } | play "$seed" > night
+  { cat moves; printf 'map\nhelp\ntrace\nask\n'; } | play "$1" > night
   test -z "$(awk 'length > 78' night)"
+}
+
+for seed in 0 3 99999; do
+  follow "$seed" hint 'Milo fell asleep at'
+  follow "$seed" 'hint worry' 'Milo was comforted at'
 done
 
 # Bytes that aren't UTF-8, CR LF, and no final newline.
@@ -34,3 +40,9 @@ grep -q HOSPITAL odd
 { printf 'say '; yes 'I love the stars.' | head -n 25000 | tr '\n' ' '; echo; yes wait | head -n 20000; } |
   play 3 > long
 test "$(tail -n 2 long | head -n 1)" = 'Goodnight.'
+
+# The same goodnight, with a promise about it and a search for a way ahead.
+{ printf 'say '; yes 'I love the stars.' | head -n 25000 | tr '\n' ' '; echo
+  printf 'go moss\nask\nkeep stars\nhint worry\n'; } | play 3 > long
+grep -q 'promises to leave "stars"' long
+grep -q '^Get a promise' long
