@@ -1,7 +1,9 @@
 # Notes
 
 ## Open questions about the spec
-There are none.
+- Should `go moss, aks` take the walk? What was done before a command that can't be done stands, but
+  mistyping never costs time (rule 7), and `w,ait` is one key from `wait`. For now rule 7 wins, and
+  none of such a line is done.
 
 ## Rules that must always hold
 1. On any seed, I can get the goodnight there and back before the last lights return.
@@ -16,6 +18,8 @@ There are none.
 9. On any seed, I can have Milo both asleep and comforted before the last lights return.
 10. He's comforted when the reply to a goodnight that reached her with his word gets home, and not
     otherwise.
+11. A line of commands that can all be done leaves the night exactly as typing them one by one would.
+12. Any list of commands that a hint gives can be typed just as it's printed.
 
 A check on every run is enough for "on any seed", and tests are enough against crashes.
 
@@ -50,11 +54,26 @@ A check on every run is enough for "on any seed", and tests are enough against c
 - A side story may go undelivered. Its ending says how far it got.
 - To ask someone whose roof has emptied, you knock at their skylight. The game goes on after the boy
   sleeps and after the last lights, until you quit.
-- A line is mistyped if any word makes no sense after its verb, as in "s ay" or "lay plank nroth". A
-  slip that spells another whole command, as E does for W, is obeyed, and so is any line that begins
-  with SAY, SHOUT or GOODNIGHT, since the rest is the message. There is no UNDO.
+- A command is mistyped if any word makes no sense after its verb, as in "s ay" or "lay plank nroth".
+  A slip that spells other whole commands, as E does for W or "lay,north" for "lay north", is obeyed,
+  and so are any words after SAY, SHOUT or GOODNIGHT, since they're the message. There is no UNDO.
 - Only QUIT or EXIT, alone on its line, ends the game, and so does the end of input. Nothing is
   saved, so Q and END, which are slips for W and LEND, just say how to quit.
+
+### Several commands on a line
+- Commas separate commands, which are done from left to right. Each prints what it would alone, and
+  takes the same time. The status line comes once, at the end.
+- Spaces around a comma don't matter. Nothing, or only PLEASE, before or after a comma is skipped,
+  and so is stray punctuation.
+- A command that can't be done gives its usual reason, and what was done before it stands. If any
+  commands follow it, they're dropped, and you're told. A GO to where you are doesn't stop the line.
+- A mistyped command stops the line in the same way, and so does QUIT or EXIT. But if a command before
+  it could take time, none of the line is done, and you're told which command was at fault.
+- Your own words run to the end of the line, commas and all, after SAY, SHOUT or GOODNIGHT, or the
+  quote that follows SEND, CALL or PASS. A comma straight after SAY or SHOUT makes it the plain
+  goodnight, and another command may follow.
+- Any other command runs to the end of the line if it has a quote open at a comma. That's how to
+  TRACE or KEEP a word like "1,000".
 
 ### The worry
 - Each night Milo has one worry, a sentence with one word that matters. The seed picks it from at
