@@ -28,11 +28,53 @@ pub type Command =
 const fillers: List<Text> = ["the", "a", "an", "to", "at", "up", "about", "with", "for", "please"]
 
 const padding = ascii_set(" \t.!")
+const how_to_quit = "To stop playing, type QUIT by itself. HELP lists what else you can do."
 
 // Nothing is saved, so quitting takes the whole word and no other. Q is the key beside W, and END
 // is one slip from LEND.
 pub fn is_quit(line: Str) -> Bool { line.lower_ascii().trim_chars(padding) is "quit" | "exit" }
 
+// Reads the commands that a line has between its commas.
+pub fn parse_line(line: Str) -> List<Command> {
+  if not line.has(',') { return [parse(line)] }
+  split_at_commas(line).map(part => if is_quit(part) { :unclear(how_to_quit) } else { parse(part) })
+}
+
+// Returns each command as it would be typed alone.
+fn split_at_commas(line: Str) -> List<Text> {
+  var parts = List<Text>(), rest = line
+  loop {
+    (part, after) = rest.cut(',')
+    if after is some(more) and runs_on(part) {
+      // GOODNIGHT is the verb as well as Milo's first word, so it has to stand apart from the next.
+      is_bare_goodnight = words.bare(part.trim()) == "goodnight"
+      parts.push(if is_bare_goodnight { "{part.trim()}, {more.trim()}" } else { rest })
+      return parts
+    }
+
+    if not is_skipped(part) { parts.push(part) }
+    rest = after else return parts
+  }
+}
+
+// Whether a comma after this much of a command is inside a quote, or the player's words for Milo.
+fn runs_on(part: Str) -> Bool {
+  if part.count("\"") % 2 == 1 { return true }
+  lowered = part.lower_ascii()
+  verb = terms_of(lowered).first() else return false
+  match verb {
+    "say" | "shout" => not after_verb(part, verb).is_empty()
+    "send" | "call" | "pass" => after_verb(part, verb).starts_with("\"")
+    else => verb == "goodnight"
+  }
+}
+
+// On a line of their own these would be LOOK, except that a question mark is HELP.
+fn is_skipped(part: Str) -> Bool {
+  part.trim() != "?" and bare_words(part).all(word => word == "please")
+}
+
+// Reads one command.
 pub fn parse(line: Str) -> Command {
   claim (result is :quit) == is_quit(line)
 
@@ -95,8 +137,7 @@ fn guess(line: Str, verb: Str, rest: [Str]) -> Command {
     "look" | "l" | "examine" | "x" => :look
     "help" | "commands" => :help
     "end" if rest.any(word => is_about_feud(word)) => :act(:settle(none))
-    "quit" | "q" | "exit" | "end" =>
-      :unclear("To stop playing, type QUIT by itself. HELP lists what else you can do.")
+    "quit" | "q" | "exit" | "end" => :unclear(how_to_quit)
     else => :unclear("You can't think how to do that. HELP lists what you can do.")
   }
 }
