@@ -37,7 +37,26 @@ pub fn is_quit(line: Str) -> Bool { line.lower_ascii().trim_chars(padding) is "q
 // Reads the commands that a line has between its commas.
 pub fn parse_line(line: Str) -> List<Command> {
   if not line.has(',') { return [parse(line)] }
-  split_at_commas(line).map(part => if is_quit(part) { :unclear(how_to_quit) } else { parse(part) })
+  parts = split_at_commas(line)
+  commands = parts.map(part => if is_quit(part) { :unclear(how_to_quit) } else { parse(part) })
+
+  // Mistyping never costs time, and "w,ait" is one key from WAIT. So the whole line is read first.
+  var would_take_time = false
+  for at, command in commands {
+    if command is :unclear(advice) {
+      if not would_take_time { break }
+      fault = parts[at].trim()
+      return [:unclear("{advice} The whole line is dropped, because of \"{fault}\".")]
+    }
+
+    if command.can_take_time() { would_take_time = true }
+  }
+
+  commands
+}
+
+fn Command.can_take_time(self) -> Bool {
+  self is :act(_) | :act_with(_, _) | :visit(_) | :go_home | :take_anything
 }
 
 // Returns each command as it would be typed alone.

@@ -3,6 +3,12 @@ fn is_costly(command: Command) -> Bool {
   command is :act(_) | :act_with(_, _) | :visit(_) | :go_home | :take_anything | :quit
 }
 
+// The commands that come before the first that isn't understood.
+fn understood(line: Str) -> List<Command> {
+  commands = parse_line(line)
+  copy commands[..commands.find_where(command => command is :unclear(_)) else commands.size]
+}
+
 // Every line that's one key away: one left out, added, wrong, or swapped with the next.
 fn slips(line: Str) -> List<Text> {
   var found = List<Text>()
@@ -30,12 +36,23 @@ test "one wrong key is free, unless it leaves the meaning alone or spells anothe
   var obeyed = List<Text>()
   for line in everyday_lines {
     for slip in slips(line) {
-      if is_costly(parse(slip)) and parse(slip) != parse(line) { obeyed.push_unique(slip) }
+      commands = understood(slip)
+      if commands.any(command => is_costly(command)) and commands != [parse(line)] {
+        obeyed.push_unique(slip)
+      }
     }
   }
 
   // Each of these has a real verb, and words that make sense after it.
-  expect obeyed == ["walk to bea", "lay", "say", "say north", "say plank south"]
+  expect obeyed.filter(slip => not slip.has(','))
+    == ["walk to bea", "lay", "say", "say north", "say plank south"]
+
+  // And each of these is two such commands.
+  expect obeyed.filter(slip => slip.has(',')) == [
+    "trace glo,e", "trace glov,e", "go s,l", "take plank, west", "take plank,west",
+    "take plank ,west", "lay, north", "lay,north", "lay ,north", "lay plank, south",
+    "lay plank,south", "lay plank ,south",
+  ]
 }
 
 test "a line that's only partly understood is free" {
@@ -158,6 +175,18 @@ test "QUIT has to be alone on its line" {
   line = each("quit,", ", exit", "quit, please", "look, quit", "EXIT, look", "quit, quit")
   expect parse_line(line).has(:unclear(how_to_quit)) and not parse_line(line).has(:quit)
 }
+
+test "a line is refused whole if time could pass before its mistyped command" {
+  (line, fault) = each(
+    ("w,ait", "ait"),
+    ("look, go moss, aks , keep kitchen", "aks"),
+    ("Say, Mama, are you there?", "Mama"),
+    ("z, quit", "quit"),
+  )
+  expect parse_line(line) is [:unclear(advice)] and advice.ends_with("because of \"{fault}\".")
+}
+
+expect parse_line("look, xyzzy, z") == [:look, parse("xyzzy"), :act(:wait)]
 
 test "a line with no comma is one command" (text: Text) {
   line = text.replace(",", "")
