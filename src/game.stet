@@ -4,7 +4,7 @@ import ./cast { Neighbor }
 import ./chain { Refusal }
 import ./chart
 import ./city { City }
-import ./command
+import ./command { Command }
 import ./districts
 import ./ending
 import ./hints
@@ -77,30 +77,45 @@ pub fn Game.opening(self, seed: Int) -> Page {
 }
 
 pub fn Game.respond(edit self, line: Str) -> Page {
+  claim @has_quit == (old @has_quit or command.is_quit(line))
+
+  var page = Page.new()
+  orders = command.parse_line(line)
+  for at, order in orders {
+    var answer = Page.new()
+    is_done = @carry_out(edit answer, order)
+    page.append(answer)
+    if order is :quit { return page }
+    if not is_done {
+      if at + 1 < orders.size { page.say("The rest of the line is dropped.") }
+      break
+    }
+  }
+
+  page.say(scenery.status(@night))
+  page
+}
+
+// Returns false if the command can't be done, and then the page says why.
+fn Game.carry_out(edit self, edit page: Page, order: Command) -> Bool {
   // Only doing something or going somewhere takes time, and only QUIT ends the game.
-  claim if command.parse(line) is not :act(_)
-      | :act_with(_, _)
-      | :visit(_)
-      | :go_home
-      | :take_anything {
+  claim if order is not :act(_) | :act_with(_, _) | :visit(_) | :go_home | :take_anything {
     @night.stands_still(old @night)
   }
 
-  claim @has_quit == (old @has_quit or command.is_quit(line))
+  claim @has_quit == (old @has_quit or order is :quit)
 
   // An action is taken just once, and costs nothing if it's refused.
-  claim if command.parse(line) is :act(action) { @night == after(old @night, action) }
+  claim if order is :act(action) { @night == after(old @night, action) }
 
   // Any neighbor can be visited, at any time of the night.
-  claim if command.parse(line) is :visit(neighbor) {
-    @night.chain.city.resident(@night.you) == neighbor
-  }
+  claim if order is :visit(neighbor) { @night.chain.city.resident(@night.you) == neighbor }
 
-  claim if command.parse(line) is :go_home { @night.you == roofs.home }
-  claim if command.parse(line) is :visit(_) | :go_home { has_only_walked(old @night, @night) }
+  claim if order is :go_home { @night.you == roofs.home }
+  claim if order is :visit(_) | :go_home { has_only_walked(old @night, @night) }
 
   // A bare TAKE is one of the two kinds, or nothing, and never reopens a gap.
-  claim if command.parse(line) is :take_anything {
+  claim if order is :take_anything {
     (@night == old @night
         or @night == after(old @night, :take_candle)
         or @night == after(old @night, :take_plank(none)))
@@ -113,25 +128,25 @@ pub fn Game.respond(edit self, line: Str) -> Page {
   }
 
   // Naming someone adds no time, and nothing happens unless they're within reach.
-  claim if command.parse(line) is :act_with(action, named) {
+  claim if order is :act_with(action, named) {
     @night == old @night or has_acted_with(named, action, old @night, @night)
   }
 
-  var page = Page.new()
-  match command.parse(line) {
-    :act(action) => @perform(edit page, action)
-    :act_with(action, named) => @perform_with(edit page, action, named)
+  match order {
+    :act(action) => return @perform(edit page, action)
+    :act_with(action, named) => return @perform_with(edit page, action, named)
     :visit(neighbor) => @travel(edit page, @night.chain.city.roof_of(neighbor))
     :go_home => @travel(edit page, roofs.home)
-    :take_anything => match @likeliest_take() {
-      some(action) => @perform(edit page, action)
-      none =>
-        page.say("There's nothing spare here. To take something back, say which: CANDLE or PLANK.")
+    :take_anything => {
+      if @likeliest_take() is some(action) { return @perform(edit page, action) }
+      page.say("There's nothing spare here. To take something back, say which: CANDLE or PLANK.")
+      return false
     }
-    :talk(to) => if @is_with(edit page, to) { @perform(edit page, :talk) }
-    :ask(whom) => if @is_with(edit page, whom) { @perform(edit page, :ask) }
-    :ask_about_feud(whom, topic) => if @is_with(edit page, whom) {
-      @perform(edit page, :talk)
+    :talk(to) => return @is_with(edit page, to) and @perform(edit page, :talk)
+    :ask(whom) => return @is_with(edit page, whom) and @perform(edit page, :ask)
+    :ask_about_feud(whom, topic) => {
+      if not @is_with(edit page, whom) { return false }
+      _ = @perform(edit page, :talk)
       if inquiry.has_changed(@night, topic) { @hear_confession(edit page) }
     }
     :hint => page.say(hints.next(@night))
@@ -145,16 +160,17 @@ pub fn Game.respond(edit self, line: Str) -> Page {
     }
     :inventory => page.say(scenery.pockets(@night))
     :help => for row in commands { page.verbatim(row) }
-    :unclear(advice) => page.say(advice)
+    :unclear(advice) => {
+      page.say(advice)
+      return false
+    }
     :quit => {
       @has_quit = true
       ending.tell(edit page, @night)
-      return page
     }
   }
 
-  page.say(scenery.status(@night))
-  page
+  true
 }
 
 // For claims: the night once the action has been taken or refused, with nothing else done.
@@ -177,20 +193,23 @@ spec fn has_acted_with(named: [Neighbor], action: Action, before: Night, now: Ni
     and every neighbor in named { aim.is_within(aim.reach(action), neighbor, before) }
 }
 
-fn Game.perform(edit self, edit page: Page, action: Action) {
+// Returns false if the action is refused.
+fn Game.perform(edit self, edit page: Page, action: Action) -> Bool {
   claim @night == after(old @night, action)
 
   (was_at, was_turn) = (@night.you, @night.chain.turn)
   @night.act(action) catch refusal {
     page.say(excuse(refusal))
-    return
+    return false
   }
 
   describe(edit page, @night, action, was_at)
   @report_since(edit page, was_turn)
+  true
 }
 
-fn Game.perform_with(edit self, edit page: Page, action: Action, named: [Neighbor]) {
+// A walk to the neighbor who is already here counts as done.
+fn Game.perform_with(edit self, edit page: Page, action: Action, named: [Neighbor]) -> Bool {
   claim @night == old @night or has_acted_with(named, action, old @night, @night)
 
   var meant = copy action
@@ -200,8 +219,9 @@ fn Game.perform_with(edit self, edit page: Page, action: Action, named: [Neighbo
     invariant every earlier in named[..at] { aim.is_within(aim.reach(action), earlier, @night) }
 
     meant = aim.at(neighbor, meant, @night) else {
-      if @is_with(edit page, neighbor) { page.say("You're there already.") }
-      return
+      is_here = @is_with(edit page, neighbor)
+      if is_here { page.say("You're there already.") }
+      return is_here
     }
   }
 
@@ -235,7 +255,11 @@ fn Game.travel(edit self, edit page: Page, to: NearRoof) {
       <= @night.chain.turn - old @night.chain.turn
       <= 2 * (roofs.distance(old @night.you, to) - roofs.distance(@night.you, to))
 
-    if roofs.step(@night.you, direction) == to { return @perform(edit page, :walk(direction)) }
+    if roofs.step(@night.you, direction) == to {
+      _ = @perform(edit page, :walk(direction))
+      return
+    }
+
     was_turn = @night.chain.turn
     @night.act(:walk(direction)) catch _ { panic("a step toward a roof is never refused") }
     page.say("You go {direction.name}, by {scenery.place(@night)}.")

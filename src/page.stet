@@ -1,4 +1,4 @@
-// The lines that are printed in answer to one command.
+// The lines that are printed in answer to one line of input.
 import unicode
 import unicode/wrapping
 
@@ -23,6 +23,12 @@ pub fn Page.indented(edit self, indent: Size, text: Str) {
 
 // Adds a line whose spacing matters.
 pub fn Page.verbatim(edit self, line: Str) { @lines.push(line.trim_end()) }
+
+// Adds what another page has, set apart from what's there.
+pub fn Page.append(edit self, take other: Page) {
+  @gap()
+  @lines.append(take other.lines)
+}
 
 pub fn Page.gap(edit self) {
   if not @lines.is_empty() { @lines.push("") }

@@ -58,7 +58,7 @@ pub fn hinted(game: Game) -> Text {
   (hint.cut('.').0.cut(':').1 else "wait").cut(',').0
 }
 
-// Returns what the last of these commands prints, on one line.
+// Types each of these commands on a line of its own. Returns what the last prints, on one line.
 pub fn play(edit game: Game, commands: Str) -> Text {
   var printed = ""
   for line in commands.split(',') { printed = game.respond(line).lines.join(" ") }

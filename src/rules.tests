@@ -128,7 +128,7 @@ test "looking, asking and mistyping change nothing" (seed: u8, moves: List<Move>
     "look",
     "map",
     "trace",
-    "trace {noise}",
+    "trace {noise.replace(",", "")}",  // A comma would start another command.
     "hint",
     "hint worry",
     "i",

@@ -1,0 +1,129 @@
+// Several commands on one line, as they're typed.
+import ./deal
+import ./game { Game }
+
+const dropped = "The rest of the line is dropped."
+
+fn night_of(seed: Int) -> Game { Game.new(deal.city_for(seed)) }
+
+// Types one whole line, and returns what it prints, on one line.
+fn enter(edit game: Game, line: Str) -> Text {
+  printed = game.respond(line).lines
+  expect printed.count(row => row.starts_with("-- ")) == 1 and not game.has_quit
+  printed.join(" ").words().list().join(" ")
+}
+
+fn expect_in_order(printed: Str, pieces: [Str]) {
+  var rest = printed
+  for piece in pieces {
+    expect rest.contains(piece)
+    rest = rest.cut_text(piece).1 else panic("it's there")
+  }
+}
+
+test "a walk, an ASK and a KEEP are told in order, above one status line" {
+  var game = night_of(3)
+  _ = enter(edit game, "say you left the kitchen in my bed")
+  expect_in_order(enter(edit game, "go moss, ask, keep kitchen"), [
+    "Captain Moss, late of the ferry",
+    "You ask why.",
+    "promises to leave \"kitchen\" alone",
+    "-- 9:09, the flagpole roof",
+  ])
+}
+
+test "what HINT WORRY prints can be typed, capitals, period and all" {
+  var game = night_of(41)
+  _ = enter(edit game, "say")
+  expect enter(edit game, "hint worry").contains(": GO PRUITT, ASK, KEEP KISS.")
+  expect enter(edit game, "GO PRUITT, ASK, KEEP KISS.").contains("-- 9:15, the beehive roof")
+  expect game.night.promises.kept_by(:pruitt) == "kiss"
+  expect_in_order(enter(edit game, "GO HOME, SAY."), [
+    "Milo calls",
+    "\"Goodnight, Mama. You forgot my kiss. Me and Bear",
+    "-- 9:27, your own roof",
+  ])
+}
+
+test "a comma straight after SAY makes it the plain goodnight" {
+  var game = night_of(3)
+  expect_in_order(enter(edit game, "say, z,z , z"), [
+    "\"Goodnight, Mama. Are you really coming back? Me and Bear",
+    "has lost \"really\", and the worry with it. That was Benny.",
+    "-- 9:12, your own roof; Dev has the goodnight --",
+  ])
+}
+
+test "Milo calls the player's own words, commas and all" {
+  (line, called, time) = each(
+    ("go moss, go home, say wait, Mama, look", "Goodnight, Mama. Wait, Mama, look.", "9:09"),
+    ("goodnight, moon", "Goodnight, moon.", "9:03"),
+  )
+  var game = night_of(3)
+  printed = enter(edit game, line)
+  expect_in_order(printed, ["Milo calls", "\"{called}\"", "-- {time}, your own roof"])
+  expect not printed.contains("Milky Way") and not printed.contains("dropped")
+}
+
+test "a refusal drops the rest of the line, and what came before it stands" {
+  var game = night_of(3)
+  expect_in_order(enter(edit game, "south, take plank, east"), [
+    "Captain Moss",
+    "There's no plank here",
+    dropped,
+    "-- 9:03, the flagpole roof",
+  ])
+}
+
+test "free commands stay free, and neither a GO to here nor a gap stops the line" {
+  var game = night_of(3)
+  expect_in_order(enter(edit game, "look, map, hint"), [
+    "Milky Way",
+    "HOSPITAL",
+    "Milo hasn't called yet: SAY.",
+    "-- 9:00, ",
+  ])
+
+  printed = enter(edit game, "go home, wait,, wait, please")
+  expect_in_order(printed, ["You're there already.", "You wait", "You wait", "-- 9:06, "])
+  expect not printed.contains("Milky Way") and not printed.contains("dropped")
+  expect enter(edit game, "s, go moss, go south to moss, z").contains("-- 9:12, ")
+}
+
+test "each way of not being done gives its usual reason, and stops the line" {
+  line = each(
+    "west",
+    "take",
+    "lend",
+    "lend candle to dot",
+    "go east to moss",
+    "talk to dot",
+    "ask dot",
+    "ask dot about the cat",
+    "keep bed",
+  )
+  var game = night_of(3), alone = night_of(3)
+  _ = enter(edit alone, "z")
+  (reason, _) = enter(edit alone, line).cut_text(" -- ")
+  expect enter(edit game, "z, {line}, z").contains("{reason} {dropped} -- 9:03, ")
+  expect game.night == alone.night
+
+  // Nothing is said to be dropped when nothing was left.
+  expect enter(edit game, "z, {line}, please,").contains("{reason} -- 9:06, ")
+}
+
+test "a line with a mistyped command, or with QUIT, takes no time" {
+  (line, expected) = each(
+    ("w,ait", "The whole line is dropped, because of \"ait\"."),
+    ("go moss, aks, keep kitchen", "You can't think how to do that."),
+    (
+      "i, xyzzy, z",
+      "1 candle. You can't think how to do that. HELP lists what you can do. {dropped}",
+    ),
+    ("z, quit", "type QUIT by itself"),
+    ("exit, z", "type QUIT by itself"),
+  )
+  var game = night_of(3)
+  expect enter(edit game, line).contains(expected)
+  expect game.night == night_of(3).night
+}
