@@ -1,6 +1,8 @@
 // Several commands on one line, as they're typed.
 import ./deal
 import ./game { Game }
+import ./player { Move }
+import ./roofs
 
 const dropped = "The rest of the line is dropped."
 
@@ -126,4 +128,69 @@ test "a line with a mistyped command, or with QUIT, takes no time" {
   var game = night_of(3)
   expect enter(edit game, line).contains(expected)
   expect game.night == night_of(3).night
+}
+
+const free_commands: List<Text> = ["look", "map", "help", "i", "trace", "trace kiss", "hint"]
+
+// What a line prints above its status line, and then that line.
+fn answer(edit game: Game, line: Str) -> (List<Text>, Text) {
+  rows = game.respond(line).lines
+  (copy rows[..rows.size - 1], rows[rows.size - 1])
+}
+
+test "a line does and prints what its commands would, one by one" (
+  seed: u16,
+  moves: List<(Move, u8)>,
+  own_words: Text,
+) {
+  var together = night_of(seed)
+  var apart = copy together, line = "", printed = List<Text>()
+  for (move, pick) in moves {
+    typed = if move is :say(_) {
+      free_commands[pick % free_commands.size]
+    } else {
+      player.typed(apart, move)
+    }
+
+    // Leaves out what would be refused. Anything else is free or takes time.
+    var next = copy apart
+    rows = answer(edit next, typed).0
+    is_free = move is :say(_) | :visit(_) | :plain(:home | :talk | :ask)
+    if not is_free and next.night == apart.night { continue }
+    apart = next
+    printed.append(rows)
+    line.add(typed + [",", ", ", " , ", ",,", ", please,"][pick % 5])
+  }
+
+  // Words for Milo come last, since they take the rest of the line.
+  last = "say well{own_words}, look"
+  (rows, status) = answer(edit apart, last)
+  expect answer(edit together, line + last) == (printed + rows, status)
+  expect together == apart
+}
+
+// The commands of a hint, just as they're printed, if it has any.
+fn advice(edit game: Game, hint: Str) -> Text? {
+  try enter(edit game, hint).cut_text(" -- ").0.cut(':').1
+}
+
+test "whatever the player has done, a hint's commands can be typed as one line" (
+  seed: u16,
+  moves: List<Move>,
+  is_about_worry: Bool,
+) {
+  set_time_limit(120s)
+  var game = night_of(seed)
+  for move in moves.first_items(8) { _ = game.respond(player.typed(game, move)) }
+  while advice(edit game, if is_about_worry { "hint worry" } else { "hint" }) is some(line) {
+    var apart = copy game
+    _ = player.play(edit apart, line)
+
+    // The MAP shows that no command stopped the line. Only the last lights can cut a job short.
+    var probe = copy game
+    expect enter(edit probe, "{line}, map").contains("@ you")
+      or probe.night.chain.is_lit(roofs.home)
+    _ = enter(edit game, line)
+    expect game == apart
+  }
 }

@@ -4,10 +4,10 @@ set -e
 
 play() { "$PROGRAM" --seed "$1"; }
 
-# Prints the commands of the hint ($2) that follows the moves so far.
+# Prints the commands of the hint ($2) that follows the moves so far, just as the hint has them.
 next_moves() {
   { cat moves; echo "$2"; } | play "$1" | tr '\n' ' ' | sed 's/ -- [^-]* -- /\n/g' |
-    tail -n 2 | head -n 1 | cut -d . -f 1 | { grep ':' || echo ': wait'; } | cut -d : -f 2 | tr ',' '\n'
+    tail -n 2 | head -n 1 | { grep ':' || echo ': wait'; } | cut -d : -f 2
 }
 
 # Follows a hint ($2) on a seed ($1), until the ending says $3.
@@ -46,3 +46,9 @@ test "$(tail -n 2 long | head -n 1)" = 'Goodnight.'
   printf 'go moss\nask\nkeep stars\nhint worry\n'; } | play 3 > long
 grep -q 'promises to leave "stars"' long
 grep -q '^Get a promise' long
+
+# A line of 100,000 commands, and the same line with a slip at its end.
+waits() { yes 'z,' | head -n 100000 | tr -d '\n'; }
+{ waits; echo; waits; echo wiat; } | play 3 > long
+test "$(grep -c '^You wait\|^You lean' long)" = 100000
+test "$(grep -c '^-- 5:00, ' long)" = 2
