@@ -36,26 +36,42 @@ pub fn is_quit(line: Str) -> Bool { line.lower_ascii().trim_chars(padding) is "q
 
 // Reads the commands that a line has between its commas.
 pub fn parse_line(line: Str) -> List<Command> {
+  claim if not line.has(',') { result == [parse(line)] }
+  claim result.has(:quit) == is_quit(line)
+
+  // Each command means what it would alone, unless there's a slip, and then no time is spent.
+  claim if line.has(',') and not is_mistyped(line) {
+    result == split_at_commas(line).map(part => parse(part))
+  }
+
+  claim if is_mistyped(line) { stops_before_time_passes(result) }
+
   if not line.has(',') { return [parse(line)] }
   parts = split_at_commas(line)
   commands = parts.map(part => if is_quit(part) { :unclear(how_to_quit) } else { parse(part) })
 
   // Mistyping never costs time, and "w,ait" is one key from WAIT. So the whole line is read first.
-  var would_take_time = false
-  for at, command in commands {
-    if command is :unclear(advice) {
-      if not would_take_time { break }
-      fault = parts[at].trim()
-      return [:unclear("{advice} The whole line is dropped, because of \"{fault}\".")]
-    }
-
-    if command.can_take_time() { would_take_time = true }
+  if commands.find_where(command => command is :unclear(_)) is some(at)
+      and commands[at] is :unclear(advice)
+      and commands[..at].any(command => command.can_take_time()) {
+    return [:unclear("{advice} The whole line is dropped, because of \"{parts[at].trim()}\".")]
   }
 
   commands
 }
 
-fn Command.can_take_time(self) -> Bool {
+// Some command on the line isn't understood, or is a QUIT that isn't alone.
+pub spec fn is_mistyped(line: Str) -> Bool {
+  if not line.has(',') { return parse(line) is :unclear(_) }
+  any part in split_at_commas(line) { parse(part) is :unclear(_) | :quit }
+}
+
+spec fn stops_before_time_passes(commands: [Command]) -> Bool {
+  commands.find_where(command => command is :unclear(_)) is some(at)
+    and every earlier in commands[..at] { not earlier.can_take_time() }
+}
+
+pub fn Command.can_take_time(self) -> Bool {
   self is :act(_) | :act_with(_, _) | :visit(_) | :go_home | :take_anything
 }
 

@@ -77,27 +77,81 @@ pub fn Game.opening(self, seed: Int) -> Page {
 }
 
 pub fn Game.respond(edit self, line: Str) -> Page {
+  spec given = command.parse_line(line)
   claim @has_quit == (old @has_quit or command.is_quit(line))
+
+  // Mistyping never costs time, and nor does a line that only looks or asks.
+  claim if command.is_mistyped(line) or every order in given { not order.can_take_time() } {
+    @night.stands_still(old @night)
+  }
+
+  // The commands are done one by one, up to the first that can't be.
+  claim if can_do_first(given.size, given, old self) {
+    identical(self, after_first(given.size, given, old self))
+  }
+
+  claim every at in 0..given.size {
+    if can_do_first(at, given, old self) and not can_do_first(at + 1, given, old self) {
+      identical(self, after_first(at, given, old self))
+    }
+  }
 
   var page = Page.new()
   orders = command.parse_line(line)
   for at, order in orders {
+    invariant can_do_first(at, orders, old self)
+    invariant identical(self, after_first(at, orders, old self))
+    invariant @has_quit == (old @has_quit or orders[..at].has(:quit))
+    invariant every earlier in orders[..at] { earlier is not :unclear(_) }
+    invariant if every earlier in orders[..at] { not earlier.can_take_time() } {
+      @night.stands_still(old @night)
+    }
+
+    spec before = self
     var answer = Page.new()
     is_done = @carry_out(edit answer, order)
+    prove identical(self, after_alone(before, order).0) and is_done == after_alone(before, order).1
     page.append(answer)
-    if order is :quit { return page }
     if not is_done {
       if at + 1 < orders.size { page.say("The rest of the line is dropped.") }
       break
     }
   }
 
-  page.say(scenery.status(@night))
+  if not command.is_quit(line) { page.say(scenery.status(@night)) }
   page
+}
+
+// For claims: the game after this one command, and whether it could be done.
+fn after_alone(game: Game, order: Command) -> (Game, Bool) {
+  var next = copy game, page = Page.new()
+  is_done = next.carry_out(edit page, order)
+  (next, is_done)
+}
+
+spec fn after_first(count: Int, orders: [Command], game: Game) -> Game {
+  if not (0 < count <= orders.size) { return game }
+  after_alone(after_first(count - 1, orders, game), orders[count - 1]).0
+}
+
+spec fn can_do_first(count: Int, orders: [Command], game: Game) -> Bool {
+  every at, order in orders {
+    if at < count { after_alone(after_first(at, orders, game), order).1 }
+  }
 }
 
 // Returns false if the command can't be done, and then the page says why.
 fn Game.carry_out(edit self, edit page: Page, order: Command) -> Bool {
+  // A command that can't be done changes nothing, and a GO can always be done.
+  claim result or identical(self, old self)
+  claim if order is :visit(_) | :go_home | :quit { result }
+  claim if order is :unclear(_) { not result }
+
+  // An action that's refused takes no time, so it can't be passed off as done.
+  claim if result and order is :act(action) {
+    @night.chain.turn == old @night.chain.turn + (old @night).turns_for(action)
+  }
+
   // Only doing something or going somewhere takes time, and only QUIT ends the game.
   claim if order is not :act(_) | :act_with(_, _) | :visit(_) | :go_home | :take_anything {
     @night.stands_still(old @night)
