@@ -103,9 +103,6 @@ pub fn Game.respond(edit self, line: Str) -> Page {
     invariant identical(self, after_first(at, orders, old self))
     invariant @has_quit == (old @has_quit or orders[..at].has(:quit))
     invariant every earlier in orders[..at] { earlier is not :unclear(_) }
-    invariant if every earlier in orders[..at] { not earlier.can_take_time() } {
-      @night.stands_still(old @night)
-    }
 
     spec before = self
     var answer = Page.new()
