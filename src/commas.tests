@@ -130,6 +130,16 @@ test "a line with a mistyped command, or with QUIT, takes no time" {
   expect game.night == night_of(3).night
 }
 
+test "the opening and HELP each give an example, which works" {
+  var game = night_of(3)
+  (text, example) = each(
+    (game.opening(3).lines.join(" "), "SAY, WAIT, MAP."),
+    (enter(edit game, "help"), "GO MOSS, ASK, GO HOME"),
+  )
+  expect text.contains("on one line") and text.contains(example)
+  expect enter(edit game, example).contains("-- 9:06, your own roof")
+}
+
 const free_commands: List<Text> = ["look", "map", "help", "i", "trace", "trace kiss", "hint"]
 
 // What a line prints above its status line, and then that line.

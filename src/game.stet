@@ -40,6 +40,7 @@ const predicament = """
 const first_advice = """
   Type SAY to start Milo's goodnight, or SAY and some words of your own. MAP shows the
   gaps that you'll have to close. If a neighbor spoils a word, ASK, and have them KEEP it.
+  Commas let you type several commands on one line, as in SAY, WAIT, MAP.
   HINT WORRY has advice, and HELP has the rest. The last lights are due at {scenery.clock(districts.last_lights)}.
   """
 
@@ -59,6 +60,8 @@ const commands: List<Text> = [
   "  TRACE, TRACE <word>        see where each message is, and who changed it",
   "  HINT, HINT WORRY           how to get him to sleep, or comforted as well",
   "  MAP, LOOK, INVENTORY, HELP, QUIT",
+  "Put commas between commands to type several on one line:",
+  "  GO MOSS, ASK, GO HOME      stops early if one of them can't be done",
 ]
 
 pub fn Game.opening(self, seed: Int) -> Page {

@@ -1,4 +1,4 @@
-// Pass It Along the Roofs: reads a command from each line, and prints what happens.
+// Pass It Along the Roofs: reads the commands on each line, and prints what happens.
 import cli
 import io
 import printf
