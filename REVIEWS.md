@@ -50,3 +50,60 @@ These are known gaps, or follow the rules as they're written, but could hurt a p
 - A line of 200,000 WAITs, one of two million commas, a goodnight of 100,000 words, a word of a million
   letters, and SAY and HINT WORRY on every turn. None took over a second.
 - The largest and smallest seeds, CRLF, and the game's output piped back in.
+
+## 2027-01-06, at e2c4bb7 (the worry's word, feuds, the map and the ending)
+This one leaves commas alone, since the review above covers them.
+
+### Bugs
+1. **Some punctuation hides the worry's word, so Milo isn't comforted though it reaches his mother.**
+   Type each of these first on a new night, follow plain HINT until he sleeps, and QUIT.
+
+   | Seed | Input | Comforted? |
+   |-|-|-|
+   | 47 | `say you forgot my kiss... Mama`, or `kiss, Mama` | Yes, at 10:12 |
+   | 47 | `say you forgot my kiss...Mama` | No |
+   | 47 | The same with `kiss—Mama`, `kiss,Mama`, `kiss- Mama` or a final `[kiss]` | No |
+   | 3 | `say are you (really) coming back?`, or `"really"` | Yes, at 10:42 |
+   | 3 | `say are you *really* coming back?` | No |
+
+   He should be comforted in all of them. NOTES.md says that your own words count if they have the
+   word, "whatever its capitals or the punctuation around it", and rule 10 then applies. Instead, the
+   ending shows that she heard "YOU FORGOT MY KISS...MAMA", and then says "She never heard his worry,
+   though nobody took out "kiss"." Straight after Milo has called it, `trace kiss` says "Nobody has
+   called that word tonight." The news gives no warning, and once he's asleep he can't call again.
+2. **SETTLE settles a different feud from the one that's named.** On seed 13, Mrs. Pruitt has a feud
+   with Sal about a ladder, and one with Lupe about a trumpet. Type `go bea, talk, go pruitt`, and then
+   `settle the ladder feud`. That should reconcile her with Sal, as `settle the feud with sal` does, or
+   be refused for free. It takes a turn and settles the trumpet feud, and the ladder feud stays. So
+   does `settle the cat feud`, though there's no such feud that night.
+3. **TAKE THE SPARE CANDLE or PLANK takes one that's in use, and reopens its gap.** On seed 41, type
+   `go okafor, lend candle`, and then `take the spare candle`. There's no spare one there, so it should
+   be refused for free, as a bare TAKE is ("There's nothing spare here"). It takes a turn, and takes
+   back Miss Okafor's candle, with only "You pocket the candle." On seed 343, after
+   `go sal, take plank, lay plank west`, `take the spare plank` pulls up the bridge in the same way.
+   Putting it right costs a second turn.
+
+### For the owner to decide
+- **`keep it` is taken for the word "it",** though the opening says "have them KEEP it". On seed 41,
+  after `say` and `go pruitt, ask, keep kiss`, it takes a turn and replaces her promise about "kiss".
+  The answer names the new word, but doesn't say that the old promise has gone.
+- **`say goodnight to Mama` leaves out the worry,** with no warning, while `call Mama` includes it.
+  It follows the rule for your own words, but a player may well mean the plain goodnight.
+- **Milo's own goodnight can be garbled before any neighbor has it.** `say “Goodnight, Mama. I want my
+  kiss.”`, in curly quotes, gets a second "Goodnight, Mama." and a second period. `say we had a good
+  night at the park` is called as "We had a goodnight at the park."
+- **Half of a roof's name is accepted, but names nobody.** On seed 41, after `go okafor`, `lend candle
+  to the pigeon roof` lends it to Miss Okafor. With `pigeon loft`, it says where Mr. Havel is.
+
+### What else was tried, with no bug found
+- Every night that can be dealt without `--seed`, which is seeds 0 to 99,999, following each hint
+  from the start. Plain HINT always had him asleep by 10:45, and left him worried on 97% of nights.
+  HINT WORRY always had him comforted before 11:30. No hinted line was cut short, and nothing panicked.
+- 2,000 nights that mixed hints with random moves, promises and the player's own words, judged only by
+  what was printed. After each move, MAP agreed with LOOK, TRACE and the status line. At the end, the
+  news, TRACE and the ending agreed on blame, the news and the ending on sleep and comfort, and asking
+  all fourteen neighbors linked what was said to what was heard. Each of 69,000 retellings changed
+  more than capitals or punctuation.
+- A real terminal, with escape codes in SAY, Ctrl-D in the middle of a line, and Ctrl-C.
+- Bad options, a closed input, a folder as input, and a full output device.
+- 25 goodnights of 20,000 words each, and then HINT WORRY, ASK and TRACE, in about a second in all.
