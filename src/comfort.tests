@@ -146,3 +146,14 @@ test "plain HINT leaves him worried on most nights, and the worry and the culpri
   expect worried_nights >= 60 and worries.size >= 8
   expect blamed.size == 5 and blamed.all((_, nights) => nights <= 40)
 }
+
+test "seed 47's kiss comforts him, with no space between it and the punctuation" {
+  ending = each("kiss...Mama", "kiss—Mama", "kiss,Mama", "kiss- Mama", "[kiss]", "*kiss*")
+  var game = Game.new(deal.city_for(47))
+  called = game.respond("say you forgot my {ending}").lines
+  expect called.has("    \"Goodnight, Mama. You forgot my {ending}.\"")
+  expect play(edit game, "trace kiss").starts_with("The goodnight of 9:03 started out with it.")
+  _ = follow_hints(edit game)
+  printed = play(edit game, "quit")
+  expect printed.contains("fell asleep at 10:12") and printed.contains("was comforted at 10:12")
+}

@@ -245,3 +245,15 @@ test "a change is accounted for even if the game has another use for the word" {
 
   expect_a_full_account(edit game)
 }
+
+test "an apostrophe, a hyphen or a mark between digits leaves a word whole" {
+  var game = Game.new(deal.city_for(47))
+  _ = game.respond("say I can't count 1,000 stars with my kiss-curl")
+  for word in ["can't", "1,000", "kiss-curl"] {
+    expect answer(edit game, "trace \"{word}\"") == "The goodnight of 9:03 started out with it."
+  }
+
+  for part in ["can", "kiss", "000"] {
+    expect answer(edit game, "trace {part}") == "Nobody has called that word tonight."
+  }
+}
