@@ -1,12 +1,12 @@
 // Compares all that TRACE, ASK and the ending print with an account that's worked out here, from
 // each message's path and its record of changes.
-import unicode
 import ./city { City }
 import ./deal
 import ./fixtures { open_city }
 import ./game { Game }
 import ./player { Move }
 import ./roofs
+import ./spelling { plain_words }
 
 // What a command prints above its status line, as one line.
 fn answer(edit game: Game, line: Str) -> Text {
@@ -17,12 +17,6 @@ fn answer(edit game: Game, line: Str) -> Text {
 // What the sender said, and then each neighbor in turn.
 fn wordings(sent: Message) -> List<Text> {
   [sent.call.words.join(" ")] + sent.changes.map(change => change.said.join(" "))
-}
-
-fn plain_words(wording: Str) -> List<Text> {
-  unicode.lower(wording)
-    .words()
-    .map(word => "{unicode.trim_where(word, char => ".,!?;:\"'()“”‘’«»…¡¿".contains("{char}"))}")
 }
 
 fn changers(sent: Message) -> Text {
@@ -91,7 +85,6 @@ fn expect_every_word_traced(edit game: Game) {
   messages = copy game.night.air.messages
   called = messages.flat_map(sent => wordings(sent)).flat_map(wording => plain_words(wording))
   for word in Set.of(called) {
-    if word.is_empty() { continue }
     (printed, history) = (answer(edit game, "trace {word}"), history_of(word, messages))
 
     // After TRACE, these also ask for the whole list.

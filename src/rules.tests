@@ -9,7 +9,7 @@ import ./game { Game }
 import ./night { Night }
 import ./player { Move, hinted, typed }
 import ./roofs { Roof }
-import ./words
+import ./spelling { plain_words }
 
 fn are_side_by_side(a: Roof, b: Roof) -> Bool {
   (low, high) = (min(a, b), max(a, b))
@@ -24,7 +24,9 @@ fn expect_a_fair_call(chain: Chain, from: Roof, to: Roof) {
   for afraid in city.afraid { expect afraid != to or chain.candles.has(:lent(afraid)) }
 }
 
-fn times_said(word: Str, said: [Text]) -> Int { said.count(other => words.bare(other) == word) }
+fn times_said(word: Str, said: [Text]) -> Int {
+  plain_words(said.join(" ")).count(other => other == word)
+}
 
 fn expect_promises_kept(before: Night, after: Night) {
   for id, sent in after.air.messages {

@@ -1,0 +1,50 @@
+// Comfort, the news, TRACE, promises and the ending all find a word, whatever is around it.
+import unicode
+import ./fixtures
+import ./game { Game }
+import ./player { play }
+
+// Every punctuation mark and symbol, as far as the emoji. The 32 of ASCII come first.
+fn all_marks() -> List<Char> {
+  List
+    .filled_by(0x1fb00, code => Char.of(u32(code)) else ' ')
+    .filter(char => unicode.is_punctuation_or_symbol(char))
+}
+
+const marks: List<Char> = all_marks()
+
+// `written` has the word "tooth", which is the worry's in both of these cities, and no spaces.
+fn expect_the_tooth_to_count(written: Str) {
+  var open = Game.new(fixtures.open_city())
+  _ = open.respond("say Mind {written}")
+  expect play(edit open, "z,z,z,z,z,z,z,z,z").contains("he is comforted")
+  expect play(edit open, "quit").contains("Milo was comforted at 9:30.")
+
+  var cut = Game.new(fixtures.cook_next_door())
+  _ = cut.respond("say Mind {written}")
+  expect play(edit cut, "e").contains("has lost \"tooth\", and the worry with it. That was Benny.")
+  expect play(edit cut, "trace tooth")
+    .contains("started out with it. Benny, on the diner roof, took it out")
+  var ended = copy cut
+  expect play(edit ended, "quit").contains("because Benny took out \"tooth\".")
+
+  _ = cut.respond("ask, keep tooth, go home, say Mind {written}")
+  _ = cut.respond("wait")
+  sent = cut.night.air.messages.last_where(sent => sent.call.errand is :goodnight)
+    else panic("he called")
+  retold = sent.words().join(" ").lower_ascii()
+  expect retold.contains("tooth") and not retold.contains("mind")
+}
+
+test "the worry's word counts beside any everyday mark" {
+  for mark in marks[..32].map(char => "{char}") + ["...", "--", "''", "—", "–", "…", "❤️", "。"] {
+    expect_the_tooth_to_count("{mark}tooth{mark}")
+    if mark is not "'" | "-" { expect_the_tooth_to_count("my{mark}tooth{mark}Mama") }
+  }
+}
+
+test "the worry's word counts between any runs of marks" (before: [u16; 2], after: List<u16>) {
+  left = before.map(pick => "{marks[pick % marks.size]}").join("")
+  right = after.map(pick => "{marks[pick % marks.size]}").join("")
+  expect_the_tooth_to_count("my{left}tooth{right}")
+}

@@ -1,0 +1,38 @@
+import ./spelling { plain_words }
+
+const scraps: List<Text> = [
+  "a",
+  "Kiss",
+  "É",
+  "e\u{301}",
+  "1",
+  "٣",
+  "'",
+  "’",
+  "-",
+  "‑",
+  "—",
+  ",",
+  ".",
+  "*",
+  "❤️",
+  " ",
+  "\u{a0}",
+]
+
+fn expect_words_by_the_rule(text: Str) {
+  expected = plain_words(text)
+  for word in expected + ["a", "kiss", "1"] { expect mention(of(text), word) == expected.has(word) }
+}
+
+test "any three scraps have just the words that the rule gives" {
+  for first in scraps {
+    for second in scraps {
+      for third in scraps { expect_words_by_the_rule(first + second + third) }
+    }
+  }
+}
+
+test "any text has just the words that the rule gives" (picks: List<u8>, noise: Text) {
+  expect_words_by_the_rule(picks.map(pick => scraps[pick % scraps.size]).join("") + noise)
+}
