@@ -4,6 +4,9 @@
 - Should `go moss, aks` take the walk? What was done before a command that can't be done stands, but
   mistyping never costs time (rule 7), and `w,ait` is one key from `wait`. For now rule 7 wins, and
   none of such a line is done.
+- Should the neighbors' habits go by README.md's rule for words too? They aren't among the things
+  that it was given for, so they still go by what's between spaces, and `*kiss*` or "kiss...Mama"
+  gets past Mrs. Pruitt with no promise, as "really!" gets past Benny.
 
 ## Rules that must always hold
 1. On any seed, I can get the goodnight there and back before the last lights return.
@@ -20,6 +23,7 @@
     otherwise.
 11. A line of commands that can all be done leaves the night exactly as typing them one by one would.
 12. Any list of commands that a hint gives can be typed just as it's printed.
+13. The worry's word counts wherever it stands as a word, whatever punctuation is around it.
 
 A check on every run is enough for "on any seed", and tests are enough against crashes.
 
@@ -37,7 +41,8 @@ A check on every run is enough for "on any seed", and tests are enough against c
 - A message takes the shortest open way. The player can't steer it, or carry it, or cross the river.
 - Words are heard when either caller is on your roof or the next. The goodnight and the reply can be
   followed from anywhere.
-- TRACE follows one whole word at a time, whatever its capitals or the punctuation around it.
+- TRACE follows one whole word at a time. A curly apostrophe joins letters as a straight one does,
+  but a dash isn't a hyphen. The same rule for words says whether a message has "goodnight".
 - Milo calls only when you're at home to tell him to, as often as you like until he sleeps. If your
   words have no "goodnight", he adds one. His mother answers each, going by what reached her.
 - Once Milo is asleep, Mr. Bell makes and takes the calls at home, and changes nothing.

@@ -106,7 +106,7 @@ fn runs_on(part: Str) -> Bool {
 
 // On a line of their own these would be LOOK, except that a question mark is HELP.
 fn is_skipped(part: Str) -> Bool {
-  part.trim() != "?" and bare_words(part).all(word => word == "please")
+  part.trim() != "?" and words.of(part).all(word => words.bare(word) is "" | "please")
 }
 
 // Reads one command.
@@ -303,12 +303,8 @@ fn parse_walk(terms: [Str]) -> Command {
   :unclear("Which way? Try GO NORTH, GO HOME, or GO and a neighbor's name.")
 }
 
-fn bare_words(text: Str) -> List<Text> {
-  words.of(text).map(word => words.bare(word)).filter(word => not word.is_empty())
-}
-
 fn parse_trace(text: Str) -> Command {
-  asked = bare_words(text)
+  asked = words.split(text)
   last = (asked.last_where(word => word != "please") else asked.last()) else return :trace_all
   match asked.filter(word => not is_filler(word) and word != "word") {
     [] => :trace_word(last)  // Even a filler can be traced, since the cook takes those out.
@@ -319,7 +315,7 @@ fn parse_trace(text: Str) -> Command {
 
 // This takes a turn, so unlike TRACE it doesn't pick a word out of a phrase like "keep your word".
 fn parse_keep(text: Str) -> Command {
-  var asked = bare_words(text)
+  var asked = words.split(text)
   if asked.size > 1 and asked.last() == "please" { _ = asked.pop() }
   match asked {
     [] => :unclear("Keep which word? Type KEEP and the word that you want left alone.")

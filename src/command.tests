@@ -100,6 +100,8 @@ test parse {
   "lay the painter's plank north"        => :act(:lay_plank(:north))
   "KEEP “Kitchen!”"                      => :act(:keep("kitchen"))
   "please keep the word Dot, please"     => :act(:keep("dot"))
+  "keep *kiss*"                          => :act(:keep("kiss"))
+  "trace [kiss]"                         => :trace_word("kiss")
   "keep the kitchen"                     => :act(:keep("kitchen"))
   "keep the"                             => :act(:keep("the"))
   "keep please"                          => :act(:keep("please"))

@@ -14,7 +14,7 @@ pub fn goodnight(suggestion: Str, worry: Worry) -> Words {
 
   text = if suggestion.is_blank() { "{worry.sentence} {own_words}" } else { "{suggestion}" }
   said = words.tidied(with_goodnight_joined(words.of(text)))
-  if voices.says_goodnight(said) { said } else { to_mama + said }
+  if voices.has_goodnight(said) { said } else { to_mama + said }
 }
 
 // Spells "good night" as one word.
@@ -64,6 +64,7 @@ table Remark | cues: Str                                  | text: Str {
 
 expect goodnight("good night, moon", :cat) == words.of("Goodnight, moon.")
 expect goodnight("GOOD NIGHT Mama", :cat) == words.of("GOODNIGHT Mama.")
+expect goodnight("goodnight—Mama", :cat) == words.of("Goodnight—Mama.")
 expect goodnight("i'm scared", :cat) == words.of("Goodnight, Mama. I'm scared.")
 expect goodnight(" ", :cat) == words.of("Goodnight, Mama. The cat hasn't come in. {own_words}")
 
@@ -72,6 +73,6 @@ expect reply(words.of("Bear, beer, curtains!"), :cat)
   .contains("she knew. Put down the beer. Close")
 
 test "both of them always say goodnight" (text: Text, worry: Worry) {
-  expect voices.says_goodnight(goodnight(text, worry))
-    and voices.says_goodnight(reply(words.of(text), worry))
+  expect voices.has_goodnight(goodnight(text, worry))
+    and voices.has_goodnight(reply(words.of(text), worry))
 }

@@ -120,6 +120,8 @@ test retold_keeping {
   :benny, "bear", "Goodnight, dear bear."            => "Goodnight, bear."
   :benny, "bear", "Bear, goodnight."                 => "Bear, goodnight. Next!"
   :benny, "goodnight", "Goodnight, goodnight."       => "Goodnight, goodnight. Next!"
+  :benny, "kiss", "Goodnight, dear kiss...Mama."     => "Goodnight, kiss...Mama."
+  :benny, "kiss", "Goodnight, dear kiss-curl."       => "Goodnight, dear."
   :sal, "bear", "Kiss Bear."                         => "KISS BEAR, FOLKS."
 }
 

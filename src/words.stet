@@ -1,6 +1,8 @@
-// Small edits to what's said. Each word keeps the punctuation that's attached to it.
+// What counts as a word, and small edits to what's said.
 import unicode
 
+// What's said, split at its spaces. Each piece keeps its punctuation, so it may have several words
+// in it, as "kiss...Mama" does.
 pub type Words = List<Text>
 
 const marks = ascii_set(".,!?;:\"'()")
@@ -15,7 +17,8 @@ pub fn listed(names: [Str]) -> Text {
   "{names[..names.size - 1].join(", ")} and {names[names.size - 1]}"
 }
 
-// The form in which words are compared: in lower case, and without punctuation.
+// How a verb or a habit looks a whole piece up: in lower case, with no everyday punctuation around
+// it. To find a word in a message, use `mention`.
 pub fn bare(word: Str) -> Text {
   unicode.lower(unicode.trim_where(word, char => is_mark(char)))
 }
@@ -25,15 +28,82 @@ fn is_mark(char: Char) -> Bool {
     or (u8.of(Int(char)) is some(byte) and marks.has(byte))
 }
 
-pub fn mention(words: [Text], wanted: Str) -> Bool { words.any(word => bare(word) == wanted) }
+// The words in a text, in the form in which they're compared.
+pub fn split(text: Str) -> List<Text> {
+  var found = List<Text>(), rest = text
+  loop {
+    (_, word, after) = cut_at_word(rest)
+    if word.is_empty() { return found }
+    found.push(unicode.lower(word))
+    rest = after
+  }
+}
+
+// Returns what comes before the first word, the word, and the rest. With no word, it's empty.
+pub fn cut_at_word(text: Str) -> (Str, Str, Str) {
+  (before, rest) =
+    unicode.split_prefix_where(text, char => kind_of(char) is :space | :mark | :accent)
+  var last = Kind.space
+  for (at, char) in unicode.char_indices(rest) {
+    kind = kind_of(char)
+    if kind is :space or (kind is :mark and not joins(last, char, rest[at + char.utf8_size()..])) {
+      return (before, rest[..at], rest[at..])
+    }
+
+    if kind is not :accent { last = kind }
+  }
+
+  (before, rest, "")
+}
+
+// Every mark separates words, except as in "can't", "kiss-curl" and "1,000".
+fn joins(last: Kind, mark: Char, after: Str) -> Bool {
+  is_link = mark is '\'' | '’' | '-' | '\u{2010}' | '\u{2011}'
+  (last is :digit or (last is :letter and is_link))
+    and after.chars.first_where(char => kind_of(char) is not :accent) is some(next)
+    and kind_of(next) == last
+}
+
+// A mark is any punctuation or symbol. An accent belongs to the character before it, and the
+// invisible parts of an emoji count as accents.
+type Kind = letter | digit | mark | space | accent | other
+
+fn kind_of(char: Char) -> Kind {
+  if char is 'a'..='z' { return :letter }  // This is the commonest case, and needs no table.
+  if unicode.is_default_ignorable(char) { return :accent }
+  if unicode.is_letter(char) { return :letter }
+  if unicode.is_punctuation_or_symbol(char) { return :mark }
+  if char.is_space() { return :space }
+  match unicode.category(char) {
+    :decimal_number => :digit
+    :nonspacing_mark | :spacing_mark | :enclosing_mark => :accent
+    else => :other
+  }
+}
+
+// How often the word is in the text, or none if it isn't there.
+pub fn times_in(text: Str, wanted: Str) -> Size? {
+  var times = 0, rest = text
+  loop {
+    (_, word, after) = cut_at_word(rest)
+    if word.is_empty() {
+      return if times > 0 { times } else { none }
+    }
+
+    if unicode.lower(word) == wanted { times += 1 }
+    rest = after
+  }
+}
+
+pub fn has(text: Str, wanted: Str) -> Bool { times_in(text, wanted) is not none }
+
+pub fn mention(words: [Text], wanted: Str) -> Bool { words.any(piece => has(piece, wanted)) }
 
 // Every use of the word in `heard` is still there in `said`.
 pub fn keeps(said: [Text], heard: [Text], kept: Str) -> Bool {
-  said.count(word => bare(word) == kept) >= heard.count(word => bare(word) == kept)
+  said.sum(piece => times_in(piece, kept) else 0)
+    >= heard.sum(piece => times_in(piece, kept) else 0)
 }
-
-// The claims rest on this, so it's kept clear of the Unicode tables that `bare` uses.
-pub fn is_goodnight(word: Str) -> Bool { word.trim_chars(marks).lower_ascii() == "goodnight" }
 
 // Splits a word from the punctuation that follows it.
 pub fn stem_and_mark(word: Str) -> (Str, Str) {

@@ -22,7 +22,11 @@ const scraps: List<Text> = [
 
 fn expect_words_by_the_rule(text: Str) {
   expected = plain_words(text)
-  for word in expected + ["a", "kiss", "1"] { expect mention(of(text), word) == expected.has(word) }
+  expect split(text) == expected
+  for word in expected + ["a", "kiss", "1"] {
+    expect mention(of(text), word) == expected.has(word)
+    expect (times_in(text, word) else 0) == expected.count(other => other == word)
+  }
 }
 
 test "any three scraps have just the words that the rule gives" {

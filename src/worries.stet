@@ -22,5 +22,5 @@ expect Set.of(Worry.all.map(worry => "{worry.word}")).size >= 8
 
 test "each sentence has its word just once" {
   worry = each(Worry.all)
-  expect words.of(worry.sentence).count(word => words.bare(word) == worry.word) == 1
+  expect words.split(worry.sentence).count(word => word == worry.word) == 1
 }
