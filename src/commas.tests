@@ -47,6 +47,17 @@ test "what HINT WORRY prints can be typed, capitals, period and all" {
   ])
 }
 
+test "a long hint has its commands on one printed line, which can be pasted" {
+  (seed, line, status) = each(
+    (343, "GO SAL, TAKE PLANK, LAY PLANK WEST.", "-- 9:15, the billboard roof"),
+    (15, "GO HAVEL, TAKE PLANK, GO IMRE, LAY PLANK EAST.", "-- 9:15, the garret roof"),
+  )
+  var game = night_of(seed)
+  _ = enter(edit game, "say")
+  expect game.respond("hint").lines.has(line)
+  expect enter(edit game, line).contains(status)
+}
+
 test "a comma straight after SAY makes it the plain goodnight" {
   var game = night_of(3)
   expect_in_order(enter(edit game, "say, z,z , z"), [
