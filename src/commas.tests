@@ -190,12 +190,18 @@ test "a line does and prints what its commands would, one by one" (
   expect together == apart
 }
 
-// The commands of a hint, just as they're printed, if it has any.
+// The printed line that has a hint's commands, unless the hint has given up. Commands are in
+// capitals, so the reason above it has no such word.
 fn advice(edit game: Game, hint: Str) -> Text? {
-  try enter(edit game, hint).cut_text(" -- ").0.cut(':').1
+  rows = answer(edit game, hint).0.filter(row => not row.is_empty())
+  if ["or QUIT.", "no way"].any(sign => rows.join(" ").contains(sign)) { return none }
+  (reason, line) = (rows[..rows.size - 1].join(" "), rows[rows.size - 1])
+  expect line == line.upper_ascii() and line.size <= 78
+  expect reason.ends_with(":") and reason.words().all(word => word != word.upper_ascii())
+  line
 }
 
-test "whatever the player has done, a hint's commands can be typed as one line" (
+test "whatever the player has done, a hint's commands can be pasted as they're printed" (
   seed: u16,
   moves: List<Move>,
   is_about_worry: Bool,

@@ -4,10 +4,10 @@ set -e
 
 play() { "$PROGRAM" --seed "$1"; }
 
-# Prints the commands of the hint ($2) that follows the moves so far, just as the hint has them.
+# Prints the line of commands from the hint ($2) that follows the moves so far, just as it's printed.
+# It's the last thing above the last status line.
 next_moves() {
-  { cat moves; echo "$2"; } | play "$1" | tr '\n' ' ' | sed 's/ -- [^-]* -- /\n/g' |
-    tail -n 2 | head -n 1 | { grep ':' || echo ': wait'; } | cut -d : -f 2
+  { cat moves; echo "$2"; } | play "$1" | grep . | grep -B 1 '^-- ' | tail -n 2 | head -n 1
 }
 
 # Follows a hint ($2) on a seed ($1), until the ending says $3.
