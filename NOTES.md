@@ -22,7 +22,7 @@
 10. He's comforted when the reply to a goodnight that reached her with his word gets home, and not
     otherwise.
 11. A line of commands that can all be done leaves the night exactly as typing them one by one would.
-12. Any list of commands that a hint gives can be typed just as it's printed.
+12. Any list of commands that a hint gives can be pasted just as it's printed.
 13. The worry's word counts wherever it stands as a word, whatever punctuation is around it.
 
 A check on every run is enough for "on any seed", and tests are enough against crashes.

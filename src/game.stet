@@ -203,8 +203,8 @@ fn Game.carry_out(edit self, edit page: Page, order: Command) -> Bool {
       _ = @perform(edit page, :talk)
       if inquiry.has_changed(@night, topic) { @hear_confession(edit page) }
     }
-    :hint => page.say(hints.next(@night))
-    :hint_worry => page.say(hints.about_worry(@night))
+    :hint => hints.next(edit page, @night)
+    :hint_worry => hints.about_worry(edit page, @night)
     :map => chart.draw(edit page, @night)
     :trace_all => inquiry.trace_all(edit page, @night)
     :trace_word(word) => inquiry.trace_word(edit page, @night, word)

@@ -101,7 +101,7 @@ test "other people's messages are heard in passing, and have their endings" {
 fn Game.follow_hints(edit self) {
   while not @night.is_asleep() and not @night.chain.is_lit(roofs.home) {
     hint = @play("hint")
-    _ = @play(hint.cut('.').0.cut(':').1 else "wait")
+    _ = @play((hint.cut(':').1 else panic("the hint has commands")).cut('.').0)
   }
 }
 

@@ -1,21 +1,24 @@
 // Puts the guide's next job, or the planner's next step, into words.
 import ./guide { Stop }
 import ./night { Action, Night }
+import ./page { Page }
 import ./planner { Step }
 import ./roofs { Direction, NearRoof }
 
-pub fn next(night: Night) -> Text {
+pub fn next(edit page: Page, night: Night) {
   if night.is_asleep() {
-    return "He's asleep. You could see other people's messages through, or QUIT."
+    return page.say("He's asleep. You could see other people's messages through, or QUIT.")
   }
 
   if night.chain.is_lit(roofs.home) {
-    return "The roofs are empty. You can still ASK the neighbors what they did, or QUIT."
+    return page.say("The roofs are empty. You can still ASK the neighbors what they did, or QUIT.")
   }
 
   job = guide.next_job(night)
   if job.is_empty() {
-    return "The Old Line is whole, from Milo to the river. WAIT, and let them call."
+    return advise(edit page, "The Old Line is whole, from Milo to the river. Let them call", [
+      typed(:wait),
+    ])
   }
 
   reason = if night.has_said_goodnight() {
@@ -28,26 +31,35 @@ pub fn next(night: Night) -> Text {
     job.size,
     at => directions(night, if at == 0 { night.you } else { job[at - 1].roof }, job[at]),
   )
-  "{reason}: {steps.join(", ")}."
+  advise(edit page, reason, steps)
 }
 
 // Gives the plan as far as the first action that takes a turn.
-pub fn about_worry(night: Night) -> Text {
+pub fn about_worry(edit page: Page, night: Night) {
   if night.is_comforted() {
-    return "He's asleep, and comforted. You could see other people's messages through, or QUIT."
+    return page.say(
+      "He's asleep, and comforted. You could see other people's messages through, or QUIT."
+    )
   }
 
-  plan = planner.plan(night) else return "You can see no way to have him comforted tonight."
+  plan =
+    planner.plan(night) else return page.say("You can see no way to have him comforted tonight.")
   var commands = List<Text>()
   for step in plan {
     commands.push(typed_step(night, step))
     if step is :do(action) and action is not :talk | :ask {
-      return "{purpose(action)}: {commands.join(", ")}."
+      return advise(edit page, purpose(action), commands)
     }
   }
 
   // Her answer will be home before the walk is over.
-  "{purpose(:wait)}: {commands.join(", ")}."
+  advise(edit page, purpose(:wait), commands)
+}
+
+// The commands are never wrapped, since a line break would change what they do when they're pasted.
+fn advise(edit page: Page, reason: Str, commands: [Text]) {
+  page.say("{reason}:")
+  page.verbatim("{commands.join(", ")}.")
 }
 
 fn purpose(action: Action) -> Text {

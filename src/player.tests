@@ -2,6 +2,7 @@
 import ./cast { Neighbor }
 import ./game { Game }
 import ./hints
+import ./page { Page }
 import ./roofs { Direction }
 
 pub type Move =
@@ -54,8 +55,10 @@ fn word_to_keep(game: Game, pick: u8) -> Text {
 
 // The first command of the hint.
 pub fn hinted(game: Game) -> Text {
-  hint = hints.next(game.night)
-  (hint.cut('.').0.cut(':').1 else "wait").cut(',').0
+  var page = Page.new()
+  hints.next(edit page, game.night)
+  hint = page.lines.join(" ")
+  (hint.cut(':').1 else "wait").cut('.').0.cut(',').0
 }
 
 // Types each of these commands on a line of its own. Returns what the last prints, on one line.
