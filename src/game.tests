@@ -2,6 +2,8 @@ import ./city { Feud }
 import ./deal
 import ./fixtures { open_city }
 import ./player
+import ./quarrels { Quarrel }
+import ./spelling { plain_words }
 
 fn Game.play(edit self, commands: Str) -> Text { player.play(edit self, commands) }
 
@@ -205,6 +207,107 @@ test "what's done in a neighbor's name is done to them, or else is free" {
       } else {
         expect game.night == before
       }
+    }
+  }
+}
+
+// Every word that the game uses for a feud or a neighbor, with the short name of whichever it is.
+fn all_names() -> List<(Text, Text)> {
+  vague = plain_words("the a and of who is roof mr mrs miss little late half aged")
+  var names = Quarrel.all.map(quarrel => ("{quarrel.name}", "{quarrel.name}"))
+  for who in Neighbor.all {
+    for word in plain_words("{who.title} {who.alias} {who.role} {who.roof}") {
+      if not vague.has(word) { names.push_unique((word, "{who.name}")) }
+    }
+  }
+
+  names
+}
+
+// The short names of the neighbors and feuds that something has been done to.
+fn names_affected(before: Night, now: Night) -> List<Text> {
+  city = before.chain.city
+  ended = before.chain.feuds().filter(feud => not now.chain.is_feuding(feud.edge))
+  roofs_affected(before, now).filter_map(roof => city.resident(roof)).map(who => "{who.name}")
+    + ended.map(feud => "{feud.quarrel.name}")
+}
+
+test "an action is done just when it fits every feud and neighbor that's named, by any word" {
+  // Each outcome lists all that one way of doing the action is done to.
+  (setup, verb, outcomes) = each(
+    ("look", "lend a candle to", "okafor"),
+    ("lend", "take the candle from", "okafor"),
+    ("look", "take the plank from", "okafor"),
+    ("take plank", "lay the plank across to", "okafor dev"),
+    ("take plank,lay", "take the plank from", "okafor dev"),
+    ("look", "settle", "okafor pruitt cat,okafor juno ladder"),
+    ("settle with juno", "end the feud with", "okafor pruitt cat"),
+    ("look", "go east to", "pruitt"),
+  )
+  var start = at_a_busy_roof()
+  _ = start.play(setup)
+  names = all_names()
+  for (first, one) in names {
+    for (second, other) in names {
+      var game = copy start
+      _ = game.respond("{verb} the {first} {second}")
+      if outcomes.split(',')
+          .any(outcome => outcome.words().has(one) and outcome.words().has(other)) {
+        affected = names_affected(start.night, game.night)
+        expect affected.has(one) and affected.has(other)
+      } else {
+        expect game.night == start.night
+      }
+    }
+  }
+}
+
+test "TALK and ASK go to the neighbor who's named, by any word" {
+  verb = each("talk to", "ask")
+  for (word, name) in all_names() {
+    whom = Neighbor.from_name(name) else continue
+    var game = at_a_busy_roof()
+    is_elsewhere = game.play("{verb} the {word}").starts_with("{whom.title} is over at")
+    expect is_elsewhere == (whom is not :okafor)
+  }
+}
+
+test "a word that's too vague to name anybody isn't taken for whoever is here" {
+  var game = at_a_busy_roof()
+  before = copy game.night
+  _ = game.respond("{each("lend a candle to", "settle with")} {each("Mr.", "Mrs.", "the little")}")
+  expect game.night == before
+}
+
+test "TAKE gets the spare thing or the one in use, whichever is named, or else nothing" {
+  (has_spare, is_using) = (each(false, true), each(false, true))
+  (thing, use) = each(("candle", "e,lend"), ("plank", "take plank,e,lay south"))
+  cache: NearRoof = if has_spare { 6 } else { 14 }
+  var start = Game.new(City {
+    ..open_city(),
+    afraid: [6],
+    alleys: [roofs.edge(6, 11)],
+    spare_candle: cache,
+    spare_planks: [roofs.home, cache],
+  })
+
+  _ = start.play(if is_using { use } else { "e" })
+  was = start.night.chain
+  for which in ["the spare", "my", "back the"] {
+    for place in ["", "from okafor", "south", "from dev"] {
+      var game = copy start
+      _ = game.respond("take {which} {thing} {place}")
+      now = game.night.chain
+      is_spare_gone =
+        now.candles.has(:spare(6)) != has_spare or now.planks.has(:spare(6)) != has_spare
+      is_gap_open = now.needs_candle(6) != was.needs_candle(6)
+        or now.is_open_alley(roofs.edge(6, 11)) != was.is_open_alley(roofs.edge(6, 11))
+
+      // Only a plank that's laid is on one side of the roof.
+      is_on_roof = place is "" | "from okafor"
+      expect is_spare_gone == (which == "the spare" and has_spare and is_on_roof)
+      expect is_gap_open == (which != "the spare" and is_using and (is_on_roof or thing == "plank"))
+      expect is_spare_gone or is_gap_open or game.night == start.night
     }
   }
 }
