@@ -24,6 +24,7 @@
 11. A line of commands that can all be done leaves the night exactly as typing them one by one would.
 12. Any list of commands that a hint gives can be pasted just as it's printed.
 13. The worry's word counts wherever it stands as a word, whatever punctuation is around it.
+14. An action is done to the feud, thing or neighbor that I name, or it isn't done and costs nothing.
 
 A check on every run is enough for "on any seed", and tests are enough against crashes.
 
@@ -51,8 +52,11 @@ A check on every run is enough for "on any seed", and tests are enough against c
 - There are two candles and two planks. You can carry one plank at a time, and take back either.
 - Crossing an alley that has no plank takes two turns.
 - A feud can be settled from either side's roof, while both are dark, after you TALK to its witness.
-- If you name a neighbor in an action, it's done to them or not at all. Naming someone on the next
-  roof picks that side for a plank or a feud.
+- In an action, TALK or ASK, any word of a neighbor's description names them, as "pigeon" or "deaf"
+  does. "Mr." or "little" isn't enough by itself. GO all the way needs their name, their trade or
+  their roof's landmark. Naming someone on the next roof picks that side for a plank or a feud.
+- A feud is named by its quarrel. After TAKE, SPARE names the candle or plank that's lying there, and
+  otherwise MY or BACK names one that's in use. With none of those, a spare one is preferred.
 - A dealt night can't be won by waiting, takes the built-in player at least 22 turns, and in that
   player's game loses part of the goodnight's route to the lights. The hand-made standby city is only
   required to be winnable.

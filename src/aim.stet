@@ -9,6 +9,7 @@ pub fn at(neighbor: Neighbor, action: Action, night: Night) -> Action? {
   claim if result is some(meant) {
     is_within(reach(action), neighbor, night)
       and reach(meant) == reach(action)
+      and meant.names() == action.names()
       and night.turns_for(meant) == night.turns_for(action)
   }
 
@@ -17,16 +18,16 @@ pub fn at(neighbor: Neighbor, action: Action, night: Night) -> Action? {
   way = try Direction.all.first_where(direction => roofs.step(night.you, direction) == roof)
   match action {
     :walk(given) if given == way => action
-    :take_plank(given) if (given else way) == way => :take_plank(way)
+    :take_plank(given, use) if (given else way) == way => :take_plank(way, use)
     :lay_plank(given) if (given else way) == way => :lay_plank(way)
-    :settle(given) if (given else way) == way => :settle(way)
+    :settle(given, about) if (given else way) == way => :settle(way, about)
     else => none
   }
 }
 
 // How many roofs away an action can be felt.
 pub spec fn reach(action: Action) -> Int {
-  if action is :take_candle | :lend_candle { 0 } else { 1 }
+  if action is :take_candle(_) | :lend_candle { 0 } else { 1 }
 }
 
 pub spec fn is_within(distance: Int, neighbor: Neighbor, night: Night) -> Bool {

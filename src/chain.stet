@@ -1,9 +1,13 @@
 // Who can call to whom, at one moment of the night.
 import ./city { City, Feud }
+import ./quarrels { Quarrel }
 import ./roofs { Direction, Edge, NearRoof, Roof }
 
 pub type Candle = in_pocket | spare(NearRoof) | lent(NearRoof)
 pub type Plank = on_shoulder | spare(NearRoof) | laid(Edge)
+
+// Which candle or plank the player means, since a roof may have both.
+pub type Use = spare | in_use
 
 // Why an action can't be done. A refused action changes nothing and takes no time.
 pub type Refusal =
@@ -12,15 +16,22 @@ pub type Refusal =
   | already_asleep
   | too_late
   | no_candle_here
+  | no_spare_candle
+  | no_lent_candle
   | no_candle_in_pocket
   | needs_no_candle
   | no_plank_here
+  | no_spare_plank
+  | no_laid_plank
+  | spare_has_no_side
   | no_plank_that_way
   | no_plank_on_shoulder
   | shoulder_full
   | no_alley
   | which_way
   | no_feud
+  | no_feud_about(Quarrel)
+  | other_feud(not_about: Quarrel)
   | truth_unknown
   | nobody_to_promise
   | gone_indoors
@@ -77,6 +88,11 @@ pub fn Chain.can_be_settled(self, edge: Edge) -> Bool {
   @is_feuding(edge) and not @is_lit(edge.low) and not @is_lit(edge.high)
 }
 
+// Any feud will do, if no quarrel is named.
+fn Chain.is_about(self, edge: Edge, about: Quarrel?) -> Bool {
+  about is none or @city.feuds.any(feud => feud.edge == edge and feud.quarrel == about)
+}
+
 // The feuds that are still going on.
 pub fn Chain.feuds(self) -> List<Feud> { @city.feuds.filter(feud => @is_feuding(feud.edge)) }
 
@@ -129,20 +145,36 @@ pub fn Chain.lend_candle(edit self, here: NearRoof) {
 }
 
 // A candle that was lent can be asked for again, which opens the gap that it closed.
-pub fn Chain.take_candle(edit self, here: NearRoof) {
-  which =
-    (@candles.find(:spare(here)) else @candles.find(:lent(here))) else fail Refusal.no_candle_here
+pub fn Chain.take_candle(edit self, here: NearRoof, use: Use?) {
+  claim if use == :spare { succeeds == (old @candles).has(:spare(here)) }
+  claim if use == :in_use { succeeds == (old @candles).has(:lent(here)) }
+
+  (spare, lent) = (@candles.find(:spare(here)), @candles.find(:lent(here)))
+  which = match use {
+    some(:spare) => spare else fail Refusal.no_spare_candle
+    some(:in_use) => lent else fail Refusal.no_lent_candle
+    none => (spare else lent) else fail Refusal.no_candle_here
+  }
+
   @candles[which] = :in_pocket
 }
 
-// With no direction, this prefers a spare plank to one that's in use.
-pub fn Chain.take_plank(edit self, here: NearRoof, direction: Direction?) {
+// With no direction or use, this prefers a spare plank to one that's in use.
+pub fn Chain.take_plank(edit self, here: NearRoof, direction: Direction?, use: Use?) {
+  claim if use == :spare and direction is none and not (old @planks).has(:on_shoulder) {
+    succeeds == (old @planks).has(:spare(here))
+  }
+
   if @planks.has(:on_shoulder) { fail Refusal.shoulder_full }
   var wanted = Plank.spare(here)
-  if direction is not none or not @planks.has(wanted) {
+  if use == :spare {
+    if not @planks.has(wanted) { fail Refusal.no_spare_plank }
+    if direction is not none { fail Refusal.spare_has_no_side }
+  } else if use == :in_use or direction is not none or not @planks.has(wanted) {
     bridged = edges_from(here, direction).filter(edge => @planks.has(:laid(edge)))
     if bridged.size > 1 { fail Refusal.which_way }
     if bridged.is_empty() and direction is not none { fail Refusal.no_plank_that_way }
+    if bridged.is_empty() and use == :in_use { fail Refusal.no_laid_plank }
     if bridged.first() is some(edge) { wanted = :laid(edge) }
   }
 
@@ -186,16 +218,27 @@ pub fn Chain.hear_witness(edit self, here: NearRoof) {
   }
 }
 
-pub fn Chain.settle(edit self, here: NearRoof, direction: Direction?) {
+pub fn Chain.settle(edit self, here: NearRoof, direction: Direction?, about: Quarrel?) {
   // Any feud can be settled from beside it while it's dark, by a player who knows the truth.
   claim if direction is some(way) and roofs.step(here, way) is some(next) {
     edge = roofs.edge(here, next)
-    if @explained.has(edge) and (old self).can_be_settled(edge) { succeeds and @settled.has(edge) }
+    if @explained.has(edge) and (old self).can_be_settled(edge) and @is_about(edge, about) {
+      succeeds and @settled.has(edge)
+    }
   }
 
   sides = edges_from(here, direction)
   nearby = @feuds().map(feud => feud.edge).filter(edge => sides.has(edge) and @can_be_settled(edge))
   if nearby.is_empty() { fail Refusal.no_feud }
-  edge = nearby.first_where(edge => @explained.has(edge)) else fail Refusal.truth_unknown
+  meant = nearby.filter(edge => @is_about(edge, about))
+  if meant.is_empty() and about is some(quarrel) {
+    fail if direction is none {
+      Refusal.no_feud_about(quarrel)
+    } else {
+      Refusal.other_feud(quarrel)
+    }
+  }
+
+  edge = meant.first_where(edge => @explained.has(edge)) else fail Refusal.truth_unknown
   @settled.push(edge)
 }

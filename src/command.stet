@@ -1,5 +1,6 @@
 // Reads what the player typed.
 import ./cast { Neighbor }
+import ./chain { Use }
 import ./night { Action }
 import ./quarrels { Quarrel }
 import ./roofs { Direction }
@@ -122,16 +123,20 @@ pub fn parse(line: Str) -> Command {
   command = guess(line, verb, rest)
 
   // A guess is good enough if it's free. Time is spent only on a line that's understood in full.
-  if rest.first_where(word => not command.allows(word)) is some(stray) {
-    return :unclear("You can't think what \"{stray}\" means there. HELP lists what you can do.")
-  }
-
-  named = neighbors_in(rest)
-  if command is :act(action) and action is not :say(_) | :keep(_) | :wait and not named.is_empty() {
-    return :act_with(action, named)
+  if rest.first_where(word => not command.allows(word)) is some(stray) { return puzzled_by(stray) }
+  if command is :act(action) and action is not :say(_) | :keep(_) | :wait {
+    named = rest.filter_map(word => neighbor_described(word))
+    if not named.is_empty() { return :act_with(action, named) }
+    if rest.first_where(word => is_among(word, vague_words)) is some(stray) {
+      return puzzled_by(stray)
+    }
   }
 
   command
+}
+
+fn puzzled_by(word: Str) -> Command {
+  :unclear("You can't think what \"{word}\" means there. HELP lists what you can do.")
 }
 
 // Goes by the verb, and by whichever of the other words it recognizes.
@@ -167,11 +172,11 @@ fn guess(line: Str, verb: Str, rest: [Str]) -> Command {
     "trace" => parse_trace(after_verb(line, verb))
     "keep" => parse_keep(after_verb(line, verb))
     "messages" | "listen" => :trace_all
-    "settle" | "reconcile" | "explain" => :act(:settle(none))
+    "settle" | "reconcile" | "explain" => :act(:settle(none, quarrel_in(rest)))
     "wait" | "z" => :act(:wait)
     "look" | "l" | "examine" | "x" => :look
     "help" | "commands" => :help
-    "end" if rest.any(word => is_about_feud(word)) => :act(:settle(none))
+    "end" if rest.any(word => is_about_feud(word)) => :act(:settle(none, quarrel_in(rest)))
     "quit" | "q" | "exit" | "end" => :unclear(how_to_quit)
     else => :unclear("You can't think how to do that. HELP lists what you can do.")
   }
@@ -185,11 +190,12 @@ fn Command.allows(self, word: Str) -> Bool {
     :visit(neighbor) => describes(word, neighbor) or is_among(word, walking_words)
     :go_home => word is "home" | "milo" or is_among(word, walking_words)
     :act(:wait) => is_among(word, waiting_words) or is_name(word)
-    :act(:take_candle | :lend_candle) => word == "candle" or is_about_handling(word)
-    :act(:take_plank(way) | :lay_plank(way)) => is_among(word, plank_words)
+    :act(:take_candle(_) | :lend_candle) => word == "candle" or is_about_handling(word)
+    :act(:take_plank(way, _) | :lay_plank(way)) => is_among(word, plank_words)
       or (way is not none and direction_named(word) == way)
       or is_about_handling(word)
-    :act(:settle(_)) => is_about_feud(word) or is_among(word, settling_words) or is_name(word)
+    :act(:settle(_, about)) =>
+      word == about?.name or is_among(word, settling_words) or is_name(word)
     :take_anything => word == "it"
     :act(:say(_) | :keep(_) | :talk | :ask)
       | :act_with(_, _)
@@ -217,7 +223,12 @@ const plank_words = "plank painter's painter’s painters alley gap side between
 const handling_words =
   "it my her him them spare back down on onto over across from here roof parapet"
 
-const settling_words = "it them their this quarrel truth between and"
+const settling_words = "it them their this feud quarrel truth between and"
+
+// These are in the neighbors' descriptions, but don't pick anybody out. The vague ones make sense
+// only along with a word that does, as in "Mr. Havel" or "the little girl".
+const linking_words = "and of roof"
+const vague_words = "mr mrs miss who is little late half aged"
 
 fn is_among(word: Str, vocabulary: Str) -> Bool { vocabulary.words().any(known => known == word) }
 
@@ -229,6 +240,12 @@ fn describes(word: Str, neighbor: Neighbor) -> Bool {
   words.mention(words.of("{neighbor.title} {neighbor.alias} {neighbor.role} {neighbor.roof}"), word)
 }
 
+// Whoever this word picks out, even if it's only part of their description, as "pigeon" is.
+fn neighbor_described(word: Str) -> Neighbor? {
+  if is_filler(word) or is_among(word, linking_words) or is_among(word, vague_words) { return none }
+  Neighbor.all.first_where(neighbor => describes(word, neighbor))
+}
+
 const punctuation = ascii_set(".,!?\"'")
 
 fn terms_of(lowered: Str) -> List<Str> {
@@ -237,10 +254,15 @@ fn terms_of(lowered: Str) -> List<Str> {
 
 // In "ask Dot about Bea", it's Dot who is spoken to.
 fn addressee(lowered: Str) -> Neighbor? {
-  neighbors_in(terms_of(lowered.cut_text(" about ").0)).first()
+  terms = terms_of(lowered.cut_text(" about ").0)
+  neighbors_in(terms).first() else terms.filter_map(word => neighbor_described(word)).first()
 }
 
 fn is_about_feud(word: Str) -> Bool { word == "feud" or Quarrel.from_name(word) is not none }
+
+fn quarrel_in(terms: [Str]) -> Quarrel? {
+  terms.filter_map(word => Quarrel.from_name(word)).first()
+}
 
 fn is_filler(word: Str) -> Bool { word.is_empty() or fillers.any(filler => filler == word) }
 
@@ -280,7 +302,7 @@ fn direction_in(terms: [Str]) -> Direction? {
   terms.filter_map(word => direction_named(word)).first()
 }
 
-// Everyone who is named, in the order that they were typed.
+// Everyone who is named outright, in the order that they were typed.
 fn neighbors_in(terms: [Str]) -> List<Neighbor> {
   terms.filter_map(
     word => Neighbor.all.first_where(
@@ -325,13 +347,19 @@ fn parse_keep(text: Str) -> Command {
 }
 
 fn parse_take(terms: [Str]) -> Command {
-  if terms.has("candle") { return :act(:take_candle) }
-  if terms.has("plank") { return :act(:take_plank(direction_in(terms))) }
+  if terms.has("candle") { return :act(:take_candle(use_in(terms))) }
+  if terms.has("plank") { return :act(:take_plank(direction_in(terms), use_in(terms))) }
   if terms.is_empty() or terms == ["it"] {
     :take_anything
   } else {
     :unclear("You only have use for candles and planks.")
   }
+}
+
+// The game calls one that's in use "your candle" or "your plank", which you can "take back".
+fn use_in(terms: [Str]) -> Use? {
+  if terms.has("spare") { return :spare }
+  if terms.has("my") or terms.has("back") { :in_use } else { none }
 }
 
 expect parse("  Go to the NORTH. ") == :act(:walk(:north)) and parse("w") == :act(:walk(:west))
@@ -359,7 +387,9 @@ expect parse("put candle on parapet") == :act(:lend_candle) and parse("?") == :h
 expect parse("give plank") == :act(:lay_plank(none)) and parse("drop candle") is :unclear(_)
 
 expect [" QUIT ", "Quit.", "exit"].all(line => parse(line) == :quit)
-expect parse("end the feud") == :act(:settle(none)) and parse("End a feud.") == :act(:settle(none))
+
+expect parse("end the feud") == :act(:settle(none, none))
+  and parse("End a feud.") == :act(:settle(none, none))
 
 expect parse(each("exit north", "the exit", "quit it", "quit?", "q", "end", "end candle"))
   is :unclear(_)

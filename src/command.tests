@@ -94,9 +94,11 @@ test parse {
   "send \"I miss you\""                  => :act(:say("I miss you"))
   "Goodnight, moon"                      => :act(:say("Goodnight, moon"))
   "pick it up"                           => :take_anything
-  "take back my candle from Mrs. Pruitt" => :act_with(:take_candle, [:pruitt])
+  "take back my candle from Mrs. Pruitt" => :act_with(:take_candle(:in_use), [:pruitt])
+  "lend the little girl a candle"        => :act_with(:lend_candle, [:juno])
+  "lay it on the west side of the roof"  => :act(:lay_plank(:west))
   "give her a candle"                    => :act(:lend_candle)
-  "pick up the spare plank"              => :act(:take_plank(none))
+  "pick up the spare plank"              => :act(:take_plank(none, :spare))
   "lay the painter's plank north"        => :act(:lay_plank(:north))
   "KEEP “Kitchen!”"                      => :act(:keep("kitchen"))
   "please keep the word Dot, please"     => :act(:keep("dot"))
@@ -109,8 +111,8 @@ test parse {
   "hint please"                          => :hint
   "bridge an alley"                      => :act(:lay_plank(none))
   "put the plank across the west alley"  => :act(:lay_plank(:west))
-  "settle the feud between Dot and Bea"  => :act_with(:settle(none), [:dot, :bea])
-  "explain about the cat"                => :act(:settle(none))
+  "settle the feud between Dot and Bea"  => :act_with(:settle(none, none), [:dot, :bea])
+  "explain about the cat"                => :act(:settle(none, :cat))
 }
 
 test "a word that the game doesn't know makes any line free, except a message" (

@@ -171,8 +171,8 @@ fn Game.carry_out(edit self, edit page: Page, order: Command) -> Bool {
   // A bare TAKE is one of the two kinds, or nothing, and never reopens a gap.
   claim if order is :take_anything {
     (@night == old @night
-        or @night == after(old @night, :take_candle)
-        or @night == after(old @night, :take_plank(none)))
+        or @night == after(old @night, :take_candle(none))
+        or @night == after(old @night, :take_plank(none, none)))
       and (every candle in old @night.chain.candles {
         if candle is :lent(_) { @night.chain.candles.has(candle) }
       })
@@ -181,7 +181,8 @@ fn Game.carry_out(edit self, edit page: Page, order: Command) -> Bool {
       }
   }
 
-  // Naming someone adds no time, and nothing happens unless they're within reach.
+  // Naming someone adds no time, and nothing happens unless they're within reach. Any feud or thing
+  // that's named still counts.
   claim if order is :act_with(action, named) {
     @night == old @night or has_acted_with(named, action, old @night, @night)
   }
@@ -244,6 +245,7 @@ spec fn has_only_walked(before: Night, now: Night) -> Bool {
 
 spec fn has_acted_with(named: [Neighbor], action: Action, before: Night, now: Night) -> Bool {
   now.chain.turn == before.chain.turn + before.turns_for(action)
+    and now.has_kept_to(action.names(), before)
     and every neighbor in named { aim.is_within(aim.reach(action), neighbor, before) }
 }
 
@@ -269,6 +271,7 @@ fn Game.perform_with(edit self, edit page: Page, action: Action, named: [Neighbo
   var meant = copy action
   for at, neighbor in named {
     invariant aim.reach(meant) == aim.reach(action)
+      and meant.names() == action.names()
       and @night.turns_for(meant) == @night.turns_for(action)
     invariant every earlier in named[..at] { aim.is_within(aim.reach(action), earlier, @night) }
 
@@ -327,8 +330,8 @@ fn Game.report_since(edit self, edit page: Page, was_turn: Size) {
 
 // A bare TAKE never undoes the player's work.
 fn Game.likeliest_take(self) -> Action? {
-  if @night.chain.candles.has(:spare(@night.you)) { return :take_candle }
-  if @night.chain.planks.has(:spare(@night.you)) { :take_plank(none) } else { none }
+  if @night.chain.candles.has(:spare(@night.you)) { return :take_candle(none) }
+  if @night.chain.planks.has(:spare(@night.you)) { :take_plank(none, none) } else { none }
 }
 
 fn describe(edit page: Page, night: Night, action: Action, was_at: NearRoof) {
@@ -348,11 +351,11 @@ fn describe(edit page: Page, night: Night, action: Action, was_at: NearRoof) {
         page.indented(0, "Nobody can hear him yet. He'll call as soon as someone can.")
       }
     }
-    :take_candle => page.say("You pocket the candle.")
+    :take_candle(_) => page.say("You pocket the candle.")
     :lend_candle => page.say("You light the candle, and {host} follows it to the parapet.")
-    :take_plank(_) => page.say("You get the plank onto your shoulder.")
+    :take_plank(_, _) => page.say("You get the plank onto your shoulder.")
     :lay_plank(_) => page.say("The plank just reaches. Now they can walk out and be heard.")
-    :settle(_) => talk.make_peace(edit page, night)
+    :settle(_, _) => talk.make_peace(edit page, night)
     :keep(word) =>
       page.say("{host} tries it over once or twice, and promises to leave \"{word}\" alone.")
     :talk => talk.chat(edit page, night)
@@ -360,21 +363,28 @@ fn describe(edit page: Page, night: Night, action: Action, was_at: NearRoof) {
   }
 }
 
-table excuse(refusal: Refusal) -> Str {
+table excuse(refusal: Refusal) -> Text {
   :no_roof              => "There's no roof that way, only a long way down."
   :not_home             => "It has to come from Milo. GO HOME first, or TALK to whoever is here."
   :already_asleep       => "He's asleep. Don't you dare."
   :too_late             => "There's nobody left on the roofs to call to."
   :no_candle_here       => "There's no candle here."
+  :no_spare_candle      => "There's no spare candle here."
+  :no_lent_candle       => "You haven't lent a candle here."
   :no_candle_in_pocket  => "You have no candle. You could find another, or TAKE back one that you lent."
   :needs_no_candle      => "Nobody here needs a candle."
   :no_plank_here        => "There's no plank here that you could shift."
+  :no_spare_plank       => "There's no spare plank here."
+  :no_laid_plank        => "You haven't laid a plank here."
+  :spare_has_no_side    => "The spare plank isn't over there, but at your feet. Just TAKE PLANK."
   :no_plank_that_way    => "You haven't laid a plank on that side."
   :no_plank_on_shoulder => "You'd have to find a plank first."
   :shoulder_full        => "One plank is all that you can carry."
   :no_alley             => "There's no alley there that needs a plank."
   :which_way            => "Which side? Add a direction, as in LAY PLANK NORTH or TAKE PLANK EAST."
   :no_feud              => "There's no feud here with both sides up to hear you."
+  :no_feud_about(topic) => "There's no feud about the {topic.name} here with both sides up to hear you."
+  :other_feud(topic)    => "Their feud isn't about the {topic.name}. TALK, and you'll hear what it's about."
   :truth_unknown        => "Good will won't do it. TALK, find out who saw what happened, and TALK to them."
   :nobody_to_promise    => "Nobody changes a word at home. GO to a neighbor who does."
   :gone_indoors         => "The lights are on here, so there's nobody on the roof to promise."

@@ -43,9 +43,9 @@ fn candle_jobs(chain: Chain) -> List<Job> {
   var sources = List<Stop>()
   for candle in chain.candles {
     match candle {
-      :spare(roof) => sources.push(Stop { roof, action: :take_candle })
+      :spare(roof) => sources.push(Stop { roof, action: :take_candle(none) })
       :lent(roof) if not chain.city.is_on_line(roof) =>
-        sources.push(Stop { roof, action: :take_candle })
+        sources.push(Stop { roof, action: :take_candle(none) })
       else => {}
     }
   }
@@ -62,9 +62,9 @@ fn plank_jobs(chain: Chain) -> List<Job> {
   var sources = List<Stop>()
   for plank in chain.planks {
     match plank {
-      :spare(roof) => sources.push(Stop { roof, action: :take_plank(none) })
+      :spare(roof) => sources.push(Stop { roof, action: :take_plank(none, none) })
       :laid(edge) if not chain.city.is_along_line(edge) =>
-        sources.append(at_either_end(edge, way => :take_plank(way)))
+        sources.append(at_either_end(edge, way => :take_plank(way, none)))
       else => {}
     }
   }
@@ -74,7 +74,7 @@ fn plank_jobs(chain: Chain) -> List<Job> {
 
 fn feud_jobs(chain: Chain) -> List<Job> {
   chain.feuds().filter(feud => chain.city.is_along_line(feud.edge)).flat_map(feud => {
-    uses = at_either_end(feud.edge, _ => :settle(none))
+    uses = at_either_end(feud.edge, _ => :settle(none, none))
     if chain.explained.has(feud.edge) { return uses.map(stop => [stop]) }
     pairs([Stop { roof: chain.city.roof_of(feud.witness), action: :talk }], uses)
   })

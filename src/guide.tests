@@ -22,12 +22,12 @@ test "the guide takes back candles and planks that were used off the Old Line" {
   for action in [
     Action.walk(:north),
     :lend_candle,
-    :take_plank(none),
+    :take_plank(none, none),
     :lay_plank(none),
     :walk(:east),
-    :take_candle,
+    :take_candle(none),
     :lend_candle,
-    :take_plank(none),
+    :take_plank(none, none),
     :lay_plank(none),
   ] {
     night.act(action)

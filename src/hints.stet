@@ -97,11 +97,11 @@ fn typed(action: Action) -> Text {
     :walk(direction) => direction.name.upper_ascii()
     :wait => "WAIT"
     :say(_) => "SAY"
-    :take_candle => "TAKE CANDLE"
+    :take_candle(_) => "TAKE CANDLE"
     :lend_candle => "LEND CANDLE"
-    :take_plank(direction) => "TAKE PLANK{side(direction)}"
+    :take_plank(direction, _) => "TAKE PLANK{side(direction)}"
     :lay_plank(direction) => "LAY PLANK{side(direction)}"
-    :settle(_) => "SETTLE"
+    :settle(_, _) => "SETTLE"
     :keep(word) => "KEEP {word.upper_ascii()}"
     :talk => "TALK"
     :ask => "ASK"

@@ -21,7 +21,7 @@ test "of Mrs. Pruitt's two feuds, only the one that's named is settled" {
   var game = night_after(13, "go bea, talk, go pruitt")
   expect play(edit game, "look").contains("-- 9:18, ")
   expect_refused(edit game, "settle the cat feud", "no feud about the cat here")
-  expect_refused(edit game, "settle the trumpet feud with sal", "between Mrs. Pruitt and Lupe")
+  expect_refused(edit game, "settle the trumpet feud with sal", "feud isn't about the trumpet")
   expect play(edit game, "settle the ladder feud").contains("-- 9:21, ")
   chain = game.night.chain
   expect chain.settled == [roofs.edge(chain.city.roof_of(:pruitt), chain.city.roof_of(:sal))]
@@ -30,7 +30,8 @@ test "of Mrs. Pruitt's two feuds, only the one that's named is settled" {
 test "the spare candle is never one that's lent" {
   var game = night_after(41, "go okafor, lend candle")
   expect_refused(edit game, "take the spare candle", "no spare candle here")
-  expect play(edit game, "take candle").contains("You pocket the candle. -- 9:18, ")
+  printed = play(edit game, "take candle")
+  expect printed.starts_with("You pocket the candle.") and printed.contains("-- 9:18, ")
 }
 
 test "the spare plank is never one that's laid" {

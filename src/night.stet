@@ -1,10 +1,11 @@
 // The state of one game, and the actions that change it.
 import ./air { Air }
 import ./cast { Neighbor }
-import ./chain { Chain, Refusal }
+import ./chain { Chain, Refusal, Use }
 import ./city { City }
 import ./message { Errand, Message }
 import ./promises { Promises }
+import ./quarrels { Quarrel }
 import ./roofs { Direction, NearRoof, Roof }
 import ./routing
 import ./stories { Outcome, Story }
@@ -16,14 +17,23 @@ pub type Action =
   | walk(Direction)
   | wait
   | say(Text)
-  | take_candle
+  | take_candle(Use?)
   | lend_candle
-  | take_plank(Direction?)
+  | take_plank(Direction?, Use?)
   | lay_plank(Direction?)
-  | settle(Direction?)
+  | settle(Direction?, about: Quarrel?)
   | keep(word: Text)
   | talk
   | ask
+
+// The sort of thing, and the quarrel, that the action names.
+pub spec fn Action.names(self) -> (Use?, Quarrel?) {
+  match self {
+    :take_candle(use) | :take_plank(_, use) => (use, none)
+    :settle(_, about) => (none, about)
+    else => (none, none)
+  }
+}
 
 pub type Night {
   pub readonly chain: Chain,
@@ -146,6 +156,21 @@ pub spec fn Night.stands_still(self, before: Night) -> Bool {
     and @promises.words == before.promises.words
 }
 
+// Since `before`, no other sort of thing has been moved, and no other feud has been settled.
+pub spec fn Night.has_kept_to(self, names: (Use?, Quarrel?), before: Night) -> Bool {
+  (use, about) = names
+  (use is none or every at, candle in before.chain.candles {
+    @chain.candles[at] == candle or (candle is :lent(_)) == (use == :in_use)
+  })
+    and (use is none or every at, plank in before.chain.planks {
+      @chain.planks[at] == plank or (plank is :laid(_)) == (use == :in_use)
+    })
+    and (about is none or every edge in @chain.settled {
+      before.chain.settled.has(edge)
+        or any feud in @chain.city.feuds { feud.edge == edge and feud.quarrel == about }
+    })
+}
+
 pub spec fn Night.turns_for(self, action: Action) -> Int {
   if action is :walk(direction) and roofs.step(@you, direction) is some(next) {
     edge = roofs.edge(@you, next)
@@ -225,7 +250,7 @@ pub fn Night.act(edit self, action: Action) {
 
   claim every edge in @chain.settled {
     (old @chain).settled.has(edge)
-      or (action is :settle(_) and edge.touches(@you) and @chain.explained.has(edge))
+      or (action is :settle(_, _) and edge.touches(@you) and @chain.explained.has(edge))
   }
 
   // The truth of a feud comes only from its witness.
@@ -237,10 +262,13 @@ pub fn Night.act(edit self, action: Action) {
   }
 
   // A gap stays closed until the player takes back what closed it, and only walking moves them.
-  claim action is :take_candle | :lend_candle or @chain.candles == old @chain.candles
-  claim action is :take_plank(_) | :lay_plank(_) or @chain.planks == old @chain.planks
+  claim action is :take_candle(_) | :lend_candle or @chain.candles == old @chain.candles
+  claim action is :take_plank(_, _) | :lay_plank(_) or @chain.planks == old @chain.planks
   claim (old @chain.settled).is_prefix_of(@chain.settled)
   claim action is :walk(_) or @you == old @you
+
+  // An action is done only to the feud or the thing that it names.
+  claim @has_kept_to(action.names(), old self)
 
   // A promise holds from the turn on which it's made, until that neighbor makes another.
   claim @air.has_kept(@promises, old @air)
@@ -269,11 +297,11 @@ pub fn Night.act(edit self, action: Action) {
     :walk(direction) => @walk(direction)
     :wait => {}
     :say(suggestion) => @say(suggestion)
-    :take_candle => @chain.take_candle(@you)
+    :take_candle(use) => @chain.take_candle(@you, use)
     :lend_candle => @chain.lend_candle(@you)
-    :take_plank(direction) => @chain.take_plank(@you, direction)
+    :take_plank(direction, use) => @chain.take_plank(@you, direction, use)
     :lay_plank(direction) => @chain.lay_plank(@you, direction)
-    :settle(direction) => @chain.settle(@you, direction)
+    :settle(direction, about) => @chain.settle(@you, direction, about)
     :keep(word) => @keep(word)
 
     // These are the only ones that take no time.

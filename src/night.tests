@@ -60,11 +60,11 @@ test "a message is kept going beside a gap, and goes on when a candle closes it"
 test "a candle goes only to someone who needs it, and can be taken back" {
   var night = Night.new(City { ..open_city(), afraid: [6, 7] })
   expect night.act(:lend_candle) fails :needs_no_candle
-  expect night.act(:take_candle) fails :no_candle_here
+  expect night.act(:take_candle(none)) fails :no_candle_here
   night.do([:walk(:east), :lend_candle, :walk(:east)])
   expect night.chain.is_listening(6)
   expect night.act(:lend_candle) fails :no_candle_in_pocket
-  night.do([:walk(:west), :take_candle, :walk(:north), :take_candle])
+  night.do([:walk(:west), :take_candle(none), :walk(:north), :take_candle(none)])
   expect not night.chain.is_listening(6) and night.chain.candles == [:in_pocket, :in_pocket]
 }
 
@@ -85,7 +85,7 @@ test "a message that the lights surround is lost, and is called again" {
 test "a reply that's lost is called again, and still puts Milo to sleep" {
   // The reply can get no nearer than Lupe and Sal, until their lights cut it off.
   var night = Night.new(City { ..open_city(), afraid: [3, 7, 13], spare_candle: 2 })
-  night.do([:say(""), :walk(:east), :walk(:east), :lend_candle, :wait, :take_candle])
+  night.do([:say(""), :walk(:east), :walk(:east), :lend_candle, :wait, :take_candle(none)])
   night.wait(4)
   [_, first] = night.milos() else panic("expected two messages")
   expect first.path == [15, 9, 8] and first.state == :lost
@@ -116,11 +116,11 @@ test "an alley takes two turns and stops a voice, until it has a plank" {
     and not night.chain.can_call(6, 11)
     and not night.chain.can_call(11, 6)
   expect night.act(:lay_plank(none)) fails :no_plank_on_shoulder
-  night.do([:take_plank(none), :lay_plank(none), :walk(:north)])
+  night.do([:take_plank(none, none), :lay_plank(none), :walk(:north)])
   expect night.chain.turn == 6 and night.chain.can_call(6, 11) and night.chain.can_call(11, 6)
 
-  night.act(:take_plank(none))
-  expect night.act(:take_plank(none)) fails :shoulder_full
+  night.act(:take_plank(none, none))
+  expect night.act(:take_plank(none, none)) fails :shoulder_full
   expect night.act(:lay_plank(none)) fails :which_way
   expect night.act(:lay_plank(:west)) fails :no_alley
   night.act(:lay_plank(:east))
@@ -132,13 +132,13 @@ test "with a plank on two sides, the player has to say which gap to open" {
   var night = Night.new(City { ..open_city(), alleys, spare_planks: [6, 6] })
   night.do([
     :walk(:east),
-    :take_plank(none),
+    :take_plank(none, none),
     :lay_plank(:east),
-    :take_plank(none),
+    :take_plank(none, none),
     :lay_plank(none),
   ])
-  expect night.act(:take_plank(none)) fails :which_way
-  night.act(:take_plank(:south))
+  expect night.act(:take_plank(none, none)) fails :which_way
+  night.act(:take_plank(:south, none))
   expect night.chain.can_call(6, 7) and not night.chain.can_call(6, 11)
 }
 
