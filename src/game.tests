@@ -330,6 +330,18 @@ test "Milo calls the words that he's given" {
   expect game.play("say {given}").contains("\"Goodnight, Mama. {given}.\"")
 }
 
+test "neither curly quotes nor a good night garble his goodnight" {
+  (line, called) = each(
+    ("say “Goodnight, Mama. I want my kiss.”", "Goodnight, Mama. I want my kiss."),
+    ("call “hello, wait”", "Goodnight, Mama. Hello, wait."),
+    ("say Good Night Mama", "Goodnight Mama."),
+    ("say we had a good night at the park", "Goodnight, Mama. We had a good night at the park."),
+  )
+  var game = Game.new(deal.city_for(3))
+  printed = game.respond(line).lines
+  expect printed.has("    \"{called}\"") and printed[printed.size - 1].starts_with("-- 9:03, ")
+}
+
 test "nothing that's typed is altered before a neighbor has it, apart from capitals" {
   pieces = "good nightgown nights (so) \"hi\" 'oh' :) né? 3.5 well... Mr.".words().list()
   for first in pieces {
