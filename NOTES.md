@@ -44,8 +44,8 @@ A check on every run is enough for "on any seed", and tests are enough against c
   followed from anywhere.
 - TRACE follows one whole word at a time. A curly apostrophe joins letters as a straight one does,
   but a dash isn't a hyphen. The same rule for words says whether a message has "goodnight".
-- Milo calls only when you're at home to tell him to, as often as you like until he sleeps. If your
-  words have no "goodnight", he adds one. His mother answers each, going by what reached her.
+- Milo calls only when you're at home to tell him to, as often as you like until he sleeps. His
+  mother answers each, going by what reached her.
 - Once Milo is asleep, Mr. Bell makes and takes the calls at home, and changes nothing.
 - After SEND, CALL or PASS, your own words have to be in quotes. "Pass it along", "call Mama" and a
   plain "goodnight" send Milo's.

@@ -1,4 +1,5 @@
 // Reads what the player typed.
+import unicode
 import ./cast { Neighbor }
 import ./chain { Use }
 import ./night { Action }
@@ -95,12 +96,12 @@ fn split_at_commas(line: Str) -> List<Text> {
 
 // Whether a comma after this much of a command is inside a quote, or the player's words for Milo.
 fn runs_on(part: Str) -> Bool {
-  if part.count("\"") % 2 == 1 { return true }
+  if quotes_in(part) % 2 == 1 { return true }
   lowered = part.lower_ascii()
   verb = terms_of(lowered).first() else return false
   match verb {
     "say" | "shout" => not after_verb(part, verb).is_empty()
-    "send" | "call" | "pass" => after_verb(part, verb).starts_with("\"")
+    "send" | "call" | "pass" => after_quote(after_verb(part, verb)) is not none
     else => verb == "goodnight"
   }
 }
@@ -246,10 +247,14 @@ fn neighbor_described(word: Str) -> Neighbor? {
   Neighbor.all.first_where(neighbor => describes(word, neighbor))
 }
 
-const punctuation = ascii_set(".,!?\"'")
+fn is_punctuation(char: Char) -> Bool {
+  char is '.' | ',' | '!' | '?' | '\'' or words.is_quote(char)
+}
 
 fn terms_of(lowered: Str) -> List<Str> {
-  lowered.words().map(word => word.trim_chars(punctuation)).filter(word => not is_filler(word))
+  lowered.words()
+    .map(word => unicode.trim_where(word, char => is_punctuation(char)))
+    .filter(word => not is_filler(word))
 }
 
 // In "ask Dot about Bea", it's Dot who is spoken to.
@@ -286,7 +291,7 @@ fn speech(text: Str) -> Command {
 // SEND is one key from LEND, and PASS and CALL have other meanings, so what follows them is a
 // message only if it's in quotes.
 fn parse_send(text: Str, terms: [Str]) -> Command {
-  if text.starts_with("\"") { return speech(text) }
+  if after_quote(text) is not none { return speech(text) }
   if not terms.is_empty() and terms.all(word => is_among(word, sending_words)) { return speech("") }
   :unclear("To have Milo call, type SAY, or SAY and some words. To let a turn go by, WAIT.")
 }
@@ -294,9 +299,18 @@ fn parse_send(text: Str, terms: [Str]) -> Command {
 // Takes off quotes that go around the whole text, even if they were never closed.
 fn unquoted(text: Str) -> Text {
   whole = text.trim()
-  inside = (whole.strip_prefix("\"") else return whole).trim_suffix("\"")
-  if inside.contains("\"") { whole } else { inside }
+  rest = after_quote(whole) else return whole
+  (inside, _) = unicode.split_suffix_where(rest, char => words.is_quote(char))
+  if quotes_in(inside) > 0 or quotes_in(rest) > 1 { whole } else { inside }
 }
+
+// Returns none unless the text starts with a quote.
+fn after_quote(text: Str) -> Str? {
+  first = try text.chars.first()
+  if words.is_quote(first) { text[first.utf8_size()..] } else { none }
+}
+
+fn quotes_in(text: Str) -> Int { text.chars.filter(char => words.is_quote(char)).size }
 
 fn direction_in(terms: [Str]) -> Direction? {
   terms.filter_map(word => direction_named(word)).first()

@@ -13,23 +13,19 @@ pub fn goodnight(suggestion: Str, worry: Worry) -> Words {
   claim voices.says_goodnight(result)
 
   text = if suggestion.is_blank() { "{worry.sentence} {own_words}" } else { "{suggestion}" }
-  said = words.tidied(with_goodnight_joined(words.of(text)))
+  said = words.tidied(words.of(with_goodnight_joined(text)))
   if voices.has_goodnight(said) { said } else { to_mama + said }
 }
 
-// Spells "good night" as one word.
-fn with_goodnight_joined(typed: Words) -> Words {
-  var joined = Words()
-  for word in typed {
-    if joined.last()?.lower_ascii() == "good"
-        and words.stem_and_mark(word).0.lower_ascii() == "night" {
-      joined[joined.size - 1] += word
-    } else {
-      joined.push(word)
-    }
+// Spells an opening "good night" as one word. Later on, it may be a good night at the park.
+fn with_goodnight_joined(text: Str) -> Text {
+  (before, first, rest) = words.cut_at_word(text)
+  (gap, second, after) = words.cut_at_word(rest)
+  if first.lower_ascii() != "good" or not gap.is_blank() or second.lower_ascii() != "night" {
+    return text
   }
 
-  joined
+  "{before}{first}{if first == "GOOD" { "NIGHT" } else { "night" }}{after}"
 }
 
 // She answers what reaches her, which isn't what Milo said.

@@ -5,8 +5,6 @@ import unicode
 // in it, as "kiss...Mama" does.
 pub type Words = List<Text>
 
-const marks = ascii_set(".,!?;:\"'()")
-
 pub fn of(text: Str) -> Words { text.words().map(word => "{word}") }
 
 pub fn quoted(words: [Text]) -> Text { "\"{words.join(" ")}\"" }
@@ -24,9 +22,15 @@ pub fn bare(word: Str) -> Text {
 }
 
 fn is_mark(char: Char) -> Bool {
-  char is '“' | '”' | '‘' | '’' | '«' | '»' | '…' | '¡' | '¿'
-    or (u8.of(Int(char)) is some(byte) and marks.has(byte))
+  is_plain_mark(char) or char is '‘' | '’' | '«' | '»' | '…' | '¡' | '¿'
 }
+
+fn is_plain_mark(char: Char) -> Bool {
+  char is '.' | ',' | '!' | '?' | ';' | ':' | '\'' | '(' | ')' or is_quote(char)
+}
+
+// Curly double quotes do whatever straight ones do.
+pub fn is_quote(char: Char) -> Bool { char is '"' | '“' | '”' }
 
 // The words in a text, in the form in which they're compared.
 pub fn split(text: Str) -> List<Text> {
@@ -107,9 +111,7 @@ pub fn keeps(said: [Text], heard: [Text], kept: Str) -> Bool {
 
 // Splits a word from the punctuation that follows it.
 pub fn stem_and_mark(word: Str) -> (Str, Str) {
-  var end = word.size
-  while end > 0 and marks.has(word[end - 1]) { end -= 1 }
-  (word[..end], word[end..])
+  unicode.split_suffix_where(word, char => is_plain_mark(char))
 }
 
 pub fn is_title(word: Str) -> Bool { word.lower_ascii() is "mr." | "mrs." | "ms." | "dr." | "st." }
