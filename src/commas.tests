@@ -88,6 +88,31 @@ test "a refusal drops the rest of the line, and what came before it stands" {
   ])
 }
 
+test "the walk stands before a GO to the hospital, or a KEEP of two words" {
+  var game = night_of(3)
+  expect_in_order(enter(edit game, "south, go hospital, east"), [
+    "Captain Moss",
+    "The bridge is stuck open.",
+    dropped,
+    "-- 9:03, the flagpole roof",
+  ])
+
+  game = night_of(3)
+  _ = enter(edit game, "say you left the kitchen in my bed")
+  expect_in_order(enter(edit game, "go moss, ask, keep kitchen bed"), [
+    "Captain Moss, late of the ferry",
+    "You ask why.",
+    "can KEEP only one word",
+    "-- 9:06, the flagpole roof",
+  ])
+  expect game.night.promises.kept_by(:moss) is none
+}
+
+test "stray punctuation is skipped" {
+  var game = night_of(3)
+  expect enter(edit game, "z, -, z").contains("-- 9:06, ")
+}
+
 test "free commands stay free, and neither a GO to here nor a gap stops the line" {
   var game = night_of(3)
   expect_in_order(enter(edit game, "look, map, hint"), [
@@ -129,6 +154,8 @@ test "a line with a mistyped command, or with QUIT, takes no time" {
   (line, expected) = each(
     ("w,ait", "The whole line is dropped, because of \"ait\"."),
     ("go moss, aks, keep kitchen", "You can't think how to do that."),
+    ("go moss, aks", "The whole line is dropped, because of \"aks\"."),
+    ("south, take ladder, east", "The whole line is dropped, because of \"take ladder\"."),
     (
       "i, xyzzy, z",
       "1 candle. You can't think how to do that. HELP lists what you can do. {dropped}",
