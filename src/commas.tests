@@ -139,6 +139,18 @@ test "each way of not being done gives its usual reason, and stops the line" {
     "ask dot",
     "ask dot about the cat",
     "keep bed",
+    "keep",
+    "keep ...",
+    "keep the kitchen in my bed",
+    "keep kiss...Mama",
+    "go hospital",
+    "cross the river",
+    "go over the bridge to the hospital roof",
+    "go east to the river",
+    "go see Mama at the hospital",
+    "take the spare candle",
+    "settle the cat feud",
+    "lend candle to the pigeon roof",
   )
   var game = night_of(3), alone = night_of(3)
   _ = enter(edit alone, "z")
@@ -160,6 +172,8 @@ test "a line with a mistyped command, or with QUIT, takes no time" {
       "i, xyzzy, z",
       "1 candle. You can't think how to do that. HELP lists what you can do. {dropped}",
     ),
+    ("south, go hospital nroth", "The bridge is stuck open."),
+    ("south, go hospital, aks", "The whole line is dropped, because of \"aks\"."),
     ("z, quit", "type QUIT by itself"),
     ("exit, z", "type QUIT by itself"),
   )

@@ -1,4 +1,5 @@
-// Comfort, the news, TRACE, promises and the ending all find a word, whatever is around it.
+// Comfort, the news, TRACE, promises and the ending all find a word, whatever is around it. Marks
+// with no word are skipped.
 import unicode
 import ./fixtures
 import ./game { Game }
@@ -47,4 +48,18 @@ test "the worry's word counts between any runs of marks" (before: [u16; 2], afte
   left = before.map(pick => "{marks[pick % marks.size]}").join("")
   right = after.map(pick => "{marks[pick % marks.size]}").join("")
   expect_the_tooth_to_count("my{left}tooth{right}")
+}
+
+fn expect_to_be_skipped(stray: Str) {
+  var game = Game.new(fixtures.open_city()), plain = Game.new(fixtures.open_city())
+  expect game.respond("{stray}, z, {stray}, e,{stray},z, {stray}") == plain.respond("z, e, z")
+  expect game == plain
+}
+
+test "any mark between commas is skipped, except the question mark that asks for HELP" {
+  for mark in marks.filter(char => char != '?') { expect_to_be_skipped("{mark}") }
+}
+
+test "any run of marks between commas is skipped" (picks: List<u8>) {
+  expect_to_be_skipped(picks.map(pick => "{marks[pick]}").join("").replace("?", "??"))
 }
