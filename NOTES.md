@@ -1,9 +1,9 @@
 # Notes
 
 ## Open questions about the spec
-- Should `go moss, aks` take the walk? What was done before a command that can't be done stands, but
-  mistyping never costs time (rule 7), and `w,ait` is one key from `wait`. For now rule 7 wins, and
-  none of such a line is done.
+- Should `south, trace yellow curtains` take the walk, as `south, keep yellow curtains` does? Only GO
+  to the hospital or the river, and KEEP, were ruled to be commands that can't be done. So TRACE with
+  several words still counts as mistyped, and so does a bare GO, GIVE or SEND.
 - Should the neighbors' habits go by README.md's rule for words too? They aren't among the things
   that it was given for, so they still go by what's between spaces, and `*kiss*` or "kiss...Mama"
   gets past Mrs. Pruitt with no promise, as "really!" gets past Benny.
@@ -73,11 +73,13 @@ A check on every run is enough for "on any seed", and tests are enough against c
 - Commas separate commands, which are done from left to right. Each prints what it would alone, and
   takes the same time. The status line comes once, at the end.
 - Spaces around a comma don't matter. Nothing, or only PLEASE, before or after a comma is skipped,
-  and so is stray punctuation.
+  and so is stray punctuation, except that a question mark by itself is HELP.
 - A command that can't be done gives its usual reason, and what was done before it stands. If any
   commands follow it, they're dropped, and you're told. A GO to where you are doesn't stop the line.
+  GO to the hospital or the river can't be done, and nor can KEEP with no word or several.
 - A mistyped command stops the line in the same way, and so does QUIT or EXIT. But if a command before
-  it could take time, none of the line is done, and you're told which command was at fault.
+  it could take time, none of the line is done, and you're told which command was at fault. TAKE
+  LADDER counts as mistyped, since it can't be told from a slip.
 - Your own words run to the end of the line, commas and all, after SAY, SHOUT or GOODNIGHT, or the
   quote that follows SEND, CALL or PASS. A comma straight after SAY or SHOUT makes it the plain
   goodnight, and another command may follow.

@@ -25,7 +25,8 @@ pub type Command =
   | inventory
   | help
   | quit
-  | unclear(advice: Text)
+  | impossible(reason: Text)  // It's understood, but could never be done.
+  | unclear(advice: Text)     // It's mistyped.
 
 const fillers: List<Text> = ["the", "a", "an", "to", "at", "up", "about", "with", "for", "please"]
 
@@ -82,14 +83,15 @@ fn split_at_commas(line: Str) -> List<Text> {
   var parts = List<Text>(), rest = line
   loop {
     (part, after) = rest.cut(',')
-    if after is some(more) and runs_on(part) {
+    is_command = not is_skipped(part)
+    if is_command and after is some(more) and runs_on(part) {
       // GOODNIGHT is the verb as well as Milo's first word, so it has to stand apart from the next.
       is_bare_goodnight = words.bare(part.trim()) == "goodnight"
       parts.push(if is_bare_goodnight { "{part.trim()}, {more.trim()}" } else { rest })
       return parts
     }
 
-    if not is_skipped(part) { parts.push(part) }
+    if is_command { parts.push(part) }
     rest = after else return parts
   }
 }
@@ -106,9 +108,9 @@ fn runs_on(part: Str) -> Bool {
   }
 }
 
-// On a line of their own these would be LOOK, except that a question mark is HELP.
+// It has no word but PLEASE. A question mark by itself is HELP.
 fn is_skipped(part: Str) -> Bool {
-  part.trim() != "?" and words.of(part).all(word => words.bare(word) is "" | "please")
+  part.trim() != "?" and words.split(part).all(word => word == "please")
 }
 
 // Reads one command.
@@ -212,11 +214,13 @@ fn Command.allows(self, word: Str) -> Bool {
       | :inventory
       | :help
       | :quit
+      | :impossible(_)
       | :unclear(_) => true
   }
 }
 
 const walking_words = "back over across down on onto next my roof alley plank fire escape see"
+const crossing_words = "hospital river bridge his milo's mother mama mom mum"
 const waiting_words = "here one turn moment minute while bit goodnight reply answer message"
 const sending_words = "it on along goodnight message his milo's mother mama mom mum"
 const plank_words = "plank painter's painter’s painters alley gap side between and"
@@ -234,6 +238,12 @@ const vague_words = "mr mrs miss who is little late half aged"
 fn is_among(word: Str, vocabulary: Str) -> Bool { vocabulary.words().any(known => known == word) }
 
 fn is_about_handling(word: Str) -> Bool { is_among(word, handling_words) or is_name(word) }
+
+fn is_about_crossing(word: Str) -> Bool {
+  is_among(word, crossing_words)
+    or is_among(word, walking_words)
+    or direction_named(word) is not none
+}
 
 fn is_name(word: Str) -> Bool { Neighbor.all.any(neighbor => describes(word, neighbor)) }
 
@@ -328,14 +338,18 @@ fn neighbors_in(terms: [Str]) -> List<Neighbor> {
 // The word that tells this neighbor's roof from the others, such as "diner" or "loft".
 fn landmark(neighbor: Neighbor) -> Str? { neighbor.roof.trim_suffix(" roof").words().last() }
 
+const no_crossing = "The bridge is stuck open. Only a voice can get across."
+
 fn parse_walk(terms: [Str]) -> Command {
+  is_over_the_river = terms.has("hospital") or terms.has("river")
+  if is_over_the_river and terms.all(word => is_about_crossing(word)) {
+    return :impossible(no_crossing)
+  }
+
   if direction_in(terms) is some(direction) { return :act(:walk(direction)) }
   if neighbors_in(terms).first() is some(neighbor) { return :visit(neighbor) }
   if terms.has("home") or terms.has("milo") { return :go_home }
-  if terms.has("hospital") or terms.has("river") {
-    return :unclear("The bridge is stuck open. Only a voice can get across.")
-  }
-
+  if is_over_the_river { return :unclear(no_crossing) }
   :unclear("Which way? Try GO NORTH, GO HOME, or GO and a neighbor's name.")
 }
 
@@ -354,9 +368,9 @@ fn parse_keep(text: Str) -> Command {
   var asked = words.split(text)
   if asked.size > 1 and asked.last() == "please" { _ = asked.pop() }
   match asked {
-    [] => :unclear("Keep which word? Type KEEP and the word that you want left alone.")
+    [] => :impossible("Keep which word? Type KEEP and the word that you want left alone.")
     [word] | ["the", word] | ["the", "word", word] => :act(:keep(word))
-    else => :unclear("A neighbor can KEEP only one word. Which is it to be?")
+    else => :impossible("A neighbor can KEEP only one word. Which is it to be?")
   }
 }
 

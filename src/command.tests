@@ -76,12 +76,13 @@ test "a line that's only partly understood is free" {
     "give me a hint",
     "explain the map",
     "lend plnak",
-    "keep ...",
-    "keep your word",
-    "keep at it",
-    "keep bed bed",
+    "go hospital nroth",
   )
   expect parse(line) is :unclear(_)
+}
+
+test "KEEP with no word or several can't be done" {
+  expect parse(each("keep ...", "keep your word", "keep at it", "keep bed bed")) is :impossible(_)
 }
 
 test parse {

@@ -145,7 +145,7 @@ fn Game.carry_out(edit self, edit page: Page, order: Command) -> Bool {
   // A command that can't be done changes nothing, and a GO can always be done.
   claim result or identical(self, old self)
   claim if order is :visit(_) | :go_home | :quit { result }
-  claim if order is :unclear(_) { not result }
+  claim if order is :impossible(_) | :unclear(_) { not result }
 
   // An action that's refused takes no time, so it can't be passed off as done.
   claim if result and order is :act(action) {
@@ -215,8 +215,8 @@ fn Game.carry_out(edit self, edit page: Page, order: Command) -> Bool {
     }
     :inventory => page.say(scenery.pockets(@night))
     :help => for row in commands { page.verbatim(row) }
-    :unclear(advice) => {
-      page.say(advice)
+    :impossible(reason) | :unclear(reason) => {
+      page.say(reason)
       return false
     }
     :quit => {
