@@ -128,7 +128,7 @@ pub fn parse(line: Str) -> Command {
   // A guess is good enough if it's free. Time is spent only on a line that's understood in full.
   if rest.first_where(word => not command.allows(word)) is some(stray) { return puzzled_by(stray) }
   if command is :act(action) and action is not :say(_) | :keep(_) | :wait {
-    named = rest.filter_map(word => neighbor_described(word))
+    named = rest.filter_map(word => described.get(word))
     if not named.is_empty() { return :act_with(action, named) }
     if rest.first_where(word => is_among(word, vague_words)) is some(stray) {
       return puzzled_by(stray)
@@ -247,14 +247,28 @@ fn is_about_crossing(word: Str) -> Bool {
 
 fn is_name(word: Str) -> Bool { Neighbor.all.any(neighbor => describes(word, neighbor)) }
 
-fn describes(word: Str, neighbor: Neighbor) -> Bool {
-  words.mention(words.of("{neighbor.title} {neighbor.alias} {neighbor.role} {neighbor.roof}"), word)
+fn describes(word: Str, neighbor: Neighbor) -> Bool { words.has(description(neighbor), word) }
+
+fn description(neighbor: Neighbor) -> Text {
+  "{neighbor.title} {neighbor.alias} {neighbor.role} {neighbor.roof}"
 }
 
-// Whoever this word picks out, even if it's only part of their description, as "pigeon" is.
-fn neighbor_described(word: Str) -> Neighbor? {
-  if is_filler(word) or is_among(word, linking_words) or is_among(word, vague_words) { return none }
-  Neighbor.all.first_where(neighbor => describes(word, neighbor))
+// Whoever each word picks out, even if it's only part of their description, as "pigeon" is.
+const described: Map<Text, Neighbor> = telling_words()
+
+fn telling_words() -> Map<Text, Neighbor> {
+  var found = Map<Text, Neighbor>()
+  for neighbor in Neighbor.all {
+    for word in words.split(description(neighbor)) {
+      if is_filler(word) or is_among(word, linking_words) or is_among(word, vague_words) {
+        continue
+      }
+
+      found[word] = neighbor
+    }
+  }
+
+  found
 }
 
 fn is_punctuation(char: Char) -> Bool {
@@ -270,7 +284,7 @@ fn terms_of(lowered: Str) -> List<Str> {
 // In "ask Dot about Bea", it's Dot who is spoken to.
 fn addressee(lowered: Str) -> Neighbor? {
   terms = terms_of(lowered.cut_text(" about ").0)
-  neighbors_in(terms).first() else terms.filter_map(word => neighbor_described(word)).first()
+  neighbors_in(terms).first() else terms.filter_map(word => described.get(word)).first()
 }
 
 fn is_about_feud(word: Str) -> Bool { word == "feud" or Quarrel.from_name(word) is not none }
