@@ -47,6 +47,12 @@ test "$(tail -n 2 long | head -n 1)" = 'Goodnight.'
 grep -q 'promises to leave "stars"' long
 grep -q '^Get a promise' long
 
+# The same number of words with only punctuation between them, and as many in an ASK.
+{ printf 'say '; yes 'kiss...' | head -n 100000 | tr -d '\n'; echo
+  echo 'trace kiss'; printf 'ask '; yes 'pigeon' | head -n 100000 | tr '\n' ' '; } | play 3 > long
+grep -q 'started out with it' long
+grep -q '^Mr. Havel is over at the pigeon loft' long
+
 # A line of 100,000 commands, and the same line with a slip at its end.
 waits() { yes 'z,' | head -n 100000 | tr -d '\n'; }
 { waits; echo; waits; echo wiat; } | play 3 > long
