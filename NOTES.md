@@ -1,13 +1,5 @@
 # Notes
 
-## Open questions about the spec
-- Should `south, trace yellow curtains` take the walk, as `south, keep yellow curtains` does? Only GO
-  to the hospital or the river, and KEEP, were ruled to be commands that can't be done. So TRACE with
-  several words still counts as mistyped, and so does a bare GO, GIVE or SEND.
-- Should the neighbors' habits go by README.md's rule for words too? They aren't among the things
-  that it was given for, so they still go by what's between spaces, and `*kiss*` or "kiss...Mama"
-  gets past Mrs. Pruitt with no promise, as "really!" gets past Benny.
-
 ## Rules that must always hold
 1. On any seed, I can get the goodnight there and back before the last lights return.
 2. Every message in the air moves exactly one roof a turn, whether or not I'm watching.
@@ -39,6 +31,8 @@ A check on every run is enough for "on any seed", and tests are enough against c
 - A neighbor changes a message only the first time that it passes. Nobody changes their own, and the
   boy and his mother repeat what they hear exactly.
 - A neighbor whose habit finds nothing to work on adds a few words of their own.
+- The neighbors' habits go by what's between spaces, so `*kiss*` or "kiss...Mama" gets past Mrs.
+  Pruitt with no promise, as "really!" gets past Benny.
 - A message takes the shortest open way. The player can't steer it, or carry it, or cross the river.
 - Words are heard when either caller is on your roof or the next. The goodnight and the reply can be
   followed from anywhere.
@@ -79,7 +73,8 @@ A check on every run is enough for "on any seed", and tests are enough against c
   GO to the hospital or the river can't be done, and nor can KEEP with no word or several.
 - A mistyped command stops the line in the same way, and so does QUIT or EXIT. But if a command before
   it could take time, none of the line is done, and you're told which command was at fault. TAKE
-  LADDER counts as mistyped, since it can't be told from a slip.
+  LADDER counts as mistyped, since it can't be told from a slip. So do TRACE with several words, and
+  a bare GO, GIVE or SEND.
 - Your own words run to the end of the line, commas and all, after SAY, SHOUT or GOODNIGHT, or the
   quote that follows SEND, CALL or PASS. A comma straight after SAY or SHOUT makes it the plain
   goodnight, and another command may follow.
