@@ -1,10 +1,9 @@
 // Milo's worry, from the goodnight that carries it to the reply that answers it.
 import ./city { City }
 import ./cast { Neighbor }
-import ./deal
-import ./fixtures { open_city }
+import ./fixtures { night_of, open_city }
 import ./game { Game }
-import ./player { play }
+import ./player { enter, enter_singly }
 import ./roofs
 import ./worries { Worry }
 
@@ -13,9 +12,9 @@ fn game_about(worry: Worry) -> Game { Game.new(City { ..open_city(), worry }) }
 
 test "a worry that reaches her is answered, and the reply comforts him however it's changed" {
   var game = game_about(:tooth)
-  _ = play(edit game, "{each("say", "say (TOOTH!) so there")},z,z,z,z,z,z,z,z")
+  _ = enter_singly(edit game, "{each("say", "say (TOOTH!) so there")},z,z,z,z,z,z,z,z")
   expect not game.night.is_comforted()
-  printed = play(edit game, "z")
+  printed = enter(edit game, "z")
   expect printed.contains("he is comforted") and not printed.contains("still worried")
   reply = game.night.comfort() else panic("he was comforted")
   expect reply.call.words.join(" ").contains(Worry.tooth.answer)
@@ -24,7 +23,7 @@ test "a worry that reaches her is answered, and the reply comforts him however i
 
 test "he sleeps on a reply that doesn't answer the worry, and is still worried" {
   var game = game_about(:kiss)
-  printed = play(edit game, "{each("say", "say hello", "say kisses")},z,z,z,z,z,z,z,z,z")
+  printed = enter_singly(edit game, "{each("say", "say hello", "say kisses")},z,z,z,z,z,z,z,z,z")
   expect printed.contains("is asleep before") and printed.contains("still worried")
   expect not game.night.is_comforted()
   expect game.night.air.messages.all(sent => not sent.call.words.join(" ").contains("pillow"))
@@ -32,11 +31,11 @@ test "he sleeps on a reply that doesn't answer the worry, and is still worried" 
 
 test "Mr. Bell whispers a later reply, and only the first that comforts is news" {
   var game = game_about(:tooth)
-  expect play(edit game, "say hello,say,say,z,z,z,z,z,z,z").contains("still worried")
+  expect enter_singly(edit game, "say hello,say,say,z,z,z,z,z,z,z").contains("still worried")
   expect not game.night.is_comforted()
   for _ in 0..20 {
     was_comforted = game.night.is_comforted()
-    is_whispered = play(edit game, "z").contains("and whispers it")
+    is_whispered = enter(edit game, "z").contains("and whispers it")
     expect is_whispered == (game.night.is_comforted() and not was_comforted)
   }
 
@@ -48,7 +47,7 @@ test "he isn't called worried if the answer comes on the same turn as an earlier
   // Nobody can hear him until the candle is lent, so both goodnights start together.
   var game =
     Game.new(City { ..open_city(), afraid: [0, 6, 10], districts: List.filled(15, :old_line) })
-  printed = play(edit game, "say hello,say,e,lend,z,z,z,z,z,z,z,z,z")
+  printed = enter_singly(edit game, "say hello,say,e,lend,z,z,z,z,z,z,z,z,z")
   expect game.night.lullaby() != game.night.comfort()
   expect printed.contains("he is comforted") and not printed.contains("still worried")
 }
@@ -59,7 +58,7 @@ test "the word counts if a neighbor puts it in" {
   var heard_of_the_moon = 0
   for text in ["a", "ab", "abc", "abcd"] {
     var game = Game.new(moved)
-    _ = play(edit game, "say hello. {text}!,z,z,z,z,z,z,z,z,z")
+    _ = enter_singly(edit game, "say hello. {text}!,z,z,z,z,z,z,z,z,z")
     has_moon = game.night.air.messages[0].words().join(" ").contains("tin moon")
     expect game.night.is_comforted() == has_moon
     if has_moon { heard_of_the_moon += 1 }
@@ -71,7 +70,7 @@ test "the word counts if a neighbor puts it in" {
 test "a lost word is news on that turn alone, wherever the player is" {
   var game = game_about(:kiss)
   for turn, line in ["say", each("z", "s"), "z", "z", "z"] {
-    is_told = play(edit game, line)
+    is_told = enter(edit game, line)
       .contains("has lost \"kiss\", and the worry with it. That was Mrs. Pruitt.")
     expect is_told == (turn == 2)
   }
@@ -79,17 +78,17 @@ test "a lost word is news on that turn alone, wherever the player is" {
 
 test "a word that's lost while the player is on a fire escape is news too" {
   var game = Game.new(City { ..open_city(), worry: :shift, alleys: [roofs.edge(5, 10)] })
-  expect play(edit game, "say,s").count("has lost \"okay\"") == 1
+  expect enter_singly(edit game, "say,s").count("has lost \"okay\"") == 1
 }
 
 test "it's no news when a reply or a story loses the word, or a goodnight never had it" {
   // Mrs. Pruitt turns the bed in this reply into bread.
   var game = game_about(:lump)
-  var printed = play(edit game, "say shark")
-  for _ in 0..30 { printed.add(play(edit game, "z")) }
-  expect play(edit game, "trace bed").contains("took it out of the reply")
+  var printed = enter(edit game, "say shark")
+  for _ in 0..30 { printed.add(enter(edit game, "z")) }
+  expect enter(edit game, "trace bed").contains("took it out of the reply")
   expect not printed.contains("has lost")
-  expect play(edit game, "quit").contains("though nobody took out \"bed\".")
+  expect enter(edit game, "quit").contains("though nobody took out \"bed\".")
 }
 
 test "the ending says what became of the worry" {
@@ -106,19 +105,19 @@ test "the ending says what became of the worry" {
     (Worry.kiss, "say,say kiss kiss kiss,z,z,z,z", "was not comforted. She heard his worry, but"),
   )
   var game = game_about(worry)
-  expect play(edit game, "{commands},quit").contains(expected)
+  expect enter_singly(edit game, "{commands},quit").contains(expected)
 }
 
 test "the ending names everyone who took the word out of a goodnight" {
   var game = Game.new(City { ..fixtures.cook_next_door(), worry: :kiss })
-  expect play(edit game, "say Send kiss,say,z,z,quit")
+  expect enter_singly(edit game, "say Send kiss,say,z,z,quit")
     .contains("because Benny and Mrs. Pruitt took out")
 }
 
 // Follows plain HINT until Milo is asleep, and returns all that was printed.
 fn follow_hints(edit game: Game) -> Text {
   var printed = ""
-  while not game.night.is_asleep() { printed.add(play(edit game, player.hinted(game))) }
+  while not game.night.is_asleep() { printed.add(enter(edit game, player.hinted(game))) }
   printed
 }
 
@@ -126,13 +125,13 @@ test "plain HINT leaves him worried on most nights, and the worry and the culpri
   set_time_limit(120s)
   var worries = Set<Worry>(), blamed = Map<Neighbor, Int>(), worried_nights = 0
   for seed in 0..100 {
-    var game = Game.new(deal.city_for(seed))
+    var game = night_of(seed)
     (worry, printed) = (game.night.chain.city.worry, follow_hints(edit game))
     worries.add(worry)
     if game.night.is_comforted() { continue }
     worried_nights += 1
 
-    (trace, ending) = (play(edit game, "trace {worry.word}"), play(edit game, "quit"))
+    (trace, ending) = (enter(edit game, "trace {worry.word}"), enter(edit game, "quit"))
     culprit = Neighbor.all.first_where(
       neighbor => trace.contains(
         "{neighbor.title}, on {neighbor.roof}, took it out of the goodnight"
@@ -149,11 +148,11 @@ test "plain HINT leaves him worried on most nights, and the worry and the culpri
 
 test "seed 47's kiss comforts him, with no space between it and the punctuation" {
   ending = each("kiss...Mama", "kiss—Mama", "kiss,Mama", "kiss- Mama", "[kiss]", "*kiss*")
-  var game = Game.new(deal.city_for(47))
+  var game = night_of(47)
   called = game.respond("say you forgot my {ending}").lines
   expect called.has("    \"Goodnight, Mama. You forgot my {ending}.\"")
-  expect play(edit game, "trace kiss").starts_with("The goodnight of 9:03 started out with it.")
+  expect enter(edit game, "trace kiss").starts_with("The goodnight of 9:03 started out with it.")
   _ = follow_hints(edit game)
-  printed = play(edit game, "quit")
+  printed = enter(edit game, "quit")
   expect printed.contains("fell asleep at 10:12") and printed.contains("was comforted at 10:12")
 }

@@ -1,19 +1,10 @@
 // Several commands on one line, as they're typed.
-import ./deal
+import ./fixtures { night_of }
 import ./game { Game }
-import ./player { Move }
+import ./player { Move, above_status, enter, enter_singly, flattened }
 import ./roofs
 
 const dropped = "The rest of the line is dropped."
-
-fn night_of(seed: Int) -> Game { Game.new(deal.city_for(seed)) }
-
-// Types one whole line, and returns what it prints, on one line.
-fn enter(edit game: Game, line: Str) -> Text {
-  printed = game.respond(line).lines
-  expect printed.count(row => row.starts_with("-- ")) == 1 and not game.has_quit
-  printed.join(" ").words().list().join(" ")
-}
 
 fn expect_in_order(printed: Str, pieces: [Str]) {
   var rest = printed
@@ -185,7 +176,7 @@ test "a line with a mistyped command, or with QUIT, takes no time" {
 test "the opening and HELP each give an example, which works" {
   var game = night_of(3)
   (text, example) = each(
-    (game.opening(3).lines.join(" "), "SAY, WAIT, MAP."),
+    (flattened(game.opening(3).lines), "SAY, WAIT, MAP."),
     (enter(edit game, "help"), "GO MOSS, ASK, GO HOME"),
   )
   expect text.contains("on one line") and text.contains(example)
@@ -193,12 +184,6 @@ test "the opening and HELP each give an example, which works" {
 }
 
 const free_commands: List<Text> = ["look", "map", "help", "i", "trace", "trace kiss", "hint"]
-
-// What a line prints above its status line, and then that line.
-fn answer(edit game: Game, line: Str) -> (List<Text>, Text) {
-  rows = game.respond(line).lines
-  (copy rows[..rows.size - 1], rows[rows.size - 1])
-}
 
 test "a line does and prints what its commands would, one by one" (
   seed: u16,
@@ -216,7 +201,7 @@ test "a line does and prints what its commands would, one by one" (
 
     // Leaves out what would be refused. Anything else is free or takes time.
     var next = copy apart
-    rows = answer(edit next, typed).0
+    rows = above_status(next.respond(typed))
     is_free = move is :say(_) | :visit(_) | :plain(:home | :talk | :ask)
     if not is_free and next.night == apart.night { continue }
     apart = next
@@ -226,15 +211,14 @@ test "a line does and prints what its commands would, one by one" (
 
   // Words for Milo come last, since they take the rest of the line.
   last = "say well{own_words}, look"
-  (rows, status) = answer(edit apart, last)
-  expect answer(edit together, line + last) == (printed + rows, status)
+  expect together.respond(line + last).lines == printed + apart.respond(last).lines
   expect together == apart
 }
 
 // The printed line that has a hint's commands, unless the hint has given up. Commands are in
 // capitals, so the reason above it has no such word.
 fn advice(edit game: Game, hint: Str) -> Text? {
-  rows = answer(edit game, hint).0.filter(row => not row.is_empty())
+  rows = above_status(game.respond(hint)).filter(row => not row.is_empty())
   if ["or QUIT.", "no way"].any(sign => rows.join(" ").contains(sign)) { return none }
   (reason, line) = (rows[..rows.size - 1].join(" "), rows[rows.size - 1])
   expect line == line.upper_ascii() and line.size <= 78
@@ -252,7 +236,7 @@ test "whatever the player has done, a hint's commands can be pasted as they're p
   for move in moves.first_items(8) { _ = game.respond(player.typed(game, move)) }
   while advice(edit game, if is_about_worry { "hint worry" } else { "hint" }) is some(line) {
     var apart = copy game
-    _ = player.play(edit apart, line)
+    _ = enter_singly(edit apart, line)
 
     // The MAP shows that no command stopped the line. Only the last lights can cut a job short.
     var probe = copy game

@@ -1,4 +1,8 @@
 import ./city { City }
+import ./deal
+import ./game { Game }
+
+pub fn night_of(seed: Int) -> Game { Game.new(deal.city_for(seed)) }
 
 // The standard city with no gaps in its chain.
 pub fn open_city() -> City {

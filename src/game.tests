@@ -1,91 +1,90 @@
 import ./city { Feud }
-import ./deal
-import ./fixtures { open_city }
-import ./player
+import ./fixtures { night_of, open_city }
+import ./player { enter, enter_singly, flattened }
 import ./quarrels { Quarrel }
 import ./spelling { plain_words }
-
-fn Game.play(edit self, commands: Str) -> Text { player.play(edit self, commands) }
 
 fn new_game() -> Game { Game.new(open_city()) }
 
 test "words are heard nearby, and only the voices from far off" {
   var game = new_game()
-  expect game.play("say I love you")
+  expect enter(edit game, "say I love you")
     .contains("Milo calls the goodnight to Miss Okafor: \"Goodnight, Mama. I love you.\"")
-  expect game.play("wait").contains("\"Goodnight, Mother. I love you.\"")
-  far = game.play("wait")
+  expect enter(edit game, "wait").contains("\"Goodnight, Mother. I love you.\"")
+  far = enter(edit game, "wait")
   expect far.contains("Far off, Mrs. Pruitt calls the goodnight to Lupe.")
   expect not far.contains("Goodnight, Mother")
 }
 
 test "the ending sets what was said beside what was heard" {
   var game = new_game()
-  expect game.play("say,z,z,z,z,z,z,z,z,z").contains("is asleep before")
-  expect game.play("say").contains("Don't you dare")
-  ending = game.play("quit")
+  expect enter_singly(edit game, "say,z,z,z,z,z,z,z,z,z").contains("is asleep before")
+  expect enter(edit game, "say").contains("Don't you dare")
+  ending = enter(edit game, "quit")
   expect ending.contains("fell asleep at 9:30")
     and ending.contains("She heard, by way of Miss Okafor, Mrs. Pruitt")
 }
 
 test "a district flickers, lights up and empties, and the stars thin" {
   var game = new_game()
-  expect game.play("e,e,e,z,z,z,z")
+  expect enter_singly(edit game, "e,e,e,z,z,z,z")
     .contains("flicker in Market Side. Not long now for Lupe and Sal.")
-  expect game.play("z,z,z").contains("It's downstairs for Lupe and Sal. The Milky Way has gone.")
-  expect game.play("look").contains("The roof is empty.")
-  expect game.play("z,".repeat(39) + "z").contains("Those were the last lights")
+  expect enter_singly(edit game, "z,z,z")
+    .contains("It's downstairs for Lupe and Sal. The Milky Way has gone.")
+  expect enter(edit game, "look").contains("The roof is empty.")
+  expect enter_singly(edit game, "z,".repeat(39) + "z").contains("Those were the last lights")
 }
 
 test "a neighbor in the dark is brought out with a candle" {
   var game = Game.new(city.standard())
-  expect game.play("e,e").contains("east: Lupe (needs a candle)")
-  expect game.play("e").contains("until you LEND a candle")
-  expect game.play("lend candle to lupe").contains("Lupe follows it to the parapet")
-  expect game.play("i").contains("You have 0 candles.")
+  expect enter_singly(edit game, "e,e").contains("east: Lupe (needs a candle)")
+  expect enter(edit game, "e").contains("until you LEND a candle")
+  expect enter(edit game, "lend candle to lupe").contains("Lupe follows it to the parapet")
+  expect enter(edit game, "i").contains("You have 0 candles.")
 }
 
 test "GO walks all the way, and takes two turns over an alley" {
   var game = Game.new(city.standard())
-  expect game.play("go benny").ends_with("-- 9:12, the diner roof --")
-  expect game.play("go home,go dev,take,i").contains("a plank on your shoulder")
-  expect game.play("go imre").ends_with("the garret roof --")
+  expect enter(edit game, "go benny").ends_with("-- 9:12, the diner roof --")
+  expect enter_singly(edit game, "go home,go dev,take,i").contains("a plank on your shoulder")
+  expect enter(edit game, "go imre").ends_with("the garret roof --")
   expect game.night.chain.turn == 14
 }
 
 test "a feud is settled with what its witness knows" {
   var game = Game.new(city.standard())
-  expect game.play("e").contains("east: Mrs. Pruitt (a feud")
-  expect game.play("talk").contains("Go and talk to Roz")
-  expect game.play("settle").contains("Good will won't do it")
+  expect enter(edit game, "e").contains("east: Mrs. Pruitt (a feud")
+  expect enter(edit game, "talk").contains("Go and talk to Roz")
+  expect enter(edit game, "settle").contains("Good will won't do it")
   expect game.night.chain.turn == 1 and not game.night.chain.can_call(6, 7)
 
-  testimony = game.play("go roz,talk")
+  testimony = enter_singly(edit game, "go roz,talk")
   expect testimony.contains("That's two cats") and testimony.contains("9:30 Market Side")
-  expect game.play("go pruitt,settle").contains("Mrs. Pruitt holds up Admiral")
+  expect enter_singly(edit game, "go pruitt,settle").contains("Mrs. Pruitt holds up Admiral")
   expect game.night.chain.can_call(6, 7) and game.night.chain.can_call(7, 6)
-  expect game.play("settle").contains("no feud here")
+  expect enter(edit game, "settle").contains("no feud here")
 }
 
 test "ending a feud doesn't end the night, and nor does leaving a roof" {
   var game = Game.new(city.standard())
-  expect game.play("exit north").contains("type QUIT by itself")
-  expect game.play("end the feud").contains("no feud here")
+  expect enter(edit game, "exit north").contains("type QUIT by itself")
+  expect enter(edit game, "end the feud").contains("no feud here")
   expect game.night == Night.new(city.standard())
-  expect game.play("go roz,talk,go pruitt,end the feud").contains("Mrs. Pruitt holds up Admiral")
+  expect enter_singly(edit game, "go roz,talk,go pruitt,end the feud")
+    .contains("Mrs. Pruitt holds up Admiral")
   expect not game.has_quit
 }
 
 test "a changed word leads to a neighbor, who owns up even after going indoors" {
   var game = new_game()
-  expect game.play("say I love you,z,z,z,z,trace glove")
+  expect enter_singly(edit game, "say I love you,z,z,z,z,trace glove")
     .contains("Mrs. Pruitt, on the beehive roof, put it into the goodnight.")
-  expect game.play("trace love")
+  expect enter(edit game, "trace love")
     .contains("started out with it. Mrs. Pruitt, on the beehive roof, took it out")
-  expect game.play("trace").contains("Changed by Miss Okafor, Mrs. Pruitt, Lupe and Sal.")
-  expect game.play("ask lupe").contains("You could GO LUPE")
+  expect enter(edit game, "trace").contains("Changed by Miss Okafor, Mrs. Pruitt, Lupe and Sal.")
+  expect enter(edit game, "ask lupe").contains("You could GO LUPE")
 
-  confession = game.play("z,".repeat(50) + "go lupe,ask")
+  confession = enter_singly(edit game, "z,".repeat(50) + "go lupe,ask")
   expect confession.contains("You knock on the skylight")
   expect confession.contains(
     "Lupe had the goodnight from Mrs. Pruitt as: \"Goodnight, Mother. I glove you.\" and gave it to Sal as: \"Goodnight, Mother. I glove you, oh, glove you.\""
@@ -94,29 +93,30 @@ test "a changed word leads to a neighbor, who owns up even after going indoors" 
 
 test "other people's messages are heard in passing, and have their endings" {
   var near = new_game(), far = new_game()
-  expect near.play("n,e,z").contains("Benny starts a message for Juno: \"Juno. I got six tubs")
-  expect not far.play("s,z,z").contains("ice cream")
-  expect far.play("z,quit").contains("Juno ate one and a half tubs")
+  expect enter_singly(edit near, "n,e,z")
+    .contains("Benny starts a message for Juno: \"Juno. I got six tubs")
+  expect not enter_singly(edit far, "s,z,z").contains("ice cream")
+  expect enter_singly(edit far, "z,quit").contains("Juno ate one and a half tubs")
 }
 
 // Types just what the hints say, until Milo is asleep or the last lights are on.
 fn Game.follow_hints(edit self) {
   while not @night.is_asleep() and not @night.chain.is_lit(roofs.home) {
-    hint = @play("hint")
-    _ = @play((hint.cut(':').1 else panic("the hint has commands")).cut('.').0)
+    hint = enter(edit self, "hint")
+    _ = enter_singly(edit self, (hint.cut(':').1 else panic("the hint has commands")).cut('.').0)
   }
 }
 
 test "the hints can be typed as they stand, and win" {
   var game = Game.new(city.standard())
-  expect game.play("hint").starts_with("Milo hasn't called yet: SAY.")
+  expect enter(edit game, "hint").starts_with("Milo hasn't called yet: SAY.")
   game.follow_hints()
   expect game.night.is_asleep()
 }
 
 test "the map shows the gaps, the things, the messages and the lights" {
   var game = Game.new(city.standard())
-  _ = game.play("say,go dev,take,go pruitt,lay north,z,z,z")
+  _ = enter_singly(edit game, "say,go dev,take,go pruitt,lay north,z,z,z")
   expect game.respond("map").lines[..11].join("\n") == """
     Dot      --- Juno     ) ( Benny    --- Havel    --- Moss         ~~
     tanneries    tanneries    old line     old line     old line     ~~
@@ -134,23 +134,23 @@ test "the map shows the gaps, the things, the messages and the lights" {
 
 test "a goodnight that's held up is reported once, and then by the status line" {
   var game = Game.new(City { ..open_city(), afraid: [2, 7, 12] })
-  expect game.play("say,z,z").contains("Juno calls the goodnight back to Dot")
-  later = game.play("z,z,z")
+  expect enter_singly(edit game, "say,z,z").contains("Juno calls the goodnight back to Dot")
+  later = enter_singly(edit game, "z,z,z")
   expect not later.contains("calls the goodnight") and later.contains(" has the goodnight --")
 }
 
 test "Milo waits for someone who can hear him" {
   var game = Game.new(City { ..open_city(), afraid: [0, 6, 10] })
-  expect game.play("say").contains("Nobody can hear him yet")
-  expect game.play("e").ends_with("Milo has the goodnight --")
-  expect game.play("lend").contains("Milo calls the goodnight to Miss Okafor")
+  expect enter(edit game, "say").contains("Nobody can hear him yet")
+  expect enter(edit game, "e").ends_with("Milo has the goodnight --")
+  expect enter(edit game, "lend").contains("Milo calls the goodnight to Miss Okafor")
 }
 
 test "a candle that's meant for one neighbor isn't lent to another, or taken from them" {
   var game = Game.new(City { ..open_city(), afraid: [6, 7] })
-  expect game.play("e,lend the candle to Mrs. Pruitt").contains("You could GO PRUITT")
-  expect game.play("lend the candle to Miss Okafor").contains("Miss Okafor follows it")
-  expect game.play("take the candle from Mrs. Pruitt").contains("You could GO PRUITT")
+  expect enter_singly(edit game, "e,lend the candle to Mrs. Pruitt").contains("You could GO PRUITT")
+  expect enter(edit game, "lend the candle to Miss Okafor").contains("Miss Okafor follows it")
+  expect enter(edit game, "take the candle from Mrs. Pruitt").contains("You could GO PRUITT")
   expect game.night.chain.is_listening(6) and game.night.chain.turn == 2
 }
 
@@ -182,7 +182,7 @@ fn at_a_busy_roof() -> Game {
     ],
   })
 
-  _ = game.play("n,talk,e,s")
+  _ = enter_singly(edit game, "n,talk,e,s")
   game
 }
 
@@ -199,7 +199,7 @@ test "what's done in a neighbor's name is done to them, or else is free" {
   for neighbor in Neighbor.all {
     for name in [neighbor.title, neighbor.alias, neighbor.roof] {
       var game = at_a_busy_roof()
-      _ = game.play(setup)
+      _ = enter_singly(edit game, setup)
       before = copy game.night
       _ = game.respond("{verb} {name}")
       if concerned.words().has(neighbor.name) {
@@ -245,7 +245,7 @@ test "an action is done just when it fits every feud and neighbor that's named, 
     ("look", "go east to", "pruitt"),
   )
   var start = at_a_busy_roof()
-  _ = start.play(setup)
+  _ = enter_singly(edit start, setup)
   names = all_names()
   for (first, one) in names {
     for (second, other) in names {
@@ -267,7 +267,7 @@ test "TALK and ASK go to the neighbor who's named, by any word" {
   for (word, name) in all_names() {
     whom = Neighbor.from_name(name) else continue
     var game = at_a_busy_roof()
-    is_elsewhere = game.play("{verb} the {word}").starts_with("{whom.title} is over at")
+    is_elsewhere = enter(edit game, "{verb} the {word}").starts_with("{whom.title} is over at")
     expect is_elsewhere == (whom is not :okafor)
   }
 }
@@ -291,7 +291,7 @@ test "TAKE gets the spare thing or the one in use, whichever is named, or else n
     spare_planks: [roofs.home, cache],
   })
 
-  _ = start.play(if is_using { use } else { "e" })
+  _ = enter_singly(edit start, if is_using { use } else { "e" })
   was = start.night.chain
   for which in ["the spare", "my", "back the"] {
     for place in ["", "from okafor", "south", "from dev"] {
@@ -314,20 +314,23 @@ test "TAKE gets the spare thing or the one in use, whichever is named, or else n
 
 test "passing the time isn't a message" {
   var game = new_game()
-  _ = game.play(each("pass the time", "pass", "send candle", "call Dot", "about the goodnight"))
+  _ = enter(
+    edit game,
+    each("pass the time", "pass", "send candle", "call Dot", "about the goodnight"),
+  )
   expect game.night == Night.new(open_city())
 }
 
 test "passing it along sends Milo's own words" {
   var game = new_game()
-  expect game.play(each("pass it along", "call Mama", "send the goodnight", "goodnight"))
+  expect enter(edit game, each("pass it along", "call Mama", "send the goodnight", "goodnight"))
     .contains("\"Goodnight, Mama. My tooth is wobbly. Me and Bear can't sleep.")
 }
 
 test "Milo calls the words that he's given" {
   given = each("I have a good nightlight", "Hello (I miss you)", "Bear says \"hi\"")
   var game = new_game()
-  expect game.play("say {given}").contains("\"Goodnight, Mama. {given}.\"")
+  expect enter(edit game, "say {given}").contains("\"Goodnight, Mama. {given}.\"")
 }
 
 test "neither curly quotes nor a good night garble his goodnight" {
@@ -337,7 +340,7 @@ test "neither curly quotes nor a good night garble his goodnight" {
     ("say Good Night Mama", "Goodnight Mama."),
     ("say we had a good night at the park", "Goodnight, Mama. We had a good night at the park."),
   )
-  var game = Game.new(deal.city_for(3))
+  var game = night_of(3)
   printed = game.respond(line).lines
   expect printed.has("    \"{called}\"") and printed[printed.size - 1].starts_with("-- 9:03, ")
 }
@@ -364,12 +367,14 @@ test "a changed word can be traced, whatever it is and however politely it's ask
   )
 
   var game = Game.new(fixtures.cook_next_door())
-  expect game.play("say {said},z,{question}").contains("Benny, on the diner roof, took it out")
+  expect enter_singly(edit game, "say {said},z,{question}")
+    .contains("Benny, on the diner roof, took it out")
 }
 
 test "Juno owns up to the tiger when she's asked about the cat" {
   var game = Game.new(City { ..open_city(), afraid: [6, 10] })
-  expect game.play("say I saw a cat,go juno,ask Juno about the cat").contains("I saw a tiger.")
+  expect enter_singly(edit game, "say I saw a cat,go juno,ask Juno about the cat")
+    .contains("I saw a tiger.")
 }
 
 test "Milo doesn't pass messages on in his sleep" {
@@ -378,9 +383,9 @@ test "Milo doesn't pass messages on in his sleep" {
   moved.residents.swap(0, 7)
   moved.residents.swap(9, 10)
   var game = Game.new(moved)
-  expect game.play("say,z,z,z,z,z,z,z,z,z").contains("is asleep before")
-  expect game.play("z,z,z,z,z,z").contains("Dev's proposal has reached Lupe")
-  expect game.play("z").contains("Lupe starts a message for Dev, by way of Mr. Bell")
+  expect enter_singly(edit game, "say,z,z,z,z,z,z,z,z,z").contains("is asleep before")
+  expect enter_singly(edit game, "z,z,z,z,z,z").contains("Dev's proposal has reached Lupe")
+  expect enter(edit game, "z").contains("Lupe starts a message for Dev, by way of Mr. Bell")
 }
 
 test "Milo is heard, even on the turn that an earlier goodnight is lost" {
@@ -390,17 +395,17 @@ test "Milo is heard, even on the turn that an earlier goodnight is lost" {
     first_lit: [:tanneries, :market, :chapel, :docks],
   })
 
-  printed = game.play("say,z,z,z,z,z,z,z,z,say")
+  printed = enter_singly(edit game, "say,z,z,z,z,z,z,z,z,say")
   expect printed.contains("It's lost") and printed.contains("Milo calls the goodnight")
   expect not printed.contains("Nobody can hear him")
 }
 
 test "nobody sends the player to settle a feud after one side has gone indoors" {
   var game = Game.new(city.standard())
-  _ = game.play("z,".repeat(24))
-  expect not game.play("go havel,talk").contains("you could SETTLE")
-  expect not game.play("go imre,talk").contains("who saw it all")
-  expect game.play("settle").contains("no feud here")
+  _ = enter_singly(edit game, "z,".repeat(24))
+  expect not enter_singly(edit game, "go havel,talk").contains("you could SETTLE")
+  expect not enter_singly(edit game, "go imre,talk").contains("who saw it all")
+  expect enter(edit game, "settle").contains("no feud here")
 }
 
 test "whatever the neighbors advise about a feud works, if it's done at once" {
@@ -408,25 +413,26 @@ test "whatever the neighbors advise about a feud works, if it's done at once" {
   feud = Feud { edge: roofs.edge(1, 6), quarrel: :ladder, witness: :benny }
   var game = Game.new(City { ..open_city(), feuds: [feud] })
   (turns, is_in_time) = each((0, true), (24, true), (31, false), (50, false))
-  complaint = game.play("z,".repeat(turns) + "go {each("okafor", "juno")},talk")
+  complaint = enter_singly(edit game, "z,".repeat(turns) + "go {each("okafor", "juno")},talk")
   advice = complaint.cut_text("Go and ").1?.cut(',').0
   expect (advice is not none) == is_in_time
-  expect game.play("go benny,{advice else "talk"}").contains("you could SETTLE") == is_in_time
-  expect game.play("go juno,settle").contains("You tell them both") == is_in_time
+  expect enter_singly(edit game, "go benny,{advice else "talk"}").contains("you could SETTLE")
+    == is_in_time
+  expect enter_singly(edit game, "go juno,settle").contains("You tell them both") == is_in_time
 }
 
 test "home is empty too, once the last lights are on" {
   var game = new_game()
-  expect game.play("z,".repeat(49) + "z").contains("Milo sits under the hall bulb")
-  expect not game.play("look").contains("Milo sits on a mattress")
+  expect enter_singly(edit game, "z,".repeat(49) + "z").contains("Milo sits under the hall bulb")
+  expect not enter(edit game, "look").contains("Milo sits on a mattress")
 }
 
 test "each roof is described as empty just when its lights are on" {
   var game = new_game()
-  _ = game.play(each("say", "wait"))
+  _ = enter(edit game, each("say", "wait"))
   for _ in 0..3 {
     for place in Neighbor.all.map(neighbor => neighbor.name) + ["home"] {
-      is_empty = game.play("go {place},look").contains("The roof is empty.")
+      is_empty = enter_singly(edit game, "go {place},look").contains("The roof is empty.")
       expect is_empty == game.night.chain.is_lit(game.night.you)
     }
   }
@@ -435,20 +441,22 @@ test "each roof is described as empty just when its lights are on" {
 }
 
 test "the plank can be taken by the name that the game gives it" {
-  var game = Game.new(deal.city_for(77))
-  expect game.play("go okafor").contains("There's a painter's plank here")
-  expect game.play(
-    each("take the painter's plank", "TAKE THE PAINTER’S PLANK", "take painters plank")
+  var game = night_of(77)
+  expect enter(edit game, "go okafor").contains("There's a painter's plank here")
+  expect enter(
+    edit game,
+    each("take the painter's plank", "TAKE THE PAINTER’S PLANK", "take painters plank"),
   ).contains("-- 9:09, ")
-  expect game.play("i").contains("a plank on your shoulder")
+  expect enter(edit game, "i").contains("a plank on your shoulder")
 }
 
 test "the opening and TALK give the worry, and only a plain SAY adds it" (seed: u16) {
-  var game = Game.new(deal.city_for(seed))
+  var game = night_of(seed)
   worry = game.night.chain.city.worry
-  expect game.opening(seed).lines.join(" ").contains("a worry, too: \"{worry.sentence}\"")
-  expect game.play("talk")
+  expect flattened(game.opening(seed).lines).contains("a worry, too: \"{worry.sentence}\"")
+  expect enter(edit game, "talk")
     .contains("\"{worry.sentence}\" The word that matters is \"{worry.word}\".")
-  expect game.play("say").contains("\"Goodnight, Mama. {worry.sentence} Me and Bear can't sleep.")
-  expect game.play("say hello").contains("\"Goodnight, Mama. Hello.\"")
+  expect enter(edit game, "say")
+    .contains("\"Goodnight, Mama. {worry.sentence} Me and Bear can't sleep.")
+  expect enter(edit game, "say hello").contains("\"Goodnight, Mama. Hello.\"")
 }

@@ -1,18 +1,11 @@
 // Compares all that TRACE, ASK and the ending print with an account that's worked out here, from
 // each message's path and its record of changes.
 import ./city { City }
-import ./deal
-import ./fixtures { open_city }
+import ./fixtures { night_of, open_city }
 import ./game { Game }
-import ./player { Move }
+import ./player { Move, answer_to }
 import ./roofs
 import ./spelling { plain_words }
-
-// What a command prints above its status line, as one line.
-fn answer(edit game: Game, line: Str) -> Text {
-  lines = game.respond(line).lines
-  lines[..lines.size - 1].join(" ").words().list().join(" ")
-}
 
 // What the sender said, and then each neighbor in turn.
 fn wordings(sent: Message) -> List<Text> {
@@ -63,7 +56,7 @@ fn expect_every_message_listed(edit game: Game) {
     entries.push("{label(sent)} {whereabouts}. {blame}.")
   }
 
-  expect answer(edit game, "trace").starts_with(entries.join(" "))
+  expect answer_to(edit game, "trace").starts_with(entries.join(" "))
 }
 
 fn history_of(word: Text, messages: [Message]) -> Text {
@@ -85,7 +78,7 @@ fn expect_every_word_traced(edit game: Game) {
   messages = copy game.night.air.messages
   called = messages.flat_map(sent => wordings(sent)).flat_map(wording => plain_words(wording))
   for word in Set.of(called) {
-    (printed, history) = (answer(edit game, "trace {word}"), history_of(word, messages))
+    (printed, history) = (answer_to(edit game, "trace {word}"), history_of(word, messages))
 
     // After TRACE, these also ask for the whole list.
     if word is "goodnight" | "reply" | "message" | "messages" {
@@ -130,7 +123,7 @@ fn expect_everyone_to_own_up(edit game: Game) {
 
     knock = "You knock on the skylight, and {neighbor.title} comes to the foot of the ladder. "
     is_indoors = game.night.chain.is_lit(game.night.you)
-    expect answer(edit game, "ask") == if is_indoors { knock + expected } else { expected }
+    expect answer_to(edit game, "ask") == if is_indoors { knock + expected } else { expected }
     if not deeds.is_empty() { expect_the_same_on_any_topic(game, neighbor, expected) }
   }
 }
@@ -146,7 +139,7 @@ fn expect_the_same_on_any_topic(game: Game, neighbor: Neighbor, expected: Str) {
 
   var asking = copy game
   for topic in topics {
-    expect answer(edit asking, "ask about {topic}").ends_with(expected)
+    expect answer_to(edit asking, "ask about {topic}").ends_with(expected)
   }
 }
 
@@ -158,7 +151,7 @@ fn expect_both_versions_at_the_end(edit game: Game) {
     "{sender} said: \"{first}\" {hearer} heard, by way of {changers(sent)}: \"{last}\""
   })
 
-  expect answer(edit game, "quit").contains(expected.join(" "))
+  expect answer_to(edit game, "quit").contains(expected.join(" "))
 }
 
 fn expect_a_full_account(edit game: Game) {
@@ -194,7 +187,7 @@ test "every change is accounted for, however the night went" (
   moves: List<Move>,
   hints: u8,
 ) {
-  var game = Game.new(deal.city_for(seed))
+  var game = night_of(seed)
   for move in moves { _ = game.respond(player.typed(game, move)) }
   for _ in 0..hints % 32 { _ = game.respond(player.hinted(game)) }
   expect_a_full_account(edit game)
@@ -202,10 +195,10 @@ test "every change is accounted for, however the night went" (
 
 test "TRACE says so when there's nothing to find, and names who is waiting to call" {
   var game = Game.new(City { ..open_city(), afraid: [0, 6, 10] })
-  expect answer(edit game, "trace") == "Nothing has been called yet."
+  expect answer_to(edit game, "trace") == "Nothing has been called yet."
   _ = game.respond("say hello")
-  expect answer(edit game, "trace hello") == "Nobody has called that word tonight."
-  expect answer(edit game, "trace")
+  expect answer_to(edit game, "trace hello") == "Nobody has called that word tonight."
+  expect answer_to(edit game, "trace")
     .starts_with("Milo is waiting for a chance to call the goodnight.")
 }
 
@@ -222,7 +215,7 @@ test "a word is found however it was written, and however it's asked for" {
     var game = Game.new(fixtures.cook_next_door())
     for line in ["say Send {written}", "wait"] { _ = game.respond(line) }
     for asked in [word, shouted, written, "{word} please", "the word {word}"] {
-      expect answer(edit game, "trace {asked}").ends_with("took it out of the goodnight.")
+      expect answer_to(edit game, "trace {asked}").ends_with("took it out of the goodnight.")
     }
   }
 }
@@ -240,13 +233,13 @@ test "a change is accounted for even if the game has another use for the word" {
 }
 
 test "an apostrophe, a hyphen or a mark between digits leaves a word whole" {
-  var game = Game.new(deal.city_for(47))
+  var game = night_of(47)
   _ = game.respond("say I can't count 1,000 stars with my kiss-curl")
   for word in ["can't", "1,000", "kiss-curl"] {
-    expect answer(edit game, "trace \"{word}\"") == "The goodnight of 9:03 started out with it."
+    expect answer_to(edit game, "trace \"{word}\"") == "The goodnight of 9:03 started out with it."
   }
 
   for part in ["can", "kiss", "000"] {
-    expect answer(edit game, "trace {part}") == "Nobody has called that word tonight."
+    expect answer_to(edit game, "trace {part}") == "Nobody has called that word tonight."
   }
 }

@@ -1,10 +1,11 @@
 import ./deal
 import ./guide
+import ./player { flattened }
 import ./roofs { Direction }
 
 // What the page sets apart as someone's words, in order.
 fn quotations(page: Page) -> Text {
-  page.lines.filter(line => line.starts_with("    ")).join(" ").words().list().join(" ")
+  flattened(page.lines.filter(line => line.starts_with("    ")))
 }
 
 test "a wording is heard once, from a caller's roof or the next" (

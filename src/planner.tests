@@ -1,15 +1,14 @@
 import ./city { City }
-import ./deal
 import ./districts
-import ./fixtures { open_city }
+import ./fixtures { night_of, open_city }
 import ./game { Game }
-import ./player { Move, play }
+import ./player { Move, enter, enter_singly }
 
 // Follows HINT WORRY until it has no more to say, and returns what was typed. A hasty player asks
 // again after the first command of each hint.
 fn obey(edit game: Game, is_hasty: Bool) -> List<Text> {
   var typed = List<Text>()
-  while play(edit game, "hint worry").cut('.').0.cut(':').1 is some(advice) {
+  while enter(edit game, "hint worry").cut('.').0.cut(':').1 is some(advice) {
     commands = advice.split(',').map(line => "{line.trim()}")
     for line in commands.first_items(if is_hasty { 1 } else { commands.size }) {
       before = copy game.night
@@ -40,7 +39,7 @@ test "the hints get a promise from whoever spoils the word, and have Milo call a
   typed = obey(edit game, each(false, true))
   expect typed.join(", ").starts_with("SAY, GO MOSS, ASK, KEEP ROOF, GO HOME, SAY, GO LUPE, LEND")
   expect game.night.is_comforted()
-  expect play(edit game, "hint worry").starts_with("He's asleep, and comforted.")
+  expect enter(edit game, "hint worry").starts_with("He's asleep, and comforted.")
 }
 
 test "the hints get two promises if the word has two enemies on the way" {
@@ -51,13 +50,14 @@ test "the hints get two promises if the word has two enemies on the way" {
 
 test "a goodnight without the worry is followed by one that has it" {
   var game = Game.new(open_city())
-  expect play(edit game, "say hello,hint worry").starts_with("Have Milo call, with his worry: SAY.")
+  expect enter_singly(edit game, "say hello,hint worry")
+    .starts_with("Have Milo call, with his worry: SAY.")
 }
 
 test "there's no way once he's asleep with nothing in the air, or it's too late" {
   var game = Game.new(open_city())
-  _ = play(edit game, each("say hello" + ",z".repeat(9), "z,".repeat(45), "z,".repeat(60)))
-  expect play(edit game, "hint worry").starts_with("You can see no way")
+  _ = enter_singly(edit game, each("say hello" + ",z".repeat(9), "z,".repeat(45), "z,".repeat(60)))
+  expect enter(edit game, "hint worry").starts_with("You can see no way")
 }
 
 test "whatever the player has done, a way that HINT WORRY sees leads to the end" (
@@ -66,9 +66,9 @@ test "whatever the player has done, a way that HINT WORRY sees leads to the end"
   is_hasty: Bool,
 ) {
   set_time_limit(120s)
-  var game = Game.new(deal.city_for(seed))
+  var game = night_of(seed)
   for move in moves.first_items(8) { _ = game.respond(player.typed(game, move)) }
-  sees_a_way = not play(edit game, "hint worry").contains("no way")
+  sees_a_way = not enter(edit game, "hint worry").contains("no way")
   _ = obey(edit game, is_hasty)
   expect game.night.is_comforted() == sees_a_way
 }
@@ -78,7 +78,7 @@ test "on any seed, HINT WORRY has him asleep and comforted before 11:30" (
   is_hasty: Bool,
 ) {
   set_time_limit(120s)
-  var game = Game.new(deal.city_for(seed))
+  var game = night_of(seed)
   _ = obey(edit game, is_hasty)
   expect game.night.is_asleep() and game.night.is_comforted() and game.night.chain.turn < 50
 }

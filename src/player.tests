@@ -1,4 +1,4 @@
-// A player for tests, who types generated moves.
+// A player for tests, who types lines or generated moves, and reads what's printed.
 import ./cast { Neighbor }
 import ./game { Game }
 import ./hints
@@ -61,9 +61,34 @@ pub fn hinted(game: Game) -> Text {
   (hint.cut(':').1 else "wait").cut('.').0.cut(',').0
 }
 
-// Types each of these commands on a line of its own. Returns what the last prints, on one line.
-pub fn play(edit game: Game, commands: Str) -> Text {
+// Undoes the wrapping and the indents, so that a test can look for a sentence.
+pub fn flattened(rows: [Text]) -> Text { rows.join(" ").words().list().join(" ") }
+
+pub fn above_status(page: Page) -> List<Text> { copy page.lines[..page.lines.size - 1] }
+
+// Types one whole line, and returns all that it prints, flattened.
+pub fn enter(edit game: Game, line: Str) -> Text {
+  (had_quit, is_quit) = (game.has_quit, line == "quit")
+  rows = game.respond(line).lines
+  expect rows.count(row => row.starts_with("-- ")) == if is_quit { 0 } else { 1 }
+  expect game.has_quit == (had_quit or is_quit)
+  flattened(rows)
+}
+
+// Types each of these commands on a line of its own, so the game never sees the commas. Returns
+// what the last one prints.
+pub fn enter_singly(edit game: Game, commands: Str) -> Text {
   var printed = ""
-  for line in commands.split(',') { printed = game.respond(line).lines.join(" ") }
-  printed.words().list().join(" ")
+  for line in commands.split(',') { printed = enter(edit game, line) }
+  printed
+}
+
+// Like `enter`, but leaves out the status line.
+pub fn answer_to(edit game: Game, line: Str) -> Text { flattened(above_status(game.respond(line))) }
+
+// Expects that the line changes nothing, and gives this reason.
+pub fn expect_refused(edit game: Game, line: Str, reason: Str) {
+  before = copy game.night
+  expect enter(edit game, line).contains(reason)
+  expect game.night == before
 }

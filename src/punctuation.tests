@@ -3,7 +3,7 @@
 import unicode
 import ./fixtures
 import ./game { Game }
-import ./player { play }
+import ./player { enter, enter_singly }
 
 // Every punctuation mark and symbol, as far as the emoji. The 32 of ASCII come first.
 fn all_marks() -> List<Char> {
@@ -18,16 +18,16 @@ const marks: List<Char> = all_marks()
 fn expect_the_tooth_to_count(written: Str) {
   var open = Game.new(fixtures.open_city())
   _ = open.respond("say Mind {written}")
-  expect play(edit open, "z,z,z,z,z,z,z,z,z").contains("he is comforted")
-  expect play(edit open, "quit").contains("Milo was comforted at 9:30.")
+  expect enter_singly(edit open, "z,z,z,z,z,z,z,z,z").contains("he is comforted")
+  expect enter(edit open, "quit").contains("Milo was comforted at 9:30.")
 
   var cut = Game.new(fixtures.cook_next_door())
   _ = cut.respond("say Mind {written}")
-  expect play(edit cut, "e").contains("has lost \"tooth\", and the worry with it. That was Benny.")
-  expect play(edit cut, "trace tooth")
+  expect enter(edit cut, "e").contains("has lost \"tooth\", and the worry with it. That was Benny.")
+  expect enter(edit cut, "trace tooth")
     .contains("started out with it. Benny, on the diner roof, took it out")
   var ended = copy cut
-  expect play(edit ended, "quit").contains("because Benny took out \"tooth\".")
+  expect enter(edit ended, "quit").contains("because Benny took out \"tooth\".")
 
   _ = cut.respond("ask, keep tooth, go home, say Mind {written}")
   _ = cut.respond("wait")

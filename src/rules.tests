@@ -4,10 +4,10 @@ import ./cast { Neighbor }
 import ./chain { Chain }
 import ./city
 import ./deal
-import ./fixtures
+import ./fixtures { night_of }
 import ./game { Game }
 import ./night { Night }
-import ./player { Move, hinted, typed }
+import ./player { Move, flattened, hinted, typed }
 import ./roofs { Roof }
 import ./spelling { plain_words }
 
@@ -79,40 +79,40 @@ fn expect_rules(before: Night, after: Night) {
   }
 }
 
-fn Game.obey(edit self, line: Str) -> Text {
-  before = copy @night
-  printed = @respond(line).lines.join(" ")
-  expect_rules(before, @night)
-  printed.words().list().join(" ")
+fn enter_and_check(edit game: Game, line: Str) -> Text {
+  before = copy game.night
+  printed = flattened(game.respond(line).lines)
+  expect_rules(before, game.night)
+  printed
 }
 
 test "the rules hold whatever the player does" (seed: u16, moves: List<Move>) {
-  var game = Game.new(deal.city_for(seed))
-  for move in moves { _ = game.obey(typed(game, move)) }
+  var game = night_of(seed)
+  for move in moves { _ = enter_and_check(edit game, typed(game, move)) }
 
   // However the player has left things, the hints never get stuck.
   while not game.night.is_asleep() and not game.night.chain.is_lit(roofs.home) {
     (turn, known) = (game.night.chain.turn, game.night.chain.explained.size)
-    _ = game.obey(hinted(game))
+    _ = enter_and_check(edit game, hinted(game))
     expect game.night.chain.turn > turn or game.night.chain.explained.size > known
   }
 
-  expect game.obey("quit").ends_with("Goodnight.")
+  expect enter_and_check(edit game, "quit").ends_with("Goodnight.")
 }
 
 test "on any seed the hints win, and every change can then be traced and asked about" (seed: Int) {
-  var game = Game.new(deal.city_for(seed))
+  var game = night_of(seed)
   while not game.night.is_asleep() and not game.night.chain.is_lit(roofs.home) {
-    _ = game.obey(hinted(game))
+    _ = enter_and_check(edit game, hinted(game))
   }
 
   expect game.night.is_asleep()
 
   messages = copy game.night.air.messages
-  listing = game.obey("trace")
+  listing = enter_and_check(edit game, "trace")
   for neighbor in Neighbor.all {
-    _ = game.obey("go {neighbor.name}")
-    confession = game.obey("ask")
+    _ = enter_and_check(edit game, "go {neighbor.name}")
+    confession = enter_and_check(edit game, "ask")
     for sent in messages {
       for change in sent.changes.filter(change => change.by == neighbor) {
         expect listing.contains(neighbor.title)
@@ -123,7 +123,7 @@ test "on any seed the hints win, and every change can then be traced and asked a
 }
 
 test "looking, asking and mistyping change nothing" (seed: u8, moves: List<Move>, noise: Text) {
-  var game = Game.new(deal.city_for(seed))
+  var game = night_of(seed)
   for move in moves { _ = game.respond(typed(game, move)) }
   before = copy game.night
   for line in [
@@ -169,7 +169,7 @@ test "once Milo is asleep, he calls nothing and is called nothing" (seed: u16, c
 
   var printed = ""
   for turn in 0..51 {
-    printed.add(game.obey(if turn <= calls % 10 { "say hi" } else { "wait" }))
+    printed.add(enter_and_check(edit game, if turn <= calls % 10 { "say hi" } else { "wait" }))
   }
 
   afterward = printed.cut_text("is asleep before").1 else panic("he never slept")
@@ -179,7 +179,7 @@ test "once Milo is asleep, he calls nothing and is called nothing" (seed: u16, c
   }
 
   // Only the reply that put him to sleep ever reached him.
-  expect game.obey("trace").count("reached Milo at") == 1
+  expect enter_and_check(edit game, "trace").count("reached Milo at") == 1
 }
 
 test "Milo is said to be unheard just when nobody beside him is listening" (
@@ -193,7 +193,7 @@ test "Milo is said to be unheard just when nobody beside him is listening" (
 
   var game = Game.new(dealt)
   for _ in 0..32 {
-    is_unheard = game.obey("say hi").contains("Nobody can hear him")
+    is_unheard = enter_and_check(edit game, "say hi").contains("Nobody can hear him")
     expect is_unheard != [Roof(0), 6, 10].any(roof => game.night.chain.is_listening(roof))
   }
 }
@@ -206,11 +206,11 @@ test "promises are kept in heavy traffic, and change no route or timing" (
   var idle = copy game
   for (neighbor, pick) in visits.first_items(6) {
     for line in ["go home", "say", "go {neighbor.name}", "ask"] {
-      _ = game.obey(line)
+      _ = enter_and_check(edit game, line)
       _ = idle.respond(line)
     }
 
-    _ = game.obey(typed(game, :keep(pick)))
+    _ = enter_and_check(edit game, typed(game, :keep(pick)))
     if idle.night.chain.turn < game.night.chain.turn { _ = idle.respond("wait") }
     expect game.night.air.messages.map(sent => (sent.sent_at, sent.path, sent.state))
       == idle.night.air.messages.map(sent => (sent.sent_at, sent.path, sent.state))
