@@ -3,7 +3,7 @@ import ./city { City }
 import ./cast { Neighbor }
 import ./fixtures { night_of, open_city }
 import ./game { Game }
-import ./player { enter, enter_singly }
+import ./player { enter, enter_singly, follow_hints }
 import ./roofs
 import ./worries { Worry }
 
@@ -114,19 +114,14 @@ test "the ending names everyone who took the word out of a goodnight" {
     .contains("because Benny and Mrs. Pruitt took out")
 }
 
-// Follows plain HINT until Milo is asleep, and returns all that was printed.
-fn follow_hints(edit game: Game) -> Text {
-  var printed = ""
-  while not game.night.is_asleep() { printed.add(enter(edit game, player.hinted(game))) }
-  printed
-}
-
 test "plain HINT leaves him worried on most nights, and the worry and the culprit vary" {
   set_time_limit(120s)
   var worries = Set<Worry>(), blamed = Map<Neighbor, Int>(), worried_nights = 0
   for seed in 0..100 {
     var game = night_of(seed)
-    (worry, printed) = (game.night.chain.city.worry, follow_hints(edit game))
+    printed = follow_hints(edit game, "hint", is_hasty: true).printed
+    expect game.night.is_asleep()
+    worry = game.night.chain.city.worry
     worries.add(worry)
     if game.night.is_comforted() { continue }
     worried_nights += 1
@@ -152,7 +147,7 @@ test "seed 47's kiss comforts him, with no space between it and the punctuation"
   called = game.respond("say you forgot my {ending}").lines
   expect called.has("    \"Goodnight, Mama. You forgot my {ending}.\"")
   expect enter(edit game, "trace kiss").starts_with("The goodnight of 9:03 started out with it.")
-  _ = follow_hints(edit game)
+  _ = follow_hints(edit game, "hint", is_hasty: true)
   printed = enter(edit game, "quit")
   expect printed.contains("fell asleep at 10:12") and printed.contains("was comforted at 10:12")
 }

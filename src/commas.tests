@@ -1,7 +1,6 @@
 // Several commands on one line, as they're typed.
 import ./fixtures { night_of }
-import ./game { Game }
-import ./player { Move, above_status, enter, enter_singly, flattened }
+import ./player { Move, above_status, enter, enter_singly, flattened, hinted_line }
 import ./roofs
 
 const dropped = "The rest of the line is dropped."
@@ -215,17 +214,6 @@ test "a line does and prints what its commands would, one by one" (
   expect together == apart
 }
 
-// The printed line that has a hint's commands, unless the hint has given up. Commands are in
-// capitals, so the reason above it has no such word.
-fn advice(edit game: Game, hint: Str) -> Text? {
-  rows = above_status(game.respond(hint)).filter(row => not row.is_empty())
-  if ["or QUIT.", "no way"].any(sign => rows.join(" ").contains(sign)) { return none }
-  (reason, line) = (rows[..rows.size - 1].join(" "), rows[rows.size - 1])
-  expect line == line.upper_ascii() and line.size <= 78
-  expect reason.ends_with(":") and reason.words().all(word => word != word.upper_ascii())
-  line
-}
-
 test "whatever the player has done, a hint's commands can be pasted as they're printed" (
   seed: u16,
   moves: List<Move>,
@@ -234,7 +222,7 @@ test "whatever the player has done, a hint's commands can be pasted as they're p
   set_time_limit(120s)
   var game = night_of(seed)
   for move in moves.first_items(8) { _ = game.respond(player.typed(game, move)) }
-  while advice(edit game, if is_about_worry { "hint worry" } else { "hint" }) is some(line) {
+  while hinted_line(game, if is_about_worry { "hint worry" } else { "hint" }) is some(line) {
     var apart = copy game
     _ = enter_singly(edit apart, line)
 

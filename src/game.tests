@@ -1,6 +1,6 @@
 import ./city { Feud }
 import ./fixtures { night_of, open_city }
-import ./player { enter, enter_singly, flattened }
+import ./player { enter, enter_singly, flattened, follow_hints }
 import ./quarrels { Quarrel }
 import ./spelling { plain_words }
 
@@ -99,18 +99,10 @@ test "other people's messages are heard in passing, and have their endings" {
   expect enter_singly(edit far, "z,quit").contains("Juno ate one and a half tubs")
 }
 
-// Types just what the hints say, until Milo is asleep or the last lights are on.
-fn Game.follow_hints(edit self) {
-  while not @night.is_asleep() and not @night.chain.is_lit(roofs.home) {
-    hint = enter(edit self, "hint")
-    _ = enter_singly(edit self, (hint.cut(':').1 else panic("the hint has commands")).cut('.').0)
-  }
-}
-
 test "the hints can be typed as they stand, and win" {
   var game = Game.new(city.standard())
   expect enter(edit game, "hint").starts_with("Milo hasn't called yet: SAY.")
-  game.follow_hints()
+  _ = follow_hints(edit game, "hint", is_hasty: false)
   expect game.night.is_asleep()
 }
 

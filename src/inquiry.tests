@@ -3,7 +3,7 @@
 import ./city { City }
 import ./fixtures { night_of, open_city }
 import ./game { Game }
-import ./player { Move, answer_to }
+import ./player { Move, answer_to, first_hinted }
 import ./roofs
 import ./spelling { plain_words }
 
@@ -189,7 +189,7 @@ test "every change is accounted for, however the night went" (
 ) {
   var game = night_of(seed)
   for move in moves { _ = game.respond(player.typed(game, move)) }
-  for _ in 0..hints % 32 { _ = game.respond(player.hinted(game)) }
+  for _ in 0..hints % 32 { _ = game.respond(first_hinted(game)) }
   expect_a_full_account(edit game)
 }
 

@@ -2,24 +2,7 @@ import ./city { City }
 import ./districts
 import ./fixtures { night_of, open_city }
 import ./game { Game }
-import ./player { Move, enter, enter_singly }
-
-// Follows HINT WORRY until it has no more to say, and returns what was typed. A hasty player asks
-// again after the first command of each hint.
-fn obey(edit game: Game, is_hasty: Bool) -> List<Text> {
-  var typed = List<Text>()
-  while enter(edit game, "hint worry").cut('.').0.cut(':').1 is some(advice) {
-    commands = advice.split(',').map(line => "{line.trim()}")
-    for line in commands.first_items(if is_hasty { 1 } else { commands.size }) {
-      before = copy game.night
-      _ = game.respond(line)
-      expect game.night != before
-      typed.push(line)
-    }
-  }
-
-  typed
-}
+import ./player { Move, enter, enter_singly, follow_hints }
 
 // The only way is along the middle row, by Captain Moss and Mrs. Pruitt, and Lupe needs a candle.
 fn one_way_game(worry: Worry) -> Game {
@@ -36,7 +19,7 @@ fn one_way_game(worry: Worry) -> Game {
 
 test "the hints get a promise from whoever spoils the word, and have Milo call again" {
   var game = one_way_game(:edge)
-  typed = obey(edit game, each(false, true))
+  typed = follow_hints(edit game, "hint worry", is_hasty: each(false, true)).typed
   expect typed.join(", ").starts_with("SAY, GO MOSS, ASK, KEEP ROOF, GO HOME, SAY, GO LUPE, LEND")
   expect game.night.is_comforted()
   expect enter(edit game, "hint worry").starts_with("He's asleep, and comforted.")
@@ -44,7 +27,8 @@ test "the hints get a promise from whoever spoils the word, and have Milo call a
 
 test "the hints get two promises if the word has two enemies on the way" {
   var game = one_way_game(:lump)
-  expect obey(edit game, each(false, true)).count(line => line == "KEEP BED") == 2
+  typed = follow_hints(edit game, "hint worry", is_hasty: each(false, true)).typed
+  expect typed.count(line => line == "KEEP BED") == 2
   expect game.night.is_comforted()
 }
 
@@ -69,7 +53,7 @@ test "whatever the player has done, a way that HINT WORRY sees leads to the end"
   var game = night_of(seed)
   for move in moves.first_items(8) { _ = game.respond(player.typed(game, move)) }
   sees_a_way = not enter(edit game, "hint worry").contains("no way")
-  _ = obey(edit game, is_hasty)
+  _ = follow_hints(edit game, "hint worry", is_hasty)
   expect game.night.is_comforted() == sees_a_way
 }
 
@@ -79,6 +63,6 @@ test "on any seed, HINT WORRY has him asleep and comforted before 11:30" (
 ) {
   set_time_limit(120s)
   var game = night_of(seed)
-  _ = obey(edit game, is_hasty)
+  _ = follow_hints(edit game, "hint worry", is_hasty)
   expect game.night.is_asleep() and game.night.is_comforted() and game.night.chain.turn < 50
 }

@@ -1,7 +1,6 @@
 // A player for tests, who types lines or generated moves, and reads what's printed.
 import ./cast { Neighbor }
 import ./game { Game }
-import ./hints
 import ./page { Page }
 import ./roofs { Direction }
 
@@ -36,7 +35,7 @@ pub fn typed(game: Game, move: Move) -> Text {
     :say(text) => "say {text}"
     :keep(pick) => "keep {word_to_keep(game, pick)}"
     :plain(verb) => verb.typed
-    :hinted => hinted(game)
+    :hinted => first_hinted(game)
   }
 }
 
@@ -51,14 +50,6 @@ fn word_to_keep(game: Game, pick: u8) -> Text {
   }
 
   choices[pick % choices.size]
-}
-
-// The first command of the hint.
-pub fn hinted(game: Game) -> Text {
-  var page = Page.new()
-  hints.next(edit page, game.night)
-  hint = page.lines.join(" ")
-  (hint.cut(':').1 else "wait").cut('.').0.cut(',').0
 }
 
 // Undoes the wrapping and the indents, so that a test can look for a sentence.
@@ -91,4 +82,43 @@ pub fn expect_refused(edit game: Game, line: Str, reason: Str) {
   before = copy game.night
   expect enter(edit game, line).contains(reason)
   expect game.night == before
+}
+
+// The printed line that has the commands of "hint" or "hint worry", unless the hint has given up.
+// Commands are in capitals, so the reason above them has no such word.
+pub fn hinted_line(game: Game, hint: Str) -> Text? {
+  var asking = copy game
+  rows = above_status(asking.respond(hint)).filter(row => not row.is_empty())
+  expect asking == game
+  if ["or QUIT.", "no way"].any(sign => flattened(rows).contains(sign)) { return none }
+  (reason, line) = (flattened(rows[..rows.size - 1]), rows[rows.size - 1])
+  expect line == line.upper_ascii() and line.size <= 78
+  expect reason.ends_with(":") and reason.words().all(word => word != word.upper_ascii())
+  line
+}
+
+fn commands_on(line: Str) -> List<Text> {
+  line.trim_suffix(".").split(',').map(command => "{command.trim()}")
+}
+
+// The first command of plain HINT, or WAIT once it has given up.
+pub fn first_hinted(game: Game) -> Text { commands_on(hinted_line(game, "hint") else "wait")[0] }
+
+pub data Transcript { typed: List<Text> = [], printed: Text = "" }
+
+// Types a hint's commands singly, until it has no more to give. A hasty player asks again after the
+// first command of each hint.
+pub fn follow_hints(edit game: Game, hint: Str, is_hasty: Bool) -> Transcript {
+  var transcript = Transcript {}
+  while hinted_line(game, hint) is some(line) {
+    commands = commands_on(line)
+    for command in commands.first_items(if is_hasty { 1 } else { commands.size }) {
+      before = copy game.night
+      transcript.printed.add(enter(edit game, command))
+      transcript.typed.push(command)
+      expect game.night != before
+    }
+  }
+
+  transcript
 }

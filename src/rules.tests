@@ -7,7 +7,7 @@ import ./deal
 import ./fixtures { night_of }
 import ./game { Game }
 import ./night { Night }
-import ./player { Move, flattened, hinted, typed }
+import ./player { Move, first_hinted, flattened, typed }
 import ./roofs { Roof }
 import ./spelling { plain_words }
 
@@ -93,7 +93,7 @@ test "the rules hold whatever the player does" (seed: u16, moves: List<Move>) {
   // However the player has left things, the hints never get stuck.
   while not game.night.is_asleep() and not game.night.chain.is_lit(roofs.home) {
     (turn, known) = (game.night.chain.turn, game.night.chain.explained.size)
-    _ = enter_and_check(edit game, hinted(game))
+    _ = enter_and_check(edit game, first_hinted(game))
     expect game.night.chain.turn > turn or game.night.chain.explained.size > known
   }
 
@@ -103,7 +103,7 @@ test "the rules hold whatever the player does" (seed: u16, moves: List<Move>) {
 test "on any seed the hints win, and every change can then be traced and asked about" (seed: Int) {
   var game = night_of(seed)
   while not game.night.is_asleep() and not game.night.chain.is_lit(roofs.home) {
-    _ = enter_and_check(edit game, hinted(game))
+    _ = enter_and_check(edit game, first_hinted(game))
   }
 
   expect game.night.is_asleep()
