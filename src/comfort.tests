@@ -3,7 +3,7 @@ import ./city { City }
 import ./cast { Neighbor }
 import ./fixtures { night_of, open_city }
 import ./game { Game }
-import ./player { enter, enter_singly, follow_hints }
+import ./player { enter, enter_singly, flattened, follow_hints }
 import ./roofs
 import ./worries { Worry }
 
@@ -141,13 +141,13 @@ test "plain HINT leaves him worried on most nights, and the worry and the culpri
   expect blamed.size == 5 and blamed.all((_, nights) => nights <= 40)
 }
 
-test "seed 47's kiss comforts him, with no space between it and the punctuation" {
-  ending = each("kiss...Mama", "kiss—Mama", "kiss,Mama", "kiss- Mama", "[kiss]", "*kiss*")
-  var game = night_of(47)
-  called = game.respond("say you forgot my {ending}").lines
-  expect called.has("    \"Goodnight, Mama. You forgot my {ending}.\"")
-  expect enter(edit game, "trace kiss").starts_with("The goodnight of 9:03 started out with it.")
-  _ = follow_hints(edit game, "hint", is_hasty: true)
-  printed = enter(edit game, "quit")
-  expect printed.contains("fell asleep at 10:12") and printed.contains("was comforted at 10:12")
+test "the opening and TALK give the worry, and only a plain SAY adds it" (seed: u16) {
+  var game = night_of(seed)
+  worry = game.night.chain.city.worry
+  expect flattened(game.opening(seed).lines).contains("a worry, too: \"{worry.sentence}\"")
+  expect enter(edit game, "talk")
+    .contains("\"{worry.sentence}\" The word that matters is \"{worry.word}\".")
+  expect enter(edit game, "say")
+    .contains("\"Goodnight, Mama. {worry.sentence} Me and Bear can't sleep.")
+  expect enter(edit game, "say hello").contains("\"Goodnight, Mama. Hello.\"")
 }

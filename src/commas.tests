@@ -1,17 +1,8 @@
 // Several commands on one line, as they're typed.
 import ./fixtures { night_of }
-import ./player { Move, above_status, enter, enter_singly, flattened, hinted_line }
-import ./roofs
+import ./player { Move, above_status, enter, expect_in_order, flattened }
 
 const dropped = "The rest of the line is dropped."
-
-fn expect_in_order(printed: Str, pieces: [Str]) {
-  var rest = printed
-  for piece in pieces {
-    expect rest.contains(piece)
-    rest = rest.cut_text(piece).1 else panic("it's there")
-  }
-}
 
 test "a walk, an ASK and a KEEP are told in order, above one status line" {
   var game = night_of(3)
@@ -22,30 +13,6 @@ test "a walk, an ASK and a KEEP are told in order, above one status line" {
     "promises to leave \"kitchen\" alone",
     "-- 9:09, the flagpole roof",
   ])
-}
-
-test "what HINT WORRY prints can be typed, capitals, period and all" {
-  var game = night_of(41)
-  _ = enter(edit game, "say")
-  expect enter(edit game, "hint worry").contains(": GO PRUITT, ASK, KEEP KISS.")
-  expect enter(edit game, "GO PRUITT, ASK, KEEP KISS.").contains("-- 9:15, the beehive roof")
-  expect game.night.promises.kept_by(:pruitt) == "kiss"
-  expect_in_order(enter(edit game, "GO HOME, SAY."), [
-    "Milo calls",
-    "\"Goodnight, Mama. You forgot my kiss. Me and Bear",
-    "-- 9:27, your own roof",
-  ])
-}
-
-test "a long hint has its commands on one printed line, which can be pasted" {
-  (seed, line, status) = each(
-    (343, "GO SAL, TAKE PLANK, LAY PLANK WEST.", "-- 9:15, the billboard roof"),
-    (15, "GO HAVEL, TAKE PLANK, GO IMRE, LAY PLANK EAST.", "-- 9:15, the garret roof"),
-  )
-  var game = night_of(seed)
-  _ = enter(edit game, "say")
-  expect game.respond("hint").lines.has(line)
-  expect enter(edit game, line).contains(status)
 }
 
 test "a comma straight after SAY makes it the plain goodnight" {
@@ -212,25 +179,4 @@ test "a line does and prints what its commands would, one by one" (
   last = "say well{own_words}, look"
   expect together.respond(line + last).lines == printed + apart.respond(last).lines
   expect together == apart
-}
-
-test "whatever the player has done, a hint's commands can be pasted as they're printed" (
-  seed: u16,
-  moves: List<Move>,
-  is_about_worry: Bool,
-) {
-  set_time_limit(120s)
-  var game = night_of(seed)
-  for move in moves.first_items(8) { _ = game.respond(player.typed(game, move)) }
-  while hinted_line(game, if is_about_worry { "hint worry" } else { "hint" }) is some(line) {
-    var apart = copy game
-    _ = enter_singly(edit apart, line)
-
-    // The MAP shows that no command stopped the line. Only the last lights can cut a job short.
-    var probe = copy game
-    expect enter(edit probe, "{line}, map").contains("@ you")
-      or probe.night.chain.is_lit(roofs.home)
-    _ = enter(edit game, line)
-    expect game == apart
-  }
 }

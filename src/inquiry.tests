@@ -3,7 +3,7 @@
 import ./city { City }
 import ./fixtures { night_of, open_city }
 import ./game { Game }
-import ./player { Move, answer_to, first_hinted }
+import ./player { Move, answer_to, enter, enter_singly, first_hinted }
 import ./roofs
 import ./spelling { plain_words }
 
@@ -242,4 +242,39 @@ test "an apostrophe, a hyphen or a mark between digits leaves a word whole" {
   for part in ["can", "kiss", "000"] {
     expect answer_to(edit game, "trace {part}") == "Nobody has called that word tonight."
   }
+}
+
+test "a changed word leads to a neighbor, who owns up even after going indoors" {
+  var game = Game.new(open_city())
+  expect enter_singly(edit game, "say I love you,z,z,z,z,trace glove")
+    .contains("Mrs. Pruitt, on the beehive roof, put it into the goodnight.")
+  expect enter(edit game, "trace love")
+    .contains("started out with it. Mrs. Pruitt, on the beehive roof, took it out")
+  expect enter(edit game, "trace").contains("Changed by Miss Okafor, Mrs. Pruitt, Lupe and Sal.")
+  expect enter(edit game, "ask lupe").contains("You could GO LUPE")
+
+  confession = enter_singly(edit game, "z,".repeat(50) + "go lupe,ask")
+  expect confession.contains("You knock on the skylight")
+  expect confession.contains(
+    "Lupe had the goodnight from Mrs. Pruitt as: \"Goodnight, Mother. I glove you.\" and gave it to Sal as: \"Goodnight, Mother. I glove you, oh, glove you.\""
+  )
+}
+
+test "a changed word can be traced, whatever it is and however politely it's asked for" {
+  (said, question) = each(
+    ("Send message", "trace message"),
+    ("Send help", "trace help please"),
+    ("Send Émile", "trace émile"),
+    ("Send “help”", "trace help"),
+  )
+
+  var game = Game.new(fixtures.cook_next_door())
+  expect enter_singly(edit game, "say {said},z,{question}")
+    .contains("Benny, on the diner roof, took it out")
+}
+
+test "Juno owns up to the tiger when she's asked about the cat" {
+  var game = Game.new(City { ..open_city(), afraid: [6, 10] })
+  expect enter_singly(edit game, "say I saw a cat,go juno,ask Juno about the cat")
+    .contains("I saw a tiger.")
 }

@@ -122,3 +122,11 @@ pub fn follow_hints(edit game: Game, hint: Str, is_hasty: Bool) -> Transcript {
 
   transcript
 }
+
+pub fn expect_in_order(printed: Str, pieces: [Str]) {
+  var rest = printed
+  for piece in pieces {
+    expect rest.contains(piece)
+    rest = rest.cut_text(piece).1 else panic("it's there")
+  }
+}

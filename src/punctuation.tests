@@ -1,9 +1,9 @@
 // Comfort, the news, TRACE, promises and the ending all find a word, whatever is around it. Marks
 // with no word are skipped.
 import unicode
-import ./fixtures
+import ./fixtures { night_of }
 import ./game { Game }
-import ./player { enter, enter_singly }
+import ./player { enter, enter_singly, follow_hints }
 
 // Every punctuation mark and symbol, as far as the emoji. The 32 of ASCII come first.
 fn all_marks() -> List<Char> {
@@ -62,4 +62,15 @@ test "any mark between commas is skipped, except the question mark that asks for
 
 test "any run of marks between commas is skipped" (picks: List<u8>) {
   expect_to_be_skipped(picks.map(pick => "{marks[pick]}").join("").replace("?", "??"))
+}
+
+test "seed 47's kiss comforts him, with no space between it and the punctuation" {
+  ending = each("kiss...Mama", "kiss—Mama", "kiss,Mama", "kiss- Mama", "[kiss]", "*kiss*")
+  var game = night_of(47)
+  called = game.respond("say you forgot my {ending}").lines
+  expect called.has("    \"Goodnight, Mama. You forgot my {ending}.\"")
+  expect enter(edit game, "trace kiss").starts_with("The goodnight of 9:03 started out with it.")
+  _ = follow_hints(edit game, "hint", is_hasty: true)
+  printed = enter(edit game, "quit")
+  expect printed.contains("fell asleep at 10:12") and printed.contains("was comforted at 10:12")
 }
