@@ -1,6 +1,6 @@
 // Several commands on one line, as they're typed.
 import ./fixtures { night_of }
-import ./player { Move, above_status, enter, expect_in_order, flattened }
+import ./player { Move, above_status, enter, expect_in_order, expect_refused, flattened }
 
 const dropped = "The rest of the line is dropped."
 
@@ -179,4 +179,13 @@ test "a line does and prints what its commands would, one by one" (
   last = "say well{own_words}, look"
   expect together.respond(line + last).lines == printed + apart.respond(last).lines
   expect together == apart
+}
+
+test "TRACE with several words is mistyped, and so is a bare GO, GIVE or SEND, but not KEEP" {
+  var game = night_of(3)
+  for slip in ["trace yellow curtains", "go", "give", "send"] {
+    expect_refused(edit game, "south, {slip}", "The whole line is dropped")
+  }
+
+  expect enter(edit game, "south, keep yellow curtains").ends_with("-- 9:03, the flagpole roof --")
 }

@@ -278,3 +278,14 @@ test "Juno owns up to the tiger when she's asked about the cat" {
   expect enter_singly(edit game, "say I saw a cat,go juno,ask Juno about the cat")
     .contains("I saw a tiger.")
 }
+
+test "the player knocks on a skylight just once, whatever they've come to say" {
+  (line, is_confessed) =
+    each(("talk", false), ("ask", true), ("ask about the cat", true), ("ask about the feud", false))
+  var game = night_of(2)
+  _ = enter(edit game, "say I saw a cat")
+  expect enter(edit game, "wait, ".repeat(50) + "go juno").contains("-- 11:39, ")
+  printed = enter(edit game, line)
+  expect printed.count("You knock on the skylight") == 1 and printed.contains("-- 11:39, ")
+  expect printed.contains("I saw a tiger.") == is_confessed
+}

@@ -113,3 +113,11 @@ test "the opening and HELP both cover KEEP and HINT WORRY" {
     expect text.contains("KEEP") and text.contains("HINT WORRY")
   }
 }
+
+test "KEEP IT is a promise about the word \"it\", which replaces the old one" {
+  var game = night_of(41)
+  _ = enter(edit game, "say")
+  _ = enter(edit game, "go pruitt, ask, keep kiss")
+  expect enter(edit game, "keep it").contains("-- 9:18, ")
+  expect enter(edit game, "look").contains("Mrs. Pruitt has promised to keep the word \"it\".")
+}

@@ -4,7 +4,7 @@ import ./city { City, Feud }
 import ./fixtures { night_of, open_city }
 import ./game { Game }
 import ./night { Night }
-import ./player { enter, enter_singly, expect_refused }
+import ./player { enter, enter_singly, expect_in_order, expect_refused }
 import ./quarrels { Quarrel }
 import ./roofs { NearRoof }
 import ./spelling { plain_words }
@@ -219,4 +219,27 @@ test "the plank can be taken by the name that the game gives it" {
     each("take the painter's plank", "TAKE THE PAINTER’S PLANK", "take painters plank"),
   ).contains("-- 9:09, ")
   expect enter(edit game, "i").contains("a plank on your shoulder")
+}
+
+test "GO needs a neighbor's name, trade or landmark, and TALK prefers one to a description" {
+  var game = night_of(3)
+  expect_refused(edit game, "go pigeon", "Which way?")
+  expect_refused(edit game, "talk to the pigeon roof", "Mr. Havel is over at the pigeon loft.")
+  expect_refused(edit game, "talk to the pigeon cook", "Benny is over at the diner roof.")
+  expect enter(edit game, "go loft").ends_with("-- 9:12, the pigeon loft --")
+}
+
+test "a plank that's named wrongly is refused with the reason, and MY PLANK is the one that's laid" {
+  var game = night_of(343)
+  expect enter(edit game, "go sal").contains("-- 9:06, ")
+  expect_refused(edit game, "take my plank", "You haven't laid a plank here.")
+  expect_refused(edit game, "take plank west", "You haven't laid a plank on that side.")
+  expect_refused(
+    edit game,
+    "take the spare plank west",
+    "The spare plank isn't over there, but at your feet. Just TAKE PLANK.",
+  )
+
+  _ = enter(edit game, "take plank, lay plank west")
+  expect_in_order(enter(edit game, "take my plank"), ["onto your shoulder", "-- 9:15, "])
 }

@@ -3,7 +3,7 @@
 import unicode
 import ./fixtures { night_of }
 import ./game { Game }
-import ./player { enter, enter_singly, follow_hints }
+import ./player { enter, enter_singly, expect_in_order, expect_refused, follow_hints }
 
 // Every punctuation mark and symbol, as far as the emoji. The 32 of ASCII come first.
 fn all_marks() -> List<Char> {
@@ -73,4 +73,33 @@ test "seed 47's kiss comforts him, with no space between it and the punctuation"
   _ = follow_hints(edit game, "hint", is_hasty: true)
   printed = enter(edit game, "quit")
   expect printed.contains("fell asleep at 10:12") and printed.contains("was comforted at 10:12")
+}
+
+test "a verb may be in quotes, but not in brackets or before a semicolon" {
+  var game = night_of(3)
+  for line in ["(z)", "z;"] {
+    expect_refused(edit game, line, "You can't think how to do that.")
+  }
+
+  expect enter(edit game, "“z”").contains("-- 9:03, ")
+}
+
+test "a habit goes by what's between spaces, so asterisks get a kiss past Mrs. Pruitt" {
+  var game = night_of(41)
+  _ = enter(edit game, "say you forgot my *kiss*")
+  printed = enter(edit game, "go pruitt")
+  expect_in_order(printed, [
+    "Mrs. Pruitt calls",
+    "\"Goodnight, Mama. You forgot my *kiss*, like rain on a tin spoon. You were right about the yellow curtains.\"",
+    "-- 9:12, ",
+  ])
+  expect not printed.contains("has lost")
+
+  game = night_of(41)
+  _ = enter(edit game, "say you forgot my kiss")
+  expect_in_order(enter(edit game, "go pruitt"), [
+    "Mrs. Pruitt calls",
+    "You forgot my quiche",
+    "The goodnight has lost \"kiss\"",
+  ])
 }
