@@ -3,8 +3,8 @@ import ./chain { Chain }
 import ./message { Errand }
 import ./night { Night }
 import ./page { Page }
+import ./prose
 import ./roofs { Direction, NearRoof, Roof }
-import ./words
 
 const cell_width = 9
 const gap_width = 4
@@ -50,7 +50,7 @@ pub fn draw(edit page: Page, night: Night) {
 fn cell(text: Str, after: Str = "") -> Text { text.pad_end(cell_width) + after.pad_end(gap_width) }
 
 fn name(chain: Chain, roof: NearRoof) -> Text {
-  words.capitalized(chain.city.resident(roof)?.name else "Milo")
+  prose.capitalized(chain.city.resident(roof)?.name else "Milo")
 }
 
 fn district(chain: Chain, roof: NearRoof) -> Str {

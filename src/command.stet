@@ -4,6 +4,7 @@ import ./cast { Neighbor }
 import ./chain { Use }
 import ./night { Action }
 import ./quarrels { Quarrel }
+import ./quotes
 import ./roofs { Direction }
 import ./words
 
@@ -98,12 +99,12 @@ fn split_at_commas(line: Str) -> List<Text> {
 
 // Whether a comma after this much of a command is inside a quote, or the player's words for Milo.
 fn runs_on(part: Str) -> Bool {
-  if quotes_in(part) % 2 == 1 { return true }
+  if quotes.is_left_open(part) { return true }
   lowered = part.lower_ascii()
   verb = terms_of(lowered).first() else return false
   match verb {
     "say" | "shout" => not after_verb(part, verb).is_empty()
-    "send" | "call" | "pass" => after_quote(after_verb(part, verb)) is not none
+    "send" | "call" | "pass" => quotes.after_opening(after_verb(part, verb)) is not none
     else => verb == "goodnight"
   }
 }
@@ -272,7 +273,7 @@ fn telling_words() -> Map<Text, Neighbor> {
 }
 
 fn is_punctuation(char: Char) -> Bool {
-  char is '.' | ',' | '!' | '?' | '\'' or words.is_quote(char)
+  char is '.' | ',' | '!' | '?' | '\'' or quotes.is_quote(char)
 }
 
 fn terms_of(lowered: Str) -> List<Str> {
@@ -308,33 +309,17 @@ fn after_verb(line: Str, verb: Str) -> Text {
 
 // A plain "goodnight" leaves the words to Milo.
 fn speech(text: Str) -> Command {
-  said = unquoted(text)
+  said = quotes.stripped(text)
   :act(:say(if words.bare(said) is "goodnight" | "good night" { "" } else { said }))
 }
 
 // SEND is one key from LEND, and PASS and CALL have other meanings, so what follows them is a
 // message only if it's in quotes.
 fn parse_send(text: Str, terms: [Str]) -> Command {
-  if after_quote(text) is not none { return speech(text) }
+  if quotes.after_opening(text) is not none { return speech(text) }
   if not terms.is_empty() and terms.all(word => is_among(word, sending_words)) { return speech("") }
   :unclear("To have Milo call, type SAY, or SAY and some words. To let a turn go by, WAIT.")
 }
-
-// Takes off quotes that go around the whole text, even if they were never closed.
-fn unquoted(text: Str) -> Text {
-  whole = text.trim()
-  rest = after_quote(whole) else return whole
-  (inside, _) = unicode.split_suffix_where(rest, char => words.is_quote(char))
-  if quotes_in(inside) > 0 or quotes_in(rest) > 1 { whole } else { inside }
-}
-
-// Returns none unless the text starts with a quote.
-fn after_quote(text: Str) -> Str? {
-  first = try text.chars.first()
-  if words.is_quote(first) { text[first.utf8_size()..] } else { none }
-}
-
-fn quotes_in(text: Str) -> Int { text.chars.filter(char => words.is_quote(char)).size }
 
 fn direction_in(terms: [Str]) -> Direction? {
   terms.filter_map(word => direction_named(word)).first()

@@ -3,9 +3,9 @@ import ./cast { Neighbor }
 import ./message { Message }
 import ./night { Night }
 import ./page { Page }
+import ./prose
 import ./scenery
 import ./stories { Story }
-import ./words
 
 pub fn tell(edit page: Page, night: Night) {
   if night.lullaby() is some(reply) {
@@ -45,7 +45,7 @@ fn fate_of_the_worry(night: Night) -> Text {
     return "Milo was not comforted. She heard his worry, but her answer didn't get home."
   }
 
-  names = words.listed(spoilers(night, worry.word).map(neighbor => neighbor.title))
+  names = prose.listed(spoilers(night, worry.word).map(neighbor => neighbor.title))
   blame = if names.is_empty() { "though nobody" } else { "because {names}" }
   "Milo was not comforted. She never heard his worry, {blame} took out \"{worry.word}\"."
 }
@@ -69,10 +69,10 @@ fn goodnight_behind(night: Night, reply: Message) -> Message {
 
 fn compare(edit page: Page, sent: Message, said: Str, heard: Str) {
   page.say(said)
-  page.indented(4, words.quoted(sent.call.words))
+  page.indented(4, prose.quoted(sent.call.words))
   page.indented(
     0,
-    "{heard}, by way of {words.listed(sent.changes.map(change => change.by.title))}:",
+    "{heard}, by way of {prose.listed(sent.changes.map(change => change.by.title))}:",
   )
-  page.indented(4, words.quoted(sent.words()))
+  page.indented(4, prose.quoted(sent.words()))
 }

@@ -4,6 +4,7 @@ import ./message { Message }
 import ./news
 import ./night { Night }
 import ./page { Page }
+import ./prose
 import ./roofs { Roof }
 import ./scenery
 import ./words { Words }
@@ -19,7 +20,7 @@ pub fn trace_all(edit page: Page, night: Night) {
     }
 
     page.say("{heading(sent)} {whereabouts}.")
-    names = words.listed(sent.changes.map(change => change.by.title))
+    names = prose.listed(sent.changes.map(change => change.by.title))
     page.indented(
       2,
       if names.is_empty() { "Nobody has changed it." } else { "Changed by {names}." },
@@ -145,9 +146,9 @@ pub fn own_up(edit page: Page, night: Night) {
     has_meddled = true
     (from, to) = (night.caller(told.from, told.heard_at), night.caller(told.to, told.heard_at + 1))
     page.say("{neighbor.title} had {news.name(sent.call.errand)} from {from} as:")
-    page.indented(4, words.quoted(told.heard))
+    page.indented(4, prose.quoted(told.heard))
     page.indented(0, "and gave it to {to} as:")
-    page.indented(4, words.quoted(told.said))
+    page.indented(4, prose.quoted(told.said))
   }
 
   if has_meddled {
@@ -160,5 +161,5 @@ pub fn own_up(edit page: Page, night: Night) {
 }
 
 fn heading(sent: Message) -> Text {
-  "{words.capitalized(news.name(sent.call.errand))} of {scenery.clock(sent.sent_at + 1)}"
+  "{prose.capitalized(news.name(sent.call.errand))} of {scenery.clock(sent.sent_at + 1)}"
 }

@@ -4,6 +4,7 @@ import ./city { City }
 import ./fixtures { night_of, open_city }
 import ./game { Game }
 import ./player { Move, answer_to, enter, enter_singly, first_hinted }
+import ./prose
 import ./roofs
 import ./spelling { plain_words }
 
@@ -33,7 +34,7 @@ fn voice_on(roof: Roof, night: Night, turn: Int) -> Text {
 }
 
 fn label(sent: Message) -> Text {
-  "{words.capitalized(news.name(sent.call.errand))} of {scenery.clock(sent.sent_at + 1)}"
+  "{prose.capitalized(news.name(sent.call.errand))} of {scenery.clock(sent.sent_at + 1)}"
 }
 
 fn expect_every_message_listed(edit game: Game) {

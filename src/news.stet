@@ -3,10 +3,10 @@ import ./districts { District }
 import ./message { Errand, Message }
 import ./night { Night }
 import ./page { Page }
+import ./prose
 import ./roofs { Roof }
 import ./scenery
 import ./stories
-import ./words
 
 // What the player has heard, as a message's position and how many changes it had by then.
 pub type Ears { heard: Set<(Int, Int)> = Set() }
@@ -55,7 +55,7 @@ pub fn Ears.report(edit self, edit page: Page, night: Night, turn: Int) {
 fn report_lights(edit page: Page, night: Night, turn: Int) {
   city = night.chain.city
   for district in District.all {
-    people = words.listed(city.neighbors_in(district).map(neighbor => neighbor.title))
+    people = prose.listed(city.neighbors_in(district).map(neighbor => neighbor.title))
     if turn == city.lights_at(district) - districts.warning_turns {
       page.say("The streetlamps flicker in {district.title}. Not long now for {people}.")
     } else if turn == city.lights_at(district) {
@@ -90,7 +90,7 @@ fn Ears.report_call(edit self, edit page: Page, night: Night, id: Int, hop: Int)
   if is_near and not @heard.has((id, version)) {
     @heard.add((id, version))
     page.say("{call}:")
-    page.indented(4, words.quoted(sent.version(version)))
+    page.indented(4, prose.quoted(sent.version(version)))
   } else if is_milos(sent) and not goes_back(sent, hop) {
     page.say("{if is_near { "Nearby" } else { "Far off" }}, {call}.")
   } else if is_milos(sent) and not goes_back(sent, hop - 1) {
@@ -154,7 +154,7 @@ fn report_arrival(edit page: Page, night: Night, sent: Message) {
       if not is_in_earshot(night, sent.path[sent.path.size - 2])
           and not is_in_earshot(night, roofs.home) {
         page.say("Every roof goes quiet for it, so that even you can hear:")
-        page.indented(4, words.quoted(sent.words()))
+        page.indented(4, prose.quoted(sent.words()))
       }
     }
   }

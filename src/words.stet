@@ -1,19 +1,13 @@
 // What counts as a word, and small edits to what's said.
 import unicode
+import ./prose
+import ./quotes
 
 // What's said, split at its spaces. Each piece keeps its punctuation, so it may have several words
 // in it, as "kiss...Mama" does.
 pub type Words = List<Text>
 
 pub fn of(text: Str) -> Words { text.words().map(word => "{word}") }
-
-pub fn quoted(words: [Text]) -> Text { "\"{words.join(" ")}\"" }
-
-// Joins names as in "Dot, Bea and Sal".
-pub fn listed(names: [Str]) -> Text {
-  if names.size < 2 { return names.join("") }
-  "{names[..names.size - 1].join(", ")} and {names[names.size - 1]}"
-}
 
 // How a verb or a habit looks a whole piece up: in lower case, with no everyday punctuation around
 // it. To find a word in a message, use `mention`.
@@ -26,11 +20,8 @@ fn is_mark(char: Char) -> Bool {
 }
 
 fn is_plain_mark(char: Char) -> Bool {
-  char is '.' | ',' | '!' | '?' | ';' | ':' | '\'' | '(' | ')' or is_quote(char)
+  char is '.' | ',' | '!' | '?' | ';' | ':' | '\'' | '(' | ')' or quotes.is_quote(char)
 }
-
-// Curly double quotes do whatever straight ones do.
-pub fn is_quote(char: Char) -> Bool { char is '"' | '“' | '”' }
 
 // The words in a text, in the form in which they're compared.
 pub fn split(text: Str) -> List<Text> {
@@ -134,16 +125,11 @@ pub fn sentences(words: [Text]) -> List<Words> {
   found
 }
 
-pub fn capitalized(word: Str) -> Text {
-  first = word.first_bytes(1)
-  "{first.upper_ascii()}{word[first.size..]}"
-}
-
 // Starts each sentence with a capital, and ends the last with a period if it has no other mark.
 pub fn tidied(words: [Text]) -> Words {
   var tidy = Words(), is_start = true
   for word in words {
-    tidy.push(if is_start { capitalized(word) } else { word })
+    tidy.push(if is_start { prose.capitalized(word) } else { word })
     is_start = ends_sentence(word)
   }
 
@@ -190,5 +176,3 @@ expect swapped(of("Go, go go"), 2, word => "not {word}") == of("not go, not go g
 expect with_clause(of("Is it?"), "my dear") == of("Is it, my dear?")
 
 expect swapped(of("GO!"), 1, _ => "stop") == of("STOP!")
-
-expect listed(["a"]) == "a" and listed(["a", "b", "c"]) == "a, b and c"
