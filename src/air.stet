@@ -4,12 +4,12 @@ import ./chain { Chain }
 import ./city { City }
 import ./family
 import ./message { Call, Errand, Message }
+import ./pieces
 import ./promises { Promises }
 import ./roofs
 import ./routing
 import ./stories { Story }
 import ./voices
-import ./words
 import ./worries { Worry }
 
 pub type Air {
@@ -74,8 +74,8 @@ pub fn Air.has_change_by(self, neighbor: Neighbor) -> Bool {
 // Whether anybody has called this word tonight, in any version of any message.
 pub fn Air.has_carried(self, word: Str) -> Bool {
   @messages.any(
-    sent => words.mention(sent.call.words, word)
-      or sent.changes.any(change => words.mention(change.said, word))
+    sent => pieces.have_word(sent.call.words, word)
+      or sent.changes.any(change => pieces.have_word(change.said, word))
   )
 }
 
@@ -207,7 +207,7 @@ fn stories_starting(chain: Chain) -> List<Call> {
     errand: :story(story),
     from: city.roof_of(story.from),
     to: city.roof_of(story.to),
-    words: words.of(stories.opening(story)),
+    words: pieces.of(stories.opening(story)),
   })
 }
 
@@ -241,7 +241,7 @@ fn answer(sent: Message, id: Size, worry: Worry) -> Call? {
       errand: :answer(story),
       from,
       to,
-      words: words.of(story.answer(sent.words())),
+      words: pieces.of(story.answer(sent.words())),
       answers: id,
     }
     :reply | :answer(_) => none

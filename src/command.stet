@@ -3,6 +3,7 @@ import unicode
 import ./cast { Neighbor }
 import ./chain { Use }
 import ./night { Action }
+import ./pieces
 import ./quarrels { Quarrel }
 import ./quotes
 import ./roofs { Direction }
@@ -87,7 +88,7 @@ fn split_at_commas(line: Str) -> List<Text> {
     is_command = not is_skipped(part)
     if is_command and after is some(more) and runs_on(part) {
       // GOODNIGHT is the verb as well as Milo's first word, so it has to stand apart from the next.
-      is_bare_goodnight = words.bare(part.trim()) == "goodnight"
+      is_bare_goodnight = pieces.bare(part.trim()) == "goodnight"
       parts.push(if is_bare_goodnight { "{part.trim()}, {more.trim()}" } else { rest })
       return parts
     }
@@ -152,7 +153,7 @@ fn guess(line: Str, verb: Str, rest: [Str]) -> Command {
     "go" | "walk" | "climb" | "cross" | "visit" => parse_walk(rest)
     "say" | "shout" => speech(after_verb(line, verb))
     "send" | "call" | "pass" => parse_send(after_verb(line, verb), rest)
-    "goodnight" if words.mention(words.of(line).first_items(1), verb) => speech(line)
+    "goodnight" if pieces.have_word(pieces.of(line).first_items(1), verb) => speech(line)
     "take" | "get" | "pick" | "lift" | "borrow" => parse_take(rest)
     "lay" | "put" | "place" | "bridge" | "drop" if not rest.has("candle") =>
       :act(:lay_plank(direction_in(rest)))
@@ -302,15 +303,15 @@ fn direction_named(word: Str) -> Direction? {
 
 // All that follows the verb, as it was typed.
 fn after_verb(line: Str, verb: Str) -> Text {
-  typed = words.of(line)
-  at = typed.find_where(word => words.bare(word) == verb) else panic("the verb is in the line")
+  typed = pieces.of(line)
+  at = typed.find_where(piece => pieces.bare(piece) == verb) else panic("the verb is in the line")
   typed[at + 1..].join(" ")
 }
 
 // A plain "goodnight" leaves the words to Milo.
 fn speech(text: Str) -> Command {
   said = quotes.stripped(text)
-  :act(:say(if words.bare(said) is "goodnight" | "good night" { "" } else { said }))
+  :act(:say(if pieces.bare(said) is "goodnight" | "good night" { "" } else { said }))
 }
 
 // SEND is one key from LEND, and PASS and CALL have other meanings, so what follows them is a

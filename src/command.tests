@@ -122,14 +122,14 @@ test "a word that the game doesn't know makes any line free, except a message" (
 ) {
   unknown = "{noise.words().list().join("")}#"
   for line in everyday_lines.filter(line => line != "say") {
-    var typed = words.of(line)
+    var typed = pieces.of(line)
     typed.insert(at % (typed.size + 1), unknown)
     expect not is_costly(parse(typed.join(" ")))
   }
 }
 
 test "words are put in Milo's mouth only if they're marked as a message" {
-  vocabulary = words.of(
+  vocabulary = pieces.of(
     "say shout send call pass goodnight lend go wait the about please it along mama dot time \"hi\""
   )
   for first in vocabulary {

@@ -1,19 +1,21 @@
 // What Milo says, and what his mother makes of it.
+import ./editing
+import ./pieces { Pieces }
 import ./voices
-import ./words { Words }
+import ./words
 import ./worries { Worry }
 
-const to_mama: Words = words.of("Goodnight, Mama.")
-const to_milo: Words = words.of("Goodnight, Milo.")
+const to_mama: Pieces = pieces.of("Goodnight, Mama.")
+const to_milo: Pieces = pieces.of("Goodnight, Milo.")
 const own_words = "Me and Bear can't sleep. It's very dark and there's forty stars. I love you."
 
 // Whatever Milo is given to say, he makes sure that it has a goodnight in it. Left to himself, he
 // starts with his worry.
-pub fn goodnight(suggestion: Str, worry: Worry) -> Words {
+pub fn goodnight(suggestion: Str, worry: Worry) -> Pieces {
   claim voices.says_goodnight(result)
 
   text = if suggestion.is_blank() { "{worry.sentence} {own_words}" } else { "{suggestion}" }
-  said = words.tidied(words.of(with_goodnight_joined(text)))
+  said = editing.tidied(pieces.of(with_goodnight_joined(text)))
   if voices.has_goodnight(said) { said } else { to_mama + said }
 }
 
@@ -29,14 +31,15 @@ fn with_goodnight_joined(text: Str) -> Text {
 }
 
 // She answers what reaches her, which isn't what Milo said.
-pub fn reply(heard: Words, worry: Worry) -> Words {
+pub fn reply(heard: Pieces, worry: Worry) -> Pieces {
   claim voices.says_goodnight(result)
 
-  remarks = Remark.all.filter(remark => remark.cues.words().any(cue => words.mention(heard, cue)))
+  remarks =
+    Remark.all.filter(remark => remark.cues.words().any(cue => pieces.have_word(heard, cue)))
   chosen = remarks.first_items(2).map(remark => remark.text).join(" ")
   comfort = if worry.is_in(heard) { worry.answer } else { "" }
 
-  to_milo + words.of(
+  to_milo + pieces.of(
     "I love you. {comfort} {chosen} Close your eyes, brave boy. I'll be home for breakfast."
   )
 }
@@ -58,17 +61,17 @@ table Remark | cues: Str                                  | text: Str {
   missed     | "miss"                                     | "I miss you more."
 }
 
-expect goodnight("good night, moon", :cat) == words.of("Goodnight, moon.")
-expect goodnight("GOOD NIGHT Mama", :cat) == words.of("GOODNIGHT Mama.")
-expect goodnight("goodnight—Mama", :cat) == words.of("Goodnight—Mama.")
-expect goodnight("i'm scared", :cat) == words.of("Goodnight, Mama. I'm scared.")
-expect goodnight(" ", :cat) == words.of("Goodnight, Mama. The cat hasn't come in. {own_words}")
+expect goodnight("good night, moon", :cat) == pieces.of("Goodnight, moon.")
+expect goodnight("GOOD NIGHT Mama", :cat) == pieces.of("GOODNIGHT Mama.")
+expect goodnight("goodnight—Mama", :cat) == pieces.of("Goodnight—Mama.")
+expect goodnight("i'm scared", :cat) == pieces.of("Goodnight, Mama. I'm scared.")
+expect goodnight(" ", :cat) == pieces.of("Goodnight, Mama. The cat hasn't come in. {own_words}")
 
-expect reply(words.of("Bear, beer, curtains!"), :cat)
+expect reply(pieces.of("Bear, beer, curtains!"), :cat)
   .join(" ")
   .contains("she knew. Put down the beer. Close")
 
 test "both of them always say goodnight" (text: Text, worry: Worry) {
   expect voices.has_goodnight(goodnight(text, worry))
-    and voices.has_goodnight(reply(words.of(text), worry))
+    and voices.has_goodnight(reply(pieces.of(text), worry))
 }

@@ -4,10 +4,10 @@ import ./message { Message }
 import ./news
 import ./night { Night }
 import ./page { Page }
+import ./pieces { Pieces }
 import ./prose
 import ./roofs { Roof }
 import ./scenery
-import ./words { Words }
 
 // Lists every message, with where it is and who has changed it.
 pub fn trace_all(edit page: Page, night: Night) {
@@ -50,13 +50,13 @@ pub fn trace_word(edit page: Page, night: Night, word: Str) {
 
   var findings = List<Text>()
   for sent in night.air.messages {
-    if words.mention(sent.call.words, word) {
+    if pieces.have_word(sent.call.words, word) {
       findings.push("{heading(sent)} started out with it.")
     }
 
     for at in changes_to(word, sent) {
       change = sent.changes[at]
-      deed = if words.mention(change.said, word) { "put it into" } else { "took it out of" }
+      deed = if pieces.have_word(change.said, word) { "put it into" } else { "took it out of" }
       findings.push("{change.by.title}, on {change.by.roof}, {deed} {news.name(sent.call.errand)}.")
     }
   }
@@ -68,35 +68,38 @@ pub fn trace_word(edit page: Page, night: Night, word: Str) {
 // Returns the positions of the changes that put the word in or took it out.
 fn changes_to(word: Str, sent: Message) -> List<Size> {
   claim every at, change in sent.changes {
-    result.has(at) == (words.mention(change.said, word) != words.mention(heard_by(sent, at), word))
+    result.has(at)
+      == (pieces.have_word(change.said, word) != pieces.have_word(heard_by(sent, at), word))
   }
 
   // A word never comes or goes with nobody to answer for it.
   claim if result.is_empty() {
-    words.mention(sent.words(), word) == words.mention(sent.call.words, word)
+    pieces.have_word(sent.words(), word) == pieces.have_word(sent.call.words, word)
   }
 
   var found = List<Size>()
   for at, change in sent.changes {
     invariant every earlier in found {
       earlier < at
-        and words.mention(sent.changes[earlier].said, word)
-          != words.mention(heard_by(sent, earlier), word)
+        and pieces.have_word(sent.changes[earlier].said, word)
+          != pieces.have_word(heard_by(sent, earlier), word)
     }
 
-    if words.mention(change.said, word) != words.mention(sent.version(at), word) { found.push(at) }
+    if pieces.have_word(change.said, word) != pieces.have_word(sent.version(at), word) {
+      found.push(at)
+    }
   }
 
   found
 }
 
 // Whoever made this change had the words from the one before, or else from the sender.
-spec fn heard_by(sent: Message, at: Size) -> Words {
+spec fn heard_by(sent: Message, at: Size) -> Pieces {
   if at == 0 { sent.call.words } else { sent.changes[at - 1].said }
 }
 
 // What one neighbor did to one message.
-data Confession { from: Roof, heard: Words, heard_at: Int, to: Roof, said: Words }
+data Confession { from: Roof, heard: Pieces, heard_at: Int, to: Roof, said: Pieces }
 
 fn confession(neighbor: Neighbor, sent: Message) -> Confession? {
   claim (result is none) == every change in sent.changes { change.by != neighbor }

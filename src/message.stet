@@ -2,12 +2,12 @@
 import ./cast { Neighbor }
 import ./chain { Chain }
 import ./city { City }
+import ./pieces { Pieces }
 import ./promises { Promises }
 import ./roofs { Roof }
 import ./routing
 import ./stories { Story }
 import ./voices
-import ./words { Words }
 
 pub type Errand = goodnight | reply | story(Story) | answer(Story)
 
@@ -16,7 +16,7 @@ pub data Call {
   errand: Errand,
   from: Roof,
   to: Roof,
-  words: Words,
+  words: Pieces,
   answers: Size? = none,        // The position of the message that this is the answer to.
   is_comforting: Bool = false,  // It's a reply to a goodnight that arrived with the worry's word.
 }
@@ -26,7 +26,7 @@ pub spec fn Call.is_reply_to(self, id: Int) -> Bool {
 }
 
 // A neighbor's version of a message, which they called out from `path[hop]`.
-pub data Change { by: Neighbor, hop: Size, said: Words }
+pub data Change { by: Neighbor, hop: Size, said: Pieces }
 
 pub type State = flying | delivered | lost
 
@@ -68,15 +68,15 @@ pub fn Message.roof(self) -> Roof { @path[@path.size - 1] }
 pub fn Message.landed_at(self) -> Int { @sent_at + @path.size - 1 }
 
 // The words as they stood after this many changes.
-pub fn Message.version(self, changes: Size) -> Words {
+pub fn Message.version(self, changes: Size) -> Pieces {
   if changes == 0 { @call.words } else { @changes[changes - 1].said }
 }
 
-pub fn Message.words(self) -> Words { @version(@changes.size) }
+pub fn Message.words(self) -> Pieces { @version(@changes.size) }
 
 // Whether the neighbor who made this change heard the word, and didn't pass it on.
 pub fn Message.loses(self, word: Str, at: Size) -> Bool {
-  words.mention(@version(at), word) and not words.mention(@changes[at].said, word)
+  pieces.have_word(@version(at), word) and not pieces.have_word(@changes[at].said, word)
 }
 
 // What a turn does to a message. One that's in the air goes exactly one roof, by a call that can
@@ -155,4 +155,4 @@ fn Message.next_change(self, chain: Chain, promises: Promises) -> Change? {
 }
 
 // This varies from one message to the next, so that neighbors don't keep repeating themselves.
-fn whim(heard: Words, sent_at: Size) -> Size { sent_at + heard.sum(word => word.size) }
+fn whim(heard: Pieces, sent_at: Size) -> Size { sent_at + heard.sum(piece => piece.size) }

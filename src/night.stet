@@ -4,6 +4,7 @@ import ./cast { Neighbor }
 import ./chain { Chain, Refusal, Use }
 import ./city { City }
 import ./message { Errand, Message }
+import ./pieces
 import ./promises { Promises }
 import ./quarrels { Quarrel }
 import ./roofs { Direction, NearRoof, Roof }
@@ -11,7 +12,6 @@ import ./routing
 import ./stories { Outcome, Story }
 import ./voices
 import ./walking
-import ./words
 
 pub type Action =
   | walk(Direction)
@@ -109,7 +109,7 @@ spec fn Night.answers_the_worry(self, sent: Message) -> Bool {
     and sent.call.answers is some(id)
     and id < @air.messages.size
     and has_crossed(@air.messages[id], :goodnight, roofs.home, roofs.hospital)
-    and words.mention(@air.messages[id].words(), @chain.city.worry.word)
+    and pieces.have_word(@air.messages[id].words(), @chain.city.worry.word)
 }
 
 fn brings_comfort(sent: Message) -> Bool {
@@ -186,8 +186,8 @@ pub spec fn Night.would_promise(self, word: Str) -> Bool {
     and @promises.owned_up.has(neighbor)
     and @promises.kept_by(neighbor) != word
     and (word == @chain.city.worry.word or any sent in @air.messages {
-      words.mention(sent.call.words, word)
-        or any change in sent.changes { words.mention(change.said, word) }
+      pieces.have_word(sent.call.words, word)
+        or any change in sent.changes { pieces.have_word(change.said, word) }
     })
 }
 

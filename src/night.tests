@@ -18,7 +18,7 @@ test "the goodnight goes there and back, a roof a turn" {
   [there, back] = night.milos() else panic("expected two messages")
   expect there.path == [5, 6, 7, 8, 9, 15] and back.path == [15, 9, 8, 7, 6, 5]
   expect there.changes.map(change => change.by) == [:okafor, :pruitt, :lupe, :sal]
-  expect there.version(2) == words.of("Goodnight, Mother. I glove you.")
+  expect there.version(2) == pieces.of("Goodnight, Mother. I glove you.")
   expect night.lullaby() == back
 }
 

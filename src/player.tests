@@ -45,7 +45,7 @@ fn word_to_keep(game: Game, pick: u8) -> Text {
   for sent in game.night.air.messages {
     for at, change in sent.changes {
       if game.night.chain.city.resident(game.night.you) != change.by { continue }
-      choices.append(sent.version(at).filter(word => not change.said.has(word)))
+      choices.append(sent.version(at).filter(piece => not change.said.has(piece)))
     }
   }
 

@@ -1,7 +1,7 @@
 // The other people who have something to say tonight.
 import ./cast { Neighbor }
 import ./city { City }
-import ./words { Words }
+import ./pieces { Pieces }
 
 pub table Story | title: Str               | from: Neighbor | to: Neighbor | latest_turn: Size {
   offer         | "Benny's offer"          | :benny         | :juno        | 3
@@ -28,24 +28,24 @@ pub table opening(story: Story) -> Str {
 }
 
 // Each answer depends on whether one word survived the trip.
-pub fn Story.answer(self, heard: Words) -> Str {
+pub fn Story.answer(self, heard: Pieces) -> Str {
   match self {
-    :offer => if words.mention(heard, "cream") {
+    :offer => if pieces.have_word(heard, "cream") {
       "Benny, yes. I can eat all six. Don't tell my dad."
     } else {
       "Benny, I don't know what that is, but yes. Don't tell my dad."
     }
-    :apology => if words.mention(heard, "sorry") {
+    :apology => if pieces.have_word(heard, "sorry") {
       "Dot, I know. I glued it eleven years ago. I miss you too. Come home for breakfast."
     } else {
       "Dot, if you're soggy, get indoors. I always knew about the teapot. I miss you too."
     }
-    :proposal => if words.mention(heard, "marry") {
+    :proposal => if pieces.have_word(heard, "marry") {
       "Dev, yes. I'm not gonna sing at this one. I love you."
     } else {
       "Dev, carry you where? If it's the other thing, yes. I love you."
     }
-    :invitation => if words.mention(heard, "chairs") {
+    :invitation => if pieces.have_word(heard, "chairs") {
       "Mr. Havel, I have been able to see that chair for two years. I shall bring a cushion."
     } else {
       "Mr. Havel, I do not care for pears, but I should like to be asked again. Yes."
@@ -78,5 +78,5 @@ pub table epilogue(story: Story, outcome: Outcome) -> Str {
   :invitation | :unheard  => "Mr. Havel carried both chairs down again. He has the words ready, though."
 }
 
-expect Story.proposal.answer(words.of("Will you carry me?")).contains("carry you where?")
-expect Story.proposal.answer(words.of(opening(:proposal))).starts_with("Dev, yes.")
+expect Story.proposal.answer(pieces.of("Will you carry me?")).contains("carry you where?")
+expect Story.proposal.answer(pieces.of(opening(:proposal))).starts_with("Dev, yes.")

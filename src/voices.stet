@@ -1,6 +1,8 @@
 // How each neighbor changes the words that they pass on.
 import ./cast { Neighbor }
-import ./words { Words }
+import ./editing
+import ./pieces { Pieces }
+import ./words
 
 pub spec fn says_goodnight(said: [Text]) -> Bool {
   any piece in said { is_goodnight(piece) }
@@ -19,26 +21,26 @@ pub spec fn uses_of(word: Str, said: [Text]) -> Int {
 
 // Returns what the neighbor calls out after hearing these words. Where they have a choice of
 // things to say, `whim` makes it. `kept` is the word that they've promised to leave alone, if any.
-pub fn retell(neighbor: Neighbor, heard: Words, whim: Size, kept: Str? = none) -> Words {
+pub fn retell(neighbor: Neighbor, heard: Pieces, whim: Size, kept: Str? = none) -> Pieces {
   claim result != heard
   claim if says_goodnight(heard) { says_goodnight(result) }
   claim if kept is some(word) { uses_of(word, result) >= uses_of(word, heard) }
 
-  said = words.tidied(habit(neighbor, heard, whim, kept))
+  said = editing.tidied(habit(neighbor, heard, whim, kept))
   is_faithful = (has_goodnight(said) or not has_goodnight(heard)) and spares(kept, heard, said)
   if said != heard and is_faithful { said } else { with_tic(heard, neighbor) }
 }
 
 fn spares(kept: Str?, heard: [Text], said: [Text]) -> Bool {
   word = kept else return true
-  words.keeps(said, heard, word)
+  pieces.keep_word(said, heard, word)
 }
 
-fn is_kept(word: Str, kept: Str?) -> Bool { kept is some(promised) and words.has(word, promised) }
+fn is_kept(piece: Str, kept: Str?) -> Bool { kept is some(promised) and words.has(piece, promised) }
 
 // This is for words that give the neighbor's habit nothing to work on.
-fn with_tic(heard: Words, neighbor: Neighbor) -> Words {
-  said = words.of(tic(neighbor))
+fn with_tic(heard: Pieces, neighbor: Neighbor) -> Pieces {
+  said = pieces.of(tic(neighbor))
   if said.is_empty() { panic("every neighbor has a tic") }
   heard + said
 }
@@ -52,115 +54,115 @@ table tic(neighbor: Neighbor) -> Str {
   else    => "That's all."
 }
 
-fn habit(neighbor: Neighbor, heard: Words, whim: Size, kept: Str?) -> Words {
+fn habit(neighbor: Neighbor, heard: Pieces, whim: Size, kept: Str?) -> Pieces {
   match neighbor {
-    :okafor => swapped(grammatical(heard, kept), heard.size, kept, word => corrected(word))
+    :okafor => swapped(grammatical(heard, kept), heard.size, kept, piece => corrected(piece))
     :benny => shortened(heard, kept)
-    :havel => heard + words.of(one_of(regrets, whim))
-    :pruitt => swapped(heard, 2, kept, word => misheard(word))
-    :juno => swapped(heard, 2, kept, word => exaggerated(word))
-    :castell => reworded(heard, whim, line => words.with_clause(line, one_of(hedges, whim)))
+    :havel => heard + pieces.of(one_of(regrets, whim))
+    :pruitt => swapped(heard, 2, kept, piece => misheard(piece))
+    :juno => swapped(heard, 2, kept, piece => exaggerated(piece))
+    :castell => reworded(heard, whim, line => editing.with_clause(line, one_of(hedges, whim)))
     :sal => reworded(heard, whim, line => announced(line))
-    :imre => reworded(heard, whim, line => words.with_clause(line, one_of(similes, whim)))
-    :roz => heard + words.of(one_of(sign_offs, whim))
-    :dot => heard + words.of(one_of(rumors, whim))
-    :bea => heard + words.of(one_of(warnings, whim))
-    :moss => swapped(heard, 3, kept, word => nautical(word))
+    :imre => reworded(heard, whim, line => editing.with_clause(line, one_of(similes, whim)))
+    :roz => heard + pieces.of(one_of(sign_offs, whim))
+    :dot => heard + pieces.of(one_of(rumors, whim))
+    :bea => heard + pieces.of(one_of(warnings, whim))
+    :moss => swapped(heard, 3, kept, piece => nautical(piece))
     :lupe => reworded(heard, whim, line => sung(line))
-    :dev => heard + words.of(one_of(sightings, whim))
+    :dev => heard + pieces.of(one_of(sightings, whim))
   }
 }
 
 // The kept word doesn't count toward the limit, so the habit moves on to the next.
-fn swapped(heard: Words, limit: Size, kept: Str?, substitute: fn(Str) -> Text?) -> Words {
-  words.swapped(heard, limit, word => if kept == word { none } else { substitute(word) })
+fn swapped(heard: Pieces, limit: Size, kept: Str?, substitute: fn(Str) -> Text?) -> Pieces {
+  editing.swapped(heard, limit, piece => if kept == piece { none } else { substitute(piece) })
 }
 
 fn one_of(choices: [Text], whim: Size) -> Str { choices[whim % choices.size] }
 
 // Rewrites one sentence, and spares the greeting if there's any other.
-fn reworded(heard: Words, whim: Size, rewrite: fn(Words) -> Words) -> Words {
-  var sentences = words.sentences(heard)
+fn reworded(heard: Pieces, whim: Size, rewrite: fn(Pieces) -> Pieces) -> Pieces {
+  var sentences = editing.sentences(heard)
   if sentences.is_empty() { return heard }
   at = if sentences.size == 1 { 0 } else { 1 + whim % (sentences.size - 1) }
   sentences[at] = rewrite(sentences[at])
   sentences.flat_map(sentence => sentence)
 }
 
-fn announced(sentence: Words) -> Words {
-  words.with_clause(sentence, "folks").map(word => word.upper_ascii())
+fn announced(sentence: Pieces) -> Pieces {
+  editing.with_clause(sentence, "folks").map(piece => piece.upper_ascii())
 }
 
-fn sung(sentence: Words) -> Words {
-  refrain = sentence.last_items(2).map(word => words.stem_and_mark(word).0).join(" ")
-  words.with_clause(sentence, "oh, {refrain}")
+fn sung(sentence: Pieces) -> Pieces {
+  refrain = sentence.last_items(2).map(piece => editing.stem_and_tail(piece).0).join(" ")
+  editing.with_clause(sentence, "oh, {refrain}")
 }
 
 // The teacher mends only what she's sure of.
-fn grammatical(heard: Words, kept: Str?) -> Words {
-  words.sentences(heard).flat_map(sentence => {
+fn grammatical(heard: Pieces, kept: Str?) -> Pieces {
+  editing.sentences(heard).flat_map(sentence => {
     mended = with_self_last(with_first_verb_mended(sentence))
     if spares(kept, sentence, mended) { mended } else { sentence }
   })
 }
 
 // Turns "I ain't" into "I am not", and "I got two" into "I have two".
-fn with_first_verb_mended(sentence: Words) -> Words {
-  mended = match sentence.first_items(3).map(word => word.lower_ascii()) {
+fn with_first_verb_mended(sentence: Pieces) -> Pieces {
+  mended = match sentence.first_items(3).map(piece => piece.lower_ascii()) {
     ["i", "ain't", _] => "I am not"
     ["i", "got", "a" | "an" | "no" | "one" | "two" | "six" | "forty"] => "I have"
     else => return sentence
   }
 
-  words.of(mended) + sentence[2..]
+  pieces.of(mended) + sentence[2..]
 }
 
 // Turns "Me and my bear are" into "my bear and I are". The verb shows where the subject ends.
-fn with_self_last(sentence: Words) -> Words {
+fn with_self_last(sentence: Pieces) -> Pieces {
   if sentence.size < 2 or sentence[..2].join(" ").lower_ascii() != "me and" { return sentence }
   rest = sentence[2..]
-  size = if rest.first() is some(word) and comes_before_noun(word) { 2 } else { 1 }
+  size = if rest.first() is some(piece) and comes_before_noun(piece) { 2 } else { 1 }
   if rest.size <= size or not is_verb(rest[size]) { return sentence }
-  rest[..size] + words.of("and I") + rest[size..]
+  rest[..size] + pieces.of("and I") + rest[size..]
 }
 
-fn comes_before_noun(word: Str) -> Bool {
-  word.lower_ascii() is "a" | "the" | "my" | "our" | "your" or words.is_title(word)
+fn comes_before_noun(piece: Str) -> Bool {
+  piece.lower_ascii() is "a" | "the" | "my" | "our" | "your" or editing.is_title(piece)
 }
 
-fn is_verb(word: Str) -> Bool {
-  words.bare(word) is "are" | "were" | "can" | "can't" | "don't" | "will" | "won't" | "have" | "got"
-    | "love" | "miss" | "need" | "want" | "say" | "see" | "saw"
+fn is_verb(piece: Str) -> Bool {
+  pieces.bare(piece) is "are" | "were" | "can" | "can't" | "don't" | "will" | "won't" | "have"
+    | "got" | "love" | "miss" | "need" | "want" | "say" | "see" | "saw"
 }
 
 // Drops the little words, and the end of anything long. Failing that, it drops one word.
-fn shortened(heard: Words, kept: Str?) -> Words {
-  var sentences = words.sentences(heard)
-  if sentences.size > 4 and sentences[sentences.size - 1].all(word => can_go(word, kept)) {
+fn shortened(heard: Pieces, kept: Str?) -> Pieces {
+  var sentences = editing.sentences(heard)
+  if sentences.size > 4 and sentences[sentences.size - 1].all(piece => can_go(piece, kept)) {
     _ = sentences.pop()
   }
 
   var said = sentences
     .flat_map(sentence => sentence)
-    .filter(word => not is_garnish(word) or is_kept(word, kept))
+    .filter(piece => not is_garnish(piece) or is_kept(piece, kept))
   if 0 < said.size < heard.size { return said }
 
   said = heard
   if said.size > 1 {
-    _ = said.remove(said.find_last_where(word => can_go(word, kept)) else 0)
+    _ = said.remove(said.find_last_where(piece => can_go(piece, kept)) else 0)
   }
 
   said
 }
 
-fn can_go(word: Str, kept: Str?) -> Bool { not is_goodnight(word) and not is_kept(word, kept) }
+fn can_go(piece: Str, kept: Str?) -> Bool { not is_goodnight(piece) and not is_kept(piece, kept) }
 
-fn is_garnish(word: Str) -> Bool {
-  word.lower_ascii() is "a" | "an" | "the" | "and" | "very" | "really" | "just" | "please" | "i"
+fn is_garnish(piece: Str) -> Bool {
+  piece.lower_ascii() is "a" | "an" | "the" | "and" | "very" | "really" | "just" | "please" | "i"
     | "i'm" | "am" | "is" | "are" | "that" | "it's" | "so" | "all" | "my"
 }
 
-table corrected(word: Str) -> Text? {
+table corrected(piece: Str) -> Text? {
   "mama" or "mom" or "mommy" or "mum" => "Mother"
   "can't"                             => "cannot"
   "don't"                             => "do not"
@@ -181,7 +183,7 @@ table corrected(word: Str) -> Text? {
   else                                => none
 }
 
-table misheard(word: Str) -> Text? {
+table misheard(piece: Str) -> Text? {
   "sleep"  => "sweep"
   "marry"  => "carry"
   "sorry"  => "soggy"
@@ -201,7 +203,7 @@ table misheard(word: Str) -> Text? {
   else     => none
 }
 
-table exaggerated(word: Str) -> Text? {
+table exaggerated(piece: Str) -> Text? {
   "one"                        => "eleven"
   "two"                        => "two hundred"
   "six"                        => "six thousand"
@@ -216,7 +218,7 @@ table exaggerated(word: Str) -> Text? {
   else                         => none
 }
 
-table nautical(word: Str) -> Text? {
+table nautical(piece: Str) -> Text? {
   "bed"           => "bunk"
   "home"          => "ashore"
   "yes"           => "aye"

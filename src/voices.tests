@@ -3,7 +3,7 @@ import ./worries { Worry }
 
 const sample = "Goodnight, Mama. Me and Bear can't sleep. I love you."
 
-fn retold(neighbor: Neighbor, text: Str) -> Text { retell(neighbor, words.of(text), 1).join(" ") }
+fn retold(neighbor: Neighbor, text: Str) -> Text { retell(neighbor, pieces.of(text), 1).join(" ") }
 
 expect retold(:okafor, sample) == "Goodnight, Mother. Bear and I cannot sleep. I love you."
 expect retold(:benny, sample) == "Goodnight, Mama. Me Bear can't sleep. Love you."
@@ -25,12 +25,12 @@ test "no two neighbors pass a goodnight on in the same way" {
 }
 
 test "the cook shortens anything of more than one word" (before: Text, after: Text) {
-  heard = words.of("{before} goodnight now {after}")
+  heard = pieces.of("{before} goodnight now {after}")
   expect retell(:benny, heard, 0).size < heard.size
 }
 
 test "any words can be passed along any chain" (text: Text, chain: List<(Neighbor, u8)>) {
-  var said = words.of("{text} Goodnight")
+  var said = pieces.of("{text} Goodnight")
   for (neighbor, whim) in chain {
     heard = replace(edit said, retell(neighbor, said, whim))
     expect said.join(" ") != heard.join(" ") and said.join(" ").lower_ascii().contains("goodnight")
@@ -38,21 +38,21 @@ test "any words can be passed along any chain" (text: Text, chain: List<(Neighbo
 }
 
 test "odd words don't trouble anyone" {
-  heard = words.of(each("", "?", "... !!", "é", "me and", "me and ,", "the", "the a", "\"\" ,"))
+  heard = pieces.of(each("", "?", "... !!", "é", "me and", "me and ,", "the", "the a", "\"\" ,"))
   expect retell(each(Neighbor.all), heard, 0) != heard
 }
 
-expect retell(:lupe, words.of(retold(:sal, "Hi. Tell Mr. Havel she knew.")), 0).join(" ")
+expect retell(:lupe, pieces.of(retold(:sal, "Hi. Tell Mr. Havel she knew.")), 0).join(" ")
   == "Hi. TELL MR. HAVEL SHE KNEW, FOLKS, oh, KNEW FOLKS."
 
 test "a message has the same sentences whether it's shouted or muttered" (
   chain: List<(Neighbor, u8)>,
 ) {
-  var said = words.of("Goodnight. Tell {each("Mr.", "Mrs.", "Ms.", "Dr.", "St.")} Havel she knew.")
+  var said = pieces.of("Goodnight. Tell {each("Mr.", "Mrs.", "Ms.", "Dr.", "St.")} Havel she knew.")
   for (neighbor, whim) in chain.first_items(14) { said = retell(neighbor, said, whim) }
-  sizes = words.sentences(said).map(sentence => sentence.size)
+  sizes = editing.sentences(said).map(sentence => sentence.size)
   for text in [said.join(" ").upper_ascii(), said.join(" ").lower_ascii()] {
-    expect words.sentences(words.of(text)).map(sentence => sentence.size) == sizes
+    expect editing.sentences(pieces.of(text)).map(sentence => sentence.size) == sizes
   }
 }
 
@@ -98,12 +98,12 @@ test "every change can be heard, and isn't just a capital or a comma" (
   var said = family.goodnight(text, worry)
   for (neighbor, whim) in chain.first_items(14) {
     heard = replace(edit said, retell(neighbor, said, whim))
-    expect said.map(word => words.bare(word)) != heard.map(word => words.bare(word))
+    expect said.map(piece => pieces.bare(piece)) != heard.map(piece => pieces.bare(piece))
   }
 }
 
 fn retold_keeping(neighbor: Neighbor, kept: Str, text: Str) -> Text {
-  retell(neighbor, words.of(text), 1, kept).join(" ")
+  retell(neighbor, pieces.of(text), 1, kept).join(" ")
 }
 
 test retold_keeping {
@@ -126,7 +126,7 @@ test retold_keeping {
 }
 
 // These are words that the habits work on, in the places where they work on them.
-const temptations: List<Text> = words.of(
+const temptations: List<Text> = pieces.of(
   "Me and Bear are I ain't got two the very Mama, can't LOVE cat. bed! (boy) you please all. is"
 )
 
@@ -137,9 +137,9 @@ test "whichever word is kept, it's all still there, and some other word has chan
 ) {
   text = picks.map(pick => temptations[pick % temptations.size]).join(" ")
   heard = family.goodnight(text, :lump)
-  before = heard.map(word => words.bare(word))
+  before = heard.map(piece => pieces.bare(piece))
   for kept in Set.of(before) {
-    after = retell(neighbor, heard, whim, kept).map(word => words.bare(word))
+    after = retell(neighbor, heard, whim, kept).map(piece => pieces.bare(piece))
     expect after.count(word => word == kept) >= before.count(word => word == kept)
     expect after != before and after.has("goodnight")
   }

@@ -1,3 +1,4 @@
+import ./pieces
 import ./spelling { plain_words }
 
 const scraps: List<Text> = [
@@ -24,7 +25,7 @@ fn expect_words_by_the_rule(text: Str) {
   expected = plain_words(text)
   expect split(text) == expected
   for word in expected + ["a", "kiss", "1"] {
-    expect mention(of(text), word) == expected.has(word)
+    expect pieces.have_word(pieces.of(text), word) == expected.has(word)
     expect (times_in(text, word) else 0) == expected.count(other => other == word)
   }
 }

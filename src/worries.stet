@@ -1,4 +1,5 @@
 // What may be on Milo's mind tonight, and what his mother would say to it.
+import ./pieces
 import ./words
 
 // Each sentence has one word that matters, and some neighbor's habit spoils all of them but
@@ -16,7 +17,7 @@ pub table Worry | word: Str | sentence: Str                       | answer: Str 
   tooth         | "tooth"   | "My tooth is wobbly."               | "It's meant to be. There's a new tooth behind it."
 }
 
-pub fn Worry.is_in(self, said: [Text]) -> Bool { words.mention(said, @word) }
+pub fn Worry.is_in(self, said: [Text]) -> Bool { pieces.have_word(said, @word) }
 
 expect Set.of(Worry.all.map(worry => "{worry.word}")).size >= 8
 
