@@ -23,10 +23,6 @@ fn is_wrapping(char: Char) -> Bool {
 
 pub fn have_word(said: [Text], word: Str) -> Bool { said.any(piece => words.has(piece, word)) }
 
-// Every use of the word in `heard` is still there in `said`.
-pub fn keep_word(said: [Text], heard: [Text], word: Str) -> Bool {
-  said.sum(piece => words.times_in(piece, word) else 0)
-    >= heard.sum(piece => words.times_in(piece, word) else 0)
-}
+pub fn count_word(said: [Text], word: Str) -> Int { said.sum(piece => words.times_in(piece, word)) }
 
 expect bare("\"Can't!\"") == "can't" and bare("*Kiss*") == "*kiss*"

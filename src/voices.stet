@@ -16,7 +16,7 @@ fn is_goodnight(piece: Str) -> Bool { piece == "Goodnight," or words.has(piece, 
 
 // How often the word is said, capitals and punctuation aside.
 pub spec fn uses_of(word: Str, said: [Text]) -> Int {
-  said.sum(piece => words.times_in(piece, word) else 0)
+  said.sum(piece => words.times_in(piece, word))
 }
 
 // Returns what the neighbor calls out after hearing these words. Where they have a choice of
@@ -31,9 +31,10 @@ pub fn retell(neighbor: Neighbor, heard: Pieces, whim: Size, kept: Str? = none) 
   if said != heard and is_faithful { said } else { with_tic(heard, neighbor) }
 }
 
+// Every use of the kept word that was heard is still there.
 fn spares(kept: Str?, heard: [Text], said: [Text]) -> Bool {
   word = kept else return true
-  pieces.keep_word(said, heard, word)
+  pieces.count_word(said, word) >= pieces.count_word(heard, word)
 }
 
 fn is_kept(piece: Str, kept: Str?) -> Bool { kept is some(promised) and words.has(piece, promised) }

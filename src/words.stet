@@ -54,18 +54,17 @@ fn kind_of(char: Char) -> Kind {
   }
 }
 
-// How often the word is in the text, or none if it isn't there.
-pub fn times_in(text: Str, wanted: Str) -> Size? {
+// If this were a Size, a claim that adds it up would have to prove that the loop ends.
+pub fn times_in(text: Str, wanted: Str) -> Int {
+  claim result >= 0
+
   var times = 0, rest = text
   loop {
     (_, word, after) = cut_at_word(rest)
-    if word.is_empty() {
-      return if times > 0 { times } else { none }
-    }
-
+    if word.is_empty() { return times }
     if unicode.lower(word) == wanted { times += 1 }
     rest = after
   }
 }
 
-pub fn has(text: Str, wanted: Str) -> Bool { times_in(text, wanted) is not none }
+pub fn has(text: Str, wanted: Str) -> Bool { times_in(text, wanted) > 0 }

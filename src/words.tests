@@ -26,7 +26,7 @@ fn expect_words_by_the_rule(text: Str) {
   expect split(text) == expected
   for word in expected + ["a", "kiss", "1"] {
     expect pieces.have_word(pieces.of(text), word) == expected.has(word)
-    expect (times_in(text, word) else 0) == expected.count(other => other == word)
+    expect times_in(text, word) == expected.count(other => other == word)
   }
 }
 
