@@ -42,16 +42,16 @@ pub type Air {
 pub spec fn is_genuine(call: Call, messages: [Message], worry: Worry) -> Bool {
   match call.errand {
     :goodnight =>
-      call.from == roofs.home and call.to == roofs.hospital and voices.says_goodnight(call.words)
+      call.from == roofs.home and call.to == roofs.hospital and voices.says_goodnight(call.wording)
     :reply => call.from == roofs.hospital
       and call.to == roofs.home
-      and voices.says_goodnight(call.words)
+      and voices.says_goodnight(call.wording)
       and call.answers is some(id)
       and id < messages.size
       and messages[id].call.errand is :goodnight
       and messages[id].state is :delivered
-      and call.words == family.reply(messages[id].words(), worry)
-      and call.is_comforting == worry.is_in(messages[id].words())
+      and call.wording == family.reply(messages[id].wording(), worry)
+      and call.is_comforting == worry.is_in(messages[id].wording())
     :story(_) | :answer(_) => true
   }
 }
@@ -60,7 +60,7 @@ pub fn Air.new(worry: Worry) -> Air { Air { worry } }
 
 pub fn Air.queue_goodnight(edit self, suggestion: Str) {
   said = family.goodnight(suggestion, @worry)
-  @waiting.push(Call { errand: :goodnight, from: roofs.home, to: roofs.hospital, words: said })
+  @waiting.push(Call { errand: :goodnight, from: roofs.home, to: roofs.hospital, wording: said })
 }
 
 pub fn Air.has_delivered(self, errand: Errand) -> Bool {
@@ -74,7 +74,7 @@ pub fn Air.has_change_by(self, neighbor: Neighbor) -> Bool {
 // Whether anybody has called this word tonight, in any version of any message.
 pub fn Air.has_carried(self, word: Str) -> Bool {
   @messages.any(
-    sent => pieces.have_word(sent.call.words, word)
+    sent => pieces.have_word(sent.call.wording, word)
       or sent.changes.any(change => pieces.have_word(change.said, word))
   )
 }
@@ -207,7 +207,7 @@ fn stories_starting(chain: Chain) -> List<Call> {
     errand: :story(story),
     from: city.roof_of(story.from),
     to: city.roof_of(story.to),
-    words: pieces.of(stories.opening(story)),
+    wording: pieces.of(stories.opening(story)),
   })
 }
 
@@ -233,15 +233,15 @@ fn answer(sent: Message, id: Size, worry: Worry) -> Call? {
       errand: :reply,
       from,
       to,
-      words: family.reply(sent.words(), worry),
+      wording: family.reply(sent.wording(), worry),
       answers: id,
-      is_comforting: worry.is_in(sent.words()),
+      is_comforting: worry.is_in(sent.wording()),
     }
     :story(story) => Call {
       errand: :answer(story),
       from,
       to,
-      words: pieces.of(story.answer(sent.words())),
+      wording: pieces.of(story.answer(sent.wording())),
       answers: id,
     }
     :reply | :answer(_) => none

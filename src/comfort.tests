@@ -1,6 +1,6 @@
 // Milo's worry, from the goodnight that carries it to the reply that answers it.
-import ./city { City }
 import ./cast { Neighbor }
+import ./city { City }
 import ./fixtures { night_of, open_city }
 import ./game { Game }
 import ./player { enter, enter_singly, flattened, follow_hints }
@@ -17,8 +17,8 @@ test "a worry that reaches her is answered, and the reply comforts him however i
   printed = enter(edit game, "z")
   expect printed.contains("he is comforted") and not printed.contains("still worried")
   reply = game.night.comfort() else panic("he was comforted")
-  expect reply.call.words.join(" ").contains(Worry.tooth.answer)
-  expect not reply.words().join(" ").contains(Worry.tooth.answer)
+  expect reply.call.wording.join(" ").contains(Worry.tooth.answer)
+  expect not reply.wording().join(" ").contains(Worry.tooth.answer)
 }
 
 test "he sleeps on a reply that doesn't answer the worry, and is still worried" {
@@ -26,7 +26,7 @@ test "he sleeps on a reply that doesn't answer the worry, and is still worried" 
   printed = enter_singly(edit game, "{each("say", "say hello", "say kisses")},z,z,z,z,z,z,z,z,z")
   expect printed.contains("is asleep before") and printed.contains("still worried")
   expect not game.night.is_comforted()
-  expect game.night.air.messages.all(sent => not sent.call.words.join(" ").contains("pillow"))
+  expect game.night.air.messages.all(sent => not sent.call.wording.join(" ").contains("pillow"))
 }
 
 test "Mr. Bell whispers a later reply, and only the first that comforts is news" {
@@ -59,7 +59,7 @@ test "the word counts if a neighbor puts it in" {
   for text in ["a", "ab", "abc", "abcd"] {
     var game = Game.new(moved)
     _ = enter_singly(edit game, "say hello. {text}!,z,z,z,z,z,z,z,z,z")
-    has_moon = game.night.air.messages[0].words().join(" ").contains("tin moon")
+    has_moon = game.night.air.messages[0].wording().join(" ").contains("tin moon")
     expect game.night.is_comforted() == has_moon
     if has_moon { heard_of_the_moon += 1 }
   }

@@ -40,7 +40,7 @@ fn fate_of_the_worry(night: Night) -> Text {
   if night.air.messages.any(
     sent => sent.call.errand is :goodnight
       and sent.state is :delivered
-      and worry.is_in(sent.words())
+      and worry.is_in(sent.wording())
   ) {
     return "Milo was not comforted. She heard his worry, but her answer didn't get home."
   }
@@ -69,10 +69,10 @@ fn goodnight_behind(night: Night, reply: Message) -> Message {
 
 fn compare(edit page: Page, sent: Message, said: Str, heard: Str) {
   page.say(said)
-  page.indented(4, prose.quoted(sent.call.words))
+  page.indented(4, prose.quoted(sent.call.wording))
   page.indented(
     0,
     "{heard}, by way of {prose.listed(sent.changes.map(change => change.by.title))}:",
   )
-  page.indented(4, prose.quoted(sent.words()))
+  page.indented(4, prose.quoted(sent.wording()))
 }

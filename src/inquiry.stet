@@ -50,7 +50,7 @@ pub fn trace_word(edit page: Page, night: Night, word: Str) {
 
   var findings = List<Text>()
   for sent in night.air.messages {
-    if pieces.have_word(sent.call.words, word) {
+    if pieces.have_word(sent.call.wording, word) {
       findings.push("{heading(sent)} started out with it.")
     }
 
@@ -74,7 +74,7 @@ fn changes_to(word: Str, sent: Message) -> List<Size> {
 
   // A word never comes or goes with nobody to answer for it.
   claim if result.is_empty() {
-    pieces.have_word(sent.words(), word) == pieces.have_word(sent.call.words, word)
+    pieces.have_word(sent.wording(), word) == pieces.have_word(sent.call.wording, word)
   }
 
   var found = List<Size>()
@@ -95,7 +95,7 @@ fn changes_to(word: Str, sent: Message) -> List<Size> {
 
 // Whoever made this change had the words from the one before, or else from the sender.
 spec fn heard_by(sent: Message, at: Size) -> Pieces {
-  if at == 0 { sent.call.words } else { sent.changes[at - 1].said }
+  if at == 0 { sent.call.wording } else { sent.changes[at - 1].said }
 }
 
 // What one neighbor did to one message.

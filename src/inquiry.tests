@@ -10,7 +10,7 @@ import ./spelling { plain_words }
 
 // What the sender said, and then each neighbor in turn.
 fn wordings(sent: Message) -> List<Text> {
-  [sent.call.words.join(" ")] + sent.changes.map(change => change.said.join(" "))
+  [sent.call.wording.join(" ")] + sent.changes.map(change => change.said.join(" "))
 }
 
 fn changers(sent: Message) -> Text {

@@ -15,7 +15,7 @@ test "a kept word gets through, and isn't put back where it's already gone" {
     and printed.contains(
       "Captain Moss calls the goodnight to Miss Okafor: \"Goodnight, Mama. Ye left the kitchen in my bunk.\""
     )
-  expect game.night.air.messages[0].words().has("galley")
+  expect game.night.air.messages[0].wording().has("galley")
   expect enter(edit game, "trace kitchen").starts_with(
     "The goodnight of 9:03 started out with it. Captain Moss, on the flagpole roof, took it out of the goodnight. The goodnight of 9:15 started out with it. --"
   )
@@ -104,7 +104,7 @@ test "a promise covers anybody's message, from that very turn" {
   _ = enter_singly(edit game, commands)
   reply = game.night.air.messages.first_where(sent => sent.call.errand is :reply)
     else panic("she replied")
-  expect reply.words().join(" ").contains(expected)
+  expect reply.wording().join(" ").contains(expected)
 }
 
 test "the opening and HELP both cover KEEP and HINT WORRY" {

@@ -16,7 +16,7 @@ pub data Call {
   errand: Errand,
   from: Roof,
   to: Roof,
-  words: Pieces,
+  wording: Pieces,
   answers: Size? = none,        // The position of the message that this is the answer to.
   is_comforting: Bool = false,  // It's a reply to a goodnight that arrived with the worry's word.
 }
@@ -47,14 +47,14 @@ pub type Message {
   // Each change was made between two calls, and is a real one. No neighbor makes two.
   claim every at, change in @changes {
     1 <= change.hop < @path.size - 1
-      and change.said != if at == 0 { @call.words } else { @changes[at - 1].said }
+      and change.said != if at == 0 { @call.wording } else { @changes[at - 1].said }
       and every earlier in 0..at {
         @changes[earlier].by != change.by and @changes[earlier].hop < change.hop
       }
   }
 
   // No retelling loses the goodnight.
-  claim if voices.says_goodnight(@call.words) {
+  claim if voices.says_goodnight(@call.wording) {
     every change in @changes { voices.says_goodnight(change.said) }
   }
 
@@ -69,10 +69,10 @@ pub fn Message.landed_at(self) -> Int { @sent_at + @path.size - 1 }
 
 // The words as they stood after this many changes.
 pub fn Message.version(self, changes: Size) -> Pieces {
-  if changes == 0 { @call.words } else { @changes[changes - 1].said }
+  if changes == 0 { @call.wording } else { @changes[changes - 1].said }
 }
 
-pub fn Message.words(self) -> Pieces { @version(@changes.size) }
+pub fn Message.wording(self) -> Pieces { @version(@changes.size) }
 
 // Whether the neighbor who made this change heard the word, and didn't pass it on.
 pub fn Message.loses(self, word: Str, at: Size) -> Bool {
@@ -113,7 +113,7 @@ pub spec fn Message.is_traceable(self, city: City) -> Bool {
 pub spec fn Message.has_kept(self, promises: Promises, first: Int) -> Bool {
   every at, change in @changes {
     if at >= first and promises.words[Int(change.by)] is some(word) {
-      heard = if at == 0 { @call.words } else { @changes[at - 1].said }
+      heard = if at == 0 { @call.wording } else { @changes[at - 1].said }
       voices.uses_of(word, change.said) >= voices.uses_of(word, heard)
     }
   }
@@ -131,7 +131,7 @@ pub fn Message.advance(edit self, chain: Chain, promises: Promises) {
       and @changes[..@changes.size - 1] == old @changes
       and chain.city.resident((old self).roof()) == @changes[@changes.size - 1].by
       and @changes[@changes.size - 1].hop == old @path.size - 1)
-  claim if voices.says_goodnight((old self).words()) { voices.says_goodnight(@words()) }
+  claim if voices.says_goodnight((old self).wording()) { voices.says_goodnight(@wording()) }
 
   if @state is not :flying { return }
   next = routing.next_roof(chain, @roof(), @call.to, @path.get(@path.size - 2)) else {
@@ -149,7 +149,7 @@ fn Message.next_change(self, chain: Chain, promises: Promises) -> Change? {
   neighbor = try chain.city.resident(@roof())
   if @roof() == @call.from or @changes.any(change => change.by == neighbor) { return none }
   hop = @path.size - 1
-  heard = @words()
+  heard = @wording()
   said = voices.retell(neighbor, heard, whim(heard, @sent_at), promises.kept_by(neighbor))
   Change { by: neighbor, hop, said }
 }

@@ -154,7 +154,7 @@ fn report_arrival(edit page: Page, night: Night, sent: Message) {
       if not is_in_earshot(night, sent.path[sent.path.size - 2])
           and not is_in_earshot(night, roofs.home) {
         page.say("Every roof goes quiet for it, so that even you can hear:")
-        page.indented(4, prose.quoted(sent.words()))
+        page.indented(4, prose.quoted(sent.wording()))
       }
     }
   }

@@ -29,7 +29,7 @@ test "a wording is heard once, from a caller's roof or the next" (
         hop = turn - sent.sent_at
         if not 1 <= hop < sent.path.size { continue }
         made = sent.changes.filter(change => sent.sent_at + change.hop + 1 <= turn)
-        wording = made.last()?.said else sent.call.words
+        wording = made.last()?.said else sent.call.wording
         is_near = sent.path[hop - 1..hop + 1].any(
           roof => roof == night.you or roofs.are_adjacent(roof, night.you)
         )

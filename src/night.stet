@@ -109,7 +109,7 @@ spec fn Night.answers_the_worry(self, sent: Message) -> Bool {
     and sent.call.answers is some(id)
     and id < @air.messages.size
     and has_crossed(@air.messages[id], :goodnight, roofs.home, roofs.hospital)
-    and pieces.have_word(@air.messages[id].words(), @chain.city.worry.word)
+    and pieces.have_word(@air.messages[id].wording(), @chain.city.worry.word)
 }
 
 fn brings_comfort(sent: Message) -> Bool {
@@ -122,7 +122,7 @@ spec fn has_crossed(sent: Message, errand: Errand, from: Roof, to: Roof) -> Bool
     and sent.state is :delivered
     and sent.path[0] == from
     and sent.roof() == to
-    and voices.says_goodnight(sent.words())
+    and voices.says_goodnight(sent.wording())
 }
 
 // Names whoever called from this roof on that turn. Mr. Bell takes over once Milo is asleep.
@@ -186,7 +186,7 @@ pub spec fn Night.would_promise(self, word: Str) -> Bool {
     and @promises.owned_up.has(neighbor)
     and @promises.kept_by(neighbor) != word
     and (word == @chain.city.worry.word or any sent in @air.messages {
-      pieces.have_word(sent.call.words, word)
+      pieces.have_word(sent.call.wording, word)
         or any change in sent.changes { pieces.have_word(change.said, word) }
     })
 }

@@ -105,8 +105,8 @@ test "each goodnight is answered once, going by what reached her" {
   night.wait(10)
   [first, second] =
     night.milos().filter(sent => sent.call.errand is :reply) else panic("expected two replies")
-  expect first.call.words.join(" ").contains("I glove you too.")
-  expect second.call.words.join(" ").contains("Nothing in the dark is bigger than me.")
+  expect first.call.wording.join(" ").contains("I glove you too.")
+  expect second.call.wording.join(" ").contains("Nothing in the dark is bigger than me.")
 }
 
 test "an alley takes two turns and stops a voice, until it has a plank" {

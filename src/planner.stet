@@ -99,12 +99,12 @@ fn Rehearsal.run(edit self, errand: [Stop]) {
 fn is_on_its_way(night: Night) -> Bool {
   worry = night.chain.city.worry
   night.air.waiting.any(
-    call => call.is_comforting or (call.errand is :goodnight and worry.is_in(call.words))
+    call => call.is_comforting or (call.errand is :goodnight and worry.is_in(call.wording))
   )
     or night.air.messages.any(
       sent => sent.state is :flying
         and (sent.call.is_comforting
-          or (sent.call.errand is :goodnight and worry.is_in(sent.words())))
+          or (sent.call.errand is :goodnight and worry.is_in(sent.wording())))
     )
 }
 

@@ -33,7 +33,7 @@ fn expect_the_tooth_to_count(written: Str) {
   _ = cut.respond("wait")
   sent = cut.night.air.messages.last_where(sent => sent.call.errand is :goodnight)
     else panic("he called")
-  retold = sent.words().join(" ").lower_ascii()
+  retold = sent.wording().join(" ").lower_ascii()
   expect retold.contains("tooth") and not retold.contains("mind")
 }
 

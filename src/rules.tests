@@ -42,7 +42,7 @@ fn expect_comfort_just_when_due(night: Night) {
     reply => reply.call.errand is :reply
       and reply.state is :delivered
       and reply.call.answers is some(id)
-      and times_said(night.chain.city.worry.word, night.air.messages[id].words()) > 0
+      and times_said(night.chain.city.worry.word, night.air.messages[id].wording()) > 0
   )
   expect night.is_comforted() == is_due
 }
@@ -65,7 +65,7 @@ fn expect_rules(before: Night, after: Night) {
     expect sent.changes.map(change => change.by)
       == Set.of(relays.filter_map(roof => city.resident(roof))).keys()
     if sent.call.errand is :goodnight | :reply {
-      expect sent.words().join(" ").lower_ascii().contains("goodnight")
+      expect sent.wording().join(" ").lower_ascii().contains("goodnight")
     }
   }
 

@@ -9,7 +9,7 @@ import ./spelling { plain_words }
 fn outcome(line: Str) -> (Text, Text) {
   var game = Game.new(open_city())
   printed = game.respond(line).lines.join("\n")
-  (game.night.air.messages.first()?.call.words.join(" ") else "", printed)
+  (game.night.air.messages.first()?.call.wording.join(" ") else "", printed)
 }
 
 fn straightened(text: Str) -> Text { text.replace("“", "\"").replace("”", "\"") }
@@ -84,7 +84,7 @@ test "nothing that's typed is altered before a neighbor has it, apart from capit
     for last in pieces {
       var game = Game.new(open_city())
       _ = game.respond("say {first} {last}")
-      expect game.night.air.messages[0].call.words.join(" ")
+      expect game.night.air.messages[0].call.wording.join(" ")
         .lower_ascii()
         .contains("{first} {last}".lower_ascii())
     }
