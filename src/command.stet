@@ -1,5 +1,4 @@
-// Reads what the player typed.
-import unicode
+// Reads one command.
 import ./cast { Neighbor }
 import ./chain { Use }
 import ./night { Action }
@@ -7,6 +6,7 @@ import ./pieces
 import ./quarrels { Quarrel }
 import ./quotes
 import ./roofs { Direction }
+import ./typing { after_verb, is_among, is_filler, terms_of }
 import ./words
 
 pub type Command =
@@ -30,92 +30,17 @@ pub type Command =
   | impossible(reason: Text)  // It's understood, but could never be done.
   | unclear(advice: Text)     // It's mistyped.
 
-const fillers: List<Text> = ["the", "a", "an", "to", "at", "up", "about", "with", "for", "please"]
+pub fn Command.can_take_time(self) -> Bool {
+  self is :act(_) | :act_with(_, _) | :visit(_) | :go_home | :take_anything
+}
 
 const padding = ascii_set(" \t.!")
-const how_to_quit = "To stop playing, type QUIT by itself. HELP lists what else you can do."
+pub const how_to_quit = "To stop playing, type QUIT by itself. HELP lists what else you can do."
 
 // Nothing is saved, so quitting takes the whole word and no other. Q is the key beside W, and END
 // is one slip from LEND.
 pub fn is_quit(line: Str) -> Bool { line.lower_ascii().trim_chars(padding) is "quit" | "exit" }
 
-// Reads the commands that a line has between its commas.
-pub fn parse_line(line: Str) -> List<Command> {
-  claim if not line.has(',') { result == [parse(line)] }
-  claim result.has(:quit) == is_quit(line)
-
-  // Each command means what it would alone, unless there's a slip, and then no time is spent.
-  claim if line.has(',') and not is_mistyped(line) {
-    result == split_at_commas(line).map(part => parse(part))
-  }
-
-  claim if is_mistyped(line) { stops_before_time_passes(result) }
-
-  if not line.has(',') { return [parse(line)] }
-  parts = split_at_commas(line)
-  commands = parts.map(part => if is_quit(part) { :unclear(how_to_quit) } else { parse(part) })
-
-  // Mistyping never costs time, and "w,ait" is one key from WAIT. So the whole line is read first.
-  if commands.find_where(command => command is :unclear(_)) is some(at)
-      and commands[at] is :unclear(advice)
-      and commands[..at].any(command => command.can_take_time()) {
-    return [:unclear("{advice} The whole line is dropped, because of \"{parts[at].trim()}\".")]
-  }
-
-  commands
-}
-
-// Some command on the line isn't understood, or is a QUIT that isn't alone.
-pub spec fn is_mistyped(line: Str) -> Bool {
-  if not line.has(',') { return parse(line) is :unclear(_) }
-  any part in split_at_commas(line) { parse(part) is :unclear(_) | :quit }
-}
-
-spec fn stops_before_time_passes(commands: [Command]) -> Bool {
-  commands.find_where(command => command is :unclear(_)) is some(at)
-    and every earlier in commands[..at] { not earlier.can_take_time() }
-}
-
-pub fn Command.can_take_time(self) -> Bool {
-  self is :act(_) | :act_with(_, _) | :visit(_) | :go_home | :take_anything
-}
-
-// Returns each command as it would be typed alone.
-fn split_at_commas(line: Str) -> List<Text> {
-  var parts = List<Text>(), rest = line
-  loop {
-    (part, after) = rest.cut(',')
-    is_command = not is_skipped(part)
-    if is_command and after is some(more) and runs_on(part) {
-      // GOODNIGHT is the verb as well as Milo's first word, so it has to stand apart from the next.
-      is_bare_goodnight = pieces.bare(part.trim()) == "goodnight"
-      parts.push(if is_bare_goodnight { "{part.trim()}, {more.trim()}" } else { rest })
-      return parts
-    }
-
-    if is_command { parts.push(part) }
-    rest = after else return parts
-  }
-}
-
-// Whether a comma after this much of a command is inside a quote, or the player's words for Milo.
-fn runs_on(part: Str) -> Bool {
-  if quotes.is_left_open(part) { return true }
-  lowered = part.lower_ascii()
-  verb = terms_of(lowered).first() else return false
-  match verb {
-    "say" | "shout" => not after_verb(part, verb).is_empty()
-    "send" | "call" | "pass" => quotes.after_opening(after_verb(part, verb)) is not none
-    else => verb == "goodnight"
-  }
-}
-
-// It has no word but PLEASE. A question mark by itself is HELP.
-fn is_skipped(part: Str) -> Bool {
-  part.trim() != "?" and words.split(part).all(word => word == "please")
-}
-
-// Reads one command.
 pub fn parse(line: Str) -> Command {
   claim (result is :quit) == is_quit(line)
 
@@ -237,8 +162,6 @@ const settling_words = "it them their this feud quarrel truth between and"
 const linking_words = "and of roof"
 const vague_words = "mr mrs miss who is little late half aged"
 
-fn is_among(word: Str, vocabulary: Str) -> Bool { vocabulary.words().any(known => known == word) }
-
 fn is_about_handling(word: Str) -> Bool { is_among(word, handling_words) or is_name(word) }
 
 fn is_about_crossing(word: Str) -> Bool {
@@ -273,16 +196,6 @@ fn telling_words() -> Map<Text, Neighbor> {
   found
 }
 
-fn is_punctuation(char: Char) -> Bool {
-  char is '.' | ',' | '!' | '?' | '\'' or quotes.is_quote(char)
-}
-
-fn terms_of(lowered: Str) -> List<Str> {
-  lowered.words()
-    .map(word => unicode.trim_where(word, char => is_punctuation(char)))
-    .filter(word => not is_filler(word))
-}
-
 // In "ask Dot about Bea", it's Dot who is spoken to.
 fn addressee(lowered: Str) -> Neighbor? {
   terms = terms_of(lowered.cut_text(" about ").0)
@@ -295,17 +208,19 @@ fn quarrel_in(terms: [Str]) -> Quarrel? {
   terms.filter_map(word => Quarrel.from_name(word)).first()
 }
 
-fn is_filler(word: Str) -> Bool { word.is_empty() or fillers.any(filler => filler == word) }
-
 fn direction_named(word: Str) -> Direction? {
   Direction.all.first_where(direction => word == direction.name or word == direction.name[..1])
 }
 
-// All that follows the verb, as it was typed.
-fn after_verb(line: Str, verb: Str) -> Text {
-  typed = pieces.of(line)
-  at = typed.find_where(piece => pieces.bare(piece) == verb) else panic("the verb is in the line")
-  typed[at + 1..].join(" ")
+// Whether the player's own words for Milo have begun, in this much of a command.
+pub fn has_own_words(start: Str) -> Bool {
+  lowered = start.lower_ascii()
+  verb = terms_of(lowered).first() else return false
+  match verb {
+    "say" | "shout" => not after_verb(start, verb).is_empty()
+    "send" | "call" | "pass" => quotes.after_opening(after_verb(start, verb)) is not none
+    else => verb == "goodnight"
+  }
 }
 
 // A plain "goodnight" leaves the words to Milo.

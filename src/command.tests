@@ -1,3 +1,5 @@
+import ./commas
+
 // Whether the command can take a turn or end the game.
 fn is_costly(command: Command) -> Bool {
   command is :act(_) | :act_with(_, _) | :visit(_) | :go_home | :take_anything | :quit
@@ -5,7 +7,7 @@ fn is_costly(command: Command) -> Bool {
 
 // The commands that come before the first that isn't understood.
 fn understood(line: Str) -> List<Command> {
-  commands = parse_line(line)
+  commands = commas.parse_line(line)
   copy commands[..commands.find_where(command => command is :unclear(_)) else commands.size]
 }
 
@@ -142,58 +144,4 @@ test "words are put in Milo's mouth only if they're marked as a message" {
       }
     }
   }
-}
-
-test parse_line {
-  "GO PRUITT, ASK, KEEP KISS."   => [:visit(:pruitt), :ask(none), :act(:keep("kiss"))]
-  "z,z , z"                      => [:act(:wait), :act(:wait), :act(:wait)]
-  "please, z,, ,z, Please."      => [:act(:wait), :act(:wait)]
-  ","                            => []
-  "map, ?"                       => [:map, :help]
-  "say, z"                       => [:act(:say("")), :act(:wait)]
-  "please SHOUT , z"             => [:act(:say("")), :act(:wait)]
-  "call Mama, z"                 => [:act(:say("")), :act(:wait)]
-  "keep say, trace goodnight, z" => [:act(:keep("say")), :trace_word("goodnight"), :act(:wait)]
-  "keep \"bed\", z"              => [:act(:keep("bed")), :act(:wait)]
-  "z, trace \"1,000\""           => [:act(:wait), :trace_word("1,000")]
-}
-
-test "words for Milo run to the end of the line, commas and all" {
-  (typed, said) = each(
-    ("say wait, Mama, look", "wait, Mama, look"),
-    ("SHOUT 1,000 ,, please, quit", "1,000 ,, please, quit"),
-    ("say goodnight, z", "goodnight, z"),
-    ("say \"hi\", z", "\"hi\", z"),
-    ("send \"wait, look\"", "wait, look"),
-    ("call \"wait, look", "wait, look"),
-    ("pass \"goodnight\", z", "\"goodnight\", z"),
-    ("goodnight, z", "goodnight, z"),
-    ("goodnight,z", "goodnight, z"),
-    ("goodnight , z", "goodnight, z"),
-    ("Goodnight moon,z", "Goodnight moon,z"),
-  )
-  expect parse_line(typed) == [:act(:say(said))]
-  expect parse_line("go home,{typed}") == [:go_home, :act(:say(said))]
-}
-
-test "QUIT has to be alone on its line" {
-  line = each("quit,", ", exit", "quit, please", "look, quit", "EXIT, look", "quit, quit")
-  expect parse_line(line).has(:unclear(how_to_quit)) and not parse_line(line).has(:quit)
-}
-
-test "a line is refused whole if time could pass before its mistyped command" {
-  (line, fault) = each(
-    ("w,ait", "ait"),
-    ("look, go moss, aks , keep kitchen", "aks"),
-    ("Say, Mama, are you there?", "Mama"),
-    ("z, quit", "quit"),
-  )
-  expect parse_line(line) is [:unclear(advice)] and advice.ends_with("because of \"{fault}\".")
-}
-
-expect parse_line("look, xyzzy, z") == [:look, parse("xyzzy"), :act(:wait)]
-
-test "a line with no comma is one command" (text: Text) {
-  line = text.replace(",", "")
-  expect parse_line(line) == [parse(line)]
 }

@@ -5,6 +5,7 @@ import ./chain { Refusal }
 import ./chart
 import ./city { City }
 import ./command { Command }
+import ./commas
 import ./districts
 import ./ending
 import ./hints
@@ -80,11 +81,11 @@ pub fn Game.opening(self, seed: Int) -> Page {
 }
 
 pub fn Game.respond(edit self, line: Str) -> Page {
-  spec given = command.parse_line(line)
+  spec given = commas.parse_line(line)
   claim @has_quit == (old @has_quit or command.is_quit(line))
 
   // Mistyping never costs time, and nor does a line that only looks or asks.
-  claim if command.is_mistyped(line) or every order in given { not order.can_take_time() } {
+  claim if commas.is_mistyped(line) or every order in given { not order.can_take_time() } {
     @night.stands_still(old @night)
   }
 
@@ -100,7 +101,7 @@ pub fn Game.respond(edit self, line: Str) -> Page {
   }
 
   var page = Page.new()
-  orders = command.parse_line(line)
+  orders = commas.parse_line(line)
   for at, order in orders {
     invariant can_do_first(at, orders, old self)
     invariant identical(self, after_first(at, orders, old self))
