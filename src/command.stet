@@ -1,6 +1,7 @@
 // Reads one command.
 import ./cast { Neighbor }
 import ./chain { Use }
+import ./naming
 import ./night { Action }
 import ./pieces
 import ./quarrels { Quarrel }
@@ -55,11 +56,9 @@ pub fn parse(line: Str) -> Command {
   // A guess is good enough if it's free. Time is spent only on a line that's understood in full.
   if rest.first_where(word => not command.allows(word)) is some(stray) { return puzzled_by(stray) }
   if command is :act(action) and action is not :say(_) | :keep(_) | :wait {
-    named = rest.filter_map(word => described.get(word))
+    named = naming.everyone_in(rest)
     if not named.is_empty() { return :act_with(action, named) }
-    if rest.first_where(word => is_among(word, vague_words)) is some(stray) {
-      return puzzled_by(stray)
-    }
+    if rest.first_where(word => naming.is_vague(word)) is some(stray) { return puzzled_by(stray) }
   }
 
   command
@@ -116,16 +115,16 @@ fn guess(line: Str, verb: Str, rest: [Str]) -> Command {
 fn Command.allows(self, word: Str) -> Bool {
   match self {
     :act(:walk(way)) =>
-      direction_named(word) == way or is_among(word, walking_words) or is_name(word)
-    :visit(neighbor) => describes(word, neighbor) or is_among(word, walking_words)
+      direction_named(word) == way or is_among(word, walking_words) or naming.is_clue(word)
+    :visit(neighbor) => naming.is_clue_to(word, neighbor) or is_among(word, walking_words)
     :go_home => word is "home" | "milo" or is_among(word, walking_words)
-    :act(:wait) => is_among(word, waiting_words) or is_name(word)
+    :act(:wait) => is_among(word, waiting_words) or naming.is_clue(word)
     :act(:take_candle(_) | :lend_candle) => word == "candle" or is_about_handling(word)
     :act(:take_plank(way, _) | :lay_plank(way)) => is_among(word, plank_words)
       or (way is not none and direction_named(word) == way)
       or is_about_handling(word)
     :act(:settle(_, about)) =>
-      word == about?.name or is_among(word, settling_words) or is_name(word)
+      word == about?.name or is_among(word, settling_words) or naming.is_clue(word)
     :take_anything => word == "it"
     :act(:say(_) | :keep(_) | :talk | :ask)
       | :act_with(_, _)
@@ -157,12 +156,7 @@ const handling_words =
 
 const settling_words = "it them their this feud quarrel truth between and"
 
-// These are in the neighbors' descriptions, but don't pick anybody out. The vague ones make sense
-// only along with a word that does, as in "Mr. Havel" or "the little girl".
-const linking_words = "and of roof"
-const vague_words = "mr mrs miss who is little late half aged"
-
-fn is_about_handling(word: Str) -> Bool { is_among(word, handling_words) or is_name(word) }
+fn is_about_handling(word: Str) -> Bool { is_among(word, handling_words) or naming.is_clue(word) }
 
 fn is_about_crossing(word: Str) -> Bool {
   is_among(word, crossing_words)
@@ -170,36 +164,9 @@ fn is_about_crossing(word: Str) -> Bool {
     or direction_named(word) is not none
 }
 
-fn is_name(word: Str) -> Bool { Neighbor.all.any(neighbor => describes(word, neighbor)) }
-
-fn describes(word: Str, neighbor: Neighbor) -> Bool { words.has(description(neighbor), word) }
-
-fn description(neighbor: Neighbor) -> Text {
-  "{neighbor.title} {neighbor.alias} {neighbor.role} {neighbor.roof}"
-}
-
-// Whoever each word picks out, even if it's only part of their description, as "pigeon" is.
-const described: Map<Text, Neighbor> = telling_words()
-
-fn telling_words() -> Map<Text, Neighbor> {
-  var found = Map<Text, Neighbor>()
-  for neighbor in Neighbor.all {
-    for word in words.split(description(neighbor)) {
-      if is_filler(word) or is_among(word, linking_words) or is_among(word, vague_words) {
-        continue
-      }
-
-      found[word] = neighbor
-    }
-  }
-
-  found
-}
-
 // In "ask Dot about Bea", it's Dot who is spoken to.
 fn addressee(lowered: Str) -> Neighbor? {
-  terms = terms_of(lowered.cut_text(" about ").0)
-  neighbors_in(terms).first() else terms.filter_map(word => described.get(word)).first()
+  naming.likeliest_in(terms_of(lowered.cut_text(" about ").0))
 }
 
 fn is_about_feud(word: Str) -> Bool { word == "feud" or Quarrel.from_name(word) is not none }
@@ -241,18 +208,6 @@ fn direction_in(terms: [Str]) -> Direction? {
   terms.filter_map(word => direction_named(word)).first()
 }
 
-// Everyone who is named outright, in the order that they were typed.
-fn neighbors_in(terms: [Str]) -> List<Neighbor> {
-  terms.filter_map(
-    word => Neighbor.all.first_where(
-      neighbor => word == neighbor.name or word == neighbor.alias or word == landmark(neighbor)
-    )
-  )
-}
-
-// The word that tells this neighbor's roof from the others, such as "diner" or "loft".
-fn landmark(neighbor: Neighbor) -> Str? { neighbor.roof.trim_suffix(" roof").words().last() }
-
 const no_crossing = "The bridge is stuck open. Only a voice can get across."
 
 fn parse_walk(terms: [Str]) -> Command {
@@ -262,7 +217,7 @@ fn parse_walk(terms: [Str]) -> Command {
   }
 
   if direction_in(terms) is some(direction) { return :act(:walk(direction)) }
-  if neighbors_in(terms).first() is some(neighbor) { return :visit(neighbor) }
+  if naming.outright_in(terms) is some(neighbor) { return :visit(neighbor) }
   if terms.has("home") or terms.has("milo") { return :go_home }
   if is_over_the_river { return :unclear(no_crossing) }
   :unclear("Which way? Try GO NORTH, GO HOME, or GO and a neighbor's name.")
