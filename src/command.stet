@@ -1,4 +1,6 @@
-// Reads one command.
+// Reads one command. `parse` goes by the verb, and hands the rest to a function that says all that
+// the verb accepts. A free command can skip terms that it doesn't know, but time is spent only on
+// one that's understood in full.
 import ./cast { Neighbor }
 import ./chain { Use }
 import ./naming
@@ -47,136 +49,132 @@ pub fn parse(line: Str) -> Command {
 
   if is_quit(line) { return :quit }
   lowered = line.lower_ascii()
-  terms = terms_of(lowered)
   if lowered.trim() == "?" { return :help }
+  terms = terms_of(lowered)
   verb = terms.first() else return :look
   rest = terms[1..]
-  command = guess(line, verb, rest)
-
-  // A guess is good enough if it's free. Time is spent only on a line that's understood in full.
-  if rest.first_where(word => not command.allows(word)) is some(stray) { return puzzled_by(stray) }
-  if command is :act(action) and action is not :say(_) | :keep(_) | :wait {
-    named = naming.everyone_in(rest)
-    if not named.is_empty() { return :act_with(action, named) }
-    if rest.first_where(word => naming.is_vague(word)) is some(stray) { return puzzled_by(stray) }
-  }
-
-  command
-}
-
-fn puzzled_by(word: Str) -> Command {
-  :unclear("You can't think what \"{word}\" means there. HELP lists what you can do.")
-}
-
-// Goes by the verb, and by whichever of the other words it recognizes.
-fn guess(line: Str, verb: Str, rest: [Str]) -> Command {
-  lowered = line.lower_ascii()
-  if direction_named(verb) is some(direction) { return :act(:walk(direction)) }
+  if direction_named(verb) is some(way) { return parse_step(way, rest) }
 
   match verb {
-    "go" | "walk" | "climb" | "cross" | "visit" => parse_walk(rest)
+    "go" | "walk" | "climb" | "cross" | "visit" => parse_go(rest)
+    "home" => parse_home(rest)
+    "wait" | "z" => parse_wait(rest)
     "say" | "shout" => speech(after_verb(line, verb))
     "send" | "call" | "pass" => parse_send(after_verb(line, verb), rest)
     "goodnight" if pieces.have_word(pieces.of(line).first_items(1), verb) => speech(line)
     "take" | "get" | "pick" | "lift" | "borrow" => parse_take(rest)
-    "lay" | "put" | "place" | "bridge" | "drop" if not rest.has("candle") =>
-      :act(:lay_plank(direction_in(rest)))
+    "lay" | "put" | "place" | "bridge" | "drop" if not rest.has("candle") => parse_lay(rest)
     "give" if rest.is_empty() => :unclear("Try LEND CANDLE or LAY PLANK. To give up, type QUIT.")
-    "lend" | "give" if rest.has("plank") => :act(:lay_plank(direction_in(rest)))
-    "lend" | "give" | "light" | "put" | "place" => :act(:lend_candle)
-    "inventory" | "i" | "pockets" => :inventory
-    "home" => :go_home
-    "map" | "m" => :map
-    "hint" | "think" => if rest.any(word => word is "worry" | "worries" | "worried") {
-      :hint_worry
-    } else {
-      :hint
-    }
-    "talk" | "t" | "chat" | "tell" | "knock" | "greet" => :talk(addressee(lowered))
-    "ask" | "why" => if rest.first_where(word => is_about_feud(word)) is some(topic) {
-      :ask_about_feud(addressee(lowered), topic)
-    } else {
-      :ask(addressee(lowered))
-    }
-    "trace" => parse_trace(after_verb(line, verb))
+    "lend" | "give" if rest.has("plank") => parse_lay(rest)
+    "lend" | "give" | "light" | "put" | "place" => parse_lend(rest)
+    "settle" | "reconcile" | "explain" => parse_settle(rest)
+    "end" if rest.any(term => is_about_feud(term)) => parse_settle(rest)
     "keep" => parse_keep(after_verb(line, verb))
+    "talk" | "t" | "chat" | "tell" | "knock" | "greet" => :talk(addressee(lowered))
+    "ask" | "why" => parse_ask(addressee(lowered), rest)
+    "trace" => parse_trace(after_verb(line, verb))
     "messages" | "listen" => :trace_all
-    "settle" | "reconcile" | "explain" => :act(:settle(none, quarrel_in(rest)))
-    "wait" | "z" => :act(:wait)
+    "hint" | "think" => parse_hint(rest)
+    "map" | "m" => :map
     "look" | "l" | "examine" | "x" => :look
+    "inventory" | "i" | "pockets" => :inventory
     "help" | "commands" => :help
-    "end" if rest.any(word => is_about_feud(word)) => :act(:settle(none, quarrel_in(rest)))
     "quit" | "q" | "exit" | "end" => :unclear(how_to_quit)
     else => :unclear("You can't think how to do that. HELP lists what you can do.")
   }
 }
 
-// Whether this word makes sense after the command's verb.
-fn Command.allows(self, word: Str) -> Bool {
-  match self {
-    :act(:walk(way)) =>
-      direction_named(word) == way or is_among(word, walking_words) or naming.is_clue(word)
-    :visit(neighbor) => naming.is_clue_to(word, neighbor) or is_among(word, walking_words)
-    :go_home => word is "home" | "milo" or is_among(word, walking_words)
-    :act(:wait) => is_among(word, waiting_words) or naming.is_clue(word)
-    :act(:take_candle(_) | :lend_candle) => word == "candle" or is_about_handling(word)
-    :act(:take_plank(way, _) | :lay_plank(way)) => is_among(word, plank_words)
-      or (way is not none and direction_named(word) == way)
-      or is_about_handling(word)
-    :act(:settle(_, about)) =>
-      word == about?.name or is_among(word, settling_words) or naming.is_clue(word)
-    :take_anything => word == "it"
-    :act(:say(_) | :keep(_) | :talk | :ask)
-      | :act_with(_, _)
-      | :talk(_)
-      | :ask(_)
-      | :ask_about_feud(_, _)
-      | :trace_all
-      | :trace_word(_)
-      | :hint
-      | :hint_worry
-      | :map
-      | :look
-      | :inventory
-      | :help
-      | :quit
-      | :impossible(_)
-      | :unclear(_) => true
+// Returns the command, unless it has a term that the verb doesn't accept.
+fn if_understood(take command: Command, terms: [Str], accepts: fn(Str) -> Bool) -> Command {
+  if terms.first_where(term => not accepts(term)) is some(stray) {
+    puzzled_by(stray)
+  } else {
+    command
   }
 }
 
-const walking_words = "back over across down on onto next my roof alley plank fire escape see"
-const crossing_words = "hospital river bridge his milo's mother mama mom mum"
-const waiting_words = "here one turn moment minute while bit goodnight reply answer message"
-const sending_words = "it on along goodnight message his milo's mother mama mom mum"
-const plank_words = "plank painter's painter’s painters alley gap side between and"
+// The same for an action that can be done to a neighbor, which also accepts any clue to one.
+fn aimed(take action: Action, terms: [Str], accepts: fn(Str) -> Bool) -> Command {
+  if terms.first_where(term => not accepts(term) and not naming.is_clue(term)) is some(stray) {
+    return puzzled_by(stray)
+  }
 
-const handling_words =
-  "it my her him them spare back down on onto over across from here roof parapet"
-
-const settling_words = "it them their this feud quarrel truth between and"
-
-fn is_about_handling(word: Str) -> Bool { is_among(word, handling_words) or naming.is_clue(word) }
-
-fn is_about_crossing(word: Str) -> Bool {
-  is_among(word, crossing_words)
-    or is_among(word, walking_words)
-    or direction_named(word) is not none
+  named = naming.everyone_in(terms)
+  if not named.is_empty() { return :act_with(action, named) }
+  if_understood(:act(action), terms, term => not naming.is_vague(term))
 }
 
-// In "ask Dot about Bea", it's Dot who is spoken to.
-fn addressee(lowered: Str) -> Neighbor? {
-  naming.likeliest_in(terms_of(lowered.cut_text(" about ").0))
+fn puzzled_by(term: Str) -> Command {
+  :unclear("You can't think what \"{term}\" means there. HELP lists what you can do.")
 }
 
-fn is_about_feud(word: Str) -> Bool { word == "feud" or Quarrel.from_name(word) is not none }
+const walking = "back over across down on onto next my roof alley plank fire escape see"
 
-fn quarrel_in(terms: [Str]) -> Quarrel? {
-  terms.filter_map(word => Quarrel.from_name(word)).first()
+fn parse_go(terms: [Str]) -> Command {
+  no_crossing = "The bridge is stuck open. Only a voice can get across."
+  is_over_the_river = terms.has("hospital") or terms.has("river")
+  if is_over_the_river and terms.all(term => is_about_crossing(term)) {
+    return :impossible(no_crossing)
+  }
+
+  if direction_in(terms) is some(way) { return parse_step(way, terms) }
+  if naming.outright_in(terms) is some(neighbor) { return parse_visit(neighbor, terms) }
+  if terms.has("home") or terms.has("milo") { return parse_home(terms) }
+
+  // Some term wasn't understood, as in "go hospital nroth". So this is a slip, which cancels the
+  // commands before it on the line, though the bridge is still the most useful thing to mention.
+  if is_over_the_river { return :unclear(no_crossing) }
+  :unclear("Which way? Try GO NORTH, GO HOME, or GO and a neighbor's name.")
 }
 
-fn direction_named(word: Str) -> Direction? {
-  Direction.all.first_where(direction => word == direction.name or word == direction.name[..1])
+fn is_about_crossing(term: Str) -> Bool {
+  is_among(term, "hospital river bridge his milo's mother mama mom mum")
+    or is_among(term, walking)
+    or direction_named(term) is not none
+}
+
+fn parse_step(way: Direction, terms: [Str]) -> Command {
+  aimed(:walk(way), terms, term => direction_named(term) == way or is_among(term, walking))
+}
+
+fn parse_visit(neighbor: Neighbor, terms: [Str]) -> Command {
+  if_understood(
+    :visit(neighbor),
+    terms,
+    term => naming.is_clue_to(term, neighbor) or is_among(term, walking),
+  )
+}
+
+fn parse_home(terms: [Str]) -> Command {
+  if_understood(:go_home, terms, term => term is "home" | "milo" or is_among(term, walking))
+}
+
+fn direction_named(term: Str) -> Direction? {
+  Direction.all.first_where(direction => term == direction.name or term == direction.name[..1])
+}
+
+fn direction_in(terms: [Str]) -> Direction? {
+  terms.filter_map(term => direction_named(term)).first()
+}
+
+fn parse_wait(terms: [Str]) -> Command {
+  waiting = "here one turn moment minute while bit goodnight reply answer message"
+  if_understood(:act(:wait), terms, term => is_among(term, waiting) or naming.is_clue(term))
+}
+
+// A plain "goodnight" leaves the words to Milo.
+fn speech(text: Str) -> Command {
+  said = quotes.stripped(text)
+  :act(:say(if pieces.bare(said) is "goodnight" | "good night" { "" } else { said }))
+}
+
+// SEND is one key from LEND, and PASS and CALL have other meanings, so what follows them is a
+// message only if it's in quotes.
+fn parse_send(text: Str, terms: [Str]) -> Command {
+  if quotes.after_opening(text) is not none { return speech(text) }
+  sending = "it on along goodnight message his milo's mother mama mom mum"
+  if not terms.is_empty() and terms.all(term => is_among(term, sending)) { return speech("") }
+  :unclear("To have Milo call, type SAY, or SAY and some words. To let a turn go by, WAIT.")
 }
 
 // Whether the player's own words for Milo have begun, in this much of a command.
@@ -190,48 +188,57 @@ pub fn has_own_words(start: Str) -> Bool {
   }
 }
 
-// A plain "goodnight" leaves the words to Milo.
-fn speech(text: Str) -> Command {
-  said = quotes.stripped(text)
-  :act(:say(if pieces.bare(said) is "goodnight" | "good night" { "" } else { said }))
-}
+const handling = "it my her him them spare back down on onto over across from here roof parapet"
 
-// SEND is one key from LEND, and PASS and CALL have other meanings, so what follows them is a
-// message only if it's in quotes.
-fn parse_send(text: Str, terms: [Str]) -> Command {
-  if quotes.after_opening(text) is not none { return speech(text) }
-  if not terms.is_empty() and terms.all(word => is_among(word, sending_words)) { return speech("") }
-  :unclear("To have Milo call, type SAY, or SAY and some words. To let a turn go by, WAIT.")
-}
-
-fn direction_in(terms: [Str]) -> Direction? {
-  terms.filter_map(word => direction_named(word)).first()
-}
-
-const no_crossing = "The bridge is stuck open. Only a voice can get across."
-
-fn parse_walk(terms: [Str]) -> Command {
-  is_over_the_river = terms.has("hospital") or terms.has("river")
-  if is_over_the_river and terms.all(word => is_about_crossing(word)) {
-    return :impossible(no_crossing)
+fn parse_take(terms: [Str]) -> Command {
+  if terms.has("candle") { return with_candle(:take_candle(use_in(terms)), terms) }
+  if terms.has("plank") {
+    side = direction_in(terms)
+    return with_plank(:take_plank(side, use_in(terms)), side, terms)
   }
 
-  if direction_in(terms) is some(direction) { return :act(:walk(direction)) }
-  if naming.outright_in(terms) is some(neighbor) { return :visit(neighbor) }
-  if terms.has("home") or terms.has("milo") { return :go_home }
-  if is_over_the_river { return :unclear(no_crossing) }
-  :unclear("Which way? Try GO NORTH, GO HOME, or GO and a neighbor's name.")
-}
-
-fn parse_trace(text: Str) -> Command {
-  asked = words.split(text)
-  last = (asked.last_where(word => word != "please") else asked.last()) else return :trace_all
-  match asked.filter(word => not is_filler(word) and word != "word") {
-    [] => :trace_word(last)  // Even a filler can be traced, since the cook takes those out.
-    [word] => :trace_word(word)
-    else => :unclear("You can TRACE one word at a time. By itself, TRACE lists every message.")
+  if terms.is_empty() or terms == ["it"] {
+    :take_anything
+  } else {
+    :unclear("You only have use for candles and planks.")
   }
 }
+
+// The game calls one that's in use "your candle" or "your plank", which you can "take back".
+fn use_in(terms: [Str]) -> Use? {
+  if terms.has("spare") { return :spare }
+  if terms.has("my") or terms.has("back") { :in_use } else { none }
+}
+
+fn parse_lend(terms: [Str]) -> Command { with_candle(:lend_candle, terms) }
+
+fn parse_lay(terms: [Str]) -> Command {
+  side = direction_in(terms)
+  with_plank(:lay_plank(side), side, terms)
+}
+
+fn with_candle(take action: Action, terms: [Str]) -> Command {
+  aimed(action, terms, term => term == "candle" or is_among(term, handling))
+}
+
+fn with_plank(take action: Action, side: Direction?, terms: [Str]) -> Command {
+  planking = "plank painter's painter’s painters alley gap side between and"
+  aimed(
+    action,
+    terms,
+    term => is_among(term, planking)
+      or (side is not none and direction_named(term) == side)
+      or is_among(term, handling),
+  )
+}
+
+fn parse_settle(terms: [Str]) -> Command {
+  settling = "it them their this feud quarrel truth between and"
+  about = terms.filter_map(term => Quarrel.from_name(term)).first()
+  aimed(:settle(none, about), terms, term => term == about?.name or is_among(term, settling))
+}
+
+fn is_about_feud(term: Str) -> Bool { term == "feud" or Quarrel.from_name(term) is not none }
 
 // This takes a turn, so unlike TRACE it doesn't pick a word out of a phrase like "keep your word".
 fn parse_keep(text: Str) -> Command {
@@ -244,20 +251,28 @@ fn parse_keep(text: Str) -> Command {
   }
 }
 
-fn parse_take(terms: [Str]) -> Command {
-  if terms.has("candle") { return :act(:take_candle(use_in(terms))) }
-  if terms.has("plank") { return :act(:take_plank(direction_in(terms), use_in(terms))) }
-  if terms.is_empty() or terms == ["it"] {
-    :take_anything
-  } else {
-    :unclear("You only have use for candles and planks.")
+// In "ask Dot about Bea", it's Dot who is spoken to.
+fn addressee(lowered: Str) -> Neighbor? {
+  naming.likeliest_in(terms_of(lowered.cut_text(" about ").0))
+}
+
+fn parse_ask(whom: Neighbor?, terms: [Str]) -> Command {
+  topic = terms.first_where(term => is_about_feud(term)) else return :ask(whom)
+  :ask_about_feud(whom, topic)
+}
+
+fn parse_trace(text: Str) -> Command {
+  asked = words.split(text)
+  last = (asked.last_where(word => word != "please") else asked.last()) else return :trace_all
+  match asked.filter(word => not is_filler(word) and word != "word") {
+    [] => :trace_word(last)  // Even a filler can be traced, since the cook takes those out.
+    [word] => :trace_word(word)
+    else => :unclear("You can TRACE one word at a time. By itself, TRACE lists every message.")
   }
 }
 
-// The game calls one that's in use "your candle" or "your plank", which you can "take back".
-fn use_in(terms: [Str]) -> Use? {
-  if terms.has("spare") { return :spare }
-  if terms.has("my") or terms.has("back") { :in_use } else { none }
+fn parse_hint(terms: [Str]) -> Command {
+  if terms.any(term => term is "worry" | "worries" | "worried") { :hint_worry } else { :hint }
 }
 
 expect parse("  Go to the NORTH. ") == :act(:walk(:north)) and parse("w") == :act(:walk(:west))
