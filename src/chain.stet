@@ -1,6 +1,7 @@
 // Who can call to whom, at one moment of the night.
 import ./city { City, Feud }
 import ./quarrels { Quarrel }
+import ./refusals { Refusal }
 import ./roofs { Direction, Edge, NearRoof, Roof }
 
 pub type Candle = in_pocket | spare(NearRoof) | lent(NearRoof)
@@ -8,37 +9,6 @@ pub type Plank = on_shoulder | spare(NearRoof) | laid(Edge)
 
 // Which candle or plank the player means, since a roof may have both.
 pub type Use = spare | in_use
-
-// Why an action can't be done. A refused action changes nothing and takes no time.
-pub type Refusal =
-  | no_roof
-  | not_home
-  | already_asleep
-  | too_late
-  | no_candle_here
-  | no_spare_candle
-  | no_lent_candle
-  | no_candle_in_pocket
-  | needs_no_candle
-  | no_plank_here
-  | no_spare_plank
-  | no_laid_plank
-  | spare_has_no_side
-  | no_plank_that_way
-  | no_plank_on_shoulder
-  | shoulder_full
-  | no_alley
-  | which_way
-  | no_feud
-  | no_feud_about(Quarrel)
-  | other_feud(not_about: Quarrel)
-  | truth_unknown
-  | nobody_to_promise
-  | gone_indoors
-  | nothing_to_own_up_to
-  | not_asked
-  | already_kept
-  | never_called
 
 pub type Chain {
   pub readonly city: City,

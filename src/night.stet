@@ -1,12 +1,13 @@
 // The state of one game, and the actions that change it.
 import ./air { Air }
 import ./cast { Neighbor }
-import ./chain { Chain, Refusal, Use }
+import ./chain { Chain, Use }
 import ./city { City }
 import ./message { Errand, Message }
 import ./pieces
 import ./promises { Promises }
 import ./quarrels { Quarrel }
+import ./refusals { Refusal }
 import ./roofs { Direction, NearRoof, Roof }
 import ./routing
 import ./stories { Outcome, Story }
