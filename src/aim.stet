@@ -9,7 +9,7 @@ pub fn at(neighbor: Neighbor, action: Action, night: Night) -> Action? {
   claim if result is some(meant) {
     is_within(reach(action), neighbor, night)
       and reach(meant) == reach(action)
-      and meant.names() == action.names()
+      and meant.target() == action.target()
       and night.turns_for(meant) == night.turns_for(action)
   }
 

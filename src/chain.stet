@@ -136,20 +136,24 @@ pub fn Chain.take_plank(edit self, here: NearRoof, direction: Direction?, use: U
   }
 
   if @planks.has(:on_shoulder) { fail Refusal.shoulder_full }
-  var wanted = Plank.spare(here)
-  if use == :spare {
-    if not @planks.has(wanted) { fail Refusal.no_spare_plank }
-    if direction is not none { fail Refusal.spare_has_no_side }
-  } else if use == :in_use or direction is not none or not @planks.has(wanted) {
-    bridged = edges_from(here, direction).filter(edge => @planks.has(:laid(edge)))
-    if bridged.size > 1 { fail Refusal.which_way }
-    if bridged.is_empty() and direction is not none { fail Refusal.no_plank_that_way }
-    if bridged.is_empty() and use == :in_use { fail Refusal.no_laid_plank }
-    if bridged.first() is some(edge) { wanted = :laid(edge) }
+  spare = @planks.find(:spare(here))
+  which = match (use, direction) {
+    (some(:spare), none) => spare else fail Refusal.no_spare_plank
+    (some(:spare), some(_)) if spare is none => fail Refusal.no_spare_plank
+    (some(:spare), some(_)) => fail Refusal.spare_has_no_side
+    (_, some(_)) => @find_laid(here, direction) else fail Refusal.no_plank_that_way
+    (some(:in_use), none) => @find_laid(here, none) else fail Refusal.no_laid_plank
+    (none, none) => (spare else @find_laid(here, none)) else fail Refusal.no_plank_here
   }
 
-  which = @planks.find(wanted) else fail Refusal.no_plank_here
   @planks[which] = :on_shoulder
+}
+
+// Which plank is laid on that side, or on any side if there's no direction. Fails if two are.
+fn Chain.find_laid(self, here: NearRoof, direction: Direction?) -> Size? {
+  bridged = edges_from(here, direction).filter(edge => @planks.has(:laid(edge)))
+  if bridged.size > 1 { fail Refusal.which_way }
+  @planks.find(:laid(try bridged.first()))
 }
 
 pub fn Chain.lay_plank(edit self, here: NearRoof, direction: Direction?) {

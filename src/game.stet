@@ -246,7 +246,7 @@ spec fn has_only_walked(before: Night, now: Night) -> Bool {
 
 spec fn has_acted_with(named: [Neighbor], action: Action, before: Night, now: Night) -> Bool {
   now.chain.turn == before.chain.turn + before.turns_for(action)
-    and now.has_kept_to(action.names(), before)
+    and now.has_touched_only(action.target(), before)
     and every neighbor in named { aim.is_within(aim.reach(action), neighbor, before) }
 }
 
@@ -272,7 +272,7 @@ fn Game.perform_with(edit self, edit page: Page, action: Action, named: [Neighbo
   var meant = copy action
   for at, neighbor in named {
     invariant aim.reach(meant) == aim.reach(action)
-      and meant.names() == action.names()
+      and meant.target() == action.target()
       and @night.turns_for(meant) == @night.turns_for(action)
     invariant every earlier in named[..at] { aim.is_within(aim.reach(action), earlier, @night) }
 

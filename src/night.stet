@@ -27,12 +27,15 @@ pub type Action =
   | talk
   | ask
 
-// The sort of thing, and the quarrel, that the action names.
-pub spec fn Action.names(self) -> (Use?, Quarrel?) {
+// For claims: which candle or plank, or which feud, an action is to be done to. If the player
+// didn't say, any will do.
+pub data Target { use: Use? = none, quarrel: Quarrel? = none }
+
+pub spec fn Action.target(self) -> Target {
   match self {
-    :take_candle(use) | :take_plank(_, use) => (use, none)
-    :settle(_, about) => (none, about)
-    else => (none, none)
+    :take_candle(use) | :take_plank(_, use) => Target { use }
+    :settle(_, quarrel) => Target { quarrel }
+    else => Target {}
   }
 }
 
@@ -158,17 +161,17 @@ pub spec fn Night.stands_still(self, before: Night) -> Bool {
 }
 
 // Since `before`, no other sort of thing has been moved, and no other feud has been settled.
-pub spec fn Night.has_kept_to(self, names: (Use?, Quarrel?), before: Night) -> Bool {
-  (use, about) = names
+pub spec fn Night.has_touched_only(self, target: Target, before: Night) -> Bool {
+  Target { use, quarrel } = target
   (use is none or every at, candle in before.chain.candles {
     @chain.candles[at] == candle or (candle is :lent(_)) == (use == :in_use)
   })
     and (use is none or every at, plank in before.chain.planks {
       @chain.planks[at] == plank or (plank is :laid(_)) == (use == :in_use)
     })
-    and (about is none or every edge in @chain.settled {
+    and (quarrel is none or every edge in @chain.settled {
       before.chain.settled.has(edge)
-        or any feud in @chain.city.feuds { feud.edge == edge and feud.quarrel == about }
+        or any feud in @chain.city.feuds { feud.edge == edge and feud.quarrel == quarrel }
     })
 }
 
@@ -269,7 +272,7 @@ pub fn Night.act(edit self, action: Action) {
   claim action is :walk(_) or @you == old @you
 
   // An action is done only to the feud or the thing that it names.
-  claim @has_kept_to(action.names(), old self)
+  claim @has_touched_only(action.target(), old self)
 
   // A promise holds from the turn on which it's made, until that neighbor makes another.
   claim @air.has_kept(@promises, old @air)
