@@ -198,12 +198,12 @@ fn Game.carry_out(edit self, edit page: Page, order: Command) -> Bool {
       page.say("There's nothing spare here. To take something back, say which: CANDLE or PLANK.")
       return false
     }
-    :talk(to) => return @is_with(edit page, to) and @perform(edit page, :talk)
-    :ask(whom) => return @is_with(edit page, whom) and @perform(edit page, :ask)
+    :talk(to) => return @call_on(edit page, to) and @perform(edit page, :talk)
+    :ask(whom) => return @call_on(edit page, whom) and @perform(edit page, :ask)
     :ask_about_feud(whom, topic) => {
-      if not @is_with(edit page, whom) { return false }
+      if not @call_on(edit page, whom) { return false }
       _ = @perform(edit page, :talk)
-      if inquiry.has_changed(@night, topic) { @hear_confession(edit page) }
+      if inquiry.has_changed(@night, topic) { _ = @perform(edit page, :ask) }
     }
     :hint => hints.next(edit page, @night)
     :hint_worry => hints.about_worry(edit page, @night)
@@ -286,6 +286,13 @@ fn Game.perform_with(edit self, edit page: Page, action: Action, named: [Neighbo
   @perform(edit page, meant)
 }
 
+// Gets the ear of whoever lives here. Returns false if the player named someone else.
+fn Game.call_on(self, edit page: Page, named: Neighbor?) -> Bool {
+  if not @is_with(edit page, named) { return false }
+  talk.knock_if_indoors(edit page, @night)
+  true
+}
+
 // If the player named someone who lives elsewhere, says where.
 fn Game.is_with(self, edit page: Page, named: Neighbor?) -> Bool {
   neighbor = named else return true
@@ -294,12 +301,6 @@ fn Game.is_with(self, edit page: Page, named: Neighbor?) -> Bool {
     "{neighbor.title} is over at {neighbor.roof}. You could GO {neighbor.name.upper_ascii()}."
   )
   false
-}
-
-// This is ASK, for a player who is already talking to the neighbor and needn't knock.
-fn Game.hear_confession(edit self, edit page: Page) {
-  @night.act(:ask) catch _ { panic("asking is never refused") }
-  inquiry.own_up(edit page, @night)
 }
 
 // Walks all the way, and describes only the last roof.
@@ -360,6 +361,6 @@ fn describe(edit page: Page, night: Night, action: Action, was_at: NearRoof) {
     :keep(word) =>
       page.say("{host} tries it over once or twice, and promises to leave \"{word}\" alone.")
     :talk => talk.chat(edit page, night)
-    :ask => inquiry.ask(edit page, night)
+    :ask => inquiry.own_up(edit page, night)
   }
 }

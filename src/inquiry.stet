@@ -125,14 +125,6 @@ fn confession(neighbor: Neighbor, sent: Message) -> Confession? {
   }
 }
 
-pub fn ask(edit page: Page, night: Night) {
-  if night.chain.city.resident(night.you) is some(neighbor) and night.chain.is_lit(night.you) {
-    page.say("You knock on the skylight, and {neighbor.title} comes to the foot of the ladder.")
-  }
-
-  own_up(edit page, night)
-}
-
 // Whether whoever lives here has put this word into a message, or taken it out.
 pub fn has_changed(night: Night, word: Str) -> Bool {
   neighbor = night.chain.city.resident(night.you) else return false

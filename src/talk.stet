@@ -6,14 +6,16 @@ import ./page { Page }
 import ./quarrels
 import ./scenery
 
+// A neighbor whose lights are back has to be fetched, before the player can talk or ask.
+pub fn knock_if_indoors(edit page: Page, night: Night) {
+  if night.chain.city.resident(night.you) is some(neighbor) and night.chain.is_lit(night.you) {
+    page.say("You knock on the skylight, and {neighbor.title} comes to the foot of the ladder.")
+  }
+}
+
 pub fn chat(edit page: Page, night: Night) {
   neighbor = night.chain.city.resident(night.you) else return chat_at_home(edit page, night)
-  if night.chain.is_lit(night.you) {
-    page.say("You knock on the skylight, and {neighbor.title} comes to the foot of the ladder.")
-  } else {
-    page.say("\"{cast.greeting(neighbor)}\"")
-  }
-
+  if not night.chain.is_lit(night.you) { page.say("\"{cast.greeting(neighbor)}\"") }
   if neighbor is :roz { forecast(edit page, night) }
   for feud in night.chain.city.feuds {
     if not night.chain.can_be_settled(feud.edge) { continue }
