@@ -3,6 +3,7 @@ import ./cast { Neighbor }
 import ./city { City }
 import ./fixtures { night_of, open_city }
 import ./game { Game }
+import ./instructions
 import ./player { enter, enter_singly, flattened, follow_hints }
 import ./roofs
 import ./worries { Worry }
@@ -144,7 +145,8 @@ test "plain HINT leaves him worried on most nights, and the worry and the culpri
 test "the opening and TALK give the worry, and only a plain SAY adds it" (seed: u16) {
   var game = night_of(seed)
   worry = game.night.chain.city.worry
-  expect flattened(game.opening(seed).lines).contains("a worry, too: \"{worry.sentence}\"")
+  expect flattened(instructions.opening(game.night, seed).lines)
+    .contains("a worry, too: \"{worry.sentence}\"")
   expect enter(edit game, "talk")
     .contains("\"{worry.sentence}\" The word that matters is \"{worry.word}\".")
   expect enter(edit game, "say")

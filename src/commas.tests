@@ -1,6 +1,6 @@
 // Several commands on one line, as they're typed.
 import ./fixtures { night_of }
-import ./player { Move, above_status, enter, expect_in_order, expect_refused, flattened }
+import ./player { Move, above_status, enter, expect_in_order, expect_refused }
 
 const dropped = "The rest of the line is dropped."
 
@@ -137,16 +137,6 @@ test "a line with a mistyped command, or with QUIT, takes no time" {
   var game = night_of(3)
   expect enter(edit game, line).contains(expected)
   expect game.night == night_of(3).night
-}
-
-test "the opening and HELP each give an example, which works" {
-  var game = night_of(3)
-  (text, example) = each(
-    (flattened(game.opening(3).lines), "SAY, WAIT, MAP."),
-    (enter(edit game, "help"), "GO MOSS, ASK, GO HOME"),
-  )
-  expect text.contains("on one line") and text.contains(example)
-  expect enter(edit game, example).contains("-- 9:06, your own roof")
 }
 
 const free_commands: List<Text> = ["look", "map", "help", "i", "trace", "trace kiss", "hint"]

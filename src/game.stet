@@ -5,10 +5,11 @@ import ./chart
 import ./city { City }
 import ./command { Command }
 import ./commas
-import ./districts
 import ./ending
 import ./hints
 import ./inquiry
+import ./instructions
+import ./narration
 import ./news { Ears }
 import ./night { Action, Night }
 import ./page { Page }
@@ -25,60 +26,6 @@ pub type Game {
 }
 
 pub fn Game.new(take city: City) -> Game { Game { night: Night.new(city) } }
-
-const premise = """
-  At nine o'clock the whole city went out, and everyone climbed upstairs to see.
-  There are more stars than anyone ordered.
-  """
-
-const predicament = """
-  You are minding Milo, who is five, and who will not sleep until his mother says
-  goodnight. She is on shift at the hospital across the river. The phones are dead and
-  the bridge is stuck open. But it is very quiet, and there is someone on every roof,
-  at least until the lights come back.
-  """
-
-const first_advice = """
-  Type SAY to start Milo's goodnight, or SAY and some words of your own. MAP shows the
-  gaps that you'll have to close. If a neighbor spoils a word, ASK, and have them KEEP it.
-  Commas let you type several commands on one line, as in SAY, WAIT, MAP.
-  HINT WORRY has advice, and HELP has the rest. The last lights are due at {scenery.clock(districts.last_lights)}.
-  """
-
-const commands: List<Text> = [
-  "These take a turn:",
-  "  SAY, SAY <words>           at home, have Milo call his goodnight",
-  "  NORTH, EAST, SOUTH, WEST   cross to the next roof (or N, E, S, W)",
-  "  GO <name>, GO HOME         walk all the way, a roof a turn",
-  "  TAKE CANDLE, LEND          bring a neighbor out of the dark",
-  "  TAKE PLANK, LAY <way>      bridge an alley",
-  "  SETTLE                     end a feud, once you know the truth of it",
-  "  KEEP <word>                after ASK, have a neighbor leave a word alone",
-  "  WAIT                       let a turn go by (or Z)",
-  "These take no time:",
-  "  TALK                       have a word with whoever lives here",
-  "  ASK                        hear what they've changed, and why",
-  "  TRACE, TRACE <word>        see where each message is, and who changed it",
-  "  HINT, HINT WORRY           how to get him to sleep, or comforted as well",
-  "  MAP, LOOK, INVENTORY, HELP, QUIT",
-  "Put commas between commands to type several on one line:",
-  "  GO MOSS, ASK, GO HOME      stops early if one of them can't be done",
-]
-
-pub fn Game.opening(self, seed: Int) -> Page {
-  var page = Page.new()
-  page.say("PASS IT ALONG THE ROOFS")
-  page.indented(0, "(seed {seed})")
-  page.say(premise)
-  page.say(predicament)
-  page.say(
-    "He has a worry, too: \"{@night.chain.city.worry.sentence}\" You could TALK to him about it."
-  )
-  scenery.look(edit page, @night)
-  page.say(first_advice)
-  page.say(scenery.status(@night))
-  page
-}
 
 pub fn Game.respond(edit self, line: Str) -> Page {
   spec given = commas.parse_line(line)
@@ -215,7 +162,7 @@ fn Game.carry_out(edit self, edit page: Page, order: Command) -> Bool {
       scenery.look(edit page, @night)
     }
     :inventory => page.say(scenery.pockets(@night))
-    :help => for row in commands { page.verbatim(row) }
+    :help => instructions.help(edit page)
     :impossible(reason) | :unclear(reason) => {
       page.say(reason)
       return false
@@ -260,7 +207,7 @@ fn Game.perform(edit self, edit page: Page, action: Action) -> Bool {
     return false
   }
 
-  describe(edit page, @night, action, was_at)
+  narration.describe(edit page, @night, action, was_at)
   @report_since(edit page, was_turn)
   true
 }
@@ -334,33 +281,4 @@ fn Game.report_since(edit self, edit page: Page, was_turn: Size) {
 fn Game.likeliest_take(self) -> Action? {
   if @night.chain.candles.has(:spare(@night.you)) { return :take_candle(none) }
   if @night.chain.planks.has(:spare(@night.you)) { :take_plank(none, none) } else { none }
-}
-
-fn describe(edit page: Page, night: Night, action: Action, was_at: NearRoof) {
-  host = night.chain.city.caller(night.you)
-  match action {
-    :walk(_) => {
-      page.say(scenery.crossing(night, was_at, night.you))
-      scenery.look(edit page, night)
-    }
-    :wait => page.say(scenery.waiting(night))
-    :say(_) => {
-      page.say("Milo stands up on the mattress and fills his lungs.")
-      is_heard = night.air.messages.any(
-        sent => sent.call.errand is :goodnight and sent.sent_at == night.chain.turn - 1
-      )
-      if not is_heard {
-        page.indented(0, "Nobody can hear him yet. He'll call as soon as someone can.")
-      }
-    }
-    :take_candle(_) => page.say("You pocket the candle.")
-    :lend_candle => page.say("You light the candle, and {host} follows it to the parapet.")
-    :take_plank(_, _) => page.say("You get the plank onto your shoulder.")
-    :lay_plank(_) => page.say("The plank just reaches. Now they can walk out and be heard.")
-    :settle(_, _) => talk.make_peace(edit page, night)
-    :keep(word) =>
-      page.say("{host} tries it over once or twice, and promises to leave \"{word}\" alone.")
-    :talk => talk.chat(edit page, night)
-    :ask => inquiry.own_up(edit page, night)
-  }
 }

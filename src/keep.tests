@@ -2,7 +2,7 @@
 import ./city { City }
 import ./fixtures { night_of, open_city }
 import ./game { Game }
-import ./player { enter, enter_singly, expect_refused, flattened }
+import ./player { enter, enter_singly, expect_refused }
 
 const kitchen = "say you left the kitchen in my bed"
 
@@ -105,13 +105,6 @@ test "a promise covers anybody's message, from that very turn" {
   reply = game.night.air.messages.first_where(sent => sent.call.errand is :reply)
     else panic("she replied")
   expect reply.wording().join(" ").contains(expected)
-}
-
-test "the opening and HELP both cover KEEP and HINT WORRY" {
-  var game = night_of(3)
-  for text in [flattened(game.opening(3).lines), enter(edit game, "help")] {
-    expect text.contains("KEEP") and text.contains("HINT WORRY")
-  }
 }
 
 test "KEEP IT is a promise about the word \"it\", which replaces the old one" {

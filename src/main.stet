@@ -4,6 +4,7 @@ import io
 import printf
 import ./deal
 import ./game { Game }
+import ./instructions
 import ./page { Page }
 
 // A text adventure in a blackout. Type HELP once it has started.
@@ -22,7 +23,7 @@ fn main() -> u8 {
   options = cli.read<Options>("roofs") catch e { return cli.report(e) }
   seed = options.seed else Random.below(100_000)
   var game = Game.new(deal.city_for(seed)), input = io.stdin()
-  print(game.opening(seed))
+  print(instructions.opening(game.night, seed))
   while not game.has_quit {
     line = input.read_line()?.utf8_lossy() else "quit"
 
