@@ -38,12 +38,12 @@ pub fn Game.respond(edit self, line: Str) -> Page {
 
   // The commands are done one by one, up to the first that can't be.
   claim if can_do_first(given.size, given, old self) {
-    identical(self, after_first(given.size, given, old self))
+    identical(self, game_after_first(given.size, given, old self))
   }
 
   claim every at in 0..given.size {
     if can_do_first(at, given, old self) and not can_do_first(at + 1, given, old self) {
-      identical(self, after_first(at, given, old self))
+      identical(self, game_after_first(at, given, old self))
     }
   }
 
@@ -51,14 +51,14 @@ pub fn Game.respond(edit self, line: Str) -> Page {
   orders = commas.parse_line(line)
   for at, order in orders {
     invariant can_do_first(at, orders, old self)
-    invariant identical(self, after_first(at, orders, old self))
+    invariant identical(self, game_after_first(at, orders, old self))
     invariant @has_quit == (old @has_quit or orders[..at].has(:quit))
     invariant every earlier in orders[..at] { earlier is not :unclear(_) }
 
     spec before = self
     var answer = Page.new()
     is_done = @carry_out(edit answer, order)
-    prove identical(self, after_alone(before, order).0) and is_done == after_alone(before, order).1
+    prove identical(self, done_alone(before, order).0) and is_done == done_alone(before, order).1
     page.append(answer)
     if not is_done {
       if at + 1 < orders.size { page.say("The rest of the line is dropped.") }
@@ -68,24 +68,6 @@ pub fn Game.respond(edit self, line: Str) -> Page {
 
   if not command.is_quit(line) { page.say(scenery.status(@night)) }
   page
-}
-
-// For claims: the game after this one command, and whether it could be done.
-fn after_alone(game: Game, order: Command) -> (Game, Bool) {
-  var next = copy game, page = Page.new()
-  is_done = next.carry_out(edit page, order)
-  (next, is_done)
-}
-
-spec fn after_first(count: Int, orders: [Command], game: Game) -> Game {
-  if not (0 < count <= orders.size) { return game }
-  after_alone(after_first(count - 1, orders, game), orders[count - 1]).0
-}
-
-spec fn can_do_first(count: Int, orders: [Command], game: Game) -> Bool {
-  every at, order in orders {
-    if at < count { after_alone(after_first(at, orders, game), order).1 }
-  }
 }
 
 // Returns false if the command can't be done, and then the page says why.
@@ -108,7 +90,7 @@ fn Game.carry_out(edit self, edit page: Page, order: Command) -> Bool {
   claim @has_quit == (old @has_quit or order is :quit)
 
   // An action is taken just once, and costs nothing if it's refused.
-  claim if order is :act(action) { @night == after(old @night, action) }
+  claim if order is :act(action) { @night == night_after(old @night, action) }
 
   // Any neighbor can be visited, at any time of the night.
   claim if order is :visit(neighbor) { @night.chain.city.resident(@night.you) == neighbor }
@@ -119,8 +101,8 @@ fn Game.carry_out(edit self, edit page: Page, order: Command) -> Bool {
   // A bare TAKE is one of the two kinds, or nothing, and never reopens a gap.
   claim if order is :take_anything {
     (@night == old @night
-        or @night == after(old @night, :take_candle(none))
-        or @night == after(old @night, :take_plank(none, none)))
+        or @night == night_after(old @night, :take_candle(none))
+        or @night == night_after(old @night, :take_plank(none, none)))
       and (every candle in old @night.chain.candles {
         if candle is :lent(_) { @night.chain.candles.has(candle) }
       })
@@ -176,30 +158,9 @@ fn Game.carry_out(edit self, edit page: Page, order: Command) -> Bool {
   true
 }
 
-// For claims: the night once the action has been taken or refused, with nothing else done.
-fn after(night: Night, action: Action) -> Night {
-  var next = copy night
-  next.act(action) catch _ { return night }
-  next
-}
-
-// The walk took one or two turns for each roof, so none if the player was there already.
-spec fn has_only_walked(before: Night, now: Night) -> Bool {
-  distance = roofs.distance(before.you, now.you)
-  distance <= now.chain.turn - before.chain.turn <= 2 * distance
-    and now.chain.candles == before.chain.candles
-    and now.chain.planks == before.chain.planks
-}
-
-spec fn has_acted_with(named: [Neighbor], action: Action, before: Night, now: Night) -> Bool {
-  now.chain.turn == before.chain.turn + before.turns_for(action)
-    and now.has_touched_only(action.target(), before)
-    and every neighbor in named { aim.is_within(aim.reach(action), neighbor, before) }
-}
-
 // Returns false if the action is refused.
 fn Game.perform(edit self, edit page: Page, action: Action) -> Bool {
-  claim @night == after(old @night, action)
+  claim @night == night_after(old @night, action)
 
   (was_at, was_turn) = (@night.you, @night.chain.turn)
   @night.act(action) catch refusal {
@@ -281,4 +242,46 @@ fn Game.report_since(edit self, edit page: Page, was_turn: Size) {
 fn Game.likeliest_take(self) -> Action? {
   if @night.chain.candles.has(:spare(@night.you)) { return :take_candle(none) }
   if @night.chain.planks.has(:spare(@night.you)) { :take_plank(none, none) } else { none }
+}
+
+// The rest of this file is only for the claims above.
+
+// The game after this one command, and whether it could be done.
+fn done_alone(game: Game, order: Command) -> (Game, Bool) {
+  var next = copy game, page = Page.new()
+  is_done = next.carry_out(edit page, order)
+  (next, is_done)
+}
+
+// The game after the first `count` commands, each done alone.
+spec fn game_after_first(count: Int, orders: [Command], game: Game) -> Game {
+  if not (0 < count <= orders.size) { return game }
+  done_alone(game_after_first(count - 1, orders, game), orders[count - 1]).0
+}
+
+spec fn can_do_first(count: Int, orders: [Command], game: Game) -> Bool {
+  every at, order in orders {
+    if at < count { done_alone(game_after_first(at, orders, game), order).1 }
+  }
+}
+
+// The night once the action has been taken or refused, with nothing else done.
+fn night_after(night: Night, action: Action) -> Night {
+  var next = copy night
+  next.act(action) catch _ { return night }
+  next
+}
+
+// The walk took one or two turns for each roof, so none if the player was there already.
+spec fn has_only_walked(before: Night, now: Night) -> Bool {
+  distance = roofs.distance(before.you, now.you)
+  distance <= now.chain.turn - before.chain.turn <= 2 * distance
+    and now.chain.candles == before.chain.candles
+    and now.chain.planks == before.chain.planks
+}
+
+spec fn has_acted_with(named: [Neighbor], action: Action, before: Night, now: Night) -> Bool {
+  now.chain.turn == before.chain.turn + before.turns_for(action)
+    and now.has_touched_only(action.target(), before)
+    and every neighbor in named { aim.is_within(aim.reach(action), neighbor, before) }
 }
