@@ -31,3 +31,36 @@ test "what's typed can't drive the terminal" with scenarios {
     expect result.stdout.contains("Mama. Hello") and not result.stdout.contains("\u{1b}")
   })
 }
+
+const example_output = """
+  Milo stands up on the mattress and fills his lungs.
+
+  Milo calls the goodnight to Captain Moss:
+      "Goodnight, Mama. I love you."
+
+  -- 9:03, your own roof; Captain Moss has the goodnight --
+
+  You wait. Somewhere a piano is being played by feel.
+
+  Captain Moss calls the goodnight to Miss Okafor:
+      "Goodnight, Mama. I love ye."
+
+  -- 9:06, your own roof; Miss Okafor has the goodnight --
+
+  The goodnight of 9:03 started out with it. Captain Moss, on the flagpole roof,
+  took it out of the goodnight.
+
+  -- 9:06, your own roof; Miss Okafor has the goodnight --
+
+  Mend the Old Line, which stays dark the longest:
+  GO PRUITT, LEND CANDLE.
+
+  -- 9:06, your own roof; Miss Okafor has the goodnight --
+  """
+
+test "the example in README.md prints what's shown there" with scenarios {
+  scenarios.run(main, autostart: false, () => {
+    expect run_command("--seed 3", input: "say I love you\nwait\ntrace you\nhint\n").stdout
+      .contains(example_output)
+  })
+}

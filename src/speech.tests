@@ -90,3 +90,7 @@ test "nothing that's typed is altered before a neighbor has it, apart from capit
     }
   }
 }
+
+test "the player's own words get no worry added, even if they only say goodnight to Mama" {
+  expect outcome("say goodnight to Mama").0 == "Goodnight to Mama."
+}
